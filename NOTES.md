@@ -1,0 +1,27 @@
+# Notes
+
+## Open questions
+SPEC.md leaves these open. Each is followed by what the service does today.
+
+- **What is a look-alike?** Two products are compared on the features that are recorded for both.
+  They look alike if they differ on just one of those, or agree on at least half. Products with no
+  feature to compare, such as a bottle and a cable, don't.
+- **What is nearby?** In the same aisle, and within 150 cm in a straight line, which the operator
+  can change. That includes the same bin.
+- **Does a feature differ if the neighbor has no value for it?** No. Nobody knows what the neighbor
+  looks like there, so it stays unresolved.
+- **What if a product changes after it was photographed?** A photo of the old red cap could send a
+  picker to a red-capped neighbor. So it's outdated, and is never chosen, however many look-alikes
+  it would rule out, until staff note again what it shows.
+- **What is a photo's size?** Its bytes, and not its pixels.
+
+## Rules that must always hold
+1. I'm never told that a photo rules out a neighbor, unless it shows a feature on which the two
+   products differ.
+2. No other photo of my product, as it looks today, rules out more look-alikes than the one I get.
+3. Of equally useful photos, I get the smallest, and of those the one that was uploaded first.
+4. Every nearby look-alike that my photo doesn't rule out is named in the answer.
+5. Once stock has moved, I never get a choice that was made for the old shelves.
+6. If we take a photo that the service asked for, it settles the confusions that it was listed for,
+   and brings back none.
+7. A photo or a move that was acknowledged is never lost, and only staff can change anything.
