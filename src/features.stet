@@ -1,0 +1,29 @@
+// What a product looks like.
+import unicode
+
+// A value for each feature's name, such as "red" for "cap_color".
+pub type Features = Map<Text, Text>
+
+pub const max_features = 32
+
+pub type FeatureName = Text
+  where 1 <= it.size <= 64 and it.bytes.all(byte => byte is 'a'..='z' | '0'..='9' | '_'),
+    "must be 1 to 64 lower-case letters, digits or underscores"
+
+pub type FeatureValue = Text
+  where it.size <= 100 and not unicode.trim(it).is_empty(), "must be 1 to 100 bytes, and not blank"
+
+// Features as staff typed them.
+pub type TypedFeatures = Map<FeatureName, FeatureValue> where 1 <= it.size <= max_features
+
+// Gives each value one spelling, so that "Dark  Red" and "dark red" don't pass for a difference.
+pub fn normalized(typed: TypedFeatures) -> Features {
+  var features = Features()
+  for name, value in typed {
+    key = unicode.name_key(value)
+    words = unicode.split_where(key, char => char.is_space()).filter(word => not word.is_empty())
+    features[name] = words.join(" ")
+  }
+
+  features
+}

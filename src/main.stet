@@ -1,0 +1,55 @@
+// Serves warehouse pickers the one photo that best tells a product from the look-alikes shelved
+// around it. NOTES.md lists what must always hold, and README.md what checks each of those rules.
+import cores
+import settings
+import system
+import server/auth
+import server/config
+import server/http
+import server/saved_state
+import ./products
+import ./state { database }
+
+const staff_role = 1
+
+fn add_routes(edit router: http.Router<Text>) {
+  products.add_routes(edit router)
+  router.health("/healthz", () => true)
+}
+
+fn sign_in(
+  request: http.SignInRequest,
+  staff: config.Tokens,
+  pickers: config.Tokens,
+) -> auth.SignIn<Text> {
+  if auth.verify_token(request.bearer(), staff) is some(verified) {
+    return auth.by_proof(verified, staff_role)
+  }
+
+  auth.by_token(request.bearer(), pickers)
+}
+
+pub fn main() {
+  system.private_file_modes()  // so that this machine's other users can't read what it saves
+  host = settings.host("HOST") else "127.0.0.1"
+  port = settings.port("PORT") else 8080
+  staff = config.tokens_from_env("STAFF_TOKENS")
+  pickers = config.tokens_from_env("PICKER_TOKENS")
+  http_config = http.Config { max_body: 65_536, staff_role, logged_params: ["sku"] }
+
+  // Check the settings first, since opening the data may upgrade it, and that can't be undone.
+  http_config.validate(host)
+  with saved_state.Store = database.open() {
+    cores.each(config.core_count(port), _ => {
+      http.serve(
+        host,
+        port,
+        http_config,
+        request => sign_in(request, staff, pickers),
+        http.coded_errors,
+        add_routes,
+        store: database.upkeep(),
+      )
+    })
+  }
+}

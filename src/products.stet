@@ -1,0 +1,34 @@
+// The routes for the catalog's products.
+import error
+import json { Json }
+import server/http { Request, Response, SignedIn, Staff }
+import server/verbs { Verbs }
+import ./features { Features, TypedFeatures, normalized }
+import ./state { Code, Product, database }
+
+pub fn add_routes(edit router: http.Router<Text>) {
+  router.read("GET /products/:sku", show)
+  router.write("PUT /products/:sku", save)
+}
+
+data ProductView is Json { sku: Text, name: Text, features: Features }
+
+fn view(sku: Str, product: Product) -> ProductView {
+  ProductView { sku, name: product.name, features: product.features }
+}
+
+fn show(_: SignedIn<Text>, request: Request, sku: Code) -> ProductView {
+  database.read(request, state => view(sku, error.found(state.products.get(sku))))
+}
+
+type Name = Text where 1 <= it.size <= 200
+data NewProduct is Json { name: Name, features: TypedFeatures }
+
+fn save(caller: Staff<Text>, request: Request, sku: Code, new: NewProduct) -> Response {
+  product = Product { name: new.name, features: normalized(new.features) }
+  database.write(request, caller, (state, _) => {
+    is_new = not state.products.has(sku)
+    state.products.put(sku, product)
+    http.json_of(if is_new { 201 } else { 200 }, view(sku, product))
+  })
+}

@@ -1,0 +1,21 @@
+// Helpers for the tests that run the real server on a simulated network, disk and clock.
+import server/scenarios { Reply, TestClient, as_user }
+import ./main
+
+const tokens: List<Str> = [
+  "STAFF_TOKENS=ann:[REDACTED]", "PICKER_TOKENS=bo:[REDACTED]",
+]
+
+pub fn with_server(scene: fn()) { scenarios.run(main.main, settings: tokens, scene) }
+
+pub fn staff() -> TestClient {
+  as_user("ann").with_header("authorization", "Bearer [REDACTED]")
+}
+
+pub fn picker() -> TestClient {
+  as_user("bo").with_header("authorization", "Bearer [REDACTED]")
+}
+
+pub fn put_product(sku: Str, features: Str) -> Reply {
+  staff().put("/products/{sku}", `{"name":"Ink","features":` + features + "}")
+}
