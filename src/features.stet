@@ -27,3 +27,26 @@ pub fn normalized(typed: TypedFeatures) -> Features {
 
   features
 }
+
+// Whether the feature is known to have some other value. One that isn't recorded could be anything.
+pub fn contradicts(features: Features, name: Str, value: Str) -> Bool {
+  features.get(name) is some(recorded) and recorded != value
+}
+
+// The names of the features on which two products are known to differ.
+pub fn differences(ours: Features, theirs: Features) -> List<Text> {
+  ours.filter_map((name, value) => if contradicts(theirs, name, value) { copy name } else { none })
+}
+
+// A single difference never makes products unlike, since it may be all that staff have recorded.
+pub fn look_alike(ours: Features, theirs: Features) -> Bool {
+  // Products that agree on something, and differ on nothing, are never overlooked.
+  claim if (any name, _ in ours { theirs.has(name) })
+      and (every name, value in ours { not theirs.has(name) or theirs.get(name) == some(value) }) {
+    result
+  }
+
+  compared = ours.count((name, _) => theirs.has(name))
+  differing = ours.count((name, value) => contradicts(theirs, name, value))
+  compared > 0 and differing <= max(1, compared / 2)
+}

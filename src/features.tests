@@ -1,0 +1,33 @@
+import ./samples { features_of }
+
+fn alike(ours: Str, theirs: Str) -> Bool { look_alike(features_of(ours), features_of(theirs)) }
+
+test "products look alike if they differ on one feature, or agree on half" {
+  expect alike("a=1", "a=1")
+  expect alike("a=1", "a=2")
+  expect not alike("a=1 b=1", "a=2 b=2")
+  expect not alike("a=1 b=1 c=1", "a=2 b=2 c=1")
+  expect alike("a=1 b=1 c=1 d=1", "a=2 b=2 c=1 d=1")
+  expect not alike("a=1 b=1 c=1 d=1 e=1", "a=2 b=2 c=2 d=1 e=1")
+}
+
+test "a feature that only one product has isn't compared" {
+  expect not alike("a=1", "b=1")
+  expect alike("a=1 b=1 c=1", "a=2 d=1 e=1")
+  expect differences(features_of("a=1 b=1 c=1"), features_of("a=2 b=1 d=2")) == ["a"]
+}
+
+type Value = x | y
+
+fn drawn(values: [Value?]) -> Features {
+  var features = Features()
+  for at, value in values {
+    if value is some(known) { features["f{at}"] = known.name }
+  }
+
+  features
+}
+
+test "looking alike is mutual" (ours: List<Value?>, theirs: List<Value?>) {
+  expect look_alike(drawn(ours), drawn(theirs)) == look_alike(drawn(theirs), drawn(ours))
+}
