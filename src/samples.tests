@@ -1,4 +1,5 @@
 // Short ways for a test to write its values.
+import ./choice { Neighbor, Photo }
 import ./features { Features }
 
 // Reads a text such as "cap=red body=tall".
@@ -10,4 +11,23 @@ pub fn features_of(text: Str) -> Features {
   }
 
   features
+}
+
+pub fn photo(id: Str, bytes: Size, shows: Str) -> Photo {
+  Photo { id, bytes, shows: features_of(shows) }
+}
+
+pub fn neighbor(sku: Str, features: Str) -> Neighbor {
+  Neighbor { sku, name: sku, features: features_of(features), bins: ["A1"] }
+}
+
+pub fn ink() -> Features { features_of("cap=red tip=fine body=tall") }
+
+// Each of the first two differs from `ink` on one feature, and the cable is nothing like it.
+pub fn shelf() -> List<Neighbor> {
+  [
+    neighbor("blue", "cap=blue tip=fine body=tall"),
+    neighbor("broad", "cap=red tip=broad body=tall"),
+    neighbor("cable", "cap=none body=coiled plug=usb"),
+  ]
 }

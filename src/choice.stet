@@ -1,0 +1,105 @@
+// Chooses the one photo that a picker sees.
+import ./features { Features, contradicts, look_alike }
+
+pub data Photo {
+  id: Text,  // A later upload has a greater id.
+  bytes: Size,
+  shows: Features,  // The values are those that the product had when staff noted them.
+}
+
+// Another product, and the nearby bins that it's in.
+pub data Neighbor { sku: Text, name: Text, features: Features, bins: List<Text> }
+
+// Each look-alike is in just one of the lists.
+pub data Choice { photo: Photo?, ruled_out: List<Neighbor>, unresolved: List<Neighbor> }
+
+// The claims' own terms, which share no code with what they judge.
+pub spec fn is_true_of(shown: Features, product: Features) -> Bool {
+  every name, value in shown { product.get(name) == some(value) }
+}
+
+pub spec fn shows_difference(shown: Features, product: Features, neighbor: Neighbor) -> Bool {
+  any name, _ in shown {
+    product.get(name) is some(ours)
+      and neighbor.features.get(name) is some(theirs)
+      and ours != theirs
+  }
+}
+
+spec fn usefulness(photo: Photo, product: Features, neighbors: [Neighbor]) -> Int {
+  neighbors
+    .filter(neighbor => look_alike(product, neighbor.features))
+    .count(neighbor => shows_difference(photo.shows, product, neighbor))
+}
+
+// Whether the product still looks as it does in a photo that shows these features.
+pub fn is_current(shown: Features, product: Features) -> Bool {
+  claim result == is_true_of(shown, product)
+
+  shown.all((name, value) => product.get(name) == some(value))
+}
+
+pub fn rules_out(shown: Features, neighbor: Neighbor) -> Bool {
+  shown.any((name, value) => contradicts(neighbor.features, name, value))
+}
+
+// `rules_out` needn't look at the product, since a current photo has the product's values.
+proof fn current_photo_shows_differences(
+  shown: Features,
+  product: Features,
+  neighbors: [Neighbor],
+) {
+  require is_true_of(shown, product)
+  claim every neighbor in neighbors {
+    rules_out(shown, neighbor) == shows_difference(shown, product, neighbor)
+  }
+}
+
+pub fn choose(product: Features, photos: [Photo], neighbors: [Neighbor]) -> Choice {
+  // There's a photo whenever one shows the product as it is, and it's never one that doesn't.
+  claim (result.photo is none) == (every photo in photos { not is_true_of(photo.shows, product) })
+  claim if result.photo is some(chosen) { photos.has(chosen) and is_true_of(chosen.shows, product) }
+
+  // It rules out the most. A tie goes to the smaller photo, and then to the earlier.
+  claim if result.photo is some(chosen) {
+    every other in photos {
+      if is_true_of(other.shows, product) {
+        lead = usefulness(chosen, product, neighbors) - usefulness(other, product, neighbors)
+        lead > 0
+          or (lead == 0 and chosen.bytes < other.bytes)
+          or (lead == 0 and chosen.bytes == other.bytes and chosen.id <= other.id)
+      }
+    }
+  }
+
+  // A picker is never reassured about a neighbor that would look the same in the photo.
+  claim every neighbor in result.ruled_out {
+    result.photo is some(chosen) and shows_difference(chosen.shows, product, neighbor)
+  }
+
+  // They're warned of every other look-alike, and of nothing else.
+  claim result.unresolved
+    == neighbors.filter(neighbor => look_alike(product, neighbor.features)).filter(neighbor => {
+      not (result.photo is some(chosen) and shows_difference(chosen.shows, product, neighbor))
+    })
+
+  look_alikes = neighbors.filter(neighbor => look_alike(product, neighbor.features))
+  current = photos.filter(photo => is_current(photo.shows, product))
+  prove every photo in current {
+    look_alikes.count(neighbor => rules_out(photo.shows, neighbor))
+      == usefulness(photo, product, neighbors)
+  } by {
+    current_photo_shows_differences(photo.shows, product, look_alikes)
+  }
+
+  best = current.min_by(photo => {
+    (-look_alikes.count(neighbor => rules_out(photo.shows, neighbor)), photo.bytes, photo.id[..])
+  }) else return Choice { photo: none, ruled_out: [], unresolved: look_alikes }
+
+  proof current_photo_shows_differences(best.shows, product, look_alikes)
+  Choice {
+    photo: best,
+    ruled_out: look_alikes.filter(neighbor => rules_out(best.shows, neighbor)),
+    unresolved: look_alikes.filter(neighbor => not rules_out(best.shows, neighbor)),
+  }
+}

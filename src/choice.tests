@@ -1,0 +1,39 @@
+import ./samples { ink, neighbor, photo, shelf }
+
+// Returns the photo's id, what it rules out and what's unresolved.
+fn outcome(photos: [Photo], neighbors: [Neighbor]) -> Text {
+  choice = choose(ink(), photos, neighbors)
+  "{choice.photo?.id else "none"} / {skus(choice.ruled_out)} / {skus(choice.unresolved)}"
+}
+
+fn skus(neighbors: [Neighbor]) -> Text { neighbors.map(each => copy each.sku).join(" ") }
+
+test "the photo that rules out the most wins, however large or late" {
+  expect outcome([photo("1", 10, "cap=red"), photo("2", 99, "cap=red tip=fine")], shelf())
+    == "2 / blue broad / "
+}
+
+test "a tie goes to the smaller photo, and then to the earlier, in any order" {
+  photos = [photo("1", 20, "cap=red"), photo("2", 10, "tip=fine"), photo("3", 10, "cap=red")]
+  expect outcome(photos, shelf()) == "2 / broad / blue"
+  expect outcome(photos.reversed(), shelf()) == "2 / broad / blue"
+}
+
+test "ruling out a product that isn't a look-alike counts for nothing" {
+  expect outcome([photo("1", 20, "body=tall"), photo("2", 10, "")], shelf()) == "2 /  / blue broad"
+}
+
+test "a feature that isn't recorded for the neighbor doesn't rule it out" {
+  expect outcome([photo("1", 10, "cap=red")], [neighbor("vague", "tip=fine")]) == "1 /  / vague"
+}
+
+test "an outdated photo is never chosen" {
+  outdated = photo("1", 10, "cap=green tip=fine")
+  expect outcome([outdated], shelf()) == "none /  / blue broad"
+  expect outcome([outdated, photo("2", 99, "cap=red")], shelf()) == "2 / blue / broad"
+}
+
+test "with no photos every look-alike is named, and with no neighbors the smallest photo wins" {
+  expect outcome([], shelf()) == "none /  / blue broad"
+  expect outcome([photo("1", 20, "cap=red"), photo("2", 10, "")], []) == "2 /  / "
+}
