@@ -3,17 +3,26 @@
 import cores
 import settings
 import system
+import server/attachments
 import server/auth
 import server/config
 import server/http
 import server/saved_state
+import ./photos
 import ./products
 import ./state { database }
 
 const staff_role = 1
 
+// The whole catalog counts as one owner, so the default quota would be far too small.
+const catalog_quota = attachments.Options {
+  max_bytes_per_owner: system.no_limit,
+  max_files_per_owner: 10_000_000,
+}
+
 fn add_routes(edit router: http.Router<Text>) {
   products.add_routes(edit router)
+  photos.add_routes(edit router)
   router.health("/healthz", () => true)
 }
 
@@ -35,11 +44,11 @@ pub fn main() {
   port = settings.port("PORT") else 8080
   staff = config.tokens_from_env("STAFF_TOKENS")
   pickers = config.tokens_from_env("PICKER_TOKENS")
-  http_config = http.Config { max_body: 65_536, staff_role, logged_params: ["sku"] }
+  http_config = http.Config { max_body: 65_536, staff_role, logged_params: ["sku", "id"] }
 
   // Check the settings first, since opening the data may upgrade it, and that can't be undone.
   http_config.validate(host)
-  with saved_state.Store = database.open() {
+  with saved_state.Store = database.open(saved_state.Options { files: catalog_quota }) {
     cores.each(config.core_count(port), _ => {
       http.serve(
         host,

@@ -19,3 +19,16 @@ pub fn picker() -> TestClient {
 pub fn put_product(sku: Str, features: Str) -> Reply {
   staff().put("/products/{sku}", `{"name":"Ink","features":` + features + "}")
 }
+
+// A file of this size that begins as a PNG does.
+pub fn picture(bytes: Size) -> List<u8> {
+  var file: List<u8> = [0x89, 'P', 'N', 'G', 13, 10, 26, 10, 0, 0, 0, 13, 'I', 'H', 'D', 'R']
+  file.grow_to(bytes, 0xff)
+  file
+}
+
+// `shows` has spaces between the features' names.
+pub fn upload_photo(sku: Str, shows: Str, bytes: Size) -> Reply {
+  query = shows.words().map(name => "shows={name}").join("&")
+  staff().call_with_bytes("POST", "/products/{sku}/photos?{query}", picture(bytes))
+}

@@ -1,0 +1,117 @@
+// The routes for a product's photos.
+import error
+import json { Json }
+import server/attachments
+import server/http { Created, Reply, Request, Response, SignedIn, Staff }
+import server/rules
+import server/verbs { Verbs }
+import ./choice { Photo, is_current }
+import ./features { FeatureName, Features }
+import ./state { Code, State, StoredPhoto, database, max_photos_per_product }
+
+const max_photo_bytes = 20 << 20
+
+pub fn add_routes(edit router: http.Router<Text>) {
+  router.read("GET /products/:sku/photos", list)
+  router.stream("GET /products/:sku/photos/:id", download)
+  router.write("PATCH /products/:sku/photos/:id", note_again)
+  router.write("DELETE /products/:sku/photos/:id", remove)
+  router.with(http.Options { max_body: max_photo_bytes, stream_body: true }, group => {
+    group.write_stream("POST /products/:sku/photos", upload)
+  })
+}
+
+pub data PhotoView { id: Text, url: Text, bytes: Size, shows: Features, is_outdated: Bool }
+pub PhotoView is Json
+
+pub fn view(sku: Str, product: Features, photo: Photo) -> PhotoView {
+  PhotoView {
+    id: photo.id,
+    url: "/products/{sku}/photos/{photo.id}",
+    bytes: photo.bytes,
+    shows: photo.shows,
+    is_outdated: not is_current(photo.shows, product),
+  }
+}
+
+data Gallery is Json { photos: List<PhotoView> }
+
+fn list(_: SignedIn<Text>, request: Request, sku: Code) -> Gallery {
+  database.read(request, state => {
+    product = error.found(state.products.get(sku))
+    Gallery { photos: state.photos_of(sku).map(photo => view(sku, product.features, photo)) }
+  })
+}
+
+fn download(_: SignedIn<Text>, edit out: http.Stream, request: Request, sku: Code, id: Str) {
+  photo = error.found(database.read(request, state => state.photos.get((sku, id))))
+  attachments.show(request, database.upload_folder(), photo.file, photo.media_type, edit out)
+}
+
+// A photo keeps the values as well as the names, so that a later change to the product is noticed.
+fn shown_features(product: Features, names: [FeatureName]) -> Features {
+  error.check(
+    names.all(name => product.has(name)),
+    "A photo can only show features that its product has.",
+    code: "unknown_feature",
+  )
+
+  product.filter((name, _) => names.any(shown => shown == name))
+}
+
+data Upload is http.Query { shows: List<FeatureName> = [] }
+
+fn upload(caller: Staff<Text>, edit out: http.Stream, request: Request, sku: Code, noted: Upload) {
+  attachments.receive_only(
+    [:png, :jpeg, :gif, :webp],
+    request,
+    rules.staff(caller),
+    database.upload_folder(),
+    max_photo_bytes,
+    edit out,
+    database,
+    (state, _) => {
+      check_upload(state, sku, noted.shows)
+      "catalog"  // Every file has this owner, since a photo isn't its uploader's own.
+    },
+    (state, tx, file, file_type) => {
+      product = error.found(state.products.get(sku))
+      shows = shown_features(product.features, noted.shows)
+      stored = StoredPhoto { file, media_type: file_type.media_type, shows }
+      id = tx.new_id()
+      state.photos.insert((sku, id), stored)
+      Created(view(sku, product.features, stored.photo(id))).respond()
+    },
+  )
+}
+
+// This runs before the body is read, and again in the change that saves it.
+fn check_upload(state: State, sku: Str, shows: [FeatureName]) {
+  _ = shown_features(error.found(state.products.get(sku)).features, shows)
+  if state.photos.count_under(sku) >= max_photos_per_product {
+    fail error.conflict(
+      "A product can have {max_photos_per_product} photos.",
+      code: "too_many_photos",
+    )
+  }
+}
+
+data Note is Json { shows: List<FeatureName> }
+
+fn note_again(caller: Staff<Text>, request: Request, sku: Code, id: Str, noted: Note) -> Response {
+  database.write(request, caller, (state, _) => {
+    product = error.found(state.products.get(sku))
+    var stored = error.found(state.photos.get((sku, id)))
+    stored.shows = shown_features(product.features, noted.shows)
+    state.photos.put((sku, id), stored)
+    http.json_of(200, view(sku, product.features, stored.photo(id)))
+  })
+}
+
+fn remove(caller: Staff<Text>, request: Request, sku: Code, id: Str) -> Response {
+  database.write(request, caller, (state, _) => {
+    if not state.photos.has((sku, id)) { fail error.not_found() }
+    state.photos.remove((sku, id))
+    http.empty(204)
+  })
+}

@@ -1,0 +1,82 @@
+import tasks
+import server/scenarios { power_loss, start }
+import ./scenes { picker, picture, put_product, staff, upload_photo, with_server }
+
+with scenarios
+
+fn with_ink(scene: fn()) {
+  with_server(() => {
+    expect put_product("ink", `{"cap":"red","tip":"fine"}`).status() == 201
+    scene()
+  })
+}
+
+test "a photo comes back as it was sent, even after a power failure" {
+  with_ink(() => {
+    uploaded = upload_photo("ink", "cap", 100)
+    expect uploaded.status() == 201 and uploaded.int_at("bytes") == 100
+    expect uploaded.json_at("shows") == `{"cap":"red"}`
+    power_loss()
+    start([])
+    served = picker().get(uploaded.text_at("url"))
+    expect served.bytes() == picture(100) and served.header("content-type") == "image/png"
+  })
+}
+
+test "an upload has to be a picture of a known product's features" {
+  with_ink(() => {
+    expect upload_photo("glue", "cap", 100).status() == 404
+    expect upload_photo("ink", "cap plug", 100).text_at("error") == "unknown_feature"
+    for body in ["", "<svg onload='alert(1)'/>"] {
+      expect staff().call_with_bytes("POST", "/products/ink/photos", body).status() == 415
+    }
+
+    expect staff().get("/products/ink/photos").int_at("photos.size") == 0
+  })
+}
+
+test "a photo of a feature that has changed is outdated until it's noted again" {
+  with_ink(() => {
+    url = upload_photo("ink", "cap tip", 100).text_at("url")
+    _ = upload_photo("ink", "tip", 100)
+    _ = put_product("ink", each(`{"cap":"blue","tip":"fine"}`, `{"tip":"fine"}`))
+    gallery = staff().get("/products/ink/photos")
+    expect gallery.json_at("photos.0.is_outdated") == "true"
+    expect gallery.json_at("photos.1.is_outdated") == "false"
+
+    expect staff().patch(url, `{"shows":["plug"]}`).status() == 400
+    expect staff().patch(url, `{"shows":["tip"]}`).json_at("shows") == `{"tip":"fine"}`
+    expect staff().get("/products/ink/photos").json_at("photos.0.is_outdated") == "false"
+  })
+}
+
+test "a deleted photo is gone" {
+  with_ink(() => {
+    url = upload_photo("ink", "", 100).text_at("url")
+    expect staff().delete(url).status() == 204
+    expect staff().delete(url).status() == 404 and picker().get(url).status() == 404
+  })
+}
+
+test "of two uploads for a product's last place, one is refused" {
+  with_ink(() => {
+    for _ in 0..99 { expect upload_photo("ink", "", 100).status() == 201 }
+    statuses = tasks.map_index(2, _ => upload_photo("ink", "", 100).status())
+    expect statuses.sorted() == [201, 409]
+  })
+}
+
+test "whatever fails, an acknowledged photo is kept and a retry doesn't store it twice" {
+  with_ink(() => {
+    client = staff().with_header("idempotency-key", "key")
+    path = "/products/ink/photos?shows=cap"
+    first = simulate(() => client.call_with_bytes("POST", path, picture(100)))
+    if first.end is :status(201) {
+      expect picker().get(first.text_at("url")).bytes() == picture(100)
+    }
+
+    retry = client.call_with_bytes("POST", path, picture(100))
+    expect picker().get(retry.text_at("url")).bytes() == picture(100)
+    expect staff().get("/products/ink/photos").int_at("photos.size") == 1
+  })
+}
