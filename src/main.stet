@@ -8,6 +8,7 @@ import server/auth
 import server/config
 import server/http
 import server/saved_state
+import ./bins
 import ./photos
 import ./products
 import ./state { database }
@@ -23,6 +24,7 @@ const catalog_quota = attachments.Options {
 fn add_routes(edit router: http.Router<Text>) {
   products.add_routes(edit router)
   photos.add_routes(edit router)
+  bins.add_routes(edit router)
   router.health("/healthz", () => true)
 }
 
@@ -44,7 +46,7 @@ pub fn main() {
   port = settings.port("PORT") else 8080
   staff = config.tokens_from_env("STAFF_TOKENS")
   pickers = config.tokens_from_env("PICKER_TOKENS")
-  http_config = http.Config { max_body: 65_536, staff_role, logged_params: ["sku", "id"] }
+  http_config = http.Config { max_body: 65_536, staff_role, logged_params: ["sku", "id", "bin"] }
 
   // Check the settings first, since opening the data may upgrade it, and that can't be undone.
   http_config.validate(host)

@@ -1,4 +1,5 @@
 // Helpers for the tests that run the real server on a simulated network, disk and clock.
+import json
 import server/scenarios { Reply, TestClient, as_user }
 import ./main
 
@@ -31,4 +32,9 @@ pub fn picture(bytes: Size) -> List<u8> {
 pub fn upload_photo(sku: Str, shows: Str, bytes: Size) -> Reply {
   query = shows.words().map(name => "shows={name}").join("&")
   staff().call_with_bytes("POST", "/products/{sku}/photos?{query}", picture(bytes))
+}
+
+pub fn put_bin(bin: Str, aisle: Str, along_cm: Int) -> Reply {
+  position = json.object().put("aisle", aisle).put("along_cm", along_cm).put("height_cm", 100)
+  staff().put("/bins/{bin}", position.finish())
 }

@@ -4,6 +4,7 @@ import server/saved_state { Tx }
 import server/store
 import ./choice { Photo }
 import ./features { Features }
+import ./layout { Position }
 
 // What a label says: a product's SKU, or the name of a bin or an aisle. It's safe in a URL's path.
 pub type Code = Text
@@ -29,6 +30,7 @@ pub fn StoredPhoto.photo(self, id: Str) -> Photo {
 pub type State {
   pub products: store.Table<Text, Product> = store.Table(),            // by SKU
   pub photos: store.Table<(Text, Text), StoredPhoto> = store.Table(),  // by SKU and id
+  pub bins: store.Table<Text, Position> = store.Table(),               // by name
 }
 
 pub State is store.Tables
@@ -43,7 +45,7 @@ pub State is saved_state.Stored {
   keeps_files = true
 
   fn rules(before: State, after: State, edit tx: Tx) {
-    State { products, photos } = after
+    State { products, photos, bins: _ } = after
 
     photos_have_products = photos.all_changes(
       before.photos,

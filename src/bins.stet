@@ -1,0 +1,44 @@
+// The routes for the shelf layout.
+import error
+import json { Json }
+import server/http { Request, Response, SignedIn, Staff }
+import server/verbs { Verbs }
+import ./layout { Centimeters, Position }
+import ./state { Code, State, database }
+
+pub fn add_routes(edit router: http.Router<Text>) {
+  router.read("GET /bins/:bin", show)
+  router.write("PUT /bins/:bin", save)
+}
+
+data BinView is Json { bin: Text, position: Position }
+
+fn view(state: State, bin: Str) -> BinView {
+  BinView { bin, position: error.found(state.bins.get(bin)) }
+}
+
+fn show(_: SignedIn<Text>, request: Request, bin: Code) -> BinView {
+  database.read(request, state => view(state, bin))
+}
+
+data NewBin is Json {
+  aisle: Code,
+  along_cm: Centimeters,
+  across_cm: Centimeters = 0,
+  height_cm: Centimeters,
+}
+
+fn save(caller: Staff<Text>, request: Request, bin: Code, new: NewBin) -> Response {
+  position = Position {
+    aisle: new.aisle.upper_ascii(),  // Otherwise a bin in "a" would be hidden from those in "A".
+    along_cm: new.along_cm,
+    across_cm: new.across_cm,
+    height_cm: new.height_cm,
+  }
+
+  database.write(request, caller, (state, _) => {
+    is_new = not state.bins.has(bin)
+    state.bins.put(bin, position)
+    http.json_of(if is_new { 201 } else { 200 }, view(state, bin))
+  })
+}
