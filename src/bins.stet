@@ -9,12 +9,13 @@ import ./state { Code, State, database }
 pub fn add_routes(edit router: http.Router<Text>) {
   router.read("GET /bins/:bin", show)
   router.write("PUT /bins/:bin", save)
+  router.write("DELETE /bins/:bin", remove)
 }
 
-data BinView is Json { bin: Text, position: Position }
+data BinView is Json { bin: Text, position: Position, stock: List<Text> }
 
 fn view(state: State, bin: Str) -> BinView {
-  BinView { bin, position: error.found(state.bins.get(bin)) }
+  BinView { bin, position: error.found(state.bins.get(bin)), stock: state.skus_in(bin) }
 }
 
 fn show(_: SignedIn<Text>, request: Request, bin: Code) -> BinView {
@@ -40,5 +41,17 @@ fn save(caller: Staff<Text>, request: Request, bin: Code, new: NewBin) -> Respon
     is_new = not state.bins.has(bin)
     state.bins.put(bin, position)
     http.json_of(if is_new { 201 } else { 200 }, view(state, bin))
+  })
+}
+
+fn remove(caller: Staff<Text>, request: Request, bin: Code) -> Response {
+  database.write(request, caller, (state, _) => {
+    if not state.bins.has(bin) { fail error.not_found() }
+    if state.stock.count_under(bin) > 0 {
+      fail error.conflict("Empty the bin first.", code: "in_stock")
+    }
+
+    state.bins.remove(bin)
+    http.empty(204)
   })
 }

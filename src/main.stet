@@ -9,6 +9,7 @@ import server/config
 import server/http
 import server/saved_state
 import ./bins
+import ./moves
 import ./photos
 import ./products
 import ./state { database }
@@ -25,6 +26,7 @@ fn add_routes(edit router: http.Router<Text>) {
   products.add_routes(edit router)
   photos.add_routes(edit router)
   bins.add_routes(edit router)
+  moves.add_routes(edit router)
   router.health("/healthz", () => true)
 }
 

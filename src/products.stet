@@ -9,6 +9,7 @@ import ./state { Code, Product, database }
 pub fn add_routes(edit router: http.Router<Text>) {
   router.read("GET /products/:sku", show)
   router.write("PUT /products/:sku", save)
+  router.write("DELETE /products/:sku", remove)
 }
 
 data ProductView is Json { sku: Text, name: Text, features: Features }
@@ -30,5 +31,18 @@ fn save(caller: Staff<Text>, request: Request, sku: Code, new: NewProduct) -> Re
     is_new = not state.products.has(sku)
     state.products.put(sku, product)
     http.json_of(if is_new { 201 } else { 200 }, view(sku, product))
+  })
+}
+
+fn remove(caller: Staff<Text>, request: Request, sku: Code) -> Response {
+  database.write(request, caller, (state, _) => {
+    if not state.products.has(sku) { fail error.not_found() }
+    if state.stock.count_by(it => it.sku, sku) > 0 {
+      fail error.conflict("Take the product off the shelves first.", code: "in_stock")
+    }
+
+    state.products.remove(sku)
+    _ = state.photos.remove_range(:under(sku))
+    http.empty(204)
   })
 }

@@ -1,5 +1,5 @@
 import server/scenarios { kill, start }
-import ./scenes { picker, put_product, with_server }
+import ./scenes { picker, put_product, staff, upload_photo, with_server }
 
 with scenarios
 
@@ -26,5 +26,17 @@ test "a product needs well-formed features" {
     ] {
       expect put_product("ink", features).status() == 400
     }
+  })
+}
+
+test "deleting a product deletes its photos, and no others" {
+  with_server(() => {
+    urls = ["ink", "ink2"].map(sku => {
+      _ = put_product(sku, `{"cap":"red"}`)
+      upload_photo(sku, "cap", 100).text_at("url")
+    })
+
+    expect staff().delete("/products/ink").status() == 204
+    expect urls.map(url => picker().get(url).status()) == [404, 200]
   })
 }

@@ -38,3 +38,7 @@ pub fn put_bin(bin: Str, aisle: Str, along_cm: Int) -> Reply {
   position = json.object().put("aisle", aisle).put("along_cm", along_cm).put("height_cm", 100)
   staff().put("/bins/{bin}", position.finish())
 }
+
+pub fn post_move(sku: Str, from: Str? = none, to: Str? = none) -> Reply {
+  staff().post("/moves", json.object().put("sku", sku).put("from", from).put("to", to).finish())
+}

@@ -27,10 +27,21 @@ pub fn StoredPhoto.photo(self, id: Str) -> Photo {
   Photo { id, bytes: @file.blob.size, shows: @shows }
 }
 
+// Says that a bin holds some of a product. How much makes no difference to a photo.
+pub data Stocked {}
+
+pub data StockIndexes { sku: store.Index<Text> }
+
+StockIndexes is store.Indexes<(Text, Text), Stocked> {
+  fn add_keys(edit self, key: (Text, Text), _stocked: Stocked) { @sku.add(key.1) }
+}
+
 pub type State {
   pub products: store.Table<Text, Product> = store.Table(),            // by SKU
   pub photos: store.Table<(Text, Text), StoredPhoto> = store.Table(),  // by SKU and id
   pub bins: store.Table<Text, Position> = store.Table(),               // by name
+  // by bin and SKU
+  pub stock: store.Table<(Text, Text), Stocked, store.InMemory, StockIndexes> = store.Table(),
 }
 
 pub State is store.Tables
@@ -41,11 +52,15 @@ pub fn State.photos_of(self, sku: Str) -> List<Photo> {
   @photos.all().under(sku).to_list().map((((_, id), stored)) => stored.photo(id))
 }
 
+pub fn State.skus_in(self, bin: Str) -> List<Text> {
+  @stock.all().under(bin).keys().map(((_, sku)) => copy sku)
+}
+
 pub State is saved_state.Stored {
   keeps_files = true
 
   fn rules(before: State, after: State, edit tx: Tx) {
-    State { products, photos, bins: _ } = after
+    State { products, photos, bins, stock } = after
 
     photos_have_products = photos.all_changes(
       before.photos,
@@ -58,5 +73,23 @@ pub State is saved_state.Stored {
 
     kept_photos = tx.keeps_rule("every photo has its product", photos_have_products)
     proved require kept_photos
+
+    stock_is_known = stock.all_changes(before.stock, ((bin, sku), _, stocked) => {
+      stocked is none or (bins.has(bin) and products.has(sku))
+    })
+
+    keeps_stocked_bins = bins.all_changes(before.bins, (bin, _, position) => {
+      position is not none or stock.count_under(bin) == 0
+    })
+
+    keeps_stocked_products = products.all_changes(before.products, (sku, _, product) => {
+      product is not none or stock.count_by(it => it.sku, sku) == 0
+    })
+
+    kept_stock = tx.keeps_rule(
+      "all stock has its product and its bin",
+      stock_is_known and keeps_stocked_bins and keeps_stocked_products,
+    )
+    proved require kept_stock
   }
 }

@@ -22,3 +22,14 @@ test "every photo has its product" {
   before.photos.put(("ink", "1"), photo)
   expect not allows(before, state => state.products.remove("ink"))
 }
+
+test "all stock has its product and its bin" {
+  var before = catalog()
+  before.bins.put("A1", Position { aisle: "A", along_cm: 0, across_cm: 0, height_cm: 0 })
+  expect allows(before, state => state.stock.put(("A1", "ink"), Stocked {}))
+  expect not allows(before, state => state.stock.put(("A2", "ink"), Stocked {}))
+  expect not allows(before, state => state.stock.put(("A1", "glue"), Stocked {}))
+  before.stock.put(("A1", "ink"), Stocked {})
+  expect not allows(before, state => state.products.remove("ink"))
+  expect not allows(before, state => state.bins.remove("A1"))
+}
