@@ -9,8 +9,10 @@ import server/config
 import server/http
 import server/saved_state
 import ./bins
+import ./layout { max_centimeters }
 import ./moves
 import ./photos
+import ./picks { Reach }
 import ./products
 import ./state { database }
 
@@ -27,6 +29,7 @@ fn add_routes(edit router: http.Router<Text>) {
   photos.add_routes(edit router)
   bins.add_routes(edit router)
   moves.add_routes(edit router)
+  picks.add_routes(edit router)
   router.health("/healthz", () => true)
 }
 
@@ -48,11 +51,13 @@ pub fn main() {
   port = settings.port("PORT") else 8080
   staff = config.tokens_from_env("STAFF_TOKENS")
   pickers = config.tokens_from_env("PICKER_TOKENS")
+  reach = Reach { cm: settings.int("NEARBY_CM", 0, max_centimeters) else 150 }
   http_config = http.Config { max_body: 65_536, staff_role, logged_params: ["sku", "id", "bin"] }
 
   // Check the settings first, since opening the data may upgrade it, and that can't be undone.
   http_config.validate(host)
-  with saved_state.Store = database.open(saved_state.Options { files: catalog_quota }) {
+  with saved_state.Store = database.open(saved_state.Options { files: catalog_quota }),
+      settings.Given = settings.give(reach) {
     cores.each(config.core_count(port), _ => {
       http.serve(
         host,

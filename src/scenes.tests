@@ -7,7 +7,9 @@ const tokens: List<Str> = [
   "STAFF_TOKENS=ann:[REDACTED]", "PICKER_TOKENS=bo:[REDACTED]",
 ]
 
-pub fn with_server(scene: fn()) { scenarios.run(main.main, settings: tokens, scene) }
+pub fn with_server(settings: [Str] = [], scene: fn()) {
+  scenarios.run(main.main, settings: tokens + settings, scene)
+}
 
 pub fn staff() -> TestClient {
   as_user("ann").with_header("authorization", "Bearer [REDACTED]")
@@ -41,4 +43,29 @@ pub fn put_bin(bin: Str, aisle: Str, along_cm: Int) -> Reply {
 
 pub fn post_move(sku: Str, from: Str? = none, to: Str? = none) -> Reply {
   staff().post("/moves", json.object().put("sku", sku).put("from", from).put("to", to).finish())
+}
+
+pub fn pick(bin: Str, sku: Str) -> Reply { picker().get("/bins/{bin}/stock/{sku}") }
+
+pub fn skus_at(reply: Reply, list: Str) -> List<Text> {
+  List.filled_by(reply.int_at("{list}.size"), at => reply.text_at("{list}.{at}.sku"))
+}
+
+// "ink" shares A1 with "broad", "blue" is just within reach in A2, and B1 is empty. Only "ink" has
+// photos: a small one of its cap, which rules out "blue", and a larger one of its tip, for "broad".
+pub fn stock_inks() {
+  for (bin, aisle, along_cm) in [("A1", "A", 0), ("A2", "A", 150), ("B1", "B", 0)] {
+    expect put_bin(bin, aisle, along_cm).status() == 201
+  }
+
+  shelve("ink", `{"cap":"red","tip":"fine"}`, "A1")
+  shelve("broad", `{"cap":"RED","tip":"broad"}`, "A1")
+  shelve("blue", `{"cap":"blue","tip":"fine"}`, "A2")
+  expect upload_photo("ink", "tip", 200).status() == 201
+  expect upload_photo("ink", "cap", 100).status() == 201
+}
+
+pub fn shelve(sku: Str, features: Str, bin: Str) {
+  expect put_product(sku, features).status() == 201
+  expect post_move(sku, to: bin).status() == 204
 }

@@ -27,6 +27,14 @@ pub fn StoredPhoto.photo(self, id: Str) -> Photo {
   Photo { id, bytes: @file.blob.size, shows: @shows }
 }
 
+pub data BinIndexes { along: store.Index<(Text, Int)> }
+
+BinIndexes is store.Indexes<Text, Position> {
+  fn add_keys(edit self, _bin: Text, position: Position) {
+    @along.add((position.aisle, position.along_cm))
+  }
+}
+
 // Says that a bin holds some of a product. How much makes no difference to a photo.
 pub data Stocked {}
 
@@ -37,9 +45,9 @@ StockIndexes is store.Indexes<(Text, Text), Stocked> {
 }
 
 pub type State {
-  pub products: store.Table<Text, Product> = store.Table(),            // by SKU
+  pub products: store.Table<Text, Product> = store.Table(),  // by SKU
   pub photos: store.Table<(Text, Text), StoredPhoto> = store.Table(),  // by SKU and id
-  pub bins: store.Table<Text, Position> = store.Table(),               // by name
+  pub bins: store.Table<Text, Position, store.InMemory, BinIndexes> = store.Table(),  // by name
   // by bin and SKU
   pub stock: store.Table<(Text, Text), Stocked, store.InMemory, StockIndexes> = store.Table(),
 }
@@ -47,6 +55,14 @@ pub type State {
 pub State is store.Tables
 
 pub const database = saved_state.Database<State>.new()
+
+pub fn State.stocked_product(self, sku: Str) -> Product {
+  @products.get(sku) else panic("a product in stock is never deleted")
+}
+
+pub fn State.position_of(self, bin: Str) -> Position {
+  @bins.get(bin) else panic("a bin that the tables refer to is never deleted")
+}
 
 pub fn State.photos_of(self, sku: Str) -> List<Photo> {
   @photos.all().under(sku).to_list().map((((_, id), stored)) => stored.photo(id))

@@ -1,0 +1,66 @@
+// What a picker's scanner is told about a product in a bin.
+import error
+import json { Json }
+import settings
+import server/http { Request, SignedIn }
+import server/verbs { Verbs }
+import ./choice { Neighbor, choose }
+import ./features { Features, differences }
+import ./layout { Centimeters }
+import ./photos { PhotoView }
+import ./shelves { Placement, neighbors_of }
+import ./state { Code, State, database }
+
+pub fn add_routes(edit router: http.Router<Text>) { router.read("GET /bins/:bin/stock/:sku", show) }
+
+// How far away a bin can be, and still be nearby.
+pub data Reach { cm: Centimeters }
+
+pub fn configured_reach() -> Centimeters { settings.Given<Reach>.get().cm }
+
+pub data LookAlike { sku: Text, name: Text, bins: List<Text>, differs_on: List<Text> }
+
+pub data Answer {
+  bin: Text,
+  sku: Text,
+  name: Text,
+  features: Features,
+  photo: PhotoView?,
+  ruled_out: List<LookAlike>,
+  unresolved: List<LookAlike>,
+}
+
+pub Answer is Json { writes_null = true }
+
+// This is worked out on each request and never stored, so no change can leave it stale.
+pub fn answer(state: State, placement: Placement, reach: Centimeters) -> Answer {
+  product = state.stocked_product(placement.sku)
+  neighbors = neighbors_of(state, placement, reach)
+  choice = choose(product.features, state.photos_of(placement.sku), neighbors)
+  Answer {
+    bin: placement.bin,
+    sku: placement.sku,
+    name: product.name,
+    features: product.features,
+    photo: choice.photo.map(photo => photos.view(placement.sku, product.features, photo)),
+    ruled_out: choice.ruled_out.map(neighbor => describe(neighbor, product.features)),
+    unresolved: choice.unresolved.map(neighbor => describe(neighbor, product.features)),
+  }
+}
+
+fn describe(neighbor: Neighbor, product: Features) -> LookAlike {
+  LookAlike {
+    sku: neighbor.sku,
+    name: neighbor.name,
+    bins: neighbor.bins,
+    differs_on: differences(product, neighbor.features),
+  }
+}
+
+fn show(_: SignedIn<Text>, request: Request, bin: Code, sku: Code) -> Answer {
+  reach = configured_reach()
+  database.read(request, state => {
+    if not state.stock.has((bin, sku)) { fail error.not_found("That product isn't in that bin.") }
+    answer(state, Placement { bin, sku }, reach)
+  })
+}

@@ -1,0 +1,73 @@
+import server/scenarios { kill, move_clock, start }
+import ./scenes {
+  pick, picker, picture, post_move, put_bin, put_product, skus_at, staff, stock_inks, upload_photo,
+  with_server,
+}
+
+with scenarios
+
+test "a picker gets one photo, and the name of each look-alike that it leaves" {
+  with_server(() => {
+    stock_inks()
+    answer = pick("A1", "ink")
+    expect picker().get(answer.text_at("photo.url")).bytes() == picture(100)
+    expect skus_at(answer, "ruled_out") == ["blue"]
+    expect answer.json_at("unresolved")
+      == `[{"sku":"broad","name":"Ink","bins":["A1"],"differs_on":["tip"]}]`
+    expect pick("A2", "ink").status() == 404
+  })
+}
+
+test "a product with no photo still has its look-alikes named" {
+  with_server(() => {
+    stock_inks()
+    answer = pick("A2", "blue")
+    expect answer.json_at("photo") == "null" and skus_at(answer, "unresolved") == ["ink"]
+  })
+}
+
+test "a product isn't its own look-alike, and one in two bins is named once" {
+  with_server(() => {
+    stock_inks()
+    for sku in ["ink", "broad"] { _ = post_move(sku, to: "A2") }
+    answer = pick("A1", "ink")
+    expect skus_at(answer, "unresolved") == ["broad"]
+    expect answer.json_at("unresolved.0.bins") == `["A1","A2"]`
+  })
+}
+
+test "the choice follows a change to the stock, the layout, the features or the photos" {
+  with_server(() => {
+    stock_inks()
+    before = pick("A1", "ink")
+    expect before.json_at("photo.shows") == `{"cap":"red"}`
+    _ = match each(0..5) {
+      0 => post_move("blue", from: "A2", to: "B1")
+      1 => put_bin("A2", "A", 151)
+      2 => put_bin("A2", "B", 150)
+      3 => put_product("blue", `{"plug":"usb"}`)
+      else => staff().delete(before.text_at("photo.url"))
+    }
+
+    expect pick("A1", "ink").json_at("photo.shows") == `{"tip":"fine"}`
+  })
+}
+
+test "the operator can change what counts as nearby" {
+  with_server(settings: ["NEARBY_CM=149"], () => {
+    stock_inks()
+    expect not pick("A1", "ink").contains("blue")
+  })
+}
+
+test "the earlier upload wins a tie, even if the clock was set back between them" {
+  with_server(() => {
+    stock_inks()
+    earlier = pick("A1", "ink").text_at("photo.id")
+    kill()
+    move_clock(-1h)
+    start([])
+    expect upload_photo("ink", "cap", 100).status() == 201
+    expect pick("A1", "ink").text_at("photo.id") == earlier
+  })
+}
