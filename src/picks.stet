@@ -10,6 +10,7 @@ import ./layout { Centimeters }
 import ./photos { PhotoView }
 import ./shelves { Placement, neighbors_of }
 import ./state { Code, State, database }
+import ./wanted { WantedPhoto, wanted_photos }
 
 pub fn add_routes(edit router: http.Router<Text>) { router.read("GET /bins/:bin/stock/:sku", show) }
 
@@ -28,6 +29,7 @@ pub data Answer {
   photo: PhotoView?,
   ruled_out: List<LookAlike>,
   unresolved: List<LookAlike>,
+  wanted_photos: List<WantedPhoto>,
 }
 
 pub Answer is Json { writes_null = true }
@@ -45,6 +47,7 @@ pub fn answer(state: State, placement: Placement, reach: Centimeters) -> Answer 
     photo: choice.photo.map(photo => photos.view(placement.sku, product.features, photo)),
     ruled_out: choice.ruled_out.map(neighbor => describe(neighbor, product.features)),
     unresolved: choice.unresolved.map(neighbor => describe(neighbor, product.features)),
+    wanted_photos: wanted_photos(product.features, choice),
   }
 }
 

@@ -71,3 +71,15 @@ test "the earlier upload wins a tie, even if the clock was set back between them
     expect pick("A1", "ink").text_at("photo.id") == earlier
   })
 }
+
+test "taking the photo that's asked for settles the confusion" {
+  with_server(() => {
+    stock_inks()
+    expect pick("A1", "ink").json_at("wanted_photos")
+      == `[{"shows":{"cap":"red","tip":"fine"},"settles":["broad"]}]`
+    id = upload_photo("ink", "cap tip", 900).text_at("id")
+    answer = pick("A1", "ink")
+    expect answer.text_at("photo.id") == id
+    expect answer.json_at("unresolved") == "[]" and answer.json_at("wanted_photos") == "[]"
+  })
+}

@@ -1,0 +1,118 @@
+// Works out which new photos would settle the confusions that a choice leaves.
+//
+// A scanner shows just one picture, so a photo of the missing feature alone would only trade one
+// confusion for another. Each photo that's asked for also does all that the present one does.
+import ./choice { Choice, Neighbor, is_true_of, rules_out, shows_difference }
+import ./features { Features, contradicts }
+
+// `settles` has the SKUs of the unresolved look-alikes that it would rule out.
+pub data WantedPhoto { shows: Features, settles: List<Text> }
+
+// The photos are alternatives, with the best first. That one settles all that a photo can. It may
+// not be possible to take, so the rest each add just one feature to those of the present photo.
+pub fn wanted_photos(product: Features, choice: Choice) -> List<WantedPhoto> {
+  proved require every neighbor in choice.ruled_out {
+    choice.photo is some(photo) and shows_difference(photo.shows, product, neighbor)
+  }
+
+  claim every wanted in result { is_worth_taking(wanted, product, choice) }
+
+  // No confusion that a photo could settle is left off the list.
+  claim every neighbor in choice.unresolved {
+    if shows_difference(product, product, neighbor) {
+      any wanted in result { wanted.settles.has(neighbor.sku) }
+    }
+  }
+
+  present = choice.photo?.shows else Features()
+  var photos =
+    product.keys().filter_map(added => proposal(with_feature(present, added, product), choice))
+  if proposal(product, choice) is some(complete)
+      and photos.all(photo => photo.settles != complete.settles) {
+    photos.push(complete)
+  }
+
+  photos.sort_by(photo => (-photo.settles.size, photo.shows.size))
+  photos
+}
+
+// It's of the product as it is, settles what it says it does, and brings back no confusion.
+spec fn is_worth_taking(wanted: WantedPhoto, product: Features, choice: Choice) -> Bool {
+  is_true_of(wanted.shows, product)
+    and wanted.settles.size > 0
+    and (every sku in wanted.settles {
+      any neighbor in choice.unresolved {
+        neighbor.sku == sku and shows_difference(wanted.shows, product, neighbor)
+      }
+    })
+    and every neighbor in choice.ruled_out { shows_difference(wanted.shows, product, neighbor) }
+}
+
+fn with_feature(shown: Features, added: Str, product: Features) -> Features {
+  claim is_true_of(result, product)
+  claim every neighbor: Neighbor {
+    if shows_difference(shown, product, neighbor) { shows_difference(result, product, neighbor) }
+  }
+
+  product.filter((name, _) => name == added or shown.has(name))
+}
+
+// Returns none if a photo of these features would settle nothing.
+fn proposal(features: Features, choice: Choice) -> WantedPhoto? {
+  claim every product: Features {
+    if result is some(wanted)
+        and is_true_of(features, product)
+        and (every neighbor in choice.ruled_out { shows_difference(features, product, neighbor) }) {
+      is_worth_taking(wanted, product, choice)
+    }
+  }
+
+  claim every neighbor in choice.unresolved {
+    if rules_out(features, neighbor) { result is some(wanted) and wanted.settles.has(neighbor.sku) }
+  }
+
+  settles = choice.unresolved.filter_map(neighbor => {
+    if rules_out(features, neighbor) { copy neighbor.sku } else { none }
+  })
+
+  if settles.is_empty() { return none }
+  WantedPhoto { shows: without_needless(features, choice), settles }
+}
+
+// Drops each feature that the others make up for, starting with those that rule out the fewest.
+fn without_needless(features: Features, choice: Choice) -> Features {
+  claim stands_in_for(result, features, choice)
+
+  ranked = features.map((name, value) => (count_ruled_out(name, value, choice), copy name)).sorted()
+  var needed = copy features
+  for (_, dropped) in ranked {
+    invariant stands_in_for(needed, features, choice)
+
+    rest = needed.filter((name, _) => name != dropped)
+    if is_as_useful(rest, features, choice.ruled_out)
+        and is_as_useful(rest, features, choice.unresolved) {
+      needed = rest
+    }
+  }
+
+  needed
+}
+
+spec fn stands_in_for(fewer: Features, features: Features, choice: Choice) -> Bool {
+  is_true_of(fewer, features)
+    and (every neighbor in choice.ruled_out {
+      rules_out(fewer, neighbor) == rules_out(features, neighbor)
+    })
+    and (every neighbor in choice.unresolved {
+      rules_out(fewer, neighbor) == rules_out(features, neighbor)
+    })
+}
+
+fn count_ruled_out(name: Str, value: Str, choice: Choice) -> Int {
+  choice.ruled_out.count(neighbor => contradicts(neighbor.features, name, value))
+    + choice.unresolved.count(neighbor => contradicts(neighbor.features, name, value))
+}
+
+fn is_as_useful(fewer: Features, features: Features, neighbors: [Neighbor]) -> Bool {
+  neighbors.all(neighbor => rules_out(fewer, neighbor) == rules_out(features, neighbor))
+}
