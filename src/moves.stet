@@ -3,6 +3,10 @@ import error
 import json { Json }
 import server/http { Request, Response, Staff }
 import server/verbs { Verbs }
+import ./features { look_alike }
+import ./layout { Centimeters }
+import ./picks { Answer, answer, configured_reach }
+import ./shelves { Placement, stock_near }
 import ./state { Code, State, Stocked, database }
 
 pub fn add_routes(edit router: http.Router<Text>) { router.write("POST /moves", move_stock) }
@@ -39,9 +43,50 @@ fn apply(edit state: State, move: Move) {
   }
 }
 
+// The stock that arrived, and then its look-alikes around both bins. The product or a bin may have
+// been deleted since the move, as when its request is repeated later.
+fn affected_by(state: State, move: Move, reach: Centimeters) -> List<Placement> {
+  moved = state.products.get(move.sku) else return []
+  var affected = Set<Placement>()
+  if move.to is some(bin) and state.stock.has((bin, move.sku)) {
+    affected.add(Placement { bin, sku: move.sku })
+  }
+
+  for end in [move.to, move.from] {
+    position = state.bins.get(end else continue) else continue
+    for other in stock_near(state, position, reach) {
+      if other.sku != move.sku
+          and look_alike(state.stocked_product(other.sku).features, moved.features) {
+        affected.add(other)
+      }
+    }
+  }
+
+  affected.keys()
+}
+
+// In a cabinet of look-alikes every answer names all the others, so the full set grows as a square.
+const max_answers = 50
+
+// `also_affected` has the placements whose answers didn't fit.
+data Moved is Json { answers: List<Answer>, also_affected: List<Placement> }
+
+fn choose_again(state: State, move: Move, reach: Centimeters) -> Moved {
+  affected = affected_by(state, move, reach)
+  answers = affected.first_items(max_answers).map(placement => answer(state, placement, reach))
+  also_affected = copy affected[answers.size..]
+  Moved { answers, also_affected }
+}
+
 fn move_stock(caller: Staff<Text>, request: Request, move: Move) -> Response {
-  database.write(request, caller, (state, _) => {
+  saved = database.write(request, caller, (state, _) => {
     apply(edit state, move)
     http.empty(204)
   })
+
+  if saved.status != 204 { return saved }
+
+  // Choosing comes after the change, so that a crowded shelf can't hold up other writers.
+  reach = configured_reach()
+  http.json_of(200, database.read(request, state => choose_again(state, move, reach)))
 }

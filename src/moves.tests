@@ -1,6 +1,9 @@
 import tasks
 import server/scenarios
-import ./scenes { picker, post_move, put_bin, put_product, staff, with_server }
+import ./scenes {
+  pick, picker, placements_at, post_move, put_bin, put_product, shelve, staff, stock_inks,
+  with_server,
+}
 
 with scenarios
 
@@ -9,7 +12,7 @@ fn with_three_bins(scene: fn()) {
   with_server(() => {
     _ = put_product("ink", `{"cap":"red"}`)
     for at in 1..=3 { _ = put_bin("A{at}", "A", at * 100) }
-    expect post_move("ink", to: "A1").status() == 204
+    expect post_move("ink", to: "A1").status() == 200
     scene()
   })
 }
@@ -60,7 +63,7 @@ test "when two people move the same stock, it ends up in one place" {
       tasks.map_index(2, i => post_move("ink", from: "A1", to: "A{i + 2}").status())
     })
 
-    expect statuses.sorted() == [204, 409]
+    expect statuses.sorted() == [200, 409]
     expect stocked_bins() == [if statuses[1] == 409 { "A2" } else { "A3" }]
   })
 }
@@ -71,8 +74,45 @@ test "whatever fails, an acknowledged move is kept and a retry succeeds" {
     body = `{"sku":"ink","from":"A1","to":"A2"}`
     first = simulate(() => client.post("/moves", body))
     expect stocked_bins().size == 1
-    if first.end is :status(204) { expect stocked_bins() == ["A2"] }
-    expect client.post("/moves", body).status() == 204
+    if first.end is :status(200) { expect stocked_bins() == ["A2"] }
+    expect client.post("/moves", body).status() == 200
     expect stocked_bins() == ["A2"]
+  })
+}
+
+test "a move chooses again at both ends, and lists the photos that are still wanted" {
+  with_server(() => {
+    stock_inks()
+    shelve("green", `{"cap":"green","tip":"fine"}`, "B1")
+    shelve("cable", `{"plug":"usb"}`, "B1")
+    away = post_move("blue", from: "A2", to: "B1")
+    expect placements_at(away, "answers") == ["B1/blue", "B1/green", "A1/ink"]
+    expect away.json_at("answers.1.wanted_photos")
+      == `[{"shows":{"cap":"green"},"settles":["blue"]}]`
+    expect away.json_at("answers.2.photo.shows") == `{"tip":"fine"}`
+    expect away.json_at("answers.2") == pick("A1", "ink").body
+  })
+}
+
+test "a move on a crowded shelf names each placement that it affects, once" {
+  with_three_bins(() => {
+    for n in 10..61 { shelve("ink{n}", `{"cap":"blue"}`, "A1") }
+    moved = post_move("ink", from: "A1", to: "A2")
+    expect moved.int_at("answers.size") == 50 and moved.int_at("answers.0.unresolved.size") == 51
+    expect placements_at(moved, "also_affected") == ["A1/ink59", "A1/ink60"]
+  })
+}
+
+test "a repeated move isn't made again, even once its product has been deleted" {
+  with_three_bins(() => {
+    client = staff().with_header("idempotency-key", "key")
+    body = `{"sku":"ink","from":"A1","to":"A2"}`
+    expect client.post("/moves", body).status() == 200
+    expect client.post("/moves", `{"sku":"ink","to":"A3"}`).status() == 409
+    _ = post_move("ink", from: "A2")
+    for path in ["/bins/A2", "/products/ink"] {
+      expect staff().delete(path).status() == 204
+      expect client.post("/moves", body).json_at("answers") == "[]"
+    }
   })
 }

@@ -51,6 +51,13 @@ pub fn skus_at(reply: Reply, list: Str) -> List<Text> {
   List.filled_by(reply.int_at("{list}.size"), at => reply.text_at("{list}.{at}.sku"))
 }
 
+// Each is written as "bin/sku".
+pub fn placements_at(reply: Reply, list: Str) -> List<Text> {
+  List.filled_by(reply.int_at("{list}.size"), at => {
+    "{reply.text_at("{list}.{at}.bin")}/{reply.text_at("{list}.{at}.sku")}"
+  })
+}
+
 // "ink" shares A1 with "broad", "blue" is just within reach in A2, and B1 is empty. Only "ink" has
 // photos: a small one of its cap, which rules out "blue", and a larger one of its tip, for "broad".
 pub fn stock_inks() {
@@ -67,5 +74,5 @@ pub fn stock_inks() {
 
 pub fn shelve(sku: Str, features: Str, bin: Str) {
   expect put_product(sku, features).status() == 201
-  expect post_move(sku, to: bin).status() == 204
+  expect post_move(sku, to: bin).status() == 200
 }
