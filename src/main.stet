@@ -9,6 +9,7 @@ import server/config
 import server/http
 import server/saved_state
 import ./bins
+import ./confusions
 import ./layout { max_centimeters }
 import ./moves
 import ./photos
@@ -30,6 +31,7 @@ fn add_routes(edit router: http.Router<Text>) {
   bins.add_routes(edit router)
   moves.add_routes(edit router)
   picks.add_routes(edit router)
+  confusions.add_routes(edit router)
   router.health("/healthz", () => true)
 }
 

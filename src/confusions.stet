@@ -1,0 +1,42 @@
+// The staff's work list: every placement that still has an unresolved look-alike.
+import error
+import json { Json }
+import server/http { Request, Staff }
+import server/verbs { Verbs }
+import ./layout { Centimeters }
+import ./picks { Answer, answer, configured_reach }
+import ./shelves { Placement }
+import ./state { State, database }
+
+pub fn add_routes(edit router: http.Router<Text>) { router.read("GET /confusions", list) }
+
+// A page also ends after this many placements, or one request might search the whole warehouse.
+const max_examined = 1_000
+
+type PageSize = Int where 1 <= it <= 50
+data Paging is http.Query { after: Text?, limit: PageSize = 50 }
+
+data Page { answers: List<Answer>, next: Text? }
+Page is Json { writes_null = true }
+
+fn list(_: Staff<Text>, request: Request, paging: Paging) -> Page {
+  reach = configured_reach()
+  database.read(request, state => page(state, paging, reach))
+}
+
+fn page(state: State, paging: Paging, reach: Centimeters) -> Page {
+  cursor = paging.after else "/"
+  (last_bin, rest) = cursor.cut('/')
+  last_sku = rest else fail error.bad_request("`after` has to be an earlier page's `next`.")
+  keys = state.stock.all().after((last_bin, last_sku)).limit(max_examined).keys()
+  var answers = List<Answer>()
+  for at, (bin, sku) in keys {
+    found = answer(state, Placement { bin, sku }, reach)
+    if not found.unresolved.is_empty() { answers.push(found) }
+    if answers.size == paging.limit or at + 1 == max_examined {
+      return Page { answers, next: "{bin}/{sku}" }
+    }
+  }
+
+  Page { answers, next: none }
+}
