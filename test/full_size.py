@@ -1,0 +1,87 @@
+#!/usr/bin/env python3
+"""Runs the built server on the largest photo and a crowded cabinet, and kills it in between."""
+import contextlib
+import json
+import os
+import subprocess
+import time
+import urllib.request
+from concurrent.futures import ThreadPoolExecutor
+
+STAFF = "staff-token-for-the-script"
+PICKER = "picker-token-for-the-script"
+PNG = b"\x89PNG\r\n\x1a\n\0\0\0\rIHDR"
+FEATURES = [f"{n:064}" for n in range(32)]
+SCREWS = 1000
+
+
+def call(method, path, body=None, token=STAFF):
+    headers = {"authorization": f"Bearer {token}"}
+    if isinstance(body, dict):
+        body = json.dumps(body).encode()
+        headers["content-type"] = "application/json"
+    request = urllib.request.Request(os.environ["URL"] + path, body, headers, method=method)
+    with urllib.request.urlopen(request, timeout=60) as reply:
+        is_json = reply.headers.get_content_type() == "application/json"
+        return json.load(reply) if is_json else reply.read()
+
+
+def timed(method, path, body=None, token=STAFF):
+    started = time.monotonic()
+    reply = call(method, path, body, token)
+    print(f"{time.monotonic() - started:.2f} s  {method} {path}")
+    return reply
+
+
+@contextlib.contextmanager
+def server():
+    settings = {"STAFF_TOKENS": f"ann:{STAFF}", "PICKER_TOKENS": f"bo:{PICKER}"}
+    with open("server.log", "a") as log:
+        process = subprocess.Popen([os.environ["PROGRAM"]], env=os.environ | settings, stderr=log)
+    try:
+        for _ in range(300):
+            with contextlib.suppress(OSError):
+                call("GET", "/healthz")
+                break
+            time.sleep(0.1)
+        yield
+    finally:
+        process.kill()
+        process.wait()
+
+
+def shelve(sku, odd_feature=None):
+    features = {name: ("odd" if name == odd_feature else "").rjust(100, "x") for name in FEATURES}
+    call("PUT", f"/products/{sku}", {"name": "n" * 200, "features": features})
+
+    # The drawer is filled in an aisle of its own, where there's nothing to choose again.
+    call("PUT", f"/bins/{sku}", {"aisle": sku, "along_cm": 0, "height_cm": 0})
+    call("POST", "/moves", {"sku": sku, "to": sku})
+    call("PUT", f"/bins/{sku}", {"aisle": "cabinet", "along_cm": 0, "height_cm": 0})
+
+
+largest = PNG.ljust(20 << 20, b"\xff")
+
+with server():
+    shelve("plain")
+    with ThreadPoolExecutor(8) as pool:
+        list(pool.map(lambda n: shelve(f"screw{n}", FEATURES[n % 32]), range(SCREWS)))
+
+    for n in range(99):
+        query = "&".join(f"shows={name}" for name in FEATURES[: n % 16 + 1])
+        call("POST", f"/products/plain/photos?{query}", PNG + bytes(n))
+
+    url = timed("POST", "/products/plain/photos", largest)["url"]
+
+with server():
+    assert timed("GET", url, token=PICKER) == largest
+
+    answer = timed("GET", "/bins/plain/stock/plain", token=PICKER)
+    assert answer["photo"]["bytes"] == len(PNG) + 15
+    unresolved = {f"screw{n}" for n in range(SCREWS) if n % 32 >= 16}
+    assert {each["sku"] for each in answer["unresolved"]} == unresolved
+    assert set(answer["wanted_photos"][0]["settles"]) == unresolved
+
+    moved = timed("POST", "/moves", {"sku": "plain", "from": "plain", "to": "screw0"})
+    assert len(moved["answers"]) + len(moved["also_affected"]) == SCREWS + 1
+    assert len(timed("GET", "/confusions")["answers"]) == 50
