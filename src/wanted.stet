@@ -83,14 +83,14 @@ fn proposal(features: Features, choice: Choice) -> WantedPhoto? {
 fn without_needless(features: Features, choice: Choice) -> Features {
   claim stands_in_for(result, features, choice)
 
-  ranked = features.map((name, value) => (count_ruled_out(name, value, choice), copy name)).sorted()
+  ranked = features.entry_list().sorted_by(entry => count_ruled_out(entry.key, entry.value, choice))
   var needed = copy features
-  for (_, dropped) in ranked {
+  for entry in ranked {
     invariant stands_in_for(needed, features, choice)
 
-    rest = needed.filter((name, _) => name != dropped)
-    if is_as_useful(rest, features, choice.ruled_out)
-        and is_as_useful(rest, features, choice.unresolved) {
+    rest = needed.filter((name, _) => name != entry.key)
+    if makes_up_for(rest, entry.key, entry.value, choice.ruled_out)
+        and makes_up_for(rest, entry.key, entry.value, choice.unresolved) {
       needed = rest
     }
   }
@@ -113,6 +113,9 @@ fn count_ruled_out(name: Str, value: Str, choice: Choice) -> Int {
     + choice.unresolved.count(neighbor => contradicts(neighbor.features, name, value))
 }
 
-fn is_as_useful(fewer: Features, features: Features, neighbors: [Neighbor]) -> Bool {
-  neighbors.all(neighbor => rules_out(fewer, neighbor) == rules_out(features, neighbor))
+// Whether `rest` rules out every neighbor that this one feature does.
+fn makes_up_for(rest: Features, name: Str, value: Str, neighbors: [Neighbor]) -> Bool {
+  neighbors.all(
+    neighbor => not contradicts(neighbor.features, name, value) or rules_out(rest, neighbor)
+  )
 }
