@@ -25,3 +25,19 @@ SPEC.md leaves these open. Each is followed by what the service does today.
 6. If we take a photo that the service asked for, it settles the confusions that it was listed for,
    and brings back none.
 7. A photo or a move that was acknowledged is never lost, and only staff can change anything.
+
+## Other rules
+- A product has 1 to 32 features, a name of up to 200 bytes, and up to 100 photos.
+- A feature's name is up to 64 lower-case letters, digits or underscores. Its value is up to 100
+  bytes, and is kept in lower case with single spaces, so "Dark  Red" doesn't differ from "dark red".
+- An SKU, a bin or an aisle is named by up to 64 letters, digits, dots, hyphens or underscores, with
+  no dot first. Case matters in an SKU and a bin, but an aisle is kept in upper case.
+- A bin's coordinates are whole centimeters, from 0 to 1,000,000.
+- A photo can only show features that its product has, and may show none. It's outdated while any
+  of those has another value than when it was noted, or has been removed.
+- Noting a photo again keeps its place in the order of upload.
+- If no photo rules anything out, the picker still gets the smallest.
+- A picture is recognized by its first bytes. It isn't decoded, and is served just as it was sent.
+- A bin may hold several products, and a product may be in several bins. Quantities aren't kept.
+- A product or a bin can't be deleted while it has stock. Deleting a product deletes its photos.
+- A move that's repeated under its idempotency key replies with the answers as they are now.
