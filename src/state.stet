@@ -78,16 +78,16 @@ pub State is saved_state.Stored {
   fn rules(before: State, after: State, edit tx: Tx) {
     State { products, photos, bins, stock } = after
 
-    photos_have_products = photos.all_changes(
-      before.photos,
-      ((sku, _), _, photo) => photo is none or products.has(sku),
-    )
-      and products.all_changes(
-        before.products,
-        (sku, _, product) => product is not none or photos.count_under(sku) == 0,
-      )
+    photos_are_known = photos.all_changes(before.photos, ((sku, _), _, photo) => {
+      photo is none or products.has(sku)
+    })
 
-    kept_photos = tx.keeps_rule("every photo has its product", photos_have_products)
+    keeps_pictured_products = products.all_changes(before.products, (sku, _, product) => {
+      product is not none or photos.count_under(sku) == 0
+    })
+
+    kept_photos =
+      tx.keeps_rule("every photo has its product", photos_are_known and keeps_pictured_products)
     proved require kept_photos
 
     stock_is_known = stock.all_changes(before.stock, ((bin, sku), _, stocked) => {
