@@ -1,6 +1,5 @@
 // Compares the server with a slow, plain model of SPEC.md and NOTES.md, which calls none of its
 // code.
-import arrays
 import json
 import server/scenarios { Reply, kill, start }
 import ./scenes {
@@ -93,7 +92,7 @@ fn Model.place(edit self, bin: Bin, aisle: Aisle, slot: Slot) {
   @bins[bin] = (aisle, slot)
 }
 
-fn Model.upload(edit self, sku: Sku, is_shown: [Bool; 4], is_large: Bool) {
+fn Model.upload(edit self, sku: Sku, is_shown: [Bool], is_large: Bool) {
   var shows = copy @products[sku], names = ""
   for at in 0..4 {
     if not is_shown[at] { shows[at] = :unrecorded }
@@ -135,7 +134,7 @@ fn Model.photograph_as_asked(edit self, bin: Bin, sku: Sku) {
   reply = pick("{bin}", "{sku}")
   if reply.int_at("wanted_photos.size") > 0 {
     shows = reply.json_at("wanted_photos.0.shows")
-    @upload(sku, arrays.map([0, 1, 2, 3], at => shows.contains("f{at}")), true)
+    @upload(sku, [0, 1, 2, 3].map(at => shows.contains("f{at}")), true)
   }
 
   expect @answer(bin, sku).1.all(other => count_differences(@products[sku], @products[other]) == 0)
