@@ -1,4 +1,4 @@
-import ./samples { ink, neighbor, photo, shelf }
+import ./samples { features_of, ink, neighbor, photo, shelf }
 
 // Returns the photo's id, what it rules out and what's unresolved.
 fn outcome(photos: [Photo], neighbors: [Neighbor]) -> Text {
@@ -36,4 +36,26 @@ test "an outdated photo is never chosen" {
 test "with no photos every look-alike is named, and with no neighbors the smallest photo wins" {
   expect outcome([], shelf()) == "none /  / blue broad"
   expect outcome([photo("1", 20, "cap=red"), photo("2", 10, "")], []) == "2 /  / "
+}
+
+// Any kind of product has a brand and a color, and two or three features that only its kind has.
+type Kind = pen | cable | bottle
+data Item { kind: Kind, brand: Bool, color: Bool, shape: Bool, size: Bool, finish: Bool? }
+
+fn Item.features(self) -> Text {
+  finish = @finish.map(value => "{@kind}_finish={value}") else ""
+  "brand={@brand} color={@color} {@kind}_shape={@shape} {@kind}_size={@size} {finish}"
+}
+
+test "other kinds of product never change a choice" (ours: Item, others: List<Item>) {
+  product = features_of(ours.features())
+  photos = product.map((name, value) => photo(name, 10, "{name}={value}"))
+  var everything = List<Neighbor>(), same_kind = List<Neighbor>()
+  for at, other in others {
+    shelved = neighbor("{other.kind}{at}", other.features())
+    everything.push(shelved)
+    if other.kind == ours.kind { same_kind.push(shelved) }
+  }
+
+  expect choose(product, photos, everything) == choose(product, photos, same_kind)
 }

@@ -38,8 +38,16 @@ pub fn differences(ours: Features, theirs: Features) -> List<Text> {
   ours.filter_map((name, value) => if contradicts(theirs, name, value) { copy name } else { none })
 }
 
+// Whether over half of our features are recorded for them too.
+spec fn is_mostly_shared(ours: Features, theirs: Features) -> Bool {
+  2 * ours.count((name, _) => theirs.has(name)) > ours.size
+}
+
 // A single difference never makes products unlike, since it may be all that staff have recorded.
 pub fn look_alike(ours: Features, theirs: Features) -> Bool {
+  // Nobody is warned of a product that has little in common with theirs.
+  claim if result { is_mostly_shared(ours, theirs) or is_mostly_shared(theirs, ours) }
+
   // Products that agree on something, and differ on nothing, are never overlooked.
   claim if (any name, _ in ours { theirs.has(name) })
       and (every name, value in ours { not theirs.has(name) or theirs.get(name) == some(value) }) {

@@ -13,13 +13,14 @@ type Slot = Int where 0 <= it < 5  // Slots are 75 cm apart, so two is just with
 type Aisle = north | south
 type Value = dark | light | unrecorded
 
-// The values of the features f0 to f3.
-type Looks = [Value; 4]
+// The values of the features f0 to f5. That leaves room for products with little in common.
+type Looks = [Value; 6]
+const all_features = [0, 1, 2, 3, 4, 5]
 
 type Step =
   | describe(Sku, Looks)
   | place(Bin, Aisle, Slot)
-  | upload(Sku, [Bool; 4], Bool)
+  | upload(Sku, [Bool; 6], Bool)
   | delete_oldest_photo
   | move(Sku, Bin?, Bin?)
   | photograph_as_asked(Bin, Sku)
@@ -35,23 +36,29 @@ type Model {
 }
 
 fn count_differences(ours: Looks, theirs: Looks) -> Int {
-  [0, 1, 2, 3].count(
+  all_features.count(
     at => ours[at] != :unrecorded and theirs[at] != :unrecorded and ours[at] != theirs[at]
   )
 }
 
+fn count_recorded(looks: Looks) -> Int { looks.count(value => value != :unrecorded) }
+
+fn are_alike(ours: Looks, theirs: Looks) -> Bool {
+  same = all_features.count(at => ours[at] != :unrecorded and ours[at] == theirs[at])
+  different = count_differences(ours, theirs)
+  fewer = min(count_recorded(ours), count_recorded(theirs))
+  2 * (same + different) > fewer and (different == 1 or same >= different)
+}
+
 fn Model.look_alikes(self, bin: Int, sku: Int) -> List<Int> {
   [0, 1, 2, 3].filter(other => {
-    (ours, theirs) = (@products[sku], @products[other])
-    same = [0, 1, 2, 3].count(at => ours[at] != :unrecorded and ours[at] == theirs[at])
-    different = count_differences(ours, theirs)
     is_near = @stock.any(((there, held)) => {
       held == other
         and @bins[there].0 == @bins[bin].0
         and (@bins[there].1 - @bins[bin].1).abs() <= 2
     })
 
-    other != sku and is_near and (different == 1 or (same > 0 and same >= different))
+    other != sku and is_near and are_alike(@products[sku], @products[other])
   })
 }
 
@@ -60,7 +67,7 @@ fn Model.answer(self, bin: Int, sku: Int) -> (Text?, List<Int>) {
   alike = @look_alikes(bin, sku)
   var best: ModelPhoto? = none, unresolved = copy alike
   for photo in @photos {
-    is_current = [0, 1, 2, 3].all(
+    is_current = all_features.all(
       at => photo.shows[at] == :unrecorded or photo.shows[at] == @products[sku][at]
     )
     if photo.sku != sku or not is_current { continue }
@@ -94,7 +101,7 @@ fn Model.place(edit self, bin: Bin, aisle: Aisle, slot: Slot) {
 
 fn Model.upload(edit self, sku: Sku, is_shown: [Bool], is_large: Bool) {
   var shows = copy @products[sku], names = ""
-  for at in 0..4 {
+  for at in all_features {
     if not is_shown[at] { shows[at] = :unrecorded }
     if shows[at] != :unrecorded { names.add("f{at} ") }
   }
@@ -119,12 +126,16 @@ fn Model.move(edit self, sku: Sku, from: Bin?, to: Bin?) {
   if from is some(bin) { _ = @stock.swap_remove((bin, sku)) }
   if to is some(bin) { @stock.add((bin, sku)) }
 
-  // The reply has every placement that's new, or whose look-alikes have changed.
+  // The reply has every placement that's new, or whose look-alikes have changed, and none of a
+  // product that's unlike the one that moved.
+  answered = placements_at(reply, "answers")
   for (bin, held) in @stock {
     if not before.stock.has((bin, held))
         or before.look_alikes(bin, held) != @look_alikes(bin, held) {
-      expect placements_at(reply, "answers").has("{bin}/{held}")
+      expect answered.has("{bin}/{held}")
     }
+
+    if answered.has("{bin}/{held}") { expect are_alike(@products[held], @products[sku]) }
   }
 }
 
@@ -134,7 +145,7 @@ fn Model.photograph_as_asked(edit self, bin: Bin, sku: Sku) {
   reply = pick("{bin}", "{sku}")
   if reply.int_at("wanted_photos.size") > 0 {
     shows = reply.json_at("wanted_photos.0.shows")
-    @upload(sku, [0, 1, 2, 3].map(at => shows.contains("f{at}")), true)
+    @upload(sku, all_features.map(at => shows.contains("f{at}")), true)
   }
 
   expect @answer(bin, sku).1.all(other => count_differences(@products[sku], @products[other]) == 0)
@@ -159,6 +170,7 @@ fn Model.run(edit self, step: Step) {
 }
 
 fn Model.expect_same_answers(self) {
+  var confused = List<Text>()
   for (bin, sku) in @stock {
     (url, unresolved) = @answer(bin, sku)
     ruled_out = @look_alikes(bin, sku).filter(other => not unresolved.has(other))
@@ -171,19 +183,22 @@ fn Model.expect_same_answers(self) {
 
     expect skus_at(reply, "unresolved").sorted() == unresolved.map(other => "{other}")
     expect skus_at(reply, "ruled_out").sorted() == ruled_out.map(other => "{other}")
+    if not unresolved.is_empty() { confused.push("{bin}/{sku}") }
   }
+
+  expect placements_at(staff().get("/confusions"), "answers") == confused.sorted()
 }
 
 test "the server agrees with the model" (catalog: [Looks; 4], steps: List<Step>) with scenarios {
   set_time_limit(120s)
   with_server(() => {
     var model = Model {
-      products: List.filled(4, [Value.dark; 4]),
+      products: List.filled(4, [Value.dark; 6]),
       bins: List.filled(4, (Aisle.north, 0)),
     }
 
     for at in 0..4 {
-      model.describe(at, [Value.dark; 4])
+      model.describe(at, [Value.dark; 6])
       model.describe(at, catalog[at])
       model.place(at, :north, at)
       model.move(at, none, at)
