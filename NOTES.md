@@ -1,19 +1,7 @@
 # Notes
 
 ## Open questions
-SPEC.md leaves these open. Each is followed by what the service does today.
-
-- **What is a look-alike?** Two products are compared on the features that are recorded for both.
-  They look alike if they differ on just one of those, or agree on at least half. Products with no
-  feature to compare, such as a bottle and a cable, don't.
-- **What is nearby?** In the same aisle, and within 150 cm in a straight line, which the operator
-  can change. That includes the same bin.
-- **Does a feature differ if the neighbor has no value for it?** No. Nobody knows what the neighbor
-  looks like there, so it stays unresolved.
-- **What if a product changes after it was photographed?** A photo of the old red cap could send a
-  picker to a red-capped neighbor. So it's outdated, and is never chosen, however many look-alikes
-  it would rule out, until staff note again what it shows.
-- **What is a photo's size?** Its bytes, and not its pixels.
+None.
 
 ## Rules that must always hold
 1. I'm never told that a photo rules out a neighbor, unless it shows a feature on which the two
@@ -25,8 +13,17 @@ SPEC.md leaves these open. Each is followed by what the service does today.
 6. If we take a photo that the service asked for, it settles the confusions that it was listed for,
    and brings back none.
 7. A photo or a move that was acknowledged is never lost, and only staff can change anything.
+8. A product that isn't a look-alike of mine never changes my answer, wherever it's shelved.
+9. Looking alike is mutual.
+10. A nearby product whose recorded features are all among mine, with the same values, is always
+    named.
 
 ## Other rules
+- Nearby means in the same aisle, and within 150 cm in a straight line, which the operator can
+  change. That includes the same bin.
+- A feature that the neighbor has no value for doesn't rule it out, since nobody knows what the
+  neighbor looks like there.
+- A photo's size is its bytes, and not its pixels.
 - A product has 1 to 32 features, a name of up to 200 bytes, and up to 100 photos.
 - A feature's name is up to 64 lower-case letters, digits or underscores. Its value is up to 100
   bytes, and is kept in lower case with single spaces, so "Dark  Red" doesn't differ from "dark red".
@@ -35,6 +32,8 @@ SPEC.md leaves these open. Each is followed by what the service does today.
 - A bin's coordinates are whole centimeters, from 0 to 1,000,000.
 - A photo can only show features that its product has, and may show none. It's outdated while any
   of those has another value than when it was noted, or has been removed.
+- An outdated photo is never chosen, however many look-alikes it would rule out, until staff note
+  again what it shows. A photo of the old red cap could send a picker to a red-capped neighbor.
 - Noting a photo again keeps its place in the order of upload.
 - If no photo rules anything out, the picker still gets the smallest.
 - A picture is recognized by its first bytes. It isn't decoded, and is served just as it was sent.

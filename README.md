@@ -6,7 +6,16 @@ the look-alikes shelved around it.
 A photo rules out a neighbor only if it shows a feature on which the two products differ. The
 picker gets the photo that rules out the most, with ties going to the smaller file and then to the
 earlier upload. The answer names every look-alike that's left, and the new photos that would settle
-them. NOTES.md says what counts as a look-alike, and as nearby.
+them. NOTES.md says what counts as nearby.
+
+Two products look alike when both of these hold:
+1. The features recorded for both are more than half of the features of whichever product has
+   fewer. Exactly half isn't enough, even if they differ on nothing.
+2. They differ on just one of those shared features, or agree on at least half.
+
+The service judges only by what's recorded, so true look-alikes described under mostly different
+feature names are missed. Give products of one kind the same feature names, and enough of them: a
+product with only a color recorded looks like anything that has a color.
 
 ## Running it
 

@@ -43,18 +43,35 @@ spec fn is_mostly_shared(ours: Features, theirs: Features) -> Bool {
   2 * ours.count((name, _) => theirs.has(name)) > ours.size
 }
 
-// A single difference never makes products unlike, since it may be all that staff have recorded.
+// Products of different kinds share few features, such as just a brand or a color. Between those
+// that share most, a single difference isn't enough to be unlike, since it may be all that staff
+// have recorded.
 pub fn look_alike(ours: Features, theirs: Features) -> Bool {
   // Nobody is warned of a product that has little in common with theirs.
-  claim if result { is_mostly_shared(ours, theirs) or is_mostly_shared(theirs, ours) }
+  claim if result {
+    is_mostly_shared(ours, theirs) or is_mostly_shared(theirs, ours)
+  }
 
-  // Products that agree on something, and differ on nothing, are never overlooked.
-  claim if (any name, _ in ours { theirs.has(name) })
+  // Products that share most of their features, and differ on none, are never overlooked.
+  claim if (is_mostly_shared(ours, theirs) or is_mostly_shared(theirs, ours))
       and (every name, value in ours { not theirs.has(name) or theirs.get(name) == some(value) }) {
     result
   }
 
+  proof counts_carry_over(ours, theirs)
+  proof counts_carry_over(theirs, ours)
   compared = ours.count((name, _) => theirs.has(name))
   differing = ours.count((name, value) => contradicts(theirs, name, value))
-  compared > 0 and differing <= max(1, compared / 2)
+  2 * compared > min(ours.size, theirs.size) and differing <= max(1, compared / 2)
+}
+
+// What's counted from our side is counted from theirs too. Used both ways, it makes them equal.
+proof fn counts_carry_over(ours: Features, theirs: Features) {
+  claim ours.count((name, _) => theirs.has(name)) <= theirs.count((name, _) => ours.has(name))
+
+  pigeonhole(
+    ours.entry_list().filter(entry => theirs.has(entry.key)),
+    entry => entry.key,
+    theirs.entry_list().filter(entry => ours.has(entry.key)).map(entry => entry.key),
+  )
 }

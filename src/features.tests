@@ -11,9 +11,16 @@ test "products look alike if they differ on one feature, or agree on half" {
   expect not alike("a=1 b=1 c=1 d=1 e=1", "a=2 b=2 c=2 d=1 e=1")
 }
 
+test "they have to share over half of the features of whichever has fewer" {
+  expect not alike("a=1 b=1 c=1", "a=2 d=1 e=1")
+  expect not alike("a=1 b=1", "a=1 c=1")
+  expect alike("a=1 b=1 c=1", "a=1 b=1 d=1 e=1 f=1 g=1")
+  expect alike("a=1", "a=2 b=1 c=1")
+}
+
 test "a feature that only one product has isn't compared" {
   expect not alike("a=1", "b=1")
-  expect alike("a=1 b=1 c=1", "a=2 d=1 e=1")
+  expect alike("a=1 b=1 c=1", "a=2 b=1 d=1 e=1")
   expect differences(features_of("a=1 b=1 c=1"), features_of("a=2 b=1 d=2")) == ["a"]
 }
 
