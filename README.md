@@ -84,6 +84,12 @@ bins. If there are over 50, `also_affected` has the bin and SKU of the rest.
 
 ## What's checked
 **Proved,** for any product, photos and list of neighbors:
+- Two products only look alike if they share over half of the features of the one that has fewer.
+  If they do share that many, and differ on none, they look alike.
+- Looking alike is mutual.
+- A neighbor that isn't a look-alike changes neither the photo, nor who's ruled out or unresolved.
+- A neighbor whose features (one or more) are all among the product's, with the same values, is
+  listed as unresolved.
 - A neighbor is only called ruled out if the photo shows a feature on which the two differ, and
   every other look-alike is listed as unresolved.
 - A photo is chosen whenever there's one that isn't outdated. Of those, it rules out the most
@@ -97,8 +103,9 @@ bins. If there are over 50, `also_affected` has the bin and SKU of the rest.
 - No route leaves a photo without its product, or stock without its product or bin.
 
 **Only tested:**
-- Which products look alike, finding the nearby ones, turning a choice into the reply, and choosing
-  again after each change. These are compared with a plain model, on random histories.
+- How many differences look-alikes may have, finding the nearby ones, turning a choice into the
+  reply, the list of confusions, and choosing again after each change. These are compared with a
+  plain model, on random histories.
 - That ids follow the order of upload, and that the first wanted photo settles the most.
 - That acknowledged photos and moves outlast crashes, power failures and full disks.
 - That only staff can write, and strangers can't read.

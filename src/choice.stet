@@ -83,6 +83,13 @@ pub fn choose(product: Features, photos: [Photo], neighbors: [Neighbor]) -> Choi
       not (result.photo is some(chosen) and shows_difference(chosen.shows, product, neighbor))
     })
 
+  // That includes any neighbor whose recorded features are all true of the product too.
+  claim every neighbor in neighbors {
+    if not neighbor.features.is_empty() and is_true_of(neighbor.features, product) {
+      result.unresolved.has(neighbor)
+    }
+  }
+
   look_alikes = neighbors.filter(neighbor => look_alike(product, neighbor.features))
   current = photos.filter(photo => is_current(photo.shows, product))
   prove every photo in current {
@@ -102,4 +109,19 @@ pub fn choose(product: Features, photos: [Photo], neighbors: [Neighbor]) -> Choi
     ruled_out: look_alikes.filter(neighbor => rules_out(best.shows, neighbor)),
     unresolved: look_alikes.filter(neighbor => not rules_out(best.shows, neighbor)),
   }
+}
+
+// Other products can come and go, anywhere among the neighbors, and the choice stays the same.
+pub proof fn only_look_alikes_matter(
+  product: Features,
+  photos: [Photo],
+  before: [Neighbor],
+  after: [Neighbor],
+) {
+  require identical(
+    before.filter(neighbor => look_alike(product, neighbor.features)),
+    after.filter(neighbor => look_alike(product, neighbor.features)),
+  )
+
+  claim identical(choose(product, photos, before), choose(product, photos, after))
 }

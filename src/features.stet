@@ -58,6 +58,12 @@ pub fn look_alike(ours: Features, theirs: Features) -> Bool {
     result
   }
 
+  // Nor is one whose features are all among ours, however many more we have.
+  claim if not theirs.is_empty()
+      and (every name, value in theirs { ours.get(name) == some(value) }) {
+    result
+  }
+
   proof counts_carry_over(ours, theirs)
   proof counts_carry_over(theirs, ours)
   compared = ours.count((name, _) => theirs.has(name))
@@ -65,13 +71,30 @@ pub fn look_alike(ours: Features, theirs: Features) -> Bool {
   2 * compared > min(ours.size, theirs.size) and differing <= max(1, compared / 2)
 }
 
+pub proof fn looking_alike_is_mutual(ours: Features, theirs: Features) {
+  claim look_alike(ours, theirs) == look_alike(theirs, ours)
+
+  counts_carry_over(ours, theirs)
+  counts_carry_over(theirs, ours)
+}
+
 // What's counted from our side is counted from theirs too. Used both ways, it makes them equal.
 proof fn counts_carry_over(ours: Features, theirs: Features) {
   claim ours.count((name, _) => theirs.has(name)) <= theirs.count((name, _) => ours.has(name))
+  claim ours.count((name, value) => contradicts(theirs, name, value))
+    <= theirs.count((name, value) => contradicts(ours, name, value))
 
   pigeonhole(
     ours.entry_list().filter(entry => theirs.has(entry.key)),
     entry => entry.key,
     theirs.entry_list().filter(entry => ours.has(entry.key)).map(entry => entry.key),
+  )
+
+  pigeonhole(
+    ours.entry_list().filter(entry => contradicts(theirs, entry.key, entry.value)),
+    entry => entry.key,
+    theirs.entry_list()
+      .filter(entry => contradicts(ours, entry.key, entry.value))
+      .map(entry => entry.key),
   )
 }
