@@ -1,5 +1,5 @@
 // Chooses the one photo that a picker sees.
-import ./features { Features, contradicts, look_alike }
+import ./features { Features, contradicts, differ_on, look_alike }
 
 pub data Photo {
   id: Text,  // A later upload has a greater id.
@@ -19,11 +19,7 @@ pub spec fn is_true_of(shown: Features, product: Features) -> Bool {
 }
 
 pub spec fn shows_difference(shown: Features, product: Features, neighbor: Neighbor) -> Bool {
-  any name, _ in shown {
-    product.get(name) is some(ours)
-      and neighbor.features.get(name) is some(theirs)
-      and ours != theirs
-  }
+  any name, _ in shown { differ_on(name, product, neighbor.features) }
 }
 
 spec fn usefulness(photo: Photo, product: Features, neighbors: [Neighbor]) -> Int {

@@ -33,9 +33,19 @@ pub fn contradicts(features: Features, name: Str, value: Str) -> Bool {
   features.get(name) is some(recorded) and recorded != value
 }
 
-// The names of the features on which two products are known to differ.
-pub fn differences(ours: Features, theirs: Features) -> List<Text> {
-  ours.filter_map((name, value) => if contradicts(theirs, name, value) { copy name } else { none })
+// The claims' own terms, which share no code with what they judge.
+pub spec fn differ_on(name: Str, ours: Features, theirs: Features) -> Bool {
+  ours.get(name) is some(our_value)
+    and theirs.get(name) is some(their_value)
+    and our_value != their_value
+}
+
+// README.md's two conditions for looking alike.
+pub spec fn are_alike(ours: Features, theirs: Features) -> Bool {
+  shared = ours.count((name, _) => theirs.has(name))
+  agreed = ours.count((name, value) => theirs.get(name) == some(value))
+  (is_mostly_shared(ours, theirs) or is_mostly_shared(theirs, ours))
+    and (shared - agreed == 1 or 2 * agreed >= shared)
 }
 
 // Whether over half of our features are recorded for them too.
@@ -43,10 +53,19 @@ spec fn is_mostly_shared(ours: Features, theirs: Features) -> Bool {
   2 * ours.count((name, _) => theirs.has(name)) > ours.size
 }
 
+// The names of the features on which two products are known to differ.
+pub fn differences(ours: Features, theirs: Features) -> List<Text> {
+  claim every name: Text { result.has(name) == differ_on(name, ours, theirs) }
+
+  ours.filter_map((name, value) => if contradicts(theirs, name, value) { copy name } else { none })
+}
+
 // Products of different kinds share few features, such as just a brand or a color. Between those
 // that share most, a single difference isn't enough to be unlike, since it may be all that staff
 // have recorded.
 pub fn look_alike(ours: Features, theirs: Features) -> Bool {
+  claim result == are_alike(ours, theirs)
+
   // Nobody is warned of a product that has little in common with theirs.
   claim if result {
     is_mostly_shared(ours, theirs) or is_mostly_shared(theirs, ours)
@@ -66,6 +85,7 @@ pub fn look_alike(ours: Features, theirs: Features) -> Bool {
 
   proof counts_carry_over(ours, theirs)
   proof counts_carry_over(theirs, ours)
+  proof shared_features_agree_or_differ(ours, theirs)
   compared = ours.count((name, _) => theirs.has(name))
   differing = ours.count((name, value) => contradicts(theirs, name, value))
   2 * compared > min(ours.size, theirs.size) and differing <= max(1, compared / 2)
@@ -76,6 +96,19 @@ pub proof fn looking_alike_is_mutual(ours: Features, theirs: Features) {
 
   counts_carry_over(ours, theirs)
   counts_carry_over(theirs, ours)
+}
+
+// A red cap is never overlooked beside a blue one, on products that are otherwise the same.
+pub proof fn one_difference_is_never_overlooked(ours: Features, theirs: Features, odd: Text) {
+  require differ_on(odd, ours, theirs)
+  require every name, value in ours { name == odd or theirs.get(name) == some(value) }
+  claim look_alike(ours, theirs)
+}
+
+proof fn shared_features_agree_or_differ(ours: Features, theirs: Features) {
+  claim ours.count((name, _) => theirs.has(name))
+    == ours.count((name, value) => theirs.get(name) == some(value))
+      + ours.count((name, value) => contradicts(theirs, name, value))
 }
 
 // What's counted from our side is counted from theirs too. Used both ways, it makes them equal.
