@@ -73,11 +73,21 @@ pub fn choose(product: Features, photos: [Photo], neighbors: [Neighbor]) -> Choi
     result.photo is some(chosen) and shows_difference(chosen.shows, product, neighbor)
   }
 
+  // They're told of each look-alike that it does rule out, and of no other product.
+  claim identical(
+    result.ruled_out,
+    neighbors.filter(neighbor => look_alike(product, neighbor.features)).filter(neighbor => {
+      result.photo is some(chosen) and shows_difference(chosen.shows, product, neighbor)
+    }),
+  )
+
   // They're warned of every other look-alike, and of nothing else.
-  claim result.unresolved
-    == neighbors.filter(neighbor => look_alike(product, neighbor.features)).filter(neighbor => {
+  claim identical(
+    result.unresolved,
+    neighbors.filter(neighbor => look_alike(product, neighbor.features)).filter(neighbor => {
       not (result.photo is some(chosen) and shows_difference(chosen.shows, product, neighbor))
-    })
+    }),
+  )
 
   // That includes any neighbor whose recorded features are all true of the product too.
   claim every neighbor in neighbors {
