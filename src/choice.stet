@@ -22,7 +22,11 @@ pub spec fn shows_difference(shown: Features, product: Features, neighbor: Neigh
   any name, _ in shown { differ_on(name, product, neighbor.features) }
 }
 
-spec fn usefulness(photo: Photo, product: Features, neighbors: [Neighbor]) -> Int {
+pub spec fn is_ruled_out(photo: Photo?, product: Features, neighbor: Neighbor) -> Bool {
+  photo is some(chosen) and shows_difference(chosen.shows, product, neighbor)
+}
+
+pub spec fn usefulness(photo: Photo, product: Features, neighbors: [Neighbor]) -> Int {
   neighbors
     .filter(neighbor => look_alike(product, neighbor.features))
     .count(neighbor => shows_difference(photo.shows, product, neighbor))
@@ -54,7 +58,9 @@ proof fn current_photo_shows_differences(
 pub fn choose(product: Features, photos: [Photo], neighbors: [Neighbor]) -> Choice {
   // There's a photo whenever one shows the product as it is, and it's never one that doesn't.
   claim (result.photo is none) == (every photo in photos { not is_true_of(photo.shows, product) })
-  claim if result.photo is some(chosen) { photos.has(chosen) and is_true_of(chosen.shows, product) }
+  claim if result.photo is some(chosen) {
+    is_true_of(chosen.shows, product) and any photo in photos { identical(photo, chosen) }
+  }
 
   // It rules out the most. A tie goes to the smaller photo, and then to the earlier.
   claim if result.photo is some(chosen) {
@@ -74,19 +80,23 @@ pub fn choose(product: Features, photos: [Photo], neighbors: [Neighbor]) -> Choi
   }
 
   // They're told of each look-alike that it does rule out, and of no other product.
+  spec alike = neighbors.filter(neighbor => look_alike(product, neighbor.features))
   claim identical(
     result.ruled_out,
-    neighbors.filter(neighbor => look_alike(product, neighbor.features)).filter(neighbor => {
-      result.photo is some(chosen) and shows_difference(chosen.shows, product, neighbor)
-    }),
+    alike.filter(neighbor => is_ruled_out(result.photo, product, neighbor)),
   )
+
+  // No other photo of the product as it is could have made that list longer.
+  claim every photo in photos {
+    if is_true_of(photo.shows, product) {
+      usefulness(photo, product, neighbors) <= result.ruled_out.size
+    }
+  }
 
   // They're warned of every other look-alike, and of nothing else.
   claim identical(
     result.unresolved,
-    neighbors.filter(neighbor => look_alike(product, neighbor.features)).filter(neighbor => {
-      not (result.photo is some(chosen) and shows_difference(chosen.shows, product, neighbor))
-    }),
+    alike.filter(neighbor => not is_ruled_out(result.photo, product, neighbor)),
   )
 
   // That includes any neighbor whose recorded features are all true of the product too.

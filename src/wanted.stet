@@ -2,8 +2,11 @@
 //
 // A scanner shows just one picture, so a photo of the missing feature alone would only trade one
 // confusion for another. Each photo that's asked for also does all that the present one does.
-import ./choice { Choice, Neighbor, is_true_of, rules_out, shows_difference }
-import ./features { Features, contradicts }
+import ./choice {
+  Choice, Neighbor, Photo, choose, is_ruled_out, is_true_of, rules_out, shows_difference,
+  usefulness,
+}
+import ./features { Features, contradicts, look_alike }
 
 // `settles` has the SKUs of the unresolved look-alikes that it would rule out.
 pub data WantedPhoto { shows: Features, settles: List<Text> }
@@ -34,6 +37,97 @@ pub fn wanted_photos(product: Features, choice: Choice) -> List<WantedPhoto> {
 
   photos.sort_by(photo => (-photo.settles.size, photo.shows.size))
   photos
+}
+
+// Once a photo that was asked for is taken, it's the one that pickers get, however large it is and
+// whatever else it shows. It then settles what it was listed for, and brings back no confusion.
+pub proof fn wanted_photo_is_chosen(
+  product: Features,
+  photos: [Photo],
+  neighbors: [Neighbor],
+  wanted: WantedPhoto,
+  taken: Photo,
+  photos_after: [Photo],
+) {
+  spec before = choose(product, photos, neighbors)
+  spec after = choose(product, photos_after, neighbors)
+
+  require any listed in wanted_photos(product, before) { identical(listed, wanted) }
+  require is_true_of(wanted.shows, taken.shows), is_true_of(taken.shows, product)
+  require identical(photos_after, photos + [taken])
+
+  claim identical(after.photo, some(taken))
+  claim every sku in wanted.settles {
+    any neighbor in after.ruled_out { neighbor.sku == sku }
+  }
+
+  claim every neighbor in before.ruled_out { after.ruled_out.has(neighbor) }
+
+  look_alikes = neighbors.filter(neighbor => look_alike(product, neighbor.features))
+  prove is_worth_taking(wanted, product, before)
+  beats_present_photo(product, look_alikes, before, wanted, taken.shows)
+  prove usefulness(taken, product, neighbors) > before.ruled_out.size
+  prove every photo in photos {
+    if is_true_of(photo.shows, product) {
+      usefulness(taken, product, neighbors) > usefulness(photo, product, neighbors)
+    }
+  }
+
+  prove identical(photos_after[photos.size], taken)
+  prove identical(after.photo, some(taken))
+  prove identical(
+    after.ruled_out,
+    look_alikes.filter(neighbor => shows_difference(taken.shows, product, neighbor)),
+  )
+}
+
+proof fn beats_present_photo(
+  product: Features,
+  look_alikes: [Neighbor],
+  choice: Choice,
+  wanted: WantedPhoto,
+  shown: Features,
+) {
+  require identical(
+    choice.ruled_out,
+    look_alikes.filter(neighbor => is_ruled_out(choice.photo, product, neighbor)),
+  )
+  require identical(
+    choice.unresolved,
+    look_alikes.filter(neighbor => not is_ruled_out(choice.photo, product, neighbor)),
+  )
+  require is_worth_taking(wanted, product, choice), is_true_of(wanted.shows, shown)
+
+  spec ruled_out = look_alikes.filter(neighbor => shows_difference(shown, product, neighbor))
+  claim look_alikes.count(neighbor => shows_difference(shown, product, neighbor))
+    > choice.ruled_out.size
+  claim every sku in wanted.settles {
+    any neighbor in ruled_out { neighbor.sku == sku }
+  }
+
+  claim every neighbor in choice.ruled_out { ruled_out.has(neighbor) }
+
+  prove every neighbor in look_alikes {
+    if shows_difference(wanted.shows, product, neighbor) {
+      shows_difference(shown, product, neighbor)
+    }
+  }
+
+  prove any neighbor in choice.unresolved {
+    neighbor.sku == wanted.settles[0] and shows_difference(shown, product, neighbor)
+  }
+
+  counts_more(
+    look_alikes,
+    neighbor => is_ruled_out(choice.photo, product, neighbor),
+    neighbor => shows_difference(shown, product, neighbor),
+  )
+}
+
+proof fn counts_more<T: Exact>(items: [T], strict: fn(T) -> Bool, loose: fn(T) -> Bool) {
+  require every item in items { loose(item) or not strict(item) }
+  require any item in items { loose(item) and not strict(item) }
+  claim items.count(loose) > items.count(strict)
 }
 
 // It's of the product as it is, settles what it says it does, and brings back no confusion.
