@@ -1,6 +1,6 @@
 // Compares the server with a slow, plain model of SPEC.md and NOTES.md, which calls none of its
 // code.
-import json
+import json { Json }
 import server/scenarios { Reply, kill, start }
 import ./scenes {
   pick, placements_at, post_move, put_bin, put_product, skus_at, staff, upload_photo, with_server,
@@ -9,9 +9,14 @@ import ./scenes {
 // There are few of each, so that steps often meet and photos often tie.
 type Sku = Int where 0 <= it < 4
 type Bin = Int where 0 <= it < 4
-type Slot = Int where 0 <= it < 5  // Slots are 75 cm apart, so two is just within reach.
 type Aisle = north | south
 type Value = dark | light | unrecorded
+
+// Bins are on a grid. The usual reach is three cells, so both (3, 0, 0) and (2, 2, 1) just meet it.
+const cell_cm = 50
+type Slot = Int where 0 <= it <= 6
+type Cells = Int where 0 <= it <= 4
+data Place { aisle: Aisle, along: Slot, across: Cells, up: Cells }
 
 // The values of the features f0 to f5. That leaves room for products with little in common.
 type Looks = [Value; 6]
@@ -19,27 +24,38 @@ const all_features = [0, 1, 2, 3, 4, 5]
 
 type Step =
   | describe(Sku, Looks)
-  | place(Bin, Aisle, Slot)
+  | place(Bin, Place)
   | upload(Sku, [Bool; 6], Bool)
   | delete_oldest_photo
   | move(Sku, Bin?, Bin?)
   | photograph_as_asked(Bin, Sku)
-  | restart
+  | restart_with_reach(Cells)
 
 data ModelPhoto { url: Text, sku: Sku, bytes: Int, shows: Looks }
 
 type Model {
   products: List<Looks>,
-  bins: List<(Aisle, Int)>,
+  bins: List<Place>,
+  reach: Cells = 3,
   stock: Set<(Int, Int)> = Set(),  // by bin and SKU
   photos: List<ModelPhoto> = [],   // in the order of upload
 }
 
-fn count_differences(ours: Looks, theirs: Looks) -> Int {
-  all_features.count(
+// A look-alike and a wanted photo, as a client reads them from an answer.
+data Named is Json { sku: Text, name: Text, bins: List<Text>, differs_on: List<Text> }
+data Wanted is Json { shows: Map<Text, Text>, settles: List<Text> }
+
+fn features_in(looks: Looks) -> Map<Text, Text> {
+  Map.of(all_features.filter(at => looks[at] != :unrecorded), at => ("f{at}", copy looks[at].name))
+}
+
+fn differing(ours: Looks, theirs: Looks) -> List<Int> {
+  all_features.filter(
     at => ours[at] != :unrecorded and theirs[at] != :unrecorded and ours[at] != theirs[at]
   )
 }
+
+fn count_differences(ours: Looks, theirs: Looks) -> Int { differing(ours, theirs).size }
 
 fn count_recorded(looks: Looks) -> Int { looks.count(value => value != :unrecorded) }
 
@@ -50,16 +66,41 @@ fn are_alike(ours: Looks, theirs: Looks) -> Bool {
   2 * (same + different) > fewer and (different == 1 or same >= different)
 }
 
+fn Model.is_near(self, here: Place, there: Place) -> Bool {
+  gaps: List<Int> = [here.along - there.along, here.across - there.across, here.up - there.up]
+  here.aisle == there.aisle and gaps.sum(gap => gap * gap) <= @reach * @reach
+}
+
+// The bins near this one that hold the product.
+fn Model.bins_around(self, bin: Int, sku: Int) -> List<Int> {
+  [0, 1, 2, 3].filter(there => @stock.has((there, sku)) and @is_near(@bins[bin], @bins[there]))
+}
+
 fn Model.look_alikes(self, bin: Int, sku: Int) -> List<Int> {
   [0, 1, 2, 3].filter(other => {
-    is_near = @stock.any(((there, held)) => {
-      held == other
-        and @bins[there].0 == @bins[bin].0
-        and (@bins[there].1 - @bins[bin].1).abs() <= 2
-    })
-
-    other != sku and is_near and are_alike(@products[sku], @products[other])
+    other != sku
+      and not @bins_around(bin, other).is_empty()
+      and are_alike(@products[sku], @products[other])
   })
+}
+
+fn Model.named(self, bin: Int, sku: Int, others: [Int]) -> List<Named> {
+  others.map(other => Named {
+    sku: "{other}",
+    name: "Product {other}",
+    bins: @bins_around(bin, other).map(there => "{there}"),
+    differs_on: differing(@products[sku], @products[other]).map(at => "f{at}"),
+  })
+}
+
+// What a photo of these features would show, if it were taken now.
+fn Model.shown(self, sku: Int, is_shown: [Bool]) -> Looks {
+  var shows = copy @products[sku]
+  for at in all_features {
+    if not is_shown[at] { shows[at] = :unrecorded }
+  }
+
+  shows
 }
 
 // Returns the photo's URL, and the look-alikes that it leaves.
@@ -84,35 +125,32 @@ fn Model.answer(self, bin: Int, sku: Int) -> (Text?, List<Int>) {
 }
 
 fn Model.describe(edit self, sku: Sku, looks: Looks) {
-  var features = Map<Text, Text>()
-  for at, value in looks {
-    if value != :unrecorded { features["f{at}"] = value.name }
-  }
-
-  is_refused = put_product("{sku}", json.encode(features)).status() == 400
-  expect is_refused == features.is_empty()
+  body = json.object().put("name", "Product {sku}").put("features", features_in(looks))
+  is_refused = staff().put("/products/{sku}", body.finish()).status() == 400
+  expect is_refused == (count_recorded(looks) == 0)
   if not is_refused { @products[sku] = looks }
 }
 
-fn Model.place(edit self, bin: Bin, aisle: Aisle, slot: Slot) {
-  _ = put_bin("{bin}", aisle.name, slot * 75)
-  @bins[bin] = (aisle, slot)
+fn Model.place(edit self, bin: Bin, place: Place) {
+  body = json.object()
+    .put("aisle", place.aisle.name)
+    .put("along_cm", place.along * cell_cm)
+    .put("across_cm", place.across * cell_cm)
+    .put("height_cm", place.up * cell_cm)
+
+  _ = staff().put("/bins/{bin}", body.finish())
+  @bins[bin] = place
 }
 
-fn Model.upload(edit self, sku: Sku, is_shown: [Bool], is_large: Bool) {
-  var shows = copy @products[sku], names = ""
-  for at in all_features {
-    if not is_shown[at] { shows[at] = :unrecorded }
-    if shows[at] != :unrecorded { names.add("f{at} ") }
-  }
+fn Model.is_full(self, sku: Sku) -> Bool { @photos.count(photo => photo.sku == sku) == 100 }
 
+fn Model.upload(edit self, sku: Sku, is_shown: [Bool], is_large: Bool) {
+  shows = @shown(sku, is_shown)
   bytes = if is_large { 200 } else { 100 }
-  @photos.push(ModelPhoto {
-    url: upload_photo("{sku}", names, bytes).text_at("url"),
-    sku,
-    bytes,
-    shows,
-  })
+  reply = upload_photo("{sku}", features_in(shows).keys().join(" "), bytes)
+  expect reply.status() == if @is_full(sku) { 409 } else { 201 }
+  if @is_full(sku) { return }
+  @photos.push(ModelPhoto { url: reply.text_at("url"), sku, bytes, shows })
 }
 
 fn Model.move(edit self, sku: Sku, from: Bin?, to: Bin?) {
@@ -129,9 +167,11 @@ fn Model.move(edit self, sku: Sku, from: Bin?, to: Bin?) {
   // The reply has every placement that's new, or whose look-alikes have changed, and none of a
   // product that's unlike the one that moved.
   answered = placements_at(reply, "answers")
+  expect_pickers_answers(reply)
   for (bin, held) in @stock {
     if not before.stock.has((bin, held))
-        or before.look_alikes(bin, held) != @look_alikes(bin, held) {
+        or before.named(bin, held, before.look_alikes(bin, held))
+          != @named(bin, held, @look_alikes(bin, held)) {
       expect answered.has("{bin}/{held}")
     }
 
@@ -141,7 +181,7 @@ fn Model.move(edit self, sku: Sku, from: Bin?, to: Bin?) {
 
 // The first wanted photo leaves only the look-alikes that no photo could rule out.
 fn Model.photograph_as_asked(edit self, bin: Bin, sku: Sku) {
-  if not @stock.has((bin, sku)) { return }
+  if not @stock.has((bin, sku)) or @is_full(sku) { return }
   reply = pick("{bin}", "{sku}")
   if reply.int_at("wanted_photos.size") > 0 {
     shows = reply.json_at("wanted_photos.0.shows")
@@ -154,7 +194,7 @@ fn Model.photograph_as_asked(edit self, bin: Bin, sku: Sku) {
 fn Model.run(edit self, step: Step) {
   match step {
     :describe(sku, looks) => @describe(sku, looks)
-    :place(bin, aisle, slot) => @place(bin, aisle, slot)
+    :place(bin, place) => @place(bin, place)
     :upload(sku, is_shown, is_large) => @upload(sku, is_shown, is_large)
     :delete_oldest_photo => if not @photos.is_empty() {
       oldest = @photos.remove(0)
@@ -162,10 +202,38 @@ fn Model.run(edit self, step: Step) {
     }
     :move(sku, from, to) => @move(sku, from, to)
     :photograph_as_asked(bin, sku) => @photograph_as_asked(bin, sku)
-    :restart => {
+    :restart_with_reach(cells) => {
       kill()
-      start([])
+      start(["NEARBY_CM={cells * cell_cm}"])
+      @reach = cells
     }
+  }
+}
+
+// No rule gives the order of the look-alikes, or of their bins.
+fn named_at(reply: Reply, list: Str) -> List<Named> {
+  json.decode<List<Named>>(reply.json_at(list))
+    .map(named => Named { ..named, bins: named.bins.sorted() })
+    .sorted_by(named => named.sku[..])
+}
+
+// Each of the reply's `answers` is just what a picker would get now.
+fn expect_pickers_answers(reply: Reply) {
+  for at in 0..reply.int_at("answers.size") {
+    picked = pick(reply.text_at("answers.{at}.bin"), reply.text_at("answers.{at}.sku"))
+    expect reply.json_at("answers.{at}") == picked.body
+  }
+}
+
+// Each wanted photo would rule out just what's ruled out now, and what it's listed for.
+fn Model.expect_useful_photos(self, bin: Int, sku: Int, reply: Reply) {
+  for wanted in json.decode<List<Wanted>>(reply.json_at("wanted_photos")) {
+    shows = @shown(sku, all_features.map(at => wanted.shows.has("f{at}")))
+    expect wanted.shows == features_in(shows)
+    ruled_out =
+      @look_alikes(bin, sku).filter(other => count_differences(shows, @products[other]) > 0)
+    expect (skus_at(reply, "ruled_out") + wanted.settles).sorted()
+      == ruled_out.map(other => "{other}")
   }
 }
 
@@ -181,26 +249,27 @@ fn Model.expect_same_answers(self) {
       expect reply.json_at("photo") == "null"
     }
 
-    expect skus_at(reply, "unresolved").sorted() == unresolved.map(other => "{other}")
-    expect skus_at(reply, "ruled_out").sorted() == ruled_out.map(other => "{other}")
+    expect named_at(reply, "unresolved") == @named(bin, sku, unresolved)
+    expect named_at(reply, "ruled_out") == @named(bin, sku, ruled_out)
+    @expect_useful_photos(bin, sku, reply)
     if not unresolved.is_empty() { confused.push("{bin}/{sku}") }
   }
 
-  expect placements_at(staff().get("/confusions"), "answers") == confused.sorted()
+  confusions = staff().get("/confusions")
+  expect placements_at(confusions, "answers") == confused.sorted()
+  expect_pickers_answers(confusions)
 }
 
-test "the server agrees with the model" (catalog: [Looks; 4], steps: List<Step>) with scenarios {
-  set_time_limit(120s)
-  with_server(() => {
-    var model = Model {
-      products: List.filled(4, [Value.dark; 6]),
-      bins: List.filled(4, (Aisle.north, 0)),
-    }
+const corner = Place { aisle: :north, along: 0, across: 0, up: 0 }
 
-    for at in 0..4 {
+// Each product starts in a bin of its own, and only the first and the last are out of reach.
+fn compare_with_model(catalog: [Looks], steps: [Step]) {
+  with_server(() => {
+    var model = Model { products: List.filled(4, [Value.dark; 6]), bins: List.filled(4, corner) }
+    for at, along in [0, 1, 3, 4] {
       model.describe(at, [Value.dark; 6])
       model.describe(at, catalog[at])
-      model.place(at, :north, at)
+      model.place(at, Place { ..corner, along })
       model.move(at, none, at)
     }
 
@@ -209,4 +278,42 @@ test "the server agrees with the model" (catalog: [Looks; 4], steps: List<Step>)
       model.expect_same_answers()
     }
   })
+}
+
+test "the server agrees with the model" (catalog: [Looks; 4], steps: List<Step>) with scenarios {
+  set_time_limit(120s)
+  compare_with_model(catalog, steps)
+}
+
+// Random products are often unlike, so here each has one light feature and they all look alike.
+fn one_family() -> List<Looks> {
+  List.filled_by(4, sku => {
+    var looks = [Value.dark; 6]
+    looks[sku] = :light
+    looks
+  })
+}
+
+test "the server agrees with the model on a shelf of look-alikes" (steps: List<Step>)
+    with scenarios {
+  set_time_limit(120s)
+  compare_with_model(one_family(), steps)
+}
+
+test "the server agrees with the model at the edge of reach, in each direction" with scenarios {
+  var steps: List<Step> = [
+    :move(1, none, 2),
+    :upload(0, [false, true, false, false, false, false], false),
+  ]
+  for (along, across, up) in [(0, 0, 3), (0, 0, 4), (0, 3, 0), (0, 4, 0), (2, 2, 1), (2, 2, 2)] {
+    steps.push(:place(1, Place { aisle: :north, along, across, up }))
+  }
+
+  steps.extend([
+    :restart_with_reach(4),
+    :move(0, 0, none),
+    :restart_with_reach(0),
+    :move(0, none, 2),
+  ])
+  compare_with_model(one_family(), steps)
 }
