@@ -26,7 +26,10 @@ type Step =
   | describe(Sku, Looks)
   | place(Bin, Place)
   | upload(Sku, [Bool; 6], Bool)
+  | note_oldest_photo_again(Sku, [Bool; 6])
   | delete_oldest_photo
+  | delete_product(Sku, clears_first: Bool)
+  | delete_bin(Bin, clears_first: Bool)
   | move(Sku, Bin?, Bin?)
   | photograph_as_asked(Bin, Sku)
   | restart_with_reach(Cells)
@@ -34,14 +37,15 @@ type Step =
 data ModelPhoto { url: Text, sku: Sku, bytes: Int, shows: Looks }
 
 type Model {
-  products: List<Looks>,
-  bins: List<Place>,
+  products: Map<Int, Looks> = Map(),
+  bins: Map<Int, Place> = Map(),
   reach: Cells = 3,
   stock: Set<(Int, Int)> = Set(),  // by bin and SKU
   photos: List<ModelPhoto> = [],   // in the order of upload
 }
 
-// A look-alike and a wanted photo, as a client reads them from an answer.
+// A photo, a look-alike and a wanted photo, as a client reads them from an answer.
+data Listed is Json { url: Text, bytes: Int, shows: Map<Text, Text>, is_outdated: Bool }
 data Named is Json { sku: Text, name: Text, bins: List<Text>, differs_on: List<Text> }
 data Wanted is Json { shows: Map<Text, Text>, settles: List<Text> }
 
@@ -103,15 +107,27 @@ fn Model.shown(self, sku: Int, is_shown: [Bool]) -> Looks {
   shows
 }
 
-// Returns the photo's URL, and the look-alikes that it leaves.
-fn Model.answer(self, bin: Int, sku: Int) -> (Text?, List<Int>) {
+fn Model.is_current(self, photo: ModelPhoto) -> Bool {
+  all_features.all(
+    at => photo.shows[at] == :unrecorded or photo.shows[at] == @products[photo.sku][at]
+  )
+}
+
+fn Model.listed(self, photo: ModelPhoto) -> Listed {
+  Listed {
+    url: photo.url,
+    bytes: photo.bytes,
+    shows: features_in(photo.shows),
+    is_outdated: not @is_current(photo),
+  }
+}
+
+// Returns the photo, and the look-alikes that it leaves.
+fn Model.answer(self, bin: Int, sku: Int) -> (ModelPhoto?, List<Int>) {
   alike = @look_alikes(bin, sku)
   var best: ModelPhoto? = none, unresolved = copy alike
   for photo in @photos {
-    is_current = all_features.all(
-      at => photo.shows[at] == :unrecorded or photo.shows[at] == @products[sku][at]
-    )
-    if photo.sku != sku or not is_current { continue }
+    if photo.sku != sku or not @is_current(photo) { continue }
     left = alike.filter(other => count_differences(photo.shows, @products[other]) == 0)
     if best is some(leader) and (left.size, photo.bytes) >= (unresolved.size, leader.bytes) {
       continue
@@ -121,7 +137,7 @@ fn Model.answer(self, bin: Int, sku: Int) -> (Text?, List<Int>) {
     unresolved = left
   }
 
-  (best?.url, unresolved)
+  (best, unresolved)
 }
 
 fn Model.describe(edit self, sku: Sku, looks: Looks) {
@@ -145,6 +161,11 @@ fn Model.place(edit self, bin: Bin, place: Place) {
 fn Model.is_full(self, sku: Sku) -> Bool { @photos.count(photo => photo.sku == sku) == 100 }
 
 fn Model.upload(edit self, sku: Sku, is_shown: [Bool], is_large: Bool) {
+  if not @products.has(sku) {
+    expect upload_photo("{sku}", "", 100).status() == 404
+    return
+  }
+
   shows = @shown(sku, is_shown)
   bytes = if is_large { 200 } else { 100 }
   reply = upload_photo("{sku}", features_in(shows).keys().join(" "), bytes)
@@ -153,10 +174,51 @@ fn Model.upload(edit self, sku: Sku, is_shown: [Bool], is_large: Bool) {
   @photos.push(ModelPhoto { url: reply.text_at("url"), sku, bytes, shows })
 }
 
+// The photo keeps its place in the order of upload.
+fn Model.note_oldest_photo_again(edit self, sku: Sku, is_shown: [Bool]) {
+  at = @photos.find_where(photo => photo.sku == sku) else return
+  @photos[at].shows = @shown(sku, is_shown)
+  body = json.object().put("shows", features_in(@photos[at].shows).keys())
+  expect staff().patch(@photos[at].url, body.finish()).status() == 200
+}
+
+fn Model.delete_product(edit self, sku: Sku, clears_first: Bool) {
+  for bin in 0..4 {
+    if clears_first and @stock.has((bin, sku)) { @move(sku, bin, none) }
+  }
+
+  status = deletion_status(@products.has(sku), @stock.any(((_, held)) => held == sku))
+  expect staff().delete("/products/{sku}").status() == status
+  if status == 204 {
+    _ = @products.swap_remove(sku)
+    @photos.retain(photo => photo.sku != sku)
+  }
+}
+
+fn Model.delete_bin(edit self, bin: Bin, clears_first: Bool) {
+  for sku in 0..4 {
+    if clears_first and @stock.has((bin, sku)) { @move(sku, bin, none) }
+  }
+
+  status = deletion_status(@bins.has(bin), @stock.any(((there, _)) => there == bin))
+  expect staff().delete("/bins/{bin}").status() == status
+  if status == 204 { _ = @bins.swap_remove(bin) }
+}
+
+table deletion_status(exists: Bool, has_stock: Bool) -> Int {
+  false | _     => 404
+  true  | true  => 409
+  true  | false => 204
+}
+
 fn Model.move(edit self, sku: Sku, from: Bin?, to: Bin?) {
   (from_name, to_name) = (from.map(bin => "{bin}"), to.map(bin => "{bin}"))
   reply = post_move("{sku}", from_name, to_name)
-  is_refused = from == to or (from is some(source) and not @stock.has((source, sku)))
+  is_refused = from == to
+    or not @products.has(sku)
+    or (from is some(source) and not @stock.has((source, sku)))
+    or (to is some(target) and not @bins.has(target))
+
   expect (reply.status() != 200) == is_refused
   if is_refused { return }
 
@@ -196,10 +258,13 @@ fn Model.run(edit self, step: Step) {
     :describe(sku, looks) => @describe(sku, looks)
     :place(bin, place) => @place(bin, place)
     :upload(sku, is_shown, is_large) => @upload(sku, is_shown, is_large)
+    :note_oldest_photo_again(sku, is_shown) => @note_oldest_photo_again(sku, is_shown)
     :delete_oldest_photo => if not @photos.is_empty() {
       oldest = @photos.remove(0)
       expect staff().delete(oldest.url).status() == 204
     }
+    :delete_product(sku, clears_first) => @delete_product(sku, clears_first)
+    :delete_bin(bin, clears_first) => @delete_bin(bin, clears_first)
     :move(sku, from, to) => @move(sku, from, to)
     :photograph_as_asked(bin, sku) => @photograph_as_asked(bin, sku)
     :restart_with_reach(cells) => {
@@ -240,11 +305,11 @@ fn Model.expect_useful_photos(self, bin: Int, sku: Int, reply: Reply) {
 fn Model.expect_same_answers(self) {
   var confused = List<Text>()
   for (bin, sku) in @stock {
-    (url, unresolved) = @answer(bin, sku)
+    (photo, unresolved) = @answer(bin, sku)
     ruled_out = @look_alikes(bin, sku).filter(other => not unresolved.has(other))
     reply = pick("{bin}", "{sku}")
-    if url is some(chosen) {
-      expect reply.text_at("photo.url") == chosen
+    if photo is some(chosen) {
+      expect json.decode<Listed>(reply.json_at("photo")) == @listed(chosen)
     } else {
       expect reply.json_at("photo") == "null"
     }
@@ -260,12 +325,19 @@ fn Model.expect_same_answers(self) {
   expect_pickers_answers(confusions)
 }
 
+fn Model.expect_same_galleries(self) {
+  for sku, _ in @products {
+    listed = json.decode<List<Listed>>(staff().get("/products/{sku}/photos").json_at("photos"))
+    expect listed == @photos.filter(photo => photo.sku == sku).map(photo => @listed(photo))
+  }
+}
+
 const corner = Place { aisle: :north, along: 0, across: 0, up: 0 }
 
 // Each product starts in a bin of its own, and only the first and the last are out of reach.
 fn compare_with_model(catalog: [Looks], steps: [Step]) {
   with_server(() => {
-    var model = Model { products: List.filled(4, [Value.dark; 6]), bins: List.filled(4, corner) }
+    var model = Model {}
     for at, along in [0, 1, 3, 4] {
       model.describe(at, [Value.dark; 6])
       model.describe(at, catalog[at])
@@ -277,6 +349,8 @@ fn compare_with_model(catalog: [Looks], steps: [Step]) {
       model.run(step)
       model.expect_same_answers()
     }
+
+    model.expect_same_galleries()
   })
 }
 
@@ -316,4 +390,32 @@ test "the server agrees with the model at the edge of reach, in each direction" 
     :move(0, none, 2),
   ])
   compare_with_model(one_family(), steps)
+}
+
+test "the server agrees with the model when a photo is noted again" with scenarios {
+  shows_f1 = [false, true, false, false, false, false]
+  shows_f2 = [false, false, true, false, false, false]
+  compare_with_model(one_family(), [
+    :upload(0, shows_f1, false),
+    :upload(0, shows_f2, false),
+    :note_oldest_photo_again(0, shows_f1),                       // It still wins the tie.
+    :describe(0, [:light, :light, :dark, :dark, :dark, :dark]),  // Now it's outdated.
+    :note_oldest_photo_again(0, shows_f1),
+  ])
+}
+
+test "the server agrees with the model when a deleted name is used again" with scenarios {
+  compare_with_model(one_family(), [
+    :upload(1, [true; 6], false),
+    :delete_product(1, clears_first: false),
+    :delete_product(1, clears_first: true),
+    :move(1, none, 1),
+    :describe(1, [:dark; 6]),
+    :move(1, none, 1),  // Its old photo doesn't come back.
+    :delete_bin(1, clears_first: false),
+    :delete_bin(1, clears_first: true),
+    :move(1, none, 1),
+    :place(1, Place { ..corner, along: 6 }),
+    :move(1, none, 1),  // Nor do the bin's old neighbors.
+  ])
 }
