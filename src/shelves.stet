@@ -1,30 +1,104 @@
 // Finds what's shelved around a place.
 import ./choice { Neighbor }
-import ./layout { Centimeters, Position, is_nearby }
+import ./layout { Centimeters, Position, is_nearby, is_within_reach }
 import ./state { State }
 
 // One product in one bin. Each has its own neighbors, and so its own photo.
 pub data Placement { bin: Text, sku: Text }
 
+// The claims' own terms read the stored rows, and use no index.
+spec fn is_bin_near(state: State, here: Position, reach: Int, bin: Text) -> Bool {
+  state.bins.row(bin) is some(there) and is_within_reach(here, there, reach)
+}
+
+// Whether a bin within reach of the placement holds this other product.
+pub spec fn is_beside(
+  state: State,
+  placement: Placement,
+  reach: Int,
+  bin: Text,
+  sku: Text,
+) -> Bool {
+  sku != placement.sku
+    and state.holds(bin, sku)
+    and state.bins.row(placement.bin) is some(here)
+    and is_bin_near(state, here, reach, bin)
+}
+
 fn bins_near(state: State, here: Position, reach: Centimeters) -> List<Text> {
+  claim every bin: Text { result.has(bin) == is_bin_near(state, here, reach, bin) }
+
   stretch = state.bins
     .all_by(it => it.along)
     .from((here.aisle, here.along_cm - reach))
     .through((here.aisle, here.along_cm + reach))
+    .keys()
 
-  stretch.keys().filter(bin => is_nearby(here, state.position_of(bin), reach))
+  // The index leaves out only bins that are out of reach.
+  prove every bin: Text {
+    if state.bins.row(bin) is some(there)
+        and there.aisle == here.aisle
+        and here.along_cm - reach <= there.along_cm <= here.along_cm + reach {
+      stretch.has(bin)
+    }
+  }
+
+  prove every bin: Text {
+    if state.bins.row(bin) is some(there) and is_within_reach(here, there, reach) {
+      is_nearby(here, there, reach) and stretch.has(bin)
+    }
+  }
+
+  stretch.filter(bin => is_nearby(here, state.position_of(bin), reach))
 }
 
 // In order along the aisle, and then by bin and SKU.
 pub fn stock_near(state: State, here: Position, reach: Centimeters) -> List<Placement> {
+  claim every other: Placement {
+    result.has(other)
+      == (state.holds(other.bin, other.sku) and is_bin_near(state, here, reach, other.bin))
+  }
+
   bins_near(state, here, reach)
     .flat_map(bin => state.skus_in(bin).map(sku => Placement { bin, sku }))
 }
 
 // Lists each other product once, however many nearby bins it's in.
 pub fn neighbors_of(state: State, placement: Placement, reach: Centimeters) -> List<Neighbor> {
+  // It finds every product that's shelved nearby.
+  claim every other: Placement {
+    if is_beside(state, placement, reach, other.bin, other.sku) {
+      any neighbor in result { neighbor.sku == other.sku and neighbor.bins.has(other.bin) }
+    }
+  }
+
+  // It finds no other, and describes each as the catalog does.
+  claim every neighbor in result {
+    state.products.row(neighbor.sku) is some(product)
+      and neighbor.name == product.name
+      and identical(neighbor.features, product.features)
+  }
+
+  claim every neighbor in result {
+    neighbor.bins.size > 0
+      and every bin in neighbor.bins { is_beside(state, placement, reach, bin, neighbor.sku) }
+  }
+
+  claim every later in 0..result.size {
+    every earlier in 0..later { result[earlier].sku != result[later].sku }
+  }
+
   var bins_by_sku = Map<Text, List<Text>>()
-  for other in stock_near(state, state.position_of(placement.bin), reach) {
+  nearby = stock_near(state, state.position_of(placement.bin), reach)
+  for at, other in nearby {
+    invariant every seen in nearby[..at] {
+      seen.sku == placement.sku or (bins_by_sku.get(seen.sku) is some(bins) and bins.has(seen.bin))
+    }
+
+    invariant every sku, bins in bins_by_sku {
+      bins.size > 0 and every bin in bins { is_beside(state, placement, reach, bin, sku) }
+    }
+
     if other.sku != placement.sku { bins_by_sku.get_or_insert(other.sku, []).push(other.bin) }
   }
 

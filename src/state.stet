@@ -68,7 +68,11 @@ pub fn State.photos_of(self, sku: Str) -> List<Photo> {
   @photos.all().under(sku).to_list().map((((_, id), stored)) => stored.photo(id))
 }
 
+pub spec fn State.holds(self, bin: Str, sku: Str) -> Bool { @stock.row((bin, sku)) is not none }
+
 pub fn State.skus_in(self, bin: Str) -> List<Text> {
+  claim every sku: Text { result.has(sku) == @holds(bin, sku) }
+
   @stock.all().under(bin).keys().map(((_, sku)) => copy sku)
 }
 
