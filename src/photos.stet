@@ -5,7 +5,7 @@ import server/attachments
 import server/http { Created, Reply, Request, Response, SignedIn, Staff }
 import server/rules
 import server/verbs { Verbs }
-import ./choice { Photo, is_current }
+import ./choice { Photo, is_current, is_true_of }
 import ./features { FeatureName, Features }
 import ./state { Code, State, StoredPhoto, database, max_photos_per_product }
 
@@ -24,7 +24,13 @@ pub fn add_routes(edit router: http.Router<Text>) {
 pub data PhotoView { id: Text, url: Text, bytes: Size, shows: Features, is_outdated: Bool }
 pub PhotoView is Json
 
+pub spec fn PhotoView.photo(self) -> Photo { Photo { id: @id, bytes: @bytes, shows: @shows } }
+
 pub fn view(sku: Str, product: Features, photo: Photo) -> PhotoView {
+  claim identical(result.photo(), photo)
+  claim result.url == "/products/{sku}/photos/{photo.id}"
+  claim result.is_outdated == not is_true_of(photo.shows, product)
+
   PhotoView {
     id: photo.id,
     url: "/products/{sku}/photos/{photo.id}",

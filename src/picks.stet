@@ -5,7 +5,7 @@ import settings
 import server/http { Request, SignedIn }
 import server/verbs { Verbs }
 import ./choice { Neighbor, choose }
-import ./features { Features, differences }
+import ./features { Features, differ_on, differences }
 import ./layout { Centimeters }
 import ./photos { PhotoView }
 import ./shelves { Placement, neighbors_of }
@@ -36,6 +36,24 @@ pub Answer is Json { writes_null = true }
 
 // This is worked out on each request and never stored, so no change can leave it stale.
 pub fn answer(state: State, placement: Placement, reach: Centimeters) -> Answer {
+  // It's about the product that was asked for, as the catalog has it now.
+  claim result.bin == placement.bin and result.sku == placement.sku
+  claim state.products.row(placement.sku) is some(stored)
+    and result.name == stored.name
+    and identical(result.features, stored.features)
+
+  // It passes on the whole choice, which is made from all of the photos and all of the neighbors.
+  spec made =
+    choose(result.features, state.photos_of(placement.sku), neighbors_of(state, placement, reach))
+  claim identical(result.photo.map(view => view.photo()), made.photo)
+  claim if result.photo is some(view) {
+    view.url == "/products/{placement.sku}/photos/{view.id}" and not view.is_outdated
+  }
+
+  claim names_all(result.ruled_out, made.ruled_out, result.features)
+  claim names_all(result.unresolved, made.unresolved, result.features)
+  claim identical(result.wanted_photos, wanted_photos(result.features, made))
+
   product = state.stocked_product(placement.sku)
   neighbors = neighbors_of(state, placement, reach)
   choice = choose(product.features, state.photos_of(placement.sku), neighbors)
@@ -51,7 +69,23 @@ pub fn answer(state: State, placement: Placement, reach: Centimeters) -> Answer 
   }
 }
 
+spec fn names_all(listed: [LookAlike], neighbors: [Neighbor], product: Features) -> Bool {
+  listed.size == neighbors.size
+    and every at, named in listed { names(named, neighbors[at], product) }
+}
+
+spec fn names(named: LookAlike, neighbor: Neighbor, product: Features) -> Bool {
+  named.sku == neighbor.sku
+    and named.name == neighbor.name
+    and named.bins == neighbor.bins
+    and every name: Text {
+      named.differs_on.has(name) == differ_on(name, product, neighbor.features)
+    }
+}
+
 fn describe(neighbor: Neighbor, product: Features) -> LookAlike {
+  claim names(result, neighbor, product)
+
   LookAlike {
     sku: neighbor.sku,
     name: neighbor.name,

@@ -64,7 +64,21 @@ pub fn State.position_of(self, bin: Str) -> Position {
   @bins.get(bin) else panic("a bin that the tables refer to is never deleted")
 }
 
+pub spec fn State.has_photo(self, sku: Str, photo: Photo) -> Bool {
+  @photos.row((sku, photo.id)) is some(stored)
+    and photo.bytes == stored.file.blob.size
+    and identical(photo.shows, stored.shows)
+}
+
 pub fn State.photos_of(self, sku: Str) -> List<Photo> {
+  // It has all of the product's photos, and no other's.
+  claim every photo in result { @has_photo(sku, photo) }
+  claim every photo: Photo {
+    if @has_photo(sku, photo) {
+      any listed in result { identical(listed, photo) }
+    }
+  }
+
   @photos.all().under(sku).to_list().map((((_, id), stored)) => stored.photo(id))
 }
 
