@@ -1,14 +1,16 @@
 // What a picker's scanner is told about a product in a bin.
+part answer_rules
+
 import error
 import json { Json }
 import settings
 import server/http { Request, SignedIn }
 import server/verbs { Verbs }
-import ./choice { Neighbor, choose }
-import ./features { Features, differ_on, differences }
+import ./choice { Neighbor, Photo, choose, is_ruled_out, is_true_of, usefulness }
+import ./features { Features, are_alike, differ_on, differences, look_alike }
 import ./layout { Centimeters }
 import ./photos { PhotoView }
-import ./shelves { Placement, neighbors_of }
+import ./shelves { Placement, is_beside, neighbors_of }
 import ./state { Code, State, database }
 import ./wanted { WantedPhoto, wanted_photos }
 
@@ -47,7 +49,9 @@ pub fn answer(state: State, placement: Placement, reach: Centimeters) -> Answer 
     choose(result.features, state.photos_of(placement.sku), neighbors_of(state, placement, reach))
   claim identical(result.photo.map(view => view.photo()), made.photo)
   claim if result.photo is some(view) {
-    view.url == "/products/{placement.sku}/photos/{view.id}" and not view.is_outdated
+    view.url == "/products/{placement.sku}/photos/{view.id}"
+      and not view.is_outdated
+      and state.has_photo(placement.sku, view.photo())
   }
 
   claim names_all(result.ruled_out, made.ruled_out, result.features)

@@ -1,0 +1,161 @@
+// NOTES.md's rules about a picker's answer, proved from the stored rows to the answer's fields.
+part of picks
+
+// Whether a bin within reach holds this product, and it looks like the one in the answer.
+spec fn is_look_alike_in(state: State, told: Answer, reach: Int, bin: Text, sku: Text) -> Bool {
+  is_beside(state, Placement { bin: told.bin, sku: told.sku }, reach, bin, sku)
+    and state.products.row(sku) is some(other)
+    and are_alike(told.features, other.features)
+}
+
+// Whether the answer's photo shows a feature on which this product differs.
+spec fn is_told_apart(state: State, told: Answer, sku: Text) -> Bool {
+  told.photo is some(photo)
+    and state.products.row(sku) is some(other)
+    and any name, _ in photo.shows { differ_on(name, told.features, other.features) }
+}
+
+spec fn has_named(listed: [LookAlike], bin: Text, sku: Text) -> Bool {
+  any named in listed { named.sku == sku and named.bins.has(bin) }
+}
+
+// Rule 4: a nearby look-alike is named, with its bin. It's unresolved unless the photo rules it
+// out.
+pub proof fn every_look_alike_is_named(
+  state: State,
+  placement: Placement,
+  reach: Centimeters,
+  other: Placement,
+) {
+  require answer(state, placement, reach) returns _
+
+  spec told = answer(state, placement, reach)
+
+  require is_look_alike_in(state, told, reach, other.bin, other.sku)
+
+  claim if is_told_apart(state, told, other.sku) {
+    has_named(told.ruled_out, other.bin, other.sku)
+  } else {
+    has_named(told.unresolved, other.bin, other.sku)
+  }
+
+  neighbors = neighbors_of(state, placement, reach)
+  choice = choose(told.features, state.photos_of(placement.sku), neighbors)
+  prove any neighbor in neighbors { neighbor.sku == other.sku and neighbor.bins.has(other.bin) }
+  if neighbors.first_where(neighbor => neighbor.sku == other.sku and neighbor.bins.has(other.bin))
+      is some(found) {
+    prove look_alike(told.features, found.features)
+    prove is_told_apart(state, told, other.sku) == is_ruled_out(choice.photo, told.features, found)
+    if is_told_apart(state, told, other.sku) {
+      prove any neighbor in choice.ruled_out { identical(neighbor, found) }
+    } else {
+      prove any neighbor in choice.unresolved { identical(neighbor, found) }
+    }
+  }
+}
+
+// Rule 1: only a photo that shows a difference rules a product out. Nothing but a nearby look-alike
+// is named at all.
+pub proof fn only_look_alikes_are_named(state: State, placement: Placement, reach: Centimeters) {
+  require answer(state, placement, reach) returns _
+
+  spec told = answer(state, placement, reach)
+  claim every named in told.ruled_out {
+    is_rightly_named(state, told, reach, named) and is_told_apart(state, told, named.sku)
+  }
+
+  claim every named in told.unresolved {
+    is_rightly_named(state, told, reach, named) and not is_told_apart(state, told, named.sku)
+  }
+
+  neighbors = neighbors_of(state, placement, reach)
+  choice = choose(told.features, state.photos_of(placement.sku), neighbors)
+  prove every neighbor in neighbors {
+    is_told_apart(state, told, neighbor.sku) == is_ruled_out(choice.photo, told.features, neighbor)
+  }
+
+  prove names_all(told.ruled_out, choice.ruled_out, told.features)
+  prove names_all(told.unresolved, choice.unresolved, told.features)
+  prove every neighbor in neighbors {
+    if look_alike(told.features, neighbor.features) {
+      is_stored_look_alike(state, told, reach, neighbor)
+    }
+  }
+
+  alike = neighbors.filter(neighbor => look_alike(told.features, neighbor.features))
+  prove every neighbor in alike { is_stored_look_alike(state, told, reach, neighbor) }
+  naming_keeps_facts(state, told, reach, told.ruled_out, choice.ruled_out)
+  naming_keeps_facts(state, told, reach, told.unresolved, choice.unresolved)
+}
+
+spec fn is_stored_look_alike(state: State, told: Answer, reach: Int, neighbor: Neighbor) -> Bool {
+  opaque
+  state.products.row(neighbor.sku) is some(other)
+    and neighbor.name == other.name
+    and identical(neighbor.features, other.features)
+    and neighbor.bins.size > 0
+    and every bin in neighbor.bins { is_look_alike_in(state, told, reach, bin, neighbor.sku) }
+}
+
+proof fn naming_keeps_facts(
+  state: State,
+  told: Answer,
+  reach: Int,
+  listed: [LookAlike],
+  neighbors: [Neighbor],
+) {
+  require names_all(listed, neighbors, told.features)
+  require every neighbor in neighbors { is_stored_look_alike(state, told, reach, neighbor) }
+  claim every named in listed { is_rightly_named(state, told, reach, named) }
+}
+
+spec fn is_rightly_named(state: State, told: Answer, reach: Int, named: LookAlike) -> Bool {
+  state.products.row(named.sku) is some(other)
+    and named.name == other.name
+    and (every name: Text {
+      named.differs_on.has(name) == differ_on(name, told.features, other.features)
+    })
+    and named.bins.size > 0
+    and every bin in named.bins { is_look_alike_in(state, told, reach, bin, named.sku) }
+}
+
+// Rule 10: a nearby product whose features are all among ours is unresolved, whatever the photo.
+pub proof fn vague_twin_is_named(
+  state: State,
+  placement: Placement,
+  reach: Centimeters,
+  other: Placement,
+) {
+  require answer(state, placement, reach) returns _
+
+  spec told = answer(state, placement, reach)
+
+  require is_beside(state, placement, reach, other.bin, other.sku)
+  require state.products.row(other.sku) is some(twin)
+    and not twin.features.is_empty()
+    and is_true_of(twin.features, told.features)
+
+  claim has_named(told.unresolved, other.bin, other.sku)
+}
+
+// Rules 2 and 3: no stored photo of the product as it is today is better than the one in the
+// answer.
+pub proof fn no_stored_photo_is_better(
+  state: State,
+  placement: Placement,
+  reach: Centimeters,
+  rival: Photo,
+) {
+  require answer(state, placement, reach) returns _
+
+  spec told = answer(state, placement, reach)
+
+  require state.has_photo(placement.sku, rival), is_true_of(rival.shows, told.features)
+
+  spec lead =
+    told.ruled_out.size - usefulness(rival, told.features, neighbors_of(state, placement, reach))
+  claim told.photo is some(chosen)
+    and (lead > 0
+      or (lead == 0 and chosen.bytes < rival.bytes)
+      or (lead == 0 and chosen.bytes == rival.bytes and chosen.id <= rival.id))
+}
