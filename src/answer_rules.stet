@@ -88,37 +88,6 @@ pub proof fn only_look_alikes_are_named(state: State, placement: Placement, reac
   naming_keeps_facts(state, told, reach, told.unresolved, choice.unresolved)
 }
 
-spec fn is_stored_look_alike(state: State, told: Answer, reach: Int, neighbor: Neighbor) -> Bool {
-  opaque
-  state.products.row(neighbor.sku) is some(other)
-    and neighbor.name == other.name
-    and identical(neighbor.features, other.features)
-    and neighbor.bins.size > 0
-    and every bin in neighbor.bins { is_look_alike_in(state, told, reach, bin, neighbor.sku) }
-}
-
-proof fn naming_keeps_facts(
-  state: State,
-  told: Answer,
-  reach: Int,
-  listed: [LookAlike],
-  neighbors: [Neighbor],
-) {
-  require names_all(listed, neighbors, told.features)
-  require every neighbor in neighbors { is_stored_look_alike(state, told, reach, neighbor) }
-  claim every named in listed { is_rightly_named(state, told, reach, named) }
-}
-
-spec fn is_rightly_named(state: State, told: Answer, reach: Int, named: LookAlike) -> Bool {
-  state.products.row(named.sku) is some(other)
-    and named.name == other.name
-    and (every name: Text {
-      named.differs_on.has(name) == differ_on(name, told.features, other.features)
-    })
-    and named.bins.size > 0
-    and every bin in named.bins { is_look_alike_in(state, told, reach, bin, named.sku) }
-}
-
 // Rule 10: a nearby product whose features are all among ours is unresolved, whatever the photo.
 pub proof fn vague_twin_is_named(
   state: State,
@@ -158,4 +127,57 @@ pub proof fn no_stored_photo_is_better(
     and (lead > 0
       or (lead == 0 and chosen.bytes < rival.bytes)
       or (lead == 0 and chosen.bytes == rival.bytes and chosen.id <= rival.id))
+}
+
+// Rule 8: other products can be shelved, moved or described anew. While our product, its photos and
+// its nearby look-alikes stay as they are, so do the photo and who's named in each list.
+pub proof fn only_look_alikes_change_an_answer(
+  before: State,
+  after: State,
+  placement: Placement,
+  reach: Centimeters,
+) {
+  require answer(before, placement, reach) returns _, answer(after, placement, reach) returns _
+
+  spec was = answer(before, placement, reach)
+  spec now = answer(after, placement, reach)
+
+  require identical(before.products.row(placement.sku), after.products.row(placement.sku))
+  require every photo: Photo {
+    before.has_photo(placement.sku, photo) == after.has_photo(placement.sku, photo)
+  }
+
+  require keeps_look_alikes(before, after, was, reach), keeps_look_alikes(after, before, now, reach)
+
+  claim identical(was.photo, now.photo)
+  claim every other: Placement {
+    has_named(was.ruled_out, other.bin, other.sku) == has_named(now.ruled_out, other.bin, other.sku)
+      and has_named(was.unresolved, other.bin, other.sku)
+        == has_named(now.unresolved, other.bin, other.sku)
+  } by {
+    name_carries_over(before, after, placement, reach, other)
+    name_carries_over(after, before, placement, reach, other)
+  }
+
+  prove identical(was.features, now.features)
+  neighbors_carry_over(before, after, placement, reach)
+  neighbors_carry_over(after, before, placement, reach)
+  order_never_changes_the_photo(
+    was.features,
+    before.photos_of(placement.sku),
+    after.photos_of(placement.sku),
+    neighbors_of(before, placement, reach),
+    neighbors_of(after, placement, reach),
+  )
+  prove identical(was.photo, now.photo)
+}
+
+// Whether each nearby look-alike is still nearby, and still described as it was.
+spec fn keeps_look_alikes(before: State, after: State, told: Answer, reach: Int) -> Bool {
+  every other: Placement {
+    if is_look_alike_in(before, told, reach, other.bin, other.sku) {
+      is_look_alike_in(after, told, reach, other.bin, other.sku)
+        and identical(before.products.row(other.sku), after.products.row(other.sku))
+    }
+  }
 }

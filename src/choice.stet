@@ -1,4 +1,6 @@
 // Chooses the one photo that a picker sees.
+part lemmas/choice
+
 import ./features { Features, contradicts, differ_on, look_alike }
 
 pub data Photo {
@@ -30,6 +32,10 @@ pub spec fn usefulness(photo: Photo, product: Features, neighbors: [Neighbor]) -
   neighbors
     .filter(neighbor => look_alike(product, neighbor.features))
     .count(neighbor => shows_difference(photo.shows, product, neighbor))
+}
+
+pub spec fn has_each_once(neighbors: [Neighbor]) -> Bool {
+  neighbors.all_distinct(neighbor => neighbor.sku)
 }
 
 // Whether the product still looks as it does in a photo that shows these features.

@@ -213,6 +213,7 @@ table deletion_status(exists: Bool, has_stock: Bool) -> Int {
 
 fn Model.move(edit self, sku: Sku, from: Bin?, to: Bin?) {
   (from_name, to_name) = (from.map(bin => "{bin}"), to.map(bin => "{bin}"))
+  told_before = Map.of(@stock.keys(), ((bin, held)) => ((bin, held), pick("{bin}", "{held}").body))
   reply = post_move("{sku}", from_name, to_name)
   is_refused = from == to
     or not @products.has(sku)
@@ -227,7 +228,7 @@ fn Model.move(edit self, sku: Sku, from: Bin?, to: Bin?) {
   if to is some(bin) { @stock.add((bin, sku)) }
 
   // The reply has every placement that's new, or whose look-alikes have changed, and none of a
-  // product that's unlike the one that moved.
+  // product that's unlike the one that moved. Every other answer stays the same, to the byte.
   answered = placements_at(reply, "answers")
   expect_pickers_answers(reply)
   for (bin, held) in @stock {
@@ -237,7 +238,11 @@ fn Model.move(edit self, sku: Sku, from: Bin?, to: Bin?) {
       expect answered.has("{bin}/{held}")
     }
 
-    if answered.has("{bin}/{held}") { expect are_alike(@products[held], @products[sku]) }
+    if answered.has("{bin}/{held}") {
+      expect are_alike(@products[held], @products[sku])
+    } else {
+      expect pick("{bin}", "{held}").body == told_before[(bin, held)]
+    }
   }
 }
 

@@ -1,12 +1,15 @@
 // What a picker's scanner is told about a product in a bin.
-part answer_rules
+part answer_rules, lemmas/picks
 
 import error
 import json { Json }
 import settings
 import server/http { Request, SignedIn }
 import server/verbs { Verbs }
-import ./choice { Neighbor, Photo, choose, is_ruled_out, is_true_of, usefulness }
+import ./choice {
+  Neighbor, Photo, choose, has_look_alikes_of, is_ruled_out, is_true_of,
+  order_never_changes_the_photo, usefulness,
+}
 import ./features { Features, are_alike, differ_on, differences, look_alike }
 import ./layout { Centimeters }
 import ./photos { PhotoView }

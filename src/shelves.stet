@@ -1,5 +1,5 @@
 // Finds what's shelved around a place.
-import ./choice { Neighbor }
+import ./choice { Neighbor, has_each_once }
 import ./layout { Centimeters, Position, is_nearby, is_within_reach }
 import ./state { State }
 
@@ -84,9 +84,7 @@ pub fn neighbors_of(state: State, placement: Placement, reach: Centimeters) -> L
       and every bin in neighbor.bins { is_beside(state, placement, reach, bin, neighbor.sku) }
   }
 
-  claim every later in 0..result.size {
-    every earlier in 0..later { result[earlier].sku != result[later].sku }
-  }
+  claim has_each_once(result)
 
   var bins_by_sku = Map<Text, List<Text>>()
   nearby = stock_near(state, state.position_of(placement.bin), reach)

@@ -1,0 +1,92 @@
+// Lemmas for the proofs in answer_rules.stet.
+part of picks
+
+spec fn is_stored_look_alike(state: State, told: Answer, reach: Int, neighbor: Neighbor) -> Bool {
+  opaque
+  state.products.row(neighbor.sku) is some(other)
+    and neighbor.name == other.name
+    and identical(neighbor.features, other.features)
+    and neighbor.bins.size > 0
+    and every bin in neighbor.bins { is_look_alike_in(state, told, reach, bin, neighbor.sku) }
+}
+
+proof fn naming_keeps_facts(
+  state: State,
+  told: Answer,
+  reach: Int,
+  listed: [LookAlike],
+  neighbors: [Neighbor],
+) {
+  require names_all(listed, neighbors, told.features)
+  require every neighbor in neighbors { is_stored_look_alike(state, told, reach, neighbor) }
+  claim every named in listed { is_rightly_named(state, told, reach, named) }
+}
+
+spec fn is_rightly_named(state: State, told: Answer, reach: Int, named: LookAlike) -> Bool {
+  state.products.row(named.sku) is some(other)
+    and named.name == other.name
+    and (every name: Text {
+      named.differs_on.has(name) == differ_on(name, told.features, other.features)
+    })
+    and named.bins.size > 0
+    and every bin in named.bins { is_look_alike_in(state, told, reach, bin, named.sku) }
+}
+
+proof fn neighbors_carry_over(
+  before: State,
+  after: State,
+  placement: Placement,
+  reach: Centimeters,
+) {
+  require answer(before, placement, reach) returns _, answer(after, placement, reach) returns _
+
+  spec was = answer(before, placement, reach)
+
+  require keeps_look_alikes(before, after, was, reach)
+
+  spec earlier = neighbors_of(before, placement, reach)
+  spec later = neighbors_of(after, placement, reach)
+  claim has_look_alikes_of(later, earlier, was.features)
+
+  prove every neighbor in earlier {
+    if look_alike(was.features, neighbor.features) {
+      any kept in later {
+        kept.sku == neighbor.sku and identical(kept.features, neighbor.features)
+      }
+    }
+  } by {
+    other = Placement { bin: neighbor.bins[0], sku: neighbor.sku }
+    prove is_look_alike_in(before, was, reach, other.bin, other.sku)
+    prove is_beside(after, placement, reach, other.bin, other.sku)
+  }
+}
+
+proof fn name_carries_over(
+  before: State,
+  after: State,
+  placement: Placement,
+  reach: Centimeters,
+  other: Placement,
+) {
+  require answer(before, placement, reach) returns _, answer(after, placement, reach) returns _
+
+  spec was = answer(before, placement, reach)
+  spec now = answer(after, placement, reach)
+
+  require identical(was.features, now.features), identical(was.photo, now.photo)
+  require keeps_look_alikes(before, after, was, reach)
+
+  claim if has_named(was.ruled_out, other.bin, other.sku) {
+    has_named(now.ruled_out, other.bin, other.sku)
+  }
+
+  claim if has_named(was.unresolved, other.bin, other.sku) {
+    has_named(now.unresolved, other.bin, other.sku)
+  }
+
+  only_look_alikes_are_named(before, placement, reach)
+  if is_look_alike_in(before, was, reach, other.bin, other.sku) {
+    every_look_alike_is_named(after, placement, reach, other)
+    prove is_told_apart(before, was, other.sku) == is_told_apart(after, now, other.sku)
+  }
+}
