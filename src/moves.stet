@@ -3,10 +3,10 @@ import error
 import json { Json }
 import server/http { Request, Response, Staff }
 import server/verbs { Verbs }
-import ./features { look_alike }
+import ./features { are_alike, look_alike }
 import ./layout { Centimeters }
 import ./picks { Answer, answer, configured_reach }
-import ./shelves { Placement, stock_near }
+import ./shelves { Placement, is_beside, stock_near }
 import ./state { Code, State, Stocked, database }
 
 pub fn add_routes(edit router: http.Router<Text>) { router.write("POST /moves", move_stock) }
@@ -27,6 +27,13 @@ fn apply(edit state: State, move: Move) {
     }
   }
 
+  // It's refused only if it can't be made.
+  claim succeeds
+    == (move.from != move.to
+      and (old state).products.row(move.sku) is not none
+      and (if move.to is some(to) { (old state).bins.row(to) is not none } else { true })
+      and (if move.from is some(from) { (old state).holds(from, move.sku) } else { true }))
+
   error.check(move.from != move.to, "A move needs a `from` or a `to`, and they have to differ.")
   if not state.products.has(move.sku) { fail error.not_found("There's no such product.") }
   if move.to is some(to) {
@@ -43,26 +50,54 @@ fn apply(edit state: State, move: Move) {
   }
 }
 
+spec fn is_look_alike_around(
+  state: State,
+  end: Code?,
+  sku: Str,
+  reach: Int,
+  other: Placement,
+) -> Bool {
+  end is some(bin)
+    and is_beside(state, Placement { bin, sku }, reach, other.bin, other.sku)
+    and state.products.row(sku) is some(moved)
+    and state.products.row(other.sku) is some(product)
+    and are_alike(product.features, moved.features)
+}
+
 // The stock that arrived, and then its look-alikes around both bins. The product or a bin may have
 // been deleted since the move, as when its request is repeated later.
 fn affected_by(state: State, move: Move, reach: Centimeters) -> List<Placement> {
-  moved = state.products.get(move.sku) else return []
+  claim every other: Placement {
+    has_arrived = other.sku == move.sku
+      and move.to is some(to)
+      and to == other.bin
+      and state.holds(to, move.sku)
+    result.has(other)
+      == (has_arrived
+        or is_look_alike_around(state, move.to, move.sku, reach, other)
+        or is_look_alike_around(state, move.from, move.sku, reach, other))
+  }
+
   var affected = Set<Placement>()
   if move.to is some(bin) and state.stock.has((bin, move.sku)) {
     affected.add(Placement { bin, sku: move.sku })
   }
 
-  for end in [move.to, move.from] {
-    position = state.bins.get(end else continue) else continue
-    for other in stock_near(state, position, reach) {
-      if other.sku != move.sku
-          and look_alike(state.stocked_product(other.sku).features, moved.features) {
-        affected.add(other)
-      }
-    }
+  affected.extend(look_alikes_around(state, move.to, move.sku, reach))
+  affected.extend(look_alikes_around(state, move.from, move.sku, reach))
+  affected.keys()
+}
+
+fn look_alikes_around(state: State, end: Code?, sku: Str, reach: Centimeters) -> List<Placement> {
+  claim every other: Placement {
+    result.has(other) == is_look_alike_around(state, end, sku, reach, other)
   }
 
-  affected.keys()
+  moved = state.products.get(sku) else return []
+  position = state.bins.get(end else return []) else return []
+  stock_near(state, position, reach).filter(other => {
+    other.sku != sku and look_alike(state.stocked_product(other.sku).features, moved.features)
+  })
 }
 
 // In a cabinet of look-alikes every answer names all the others, so the full set grows as a square.
@@ -72,6 +107,17 @@ const max_answers = 50
 data Moved is Json { answers: List<Answer>, also_affected: List<Placement> }
 
 fn choose_again(state: State, move: Move, reach: Centimeters) -> Moved {
+  // Every placement that's affected is in one list or the other.
+  claim result.answers.map(told => Placement { bin: told.bin, sku: told.sku })
+      + result.also_affected
+    == affected_by(state, move, reach)
+  claim result.answers.size == 50 or result.also_affected.is_empty()
+
+  // Its answer is the one that a picker would get from these shelves.
+  claim every told in result.answers {
+    identical(told, answer(state, Placement { bin: told.bin, sku: told.sku }, reach))
+  }
+
   affected = affected_by(state, move, reach)
   answers = affected.first_items(max_answers).map(placement => answer(state, placement, reach))
   also_affected = copy affected[answers.size..]
