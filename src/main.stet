@@ -26,6 +26,12 @@ const catalog_quota = attachments.Options {
 }
 
 fn add_routes(edit router: http.Router<Text>) {
+  // Only staff can use a route that writes, and a stranger can only ask if the server is up.
+  claim before http.Router.adds(_, route, _) { route.entry is :staff or not route.writes }
+  claim before http.Router.adds(_, route, _) {
+    route.entry is :staff | :credential or route.text == "GET /healthz"
+  }
+
   products.add_routes(edit router)
   photos.add_routes(edit router)
   bins.add_routes(edit router)

@@ -108,6 +108,16 @@ pub State is saved_state.Stored {
       tx.keeps_rule("every photo has its product", photos_are_known and keeps_pictured_products)
     proved require kept_photos
 
+    pictures_are_fixed = photos.all_changes(before.photos, (_, old_photo, new_photo) => {
+      match (old_photo, new_photo) {
+        (some(was), some(now)) => now.file == was.file and now.media_type == was.media_type
+        else => true
+      }
+    })
+
+    kept_pictures = tx.keeps_rule("a photo's picture is never replaced", pictures_are_fixed)
+    proved require kept_pictures
+
     stock_is_known = stock.all_changes(before.stock, ((bin, sku), _, stocked) => {
       stocked is none or (bins.has(bin) and products.has(sku))
     })

@@ -1,5 +1,6 @@
 // Each test breaks a rule on purpose, so that it's noticed if the rule is weakened or removed.
 import server/attachments { fake_file }
+import ./samples { ink }
 
 fn catalog() -> State {
   var state = State {}
@@ -21,6 +22,21 @@ test "every photo has its product" {
   expect not allows(before, state => state.photos.put(("glue", "1"), photo))
   before.photos.put(("ink", "1"), photo)
   expect not allows(before, state => state.products.remove("ink"))
+}
+
+test "a photo's picture is never replaced" {
+  photo = StoredPhoto { file: fake_file(), media_type: "image/png", shows: Features() }
+  key = ("ink", "1")
+  var before = catalog()
+  before.photos.put(key, photo)
+  expect allows(before, state => state.photos.put(key, StoredPhoto { ..photo, shows: ink() }))
+  expect allows(before, state => state.photos.remove(key))
+  for other in [
+    StoredPhoto { ..photo, file: fake_file("other") },
+    StoredPhoto { ..photo, media_type: "image/gif" },
+  ] {
+    expect not allows(before, state => state.photos.put(key, other))
+  }
 }
 
 test "all stock has its product and its bin" {
