@@ -56,6 +56,15 @@ fn download(_: SignedIn<Text>, edit out: http.Stream, request: Request, sku: Cod
 
 // A photo keeps the values as well as the names, so that a later change to the product is noticed.
 fn shown_features(product: Features, names: [FeatureName]) -> Features {
+  // It's noted as showing just the features that staff named, as they are now.
+  claim succeeds == every name in names { product.has(name) }
+  claim if succeeds { is_true_of(result, product) }
+  claim if succeeds {
+    every name: Text {
+      result.has(name) == any shown in names { shown == name }
+    }
+  }
+
   error.check(
     names.all(name => product.has(name)),
     "A photo can only show features that its product has.",

@@ -27,6 +27,9 @@ pub fn wanted_photos(product: Features, choice: Choice) -> List<WantedPhoto> {
     }
   }
 
+  // The first settles the most.
+  claim every wanted in result { wanted.settles.size <= result[0].settles.size }
+
   present = choice.photo?.shows else Features()
   var photos =
     product.keys().filter_map(added => proposal(with_feature(present, added, product), choice))
