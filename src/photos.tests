@@ -66,6 +66,26 @@ test "of two uploads for a product's last place, one is refused" {
   })
 }
 
+test "an upload that races with its product's deletion leaves no photo behind" {
+  with_ink(() => {
+    statuses = simulate(only: [], () => {
+      tasks.map_index(2, at => {
+        reply = if at == 0 {
+          upload_photo("ink", "cap", 100)
+        } else {
+          staff().delete("/products/ink")
+        }
+
+        reply.status()
+      })
+    })
+
+    expect statuses == [201, 204] or statuses == [404, 204]
+    expect put_product("ink", `{"cap":"red"}`).status() == 201
+    expect staff().get("/products/ink/photos").int_at("photos.size") == 0
+  })
+}
+
 test "whatever fails, an acknowledged photo is kept and a retry doesn't store it twice" {
   with_ink(() => {
     client = staff().with_header("idempotency-key", "key")

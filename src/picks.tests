@@ -1,3 +1,4 @@
+import tasks
 import server/scenarios { kill, move_clock, start }
 import ./scenes {
   pick, picker, picture, post_move, put_bin, put_product, skus_at, staff, stock_inks, upload_photo,
@@ -50,6 +51,27 @@ test "the choice follows a change to the stock, the layout, the features or the 
     }
 
     expect pick("A1", "ink").json_at("photo.shows") == `{"tip":"fine"}`
+  })
+}
+
+test "during a move a picker gets the old answer or the new, and after it only the new" {
+  with_server(() => {
+    stock_inks()
+    before = pick("A1", "ink")
+    seen = simulate(only: [], () => {
+      tasks.map_index(3, at => {
+        if at == 0 {
+          expect post_move("blue", from: "A2", to: "B1").status() == 200
+        }
+
+        pick("A1", "ink").body
+      })
+    })
+
+    after = pick("A1", "ink")
+    expect before.contains("blue") and not after.contains("blue")
+    expect seen[0] == after.body
+    expect seen.all(body => body == before.body or body == after.body)
   })
 }
 
