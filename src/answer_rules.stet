@@ -44,7 +44,6 @@ pub proof fn every_look_alike_is_named(
   prove any neighbor in neighbors { neighbor.sku == other.sku and neighbor.bins.has(other.bin) }
   if neighbors.first_where(neighbor => neighbor.sku == other.sku and neighbor.bins.has(other.bin))
       is some(found) {
-    prove look_alike(told.features, found.features)
     prove is_told_apart(state, told, other.sku) == is_ruled_out(choice.photo, told.features, found)
     if is_told_apart(state, told, other.sku) {
       prove any neighbor in choice.ruled_out { identical(neighbor, found) }
@@ -169,7 +168,6 @@ pub proof fn only_look_alikes_change_an_answer(
     neighbors_of(before, placement, reach),
     neighbors_of(after, placement, reach),
   )
-  prove identical(was.photo, now.photo)
 }
 
 // Whether each nearby look-alike is still nearby, and still described as it was.

@@ -60,14 +60,4 @@ proof fn straight_line_bounds(along: Int, across: Int, up: Int, reach: Int) {
   spec is_reached = squared(along) + squared(across) + squared(up) <= squared(reach)
   claim if along + across + up <= reach { is_reached }
   claim if is_reached { along <= reach and across <= reach and up <= reach }
-
-  squares_keep_order(along + across + up, reach)
-  squares_keep_order(along, reach)
-  squares_keep_order(across, reach)
-  squares_keep_order(up, reach)
-}
-
-proof fn squares_keep_order(length: Int, limit: Int) {
-  require length >= 0, limit >= 0
-  claim (squared(length) <= squared(limit)) == (length <= limit)
 }

@@ -2,6 +2,8 @@
 //
 // A scanner shows just one picture, so a photo of the missing feature alone would only trade one
 // confusion for another. Each photo that's asked for also does all that the present one does.
+part lemmas/wanted
+
 import ./choice {
   Choice, Neighbor, Photo, choose, is_ruled_out, is_true_of, rules_out, shows_difference,
   usefulness,
@@ -67,70 +69,21 @@ pub proof fn wanted_photo_is_chosen(
   claim every neighbor in before.ruled_out { after.ruled_out.has(neighbor) }
 
   look_alikes = neighbors.filter(neighbor => look_alike(product, neighbor.features))
-  prove is_worth_taking(wanted, product, before)
   beats_present_photo(product, look_alikes, before, wanted, taken.shows)
   prove usefulness(taken, product, neighbors) > before.ruled_out.size
+
+  // It beats every earlier photo outright, so its size and its id don't come into it.
   prove every photo in photos {
     if is_true_of(photo.shows, product) {
       usefulness(taken, product, neighbors) > usefulness(photo, product, neighbors)
     }
   }
 
-  prove identical(photos_after[photos.size], taken)
   prove identical(after.photo, some(taken))
   prove identical(
     after.ruled_out,
     look_alikes.filter(neighbor => shows_difference(taken.shows, product, neighbor)),
   )
-}
-
-proof fn beats_present_photo(
-  product: Features,
-  look_alikes: [Neighbor],
-  choice: Choice,
-  wanted: WantedPhoto,
-  shown: Features,
-) {
-  require identical(
-    choice.ruled_out,
-    look_alikes.filter(neighbor => is_ruled_out(choice.photo, product, neighbor)),
-  )
-  require identical(
-    choice.unresolved,
-    look_alikes.filter(neighbor => not is_ruled_out(choice.photo, product, neighbor)),
-  )
-  require is_worth_taking(wanted, product, choice), is_true_of(wanted.shows, shown)
-
-  spec ruled_out = look_alikes.filter(neighbor => shows_difference(shown, product, neighbor))
-  claim look_alikes.count(neighbor => shows_difference(shown, product, neighbor))
-    > choice.ruled_out.size
-  claim every sku in wanted.settles {
-    any neighbor in ruled_out { neighbor.sku == sku }
-  }
-
-  claim every neighbor in choice.ruled_out { ruled_out.has(neighbor) }
-
-  prove every neighbor in look_alikes {
-    if shows_difference(wanted.shows, product, neighbor) {
-      shows_difference(shown, product, neighbor)
-    }
-  }
-
-  prove any neighbor in choice.unresolved {
-    neighbor.sku == wanted.settles[0] and shows_difference(shown, product, neighbor)
-  }
-
-  counts_more(
-    look_alikes,
-    neighbor => is_ruled_out(choice.photo, product, neighbor),
-    neighbor => shows_difference(shown, product, neighbor),
-  )
-}
-
-proof fn counts_more<T: Exact>(items: [T], strict: fn(T) -> Bool, loose: fn(T) -> Bool) {
-  require every item in items { loose(item) or not strict(item) }
-  require any item in items { loose(item) and not strict(item) }
-  claim items.count(loose) > items.count(strict)
 }
 
 // It's of the product as it is, settles what it says it does, and brings back no confusion.

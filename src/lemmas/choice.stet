@@ -36,8 +36,6 @@ pub proof fn order_never_changes_the_photo(
 
   if first is some(one) and second is some(other) {
     usefulness_carries_over(one, product, before, after)
-    usefulness_carries_over(one, product, after, before)
-    usefulness_carries_over(other, product, before, after)
     usefulness_carries_over(other, product, after, before)
   }
 }

@@ -87,6 +87,5 @@ proof fn name_carries_over(
   only_look_alikes_are_named(before, placement, reach)
   if is_look_alike_in(before, was, reach, other.bin, other.sku) {
     every_look_alike_is_named(after, placement, reach, other)
-    prove is_told_apart(before, was, other.sku) == is_told_apart(after, now, other.sku)
   }
 }
