@@ -34,7 +34,7 @@ None.
   of those has another value than when it was noted, or has been removed.
 - An outdated photo is never chosen, however many look-alikes it would rule out, until staff note
   again what it shows. A photo of the old red cap could send a picker to a red-capped neighbor.
-- Noting a photo again keeps its place in the order of upload.
+- Noting a photo again keeps its place in the order of upload. Its picture is never replaced.
 - If no photo rules anything out, the picker still gets the smallest.
 - A picture is recognized by its first bytes. It isn't decoded, and is served just as it was sent.
 - A bin may hold several products, and a product may be in several bins. Quantities aren't kept.

@@ -83,31 +83,55 @@ A move replies with new `answers`, for the stock that arrived and for its look-a
 bins. If there are over 50, `also_affected` has the bin and SKU of the rest.
 
 ## What's checked
-**Proved,** for any product, photos and list of neighbors:
-- Two products only look alike if they share over half of the features of the one that has fewer.
-  If they do share that many, and differ on none, they look alike.
-- Looking alike is mutual.
-- A neighbor that isn't a look-alike changes neither the photo, nor who's ruled out or unresolved.
-- A neighbor whose features (one or more) are all among the product's, with the same values, is
-  listed as unresolved.
-- A neighbor is only called ruled out if the photo shows a feature on which the two differ, and
-  every other look-alike is listed as unresolved.
-- A photo is chosen whenever there's one that isn't outdated. Of those, it rules out the most
-  look-alikes, and a tie goes to the fewest bytes and then to the lowest id.
-- A wanted photo would rule out the look-alikes that it's listed for, and all that are ruled out
-  now. Every unresolved look-alike with a recorded difference is listed under some wanted photo.
+A number in brackets is one of the rules in NOTES.md.
 
-**Proved** of the stored data, taking the store library on trust:
-- A move that succeeds takes the product out of one bin and puts it in the other, and moves nothing
-  else.
-- No route leaves a photo without its product, or stock without its product or bin.
+**Proved** of any two products, or any two bins:
+- Products look alike just when the two conditions above hold, and that's mutual [9]. A red cap is
+  never overlooked beside a blue one, if the products are otherwise the same.
+- Bins are nearby just when they're in one aisle, and within reach in a straight line.
+
+**Proved** of a picker's answer, for any stored products, photos, bins and stock, and any reach
+(src/answer_rules.stet, src/picks.stet and src/wanted.stet):
+- Every nearby look-alike is named, and no other product is [4]. Each comes with just the nearby
+  bins that hold it, and just the features that it differs on.
+- A look-alike is ruled out if the photo shows a feature on which the two differ, and is otherwise
+  unresolved [1].
+- A nearby product whose features (one or more) are all among the product's, with the same values,
+  is unresolved [10].
+- There's a photo whenever the product has one that isn't outdated. Of those, it rules out the most
+  look-alikes [2], and a tie goes to the fewest bytes and then to the lowest id [3].
+- While a product, its photos and its nearby look-alikes stay as they are, so do its photo and who's
+  in each list, whatever happens to other products [8].
+- If a wanted photo is added and nothing else changes, it's the one that's chosen, however large it
+  is. It rules out the look-alikes that it was listed for, and all that were ruled out before [6].
+- Every unresolved look-alike with a recorded difference is listed under some wanted photo, and none
+  lists more than the first.
+
+**Proved** of changes:
+- A move takes the product out of one bin and puts it in the other, and moves nothing else. It's
+  only refused if `from` and `to` are the same, the product or the new bin doesn't exist, or the
+  product isn't in the old bin. Saving it can still fail, as on a full disk.
+- A move's reply lists the stock that arrived and its look-alikes around both bins, and nothing
+  else. Each answer in it is the one that a picker would get from the same shelves.
+- No route leaves a photo without its product, leaves stock without its product or bin, or replaces
+  a photo's picture. These three are also checked at every write.
+- Every route that writes is for staff [7], and only `/healthz` is open to strangers.
+
+**Where the proofs stop.** They take the store, its indexes and the HTTP library on trust. They're
+about answers that are given, and don't rule out a panic or a timeout. Those about answers and moves
+begin at the stored rows and end before the JSON, so they leave out the route around them.
 
 **Only tested:**
-- How many differences look-alikes may have, finding the nearby ones, turning a choice into the
-  reply, the list of confusions, and choosing again after each change. These are compared with a
-  plain model, on random histories.
-- That ids follow the order of upload, and that the first wanted photo settles the most.
-- That acknowledged photos and moves outlast crashes, power failures and full disks.
-- That only staff can write, and strangers can't read.
+- That routes store what they were sent, answer from the latest shelves with the operator's reach
+  [5], and send that answer whole; and the list of confusions. These are compared with a plain model
+  (src/model.tests), on fixed and random histories that use every route that writes.
+- That moving another kind of product leaves the rest of an answer alone, including its order and
+  its wanted photos [8].
+- That a picker who asks during a move gets the old answer or the new, and afterward the new [5].
+- That ids follow the order of upload [3], that the first wanted photo settles all that a photo can,
+  and that a wanted photo has no needless feature.
+- That values which differ only in case or spacing count as the same.
+- That acknowledged photos and moves outlast crashes, power failures and full disks [7].
+- That only a staff token makes a caller staff [7], and that pickers can't list the confusions.
 - The largest photo, and a cabinet of 1,000 look-alikes with the longest features. There an answer
   takes under half a second, and a move a few seconds.
