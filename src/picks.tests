@@ -105,3 +105,20 @@ test "taking the photo that's asked for settles the confusion" {
     expect answer.json_at("unresolved") == "[]" and answer.json_at("wanted_photos") == "[]"
   })
 }
+
+test "a character that nobody can see doesn't rule out a neighbor" {
+  with_server(() => {
+    stock_inks()
+    expect put_product("broad", `{"cap":"red\u200b","tip":"fine"}`).status() == 200
+    answer = pick("A1", "ink")
+    expect skus_at(answer, "ruled_out") == ["blue"] and skus_at(answer, "unresolved") == ["broad"]
+  })
+}
+
+test "a character that nobody can see doesn't hide a look-alike" {
+  with_server(() => {
+    stock_inks()
+    expect put_product("broad", `{"cap":"\ufeffred","tip":"broad"}`).status() == 200
+    expect skus_at(pick("A1", "ink"), "unresolved") == ["broad"]
+  })
+}
