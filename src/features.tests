@@ -1,3 +1,4 @@
+import unicode
 import ./samples { features_of }
 
 fn alike(ours: Str, theirs: Str) -> Bool { look_alike(features_of(ours), features_of(theirs)) }
@@ -37,4 +38,37 @@ fn drawn(values: [Value?]) -> Features {
 
 test "looking alike is mutual" (ours: List<Value?>, theirs: List<Value?>) {
   expect look_alike(drawn(ours), drawn(theirs)) == look_alike(drawn(theirs), drawn(ours))
+}
+
+// Returns none if the value is refused.
+fn kept_as(typed: Str) -> Text? {
+  var features = Map<FeatureName, FeatureValue>()
+  features["cap"] = try FeatureValue.of(copy typed)
+  normalized(features)["cap"]
+}
+
+fn chars_with(property: Str) -> List<Char> {
+  ranges = unicode.property_ranges(property) else panic("Unicode has this property")
+  var chars = List<Char>()
+  for range in ranges.chunks(2) {
+    for code in range[0]..=range[1] { chars.push(Char.of(u32(code)) else continue) }
+  }
+
+  chars
+}
+
+test "no character that leaves no mark changes a value, or makes one by itself" {
+  for unseen in ["Default_Ignorable_Code_Point", "Cc", "White_Space"].flat_map(
+    it => chars_with(it)
+  ) {
+    expect kept_as("{unseen}dark{unseen} {unseen} red{unseen}") == "dark red"
+    expect kept_as("{unseen} {unseen}") is none
+    if not unseen.is_space() { expect kept_as("ro{unseen}se{unseen}\u{301}") == "rosé" }
+  }
+}
+
+test "every letter, number, sign and accent that can be seen is kept" (char: Char) {
+  if unicode.is_printable(char) and char != ' ' and not unicode.is_default_ignorable(char) {
+    expect kept_as("red{char}") is some(kept) and kept != "red" and kept_as(kept) == kept
+  }
 }
