@@ -27,6 +27,7 @@ None.
 - A product has 1 to 32 features, a name of up to 200 bytes, and up to 100 photos.
 - A feature's name is up to 64 lower-case letters, digits or underscores. Its value is up to 100
   bytes, and is kept in lower case with single spaces, so "Dark  Red" doesn't differ from "dark red".
+  Invisible characters, such as a zero-width space, are dropped, and a value can't be only those.
 - An SKU, a bin or an aisle is named by up to 64 letters, digits, dots, hyphens or underscores, with
   no dot first. Case matters in an SKU and a bin, but an aisle is kept in upper case.
 - A bin's coordinates are whole centimeters, from 0 to 1,000,000.

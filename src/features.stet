@@ -11,21 +11,26 @@ pub type FeatureName = Text
     "must be 1 to 64 lower-case letters, digits or underscores"
 
 pub type FeatureValue = Text
-  where it.size <= 100 and not unicode.trim(it).is_empty(), "must be 1 to 100 bytes, and not blank"
+  where it.size <= 100 and not one_spelling(it).is_empty(), "must be 1 to 100 bytes, and not blank"
 
 // Features as staff typed them.
 pub type TypedFeatures = Map<FeatureName, FeatureValue> where 1 <= it.size <= max_features
 
-// Gives each value one spelling, so that "Dark  Red" and "dark red" don't pass for a difference.
 pub fn normalized(typed: TypedFeatures) -> Features {
   var features = Features()
-  for name, value in typed {
-    key = unicode.name_key(value)
-    words = unicode.split_where(key, char => char.is_space()).filter(word => not word.is_empty())
-    features[name] = words.join(" ")
-  }
-
+  for name, value in typed { features[name] = one_spelling(value) }
   features
+}
+
+// Spells a value so that "Dark  Red" and "dark red" don't pass for a difference.
+pub fn one_spelling(value: Str) -> Text {
+  key = unicode.name_key(unicode.split_where(value, is_invisible).join(""))
+  unicode.split_where(key, char => char.is_space()).filter(word => not word.is_empty()).join(" ")
+}
+
+// Pasted text can have these, such as a byte-order mark or a soft hyphen.
+fn is_invisible(char: Char) -> Bool {
+  unicode.is_default_ignorable(char) or (unicode.category(char) == :control and not char.is_space())
 }
 
 // Whether the feature is known to have some other value. One that isn't recorded could be anything.

@@ -1,9 +1,11 @@
 // The stored data, and the rules that every change to it follows.
+part upgrades
+
 import server/attachments
 import server/saved_state { Tx }
 import server/store
 import ./choice { Photo }
-import ./features { Features }
+import ./features { Features, one_spelling }
 import ./layout { Position }
 
 // What a label says: a product's SKU, or the name of a bin or an aisle. It's safe in a URL's path.

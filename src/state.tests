@@ -1,6 +1,6 @@
-// Each test breaks a rule on purpose, so that it's noticed if the rule is weakened or removed.
+// Each rule is broken on purpose, so that it's noticed if one is weakened or removed.
 import server/attachments { fake_file }
-import ./samples { ink }
+import ./samples { features_of, ink }
 
 fn catalog() -> State {
   var state = State {}
@@ -48,4 +48,14 @@ test "all stock has its product and its bin" {
   before.stock.put(("A1", "ink"), Stocked {})
   expect not allows(before, state => state.products.remove("ink"))
   expect not allows(before, state => state.bins.remove("A1"))
+}
+
+test "an old product and its photo lose their invisible characters, and nothing else" {
+  saved = features_of("cap=\u{feff}red tip=fine label=\u{200b} body=tall")
+  product = Product.upgrade(ProductV1 { name: "Ink", features: saved })
+  expect product == Product { name: "Ink", features: ink() }
+
+  (file, media_type) = (fake_file(), "image/png")
+  photo = StoredPhoto.upgrade(StoredPhotoV1 { file, media_type, shows: saved })
+  expect photo == StoredPhoto { file, media_type, shows: ink() }
 }
