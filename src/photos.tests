@@ -1,5 +1,5 @@
 import tasks
-import server/scenarios { power_loss, start }
+import server/scenarios { power_loss, start, wait }
 import ./scenes { picker, picture, put_product, staff, upload_photo, with_server }
 
 with scenarios
@@ -98,5 +98,29 @@ test "whatever fails, an acknowledged photo is kept and a retry doesn't store it
     retry = client.call_with_bytes("POST", path, picture(100))
     expect picker().get(retry.text_at("url")).bytes() == picture(100)
     expect staff().get("/products/ink/photos").int_at("photos.size") == 1
+  })
+}
+
+// Staff change the ink while a photo of its cap is halfway there.
+fn upload_cap_during_change(features: Str) -> scenarios.Reply {
+  replies = tasks.map_index(2, at => {
+    if at == 0 {
+      slow = staff().with_slow_body(10s)
+      return slow.call_with_bytes("POST", "/products/ink/photos?shows=cap", picture(10_000))
+    }
+
+    wait(5s)
+    put_product("ink", features)
+  })
+
+  expect replies[1].status() == 200
+  replies[0]
+}
+
+test "a photo of the old cap is outdated, if the cap changed while it was being sent" {
+  with_ink(() => {
+    uploaded = upload_cap_during_change(`{"cap":"blue","tip":"fine"}`)
+    expect uploaded.json_at("shows") == `{"cap":"red"}`
+    expect uploaded.json_at("is_outdated") == "true"
   })
 }
