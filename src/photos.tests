@@ -1,5 +1,7 @@
+import json
 import tasks
 import server/scenarios { power_loss, start, wait }
+import ./samples { features_of }
 import ./scenes { picker, picture, put_product, staff, upload_photo, with_server }
 
 with scenarios
@@ -122,5 +124,21 @@ test "a photo of the old cap is outdated, if the cap changed while it was being 
     uploaded = upload_cap_during_change(`{"cap":"blue","tip":"fine"}`)
     expect uploaded.json_at("shows") == `{"cap":"red"}`
     expect uploaded.json_at("is_outdated") == "true"
+  })
+}
+
+test "whatever changes during an upload, the photo only shows what staff noted" {
+  with_ink(() => {
+    cap = each("cap=red", "cap=blue", "")
+    others = each("tip=fine", "tip=broad", "body=tall")
+    uploaded = upload_cap_during_change(json.encode(features_of("{cap} {others}")))
+    gallery = staff().get("/products/ink/photos")
+    if cap.is_empty() {
+      expect uploaded.text_at("error") == "unknown_feature" and gallery.json_at("photos") == "[]"
+    } else {
+      expect gallery.json_at("photos.0") == uploaded.body
+      expect uploaded.json_at("shows") == `{"cap":"red"}`
+      expect uploaded.json_at("is_outdated") == "{cap != "cap=red"}"
+    }
   })
 }
