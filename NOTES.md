@@ -32,7 +32,8 @@ None.
   no dot first. Case matters in an SKU and a bin, but an aisle is kept in upper case.
 - A bin's coordinates are whole centimeters, from 0 to 1,000,000.
 - A photo can only show features that its product has, and may show none. It's outdated while any
-  of those has another value than when it was noted, or has been removed.
+  of those has another value than when it was noted, or has been removed. An upload is noted as it
+  begins, however long its picture takes to arrive.
 - An outdated photo is never chosen, however many look-alikes it would rule out, until staff note
   again what it shows. A photo of the old red cap could send a picker to a red-capped neighbor.
 - Noting a photo again keeps its place in the order of upload. Its picture is never replaced.

@@ -77,6 +77,8 @@ fn shown_features(product: Features, names: [FeatureName]) -> Features {
 data Upload is http.Query { shows: List<FeatureName> = [] }
 
 fn upload(caller: Staff<Text>, edit out: http.Stream, request: Request, sku: Code, noted: Upload) {
+  // The product may change while the picture is on its way, and the picture doesn't change with it.
+  when_noted = database.read(request, state => state.products.get(sku))
   attachments.receive_only(
     [:png, :jpeg, :gif, :webp],
     request,
@@ -91,7 +93,7 @@ fn upload(caller: Staff<Text>, edit out: http.Stream, request: Request, sku: Cod
     },
     (state, tx, file, file_type) => {
       product = error.found(state.products.get(sku))
-      shows = shown_features(product.features, noted.shows)
+      shows = shown_features(error.found(when_noted).features, noted.shows)
       stored = StoredPhoto { file, media_type: file_type.media_type, shows }
       id = tx.new_id()
       state.photos.insert((sku, id), stored)
