@@ -1,5 +1,5 @@
 #!/usr/bin/env python3
-"""Runs the built server on the largest photo and a crowded cabinet, and kills it in between."""
+"""Runs the built server on the largest photo and crowded cabinets, and kills it in between."""
 import contextlib
 import json
 import os
@@ -50,22 +50,25 @@ def server():
         process.wait()
 
 
-def shelve(sku, odd_feature=None):
-    features = {name: ("odd" if name == odd_feature else "").rjust(100, "x") for name in FEATURES}
-    call("PUT", f"/products/{sku}", {"name": "n" * 200, "features": features})
-
+def fill(drawer, sku, cabinet):
     # The drawer is filled in an aisle of its own, where there's nothing to choose again.
-    call("PUT", f"/bins/{sku}", {"aisle": sku, "along_cm": 0, "height_cm": 0})
-    call("POST", "/moves", {"sku": sku, "to": sku})
-    call("PUT", f"/bins/{sku}", {"aisle": "cabinet", "along_cm": 0, "height_cm": 0})
+    call("PUT", f"/bins/{drawer}", {"aisle": drawer, "along_cm": 0, "height_cm": 0})
+    call("POST", "/moves", {"sku": sku, "to": drawer})
+    call("PUT", f"/bins/{drawer}", {"aisle": cabinet, "along_cm": 0, "height_cm": 0})
+
+
+def shelve(sku, odd_values, cabinet="screws"):
+    features = {name: odd_values.get(name, "").rjust(100, "x") for name in FEATURES}
+    call("PUT", f"/products/{sku}", {"name": "n" * 200, "features": features})
+    fill(sku, sku, cabinet)
 
 
 largest = PNG.ljust(20 << 20, b"\xff")
 
 with server():
-    shelve("plain")
+    shelve("plain", {})
     with ThreadPoolExecutor(8) as pool:
-        list(pool.map(lambda n: shelve(f"screw{n}", FEATURES[n % 32]), range(SCREWS)))
+        list(pool.map(lambda n: shelve(f"screw{n}", {FEATURES[n % 32]: "odd"}), range(SCREWS)))
 
     for n in range(99):
         query = "&".join(f"shows={name}" for name in FEATURES[: n % 16 + 1])
@@ -85,3 +88,17 @@ with server():
     moved = timed("POST", "/moves", {"sku": "plain", "from": "plain", "to": "screw0"})
     assert len(moved["answers"]) + len(moved["also_affected"]) == SCREWS + 1
     assert len(timed("GET", "/confusions")["answers"]) == 50
+
+    # These make the longest answers, since any two differ on as much as look-alikes can.
+    washers = [f"washer{n:058}" for n in range(1000)]
+    with ThreadPoolExecutor(8) as pool:
+        list(pool.map(lambda sku: shelve(sku, dict.fromkeys(FEATURES[16:], sku), "w"), washers))
+
+    moved = timed("POST", "/moves", {"sku": washers[0], "from": washers[0], "to": washers[1]})
+    assert sorted(each["sku"] for each in moved["answers"] + moved["also_affected"]) == washers
+    assert len(moved["answers"][0]["unresolved"]) == len(washers) - 1
+
+    first = timed("GET", "/confusions?after=washer/")
+    second = call("GET", f"/confusions?after={first['next']}")
+    listed = [each["sku"] for each in first["answers"] + second["answers"]]
+    assert len(listed) >= 2 and listed == washers[: len(listed)]
