@@ -4,7 +4,7 @@ import json { Json }
 import server/http { Request, Staff }
 import server/verbs { Verbs }
 import ./layout { Centimeters }
-import ./picks { Answer, answer, configured_reach }
+import ./picks { Answer, answer, configured_reach, fit_in_one_reply }
 import ./shelves { Placement }
 import ./state { State, database }
 
@@ -25,6 +25,8 @@ fn list(_: Staff<Text>, request: Request, paging: Paging) -> Page {
 }
 
 fn page(state: State, paging: Paging, reach: Centimeters) -> Page {
+  claim if succeeds { fit_in_one_reply(result.answers) }
+
   cursor = paging.after else "/"
   (last_bin, rest) = cursor.cut('/')
   last_sku = rest else fail error.bad_request("`after` has to be an earlier page's `next`.")

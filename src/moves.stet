@@ -5,7 +5,7 @@ import server/http { Request, Response, Staff }
 import server/verbs { Verbs }
 import ./features { are_alike, look_alike }
 import ./layout { Centimeters }
-import ./picks { Answer, answer, configured_reach }
+import ./picks { Answer, answer, configured_reach, fit_in_one_reply }
 import ./shelves { Placement, is_beside, stock_near }
 import ./state { Code, State, Stocked, database }
 
@@ -112,6 +112,7 @@ fn choose_again(state: State, move: Move, reach: Centimeters) -> Moved {
       + result.also_affected
     == affected_by(state, move, reach)
   claim result.answers.size == 50 or result.also_affected.is_empty()
+  claim fit_in_one_reply(result.answers)
 
   // Its answer is the one that a picker would get from these shelves.
   claim every told in result.answers {

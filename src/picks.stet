@@ -39,6 +39,18 @@ pub data Answer {
 
 pub Answer is Json { writes_null = true }
 
+// How many times these answers name a look-alike in a bin. A reply's size grows with that.
+pub spec fn mentions_in(answers: [Answer]) -> Int {
+  answers.sum(told => {
+    told.ruled_out.sum(named => named.bins.size) + told.unresolved.sum(named => named.bins.size)
+  })
+}
+
+// Only the last answer may take a reply to 10,000 mentions, since an answer is never cut short.
+pub spec fn fit_in_one_reply(answers: [Answer]) -> Bool {
+  answers.is_empty() or (answers.size <= 50 and mentions_in(answers[..answers.size - 1]) < 10_000)
+}
+
 // This is worked out on each request and never stored, so no change can leave it stale.
 pub fn answer(state: State, placement: Placement, reach: Centimeters) -> Answer {
   // It's about the product that was asked for, as the catalog has it now.
