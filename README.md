@@ -80,7 +80,9 @@ token. A write with an `idempotency-key` header is safe to send again. An error 
 | `GET /confusions?after=NEXT&limit=50` | Lists the `answers` that have something unresolved. Go on until `next` is null, even if a page is empty |
 
 A move replies with new `answers`, for the stock that arrived and for its look-alikes around both
-bins. If there are over 50, `also_affected` has the bin and SKU of the rest.
+bins. A reply stops at 50 answers, or sooner once they have named 10,000 look-alikes in all, counting
+each once for every bin that it's in. `also_affected` then has the bin and SKU of the rest. A page
+of confusions has the same limits.
 
 ## What's checked
 A number in brackets is one of the rules in NOTES.md.

@@ -4,7 +4,9 @@ import json { Json }
 import server/http { Request, Staff }
 import server/verbs { Verbs }
 import ./layout { Centimeters }
-import ./picks { Answer, answer, configured_reach, fit_in_one_reply }
+import ./picks {
+  Answer, answer, configured_reach, fit_in_one_reply, have_room_for_another, mentions_in,
+}
 import ./shelves { Placement }
 import ./state { State, database }
 
@@ -33,9 +35,13 @@ fn page(state: State, paging: Paging, reach: Centimeters) -> Page {
   keys = state.stock.all().after((last_bin, last_sku)).limit(max_examined).keys()
   var answers = List<Answer>()
   for at, (bin, sku) in keys {
+    invariant answers.size < 50 and mentions_in(answers) < 10_000 and fit_in_one_reply(answers)
+
     found = answer(state, Placement { bin, sku }, reach)
     if not found.unresolved.is_empty() { answers.push(found) }
-    if answers.size == paging.limit or at + 1 == max_examined {
+    if answers.size == paging.limit
+        or not have_room_for_another(answers)
+        or at + 1 == max_examined {
       return Page { answers, next: "{bin}/{sku}" }
     }
   }

@@ -5,7 +5,9 @@ import server/http { Request, Response, Staff }
 import server/verbs { Verbs }
 import ./features { are_alike, look_alike }
 import ./layout { Centimeters }
-import ./picks { Answer, answer, configured_reach, fit_in_one_reply }
+import ./picks {
+  Answer, answer, configured_reach, fit_in_one_reply, have_room_for_another, mentions_in,
+}
 import ./shelves { Placement, is_beside, stock_near }
 import ./state { Code, State, Stocked, database }
 
@@ -100,9 +102,6 @@ fn look_alikes_around(state: State, end: Code?, sku: Str, reach: Centimeters) ->
   })
 }
 
-// In a cabinet of look-alikes every answer names all the others, so the full set grows as a square.
-const max_answers = 50
-
 // `also_affected` has the placements whose answers didn't fit.
 data Moved is Json { answers: List<Answer>, also_affected: List<Placement> }
 
@@ -111,8 +110,12 @@ fn choose_again(state: State, move: Move, reach: Centimeters) -> Moved {
   claim result.answers.map(told => Placement { bin: told.bin, sku: told.sku })
       + result.also_affected
     == affected_by(state, move, reach)
-  claim result.answers.size == 50 or result.also_affected.is_empty()
+
+  // It has as many answers as fit.
   claim fit_in_one_reply(result.answers)
+  claim result.also_affected.is_empty()
+    or result.answers.size == 50
+    or mentions_in(result.answers) >= 10_000
 
   // Its answer is the one that a picker would get from these shelves.
   claim every told in result.answers {
@@ -120,7 +123,20 @@ fn choose_again(state: State, move: Move, reach: Centimeters) -> Moved {
   }
 
   affected = affected_by(state, move, reach)
-  answers = affected.first_items(max_answers).map(placement => answer(state, placement, reach))
+  var answers = List<Answer>()
+  while answers.size < affected.size and have_room_for_another(answers) {
+    invariant answers.size <= affected.size and fit_in_one_reply(answers)
+    invariant every at, told in answers {
+      told.bin == affected[at].bin and told.sku == affected[at].sku
+    }
+
+    invariant every told in answers {
+      identical(told, answer(state, Placement { bin: told.bin, sku: told.sku }, reach))
+    }
+
+    answers.push(answer(state, affected[answers.size], reach))
+  }
+
   also_affected = copy affected[answers.size..]
   Moved { answers, also_affected }
 }

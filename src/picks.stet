@@ -51,6 +51,19 @@ pub spec fn fit_in_one_reply(answers: [Answer]) -> Bool {
   answers.is_empty() or (answers.size <= 50 and mentions_in(answers[..answers.size - 1]) < 10_000)
 }
 
+// In a cabinet of look-alikes every answer names all the others, so the full set grows as a square.
+const max_answers = 50
+const max_mentions = 10_000
+
+pub fn have_room_for_another(answers: [Answer]) -> Bool {
+  claim result == (answers.size < 50 and mentions_in(answers) < 10_000)
+
+  mentions = answers.sum(told => count_bins(told.ruled_out) + count_bins(told.unresolved))
+  answers.size < max_answers and mentions < max_mentions
+}
+
+fn count_bins(listed: [LookAlike]) -> Int { listed.sum(named => named.bins.size) }
+
 // This is worked out on each request and never stored, so no change can leave it stale.
 pub fn answer(state: State, placement: Placement, reach: Centimeters) -> Answer {
   // It's about the product that was asked for, as the catalog has it now.

@@ -87,7 +87,7 @@ with server():
 
     moved = timed("POST", "/moves", {"sku": "plain", "from": "plain", "to": "screw0"})
     assert len(moved["answers"]) + len(moved["also_affected"]) == SCREWS + 1
-    assert len(timed("GET", "/confusions")["answers"]) == 50
+    assert len(timed("GET", "/confusions")["answers"]) == 10_000 // SCREWS
 
     # These make the longest answers, since any two differ on as much as look-alikes can.
     washers = [f"washer{n:058}" for n in range(1000)]
