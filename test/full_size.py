@@ -102,3 +102,13 @@ with server():
     second = call("GET", f"/confusions?after={first['next']}")
     listed = [each["sku"] for each in first["answers"] + second["answers"]]
     assert len(listed) >= 2 and listed == washers[: len(listed)]
+
+    # A settled placement takes as long to look at as any other, but never fills a page.
+    query = "&".join(f"shows={name}" for name in FEATURES)
+    for _ in range(100):
+        call("POST", f"/products/{washers[2]}/photos?{query}", PNG)
+    with ThreadPoolExecutor(8) as pool:
+        list(pool.map(lambda n: fill(f"z{n}", washers[2], "w"), range(1000)))
+
+    settled = timed("GET", "/confusions?after=z/")
+    assert settled["answers"] == [] and settled["next"] is not None
