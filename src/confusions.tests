@@ -1,6 +1,6 @@
 import server/scenarios
 import ./layout { Position }
-import ./samples { ink }
+import ./samples { features_of, ink }
 import ./scenes { placements_at, staff, stock_inks, upload_photo, with_server }
 import ./state { Product, Stocked }
 
@@ -33,4 +33,40 @@ test "a confusion that comes after a page of settled stock is still reached" {
   first = page(state, Paging { after: none }, 150)
   expect first.answers.is_empty() and first.next == "1999/ink"
   expect page(state, Paging { after: first.next }, 150).answers.size == 2
+}
+
+// No two products that are `unlike` are confused, and all `twins` are.
+type Crowd = unlike | twins | a_few_twins
+
+// The SKUs count up from 1000, so that they sort as numbers do.
+fn crowded_bin(crowd: Crowd, size: Int) -> State {
+  var state = State {}
+  state.bins.put("A1", Position { aisle: "A", along_cm: 0, across_cm: 0, height_cm: 0 })
+  for n in 1_000..1_000 + size {
+    is_twin = crowd == :twins or (crowd == :a_few_twins and n % 25 == 0)
+    features = if is_twin { ink() } else { features_of("plug={n} length={n}") }
+    state.products.put("{n}", Product { name: "{n}", features })
+    state.stock.put(("A1", "{n}"), Stocked {})
+  }
+
+  state
+}
+
+test "in any crowd, a page does limited work, and the pages list every confusion once" {
+  size = each(40, 200, 333)
+  state = crowded_bin(each(Crowd.all), size)
+  var paging = Paging { after: none, limit: each(3, 50) }, listed = List<Text>(), first = 1_000
+  loop {
+    found = page(state, paging, 150)
+    listed.extend(found.answers.map(told => copy told.sku))
+    last = found.next?.trim_prefix("A1/").to_int() else (999 + size)
+
+    // Each placement is compared with the whole bin, and only the last may pass the limit.
+    expect (last - first) * size < 25_000 and found.answers.size <= paging.limit
+    paging.after = found.next else break
+    expect last >= first
+    first = last + 1
+  }
+
+  expect listed == state.skus_in("A1").filter(sku => state.stocked_product(sku).features == ink())
 }
