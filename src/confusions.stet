@@ -7,13 +7,16 @@ import ./layout { Centimeters }
 import ./picks {
   Answer, answer, configured_reach, fit_in_one_reply, have_room_for_another, mentions_in,
 }
-import ./shelves { Placement }
+import ./shelves { Placement, stock_near }
 import ./state { State, database }
 
 pub fn add_routes(edit router: http.Router<Text>) { router.read("GET /confusions", list) }
 
 // A page also ends after this many placements, or one request might search the whole warehouse.
 const max_examined = 1_000
+
+// Each is compared with all of the stock near it, so in a crowd a page has to end sooner.
+const max_comparisons = 25_000
 
 type PageSize = Int where 1 <= it <= 50
 data Paging is http.Query { after: Text?, limit: PageSize = 50 }
@@ -33,15 +36,15 @@ fn page(state: State, paging: Paging, reach: Centimeters) -> Page {
   (last_bin, rest) = cursor.cut('/')
   last_sku = rest else fail error.bad_request("`after` has to be an earlier page's `next`.")
   keys = state.stock.all().after((last_bin, last_sku)).limit(max_examined).keys()
-  var answers = List<Answer>()
+  var answers = List<Answer>(), comparisons = 0
   for at, (bin, sku) in keys {
     invariant answers.size < 50 and mentions_in(answers) < 10_000 and fit_in_one_reply(answers)
 
     found = answer(state, Placement { bin, sku }, reach)
     if not found.unresolved.is_empty() { answers.push(found) }
-    if answers.size == paging.limit
-        or not have_room_for_another(answers)
-        or at + 1 == max_examined {
+    comparisons += stock_near(state, state.position_of(bin), reach).size
+    is_full = answers.size == paging.limit or not have_room_for_another(answers)
+    if is_full or at + 1 == max_examined or comparisons >= max_comparisons {
       return Page { answers, next: "{bin}/{sku}" }
     }
   }
