@@ -32,6 +32,11 @@ fn add_routes(edit router: http.Router<Text>) {
     route.entry is :staff | :credential or route.text == "GET /healthz"
   }
 
+  // Only staff can list the confusions.
+  claim before http.Router.adds(_, route, _) {
+    route.entry is :staff or route.text != "GET /confusions"
+  }
+
   products.add_routes(edit router)
   photos.add_routes(edit router)
   bins.add_routes(edit router)

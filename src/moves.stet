@@ -29,6 +29,9 @@ fn apply(edit state: State, move: Move) {
     }
   }
 
+  // No product, photo or bin changes.
+  claim identical(state, State { ..old state, stock: state.stock })
+
   // It's refused only if it can't be made.
   claim succeeds
     == (move.from != move.to
