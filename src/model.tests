@@ -295,7 +295,8 @@ fn expect_pickers_answers(reply: Reply) {
   }
 }
 
-// Each wanted photo would rule out just what's ruled out now, and what it's listed for.
+// Each wanted photo would rule out just what's ruled out now, and what it's listed for. It needs
+// every one of its features to do that.
 fn Model.expect_useful_photos(self, bin: Int, sku: Int, reply: Reply) {
   for wanted in json.decode<List<Wanted>>(reply.json_at("wanted_photos")) {
     shows = @shown(sku, all_features.map(at => wanted.shows.has("f{at}")))
@@ -304,6 +305,9 @@ fn Model.expect_useful_photos(self, bin: Int, sku: Int, reply: Reply) {
       @look_alikes(bin, sku).filter(other => count_differences(shows, @products[other]) > 0)
     expect (skus_at(reply, "ruled_out") + wanted.settles).sorted()
       == ruled_out.map(other => "{other}")
+    for at in all_features.filter(at => shows[at] != :unrecorded) {
+      expect ruled_out.any(other => differing(shows, @products[other]) == [at])
+    }
   }
 }
 

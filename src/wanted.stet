@@ -29,6 +29,11 @@ pub fn wanted_photos(product: Features, choice: Choice) -> List<WantedPhoto> {
     }
   }
 
+  // One of the photos settles them all.
+  claim if choice.unresolved.any(neighbor => shows_difference(product, product, neighbor)) {
+    any wanted in result { settles_all_it_could(wanted.settles, product, choice) }
+  }
+
   // The first settles the most.
   claim every wanted in result { wanted.settles.size <= result[0].settles.size }
 
@@ -41,6 +46,11 @@ pub fn wanted_photos(product: Features, choice: Choice) -> List<WantedPhoto> {
   }
 
   photos.sort_by(photo => (-photo.settles.size, photo.shows.size))
+  prove if proposal(product, choice) is some(best) {
+    settles_all_it_could(best.settles, product, choice)
+      and any photo in photos { photo.settles == best.settles }
+  }
+
   photos
 }
 
@@ -59,7 +69,12 @@ pub proof fn wanted_photo_is_chosen(
 
   require any listed in wanted_photos(product, before) { identical(listed, wanted) }
   require is_true_of(wanted.shows, taken.shows), is_true_of(taken.shows, product)
-  require identical(photos_after, photos + [taken])
+
+  // The photos may be read back in any order.
+  require any photo in photos_after { identical(photo, taken) }
+  require every photo in photos_after {
+    identical(photo, taken) or any earlier in photos { identical(earlier, photo) }
+  }
 
   claim identical(after.photo, some(taken))
   claim every sku in wanted.settles {
@@ -98,8 +113,15 @@ spec fn is_worth_taking(wanted: WantedPhoto, product: Features, choice: Choice) 
     and every neighbor in choice.ruled_out { shows_difference(wanted.shows, product, neighbor) }
 }
 
+spec fn settles_all_it_could(settles: [Text], product: Features, choice: Choice) -> Bool {
+  every neighbor in choice.unresolved {
+    if shows_difference(product, product, neighbor) { settles.has(neighbor.sku) }
+  }
+}
+
 fn with_feature(shown: Features, added: Str, product: Features) -> Features {
   claim is_true_of(result, product)
+  claim every name, _ in product { result.has(name) == (name == added or shown.has(name)) }
   claim every neighbor: Neighbor {
     if shows_difference(shown, product, neighbor) { shows_difference(result, product, neighbor) }
   }
