@@ -1,3 +1,4 @@
+import codec
 import json
 import tasks
 import server/scenarios { power_loss, start, wait }
@@ -140,5 +141,37 @@ test "whatever changes during an upload, the photo only shows what staff noted" 
       expect uploaded.json_at("shows") == `{"cap":"red"}`
       expect uploaded.json_at("is_outdated") == "{cap != "cap=red"}"
     }
+  })
+}
+
+test "a repeated upload gets its first reply, even once its product has been deleted" {
+  with_ink(() => {
+    client = staff().with_header("idempotency-key", "key")
+    path = "/products/ink/photos?shows=cap"
+    first = client.call_with_bytes("POST", path, picture(100))
+    expect first.status() == 201 and staff().delete("/products/ink").status() == 204
+    expect client.call_with_bytes("POST", path, picture(100)).body == first.body
+  })
+}
+
+test "a picture of one pixel in each format is served as what it is" {
+  (media_type, base64) = each(
+    ("image/gif", "R0lGODlhAQABAIAAAAAAAP///yH5BAEAAAAALAAAAAABAAEAAAIBRAA7"),
+    ("image/webp", "UklGRhoAAABXRUJQVlA4TA0AAAAvAAAAEAcQERGIiP4HAA=="),
+    (
+      "image/png",
+      "iVBORw0KGgoAAAANSUhEUgAAAAEAAAABCAYAAAAfFcSJAAAACklEQVR4nGMAAQAABQABDQottAAAAABJRU5ErkJggg==",
+    ),
+    (
+      "image/jpeg",
+      "/9j/2wBDAAMCAgICAgMCAgIDAwMDBAYEBAQEBAgGBgUGCQgKCgkICQkKDA8MCgsOCwkJDRENDg8QEBEQCgwSExIQEw8QEBD/yQALCAABAAEBAREA/8wABgAQEAX/2gAIAQEAAD8A0s8g/9k=",
+    ),
+  )
+
+  with_ink(() => {
+    file = codec.from_base64(base64) else panic("the samples are in base64")
+    url = staff().call_with_bytes("POST", "/products/ink/photos", file).text_at("url")
+    served = picker().get(url)
+    expect served.bytes() == file and served.header("content-type") == media_type
   })
 }
