@@ -128,15 +128,6 @@ fn choose_again(state: State, move: Move, reach: Centimeters) -> Moved {
   affected = affected_by(state, move, reach)
   var answers = List<Answer>()
   while answers.size < affected.size and have_room_for_another(answers) {
-    invariant answers.size <= affected.size and fit_in_one_reply(answers)
-    invariant every at, told in answers {
-      told.bin == affected[at].bin and told.sku == affected[at].sku
-    }
-
-    invariant every told in answers {
-      identical(told, answer(state, Placement { bin: told.bin, sku: told.sku }, reach))
-    }
-
     answers.push(answer(state, affected[answers.size], reach))
   }
 

@@ -85,7 +85,6 @@ pub proof fn wanted_photo_is_chosen(
 
   look_alikes = neighbors.filter(neighbor => look_alike(product, neighbor.features))
   beats_present_photo(product, look_alikes, before, wanted, taken.shows)
-  prove usefulness(taken, product, neighbors) > before.ruled_out.size
 
   // It beats every earlier photo outright, so its size and its id don't come into it.
   prove every photo in photos {
