@@ -30,6 +30,8 @@ product with only a color recorded looks like anything that has a color.
 | `HOST`, `PORT` | Where it listens | 127.0.0.1, 8080 |
 | `HOSTS` | The names that it's called by, once it's deployed | |
 
+Back up `DATA` before you upgrade, since an earlier release may refuse data that a later one has used.
+
 ## An example
 Staff shelve three inks, and upload a photo (any `cap.png`) of the red one's cap:
 
@@ -106,22 +108,26 @@ A number in brackets is one of the rules in NOTES.md.
   in each list, whatever happens to other products [8].
 - If a wanted photo is added and nothing else changes, it's the one that's chosen, however large it
   is. It rules out the look-alikes that it was listed for, and all that were ruled out before [6].
-- Every unresolved look-alike with a recorded difference is listed under some wanted photo, and none
-  lists more than the first.
+- One of the wanted photos lists every unresolved look-alike that has a recorded difference, and
+  none lists more than the first.
 
 **Proved** of changes:
-- A move takes the product out of one bin and puts it in the other, and moves nothing else. It's
+- A move takes the product out of one bin and puts it in the other, and changes nothing else. It's
   only refused if `from` and `to` are the same, the product or the new bin doesn't exist, or the
   product isn't in the old bin. Saving it can still fail, as on a full disk.
 - A move's reply lists the stock that arrived and its look-alikes around both bins, and nothing
   else. Each answer in it is the one that a picker would get from the same shelves.
+- Neither that reply nor a page of confusions goes on past the limits under Routes, and a move only
+  leaves answers out once it has reached one.
 - No route leaves a photo without its product, leaves stock without its product or bin, or replaces
   a photo's picture. These three are also checked at every write.
-- Every route that writes is for staff [7], and only `/healthz` is open to strangers.
+- Every route that writes is for staff [7], as is `/confusions`. Only `/healthz` is open to strangers.
 
 **Where the proofs stop.** They take the store, its indexes and the HTTP library on trust. They're
 about answers that are given, and don't rule out a panic or a timeout. Those about answers and moves
-begin at the stored rows and end before the JSON, so they leave out the route around them.
+begin at the stored rows and end before the JSON, so they leave out the route around them. The one
+about adding a wanted photo takes it as given that the same neighbors are found afterward. To all of
+them, two values differ if their stored text does, even if staff meant the same thing.
 
 **Only tested:**
 - That routes store what they were sent, answer from the latest shelves with the operator's reach
@@ -132,8 +138,12 @@ begin at the stored rows and end before the JSON, so they leave out the route ar
 - That a picker who asks during a move gets the old answer or the new, and afterward the new [5].
 - That ids follow the order of upload [3], that the first wanted photo settles all that a photo can,
   and that a wanted photo has no needless feature.
-- That values which differ only in case or spacing count as the same.
+- That values count as the same if they differ only in case (by Unicode's default rules), in extra
+  spaces or in invisible characters. That includes values saved by an earlier release.
+- That a photo is outdated if what it shows changed while it was being uploaded.
+- That the pages of confusions list each one once, and that a page does limited work in a crowd.
 - That acknowledged photos and moves outlast crashes, power failures and full disks [7].
-- That only a staff token makes a caller staff [7], and that pickers can't list the confusions.
-- The largest photo, and a cabinet of 1,000 look-alikes with the longest features. There an answer
-  takes under half a second, and a move a few seconds.
+- That only a staff token makes a caller staff [7].
+- The largest photo, and cabinets of 1,000 look-alikes with the longest features and the most
+  differences. Timed by hand, an answer there takes under half a second, and a move or a page of
+  confusions a few seconds at most.
