@@ -1,7 +1,7 @@
-import codec
 import json
 import tasks
 import server/scenarios { power_loss, start, wait }
+import ./sample_pictures { OnePixel }
 import ./samples { features_of }
 import ./scenes { picker, picture, put_product, staff, upload_photo, with_server }
 
@@ -155,23 +155,11 @@ test "a repeated upload gets its first reply, even once its product has been del
 }
 
 test "a picture of one pixel in each format is served as what it is" {
-  (media_type, base64) = each(
-    ("image/gif", "R0lGODlhAQABAIAAAAAAAP///yH5BAEAAAAALAAAAAABAAEAAAIBRAA7"),
-    ("image/webp", "UklGRhoAAABXRUJQVlA4TA0AAAAvAAAAEAcQERGIiP4HAA=="),
-    (
-      "image/png",
-      "iVBORw0KGgoAAAANSUhEUgAAAAEAAAABCAYAAAAfFcSJAAAACklEQVR4nGMAAQAABQABDQottAAAAABJRU5ErkJggg==",
-    ),
-    (
-      "image/jpeg",
-      "/9j/2wBDAAMCAgICAgMCAgIDAwMDBAYEBAQEBAgGBgUGCQgKCgkICQkKDA8MCgsOCwkJDRENDg8QEBEQCgwSExIQEw8QEBD/yQALCAABAAEBAREA/8wABgAQEAX/2gAIAQEAAD8A0s8g/9k=",
-    ),
-  )
-
+  sample = each(OnePixel.all)
   with_ink(() => {
-    file = codec.from_base64(base64) else panic("the samples are in base64")
-    url = staff().call_with_bytes("POST", "/products/ink/photos", file).text_at("url")
+    url = staff().call_with_bytes("POST", "/products/ink/photos", sample.file()).text_at("url")
     served = picker().get(url)
-    expect served.bytes() == file and served.header("content-type") == media_type
+    expect served.bytes() == sample.file()
+      and served.header("content-type") == "image/{sample.name}"
   })
 }

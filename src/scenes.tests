@@ -2,6 +2,7 @@
 import json
 import server/scenarios { Reply, TestClient, as_user }
 import ./main
+import ./sample_pictures { png_of }
 
 const tokens: List<Str> = [
   "STAFF_TOKENS=ann:[REDACTED]", "PICKER_TOKENS=bo:[REDACTED]",
@@ -23,12 +24,8 @@ pub fn put_product(sku: Str, features: Str) -> Reply {
   staff().put("/products/{sku}", `{"name":"Ink","features":` + features + "}")
 }
 
-// A file of this size that begins as a PNG does.
-pub fn picture(bytes: Size) -> List<u8> {
-  var file: List<u8> = [0x89, 'P', 'N', 'G', 13, 10, 26, 10, 0, 0, 0, 13, 'I', 'H', 'D', 'R']
-  file.grow_to(bytes, 0xff)
-  file
-}
+// A whole PNG of this size, most of which is one chunk.
+pub fn picture(bytes: Size) -> List<u8> { png_of([List.filled(bytes - 32, u8(0xff))]) }
 
 // `shows` has spaces between the features' names.
 pub fn upload_photo(sku: Str, shows: Str, bytes: Size) -> Reply {

@@ -10,7 +10,7 @@ from concurrent.futures import ThreadPoolExecutor
 
 STAFF = "staff-token-for-the-script"
 PICKER = "picker-token-for-the-script"
-PNG = b"\x89PNG\r\n\x1a\n\0\0\0\rIHDR"
+PNG = b"\x89PNG\r\n\x1a\n\0\0\0\0IEND\xaeB`\x82"
 FEATURES = [f"{n:064}" for n in range(32)]
 SCREWS = 1000
 
