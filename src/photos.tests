@@ -1,9 +1,11 @@
 import json
 import tasks
-import server/scenarios { power_loss, start, wait }
+import server/scenarios { kill, power_loss, start, wait }
 import ./sample_pictures { OnePixel }
 import ./samples { features_of }
-import ./scenes { picker, picture, put_product, staff, upload_photo, with_server }
+import ./scenes {
+  pick, picker, picture, put_bin, put_product, shelve, skus_at, staff, upload_photo, with_server,
+}
 
 with scenarios
 
@@ -161,5 +163,56 @@ test "a picture of one pixel in each format is served as what it is" {
     served = picker().get(url)
     expect served.bytes() == sample.file()
       and served.header("content-type") == "image/{sample.name}"
+  })
+}
+
+fn upload_file(file: [u8], query: Str = "?shows=cap") -> scenarios.Reply {
+  staff().call_with_bytes("POST", "/products/ink/photos{query}", file)
+}
+
+fn expect_refusal(reply: scenarios.Reply, status: Int, code: Str) {
+  expect reply.status() == status and reply.text_at("error") == code
+}
+
+fn count_photos() -> Int { staff().get("/products/ink/photos").int_at("photos.size") }
+
+test "a picture that's cut off doesn't displace the whole one" {
+  with_server(() => {
+    _ = put_bin("A1", "A", 0)
+    shelve("ink", `{"cap":"red","tip":"fine"}`, "A1")
+    shelve("blue", `{"cap":"blue","tip":"fine"}`, "A1")
+    png = OnePixel.png.file()
+    expect upload_file(png).status() == 201
+    before = pick("A1", "ink")
+    expect before.int_at("photo.bytes") == 67 and skus_at(before, "ruled_out") == ["blue"]
+
+    expect_refusal(upload_file(png[..60]), 415, "incomplete_picture")
+    expect count_photos() == 1 and pick("A1", "ink").body == before.body
+  })
+}
+
+test "a thumbnail's end isn't its picture's" {
+  jpeg = OnePixel.jpeg.file()
+  file = concat([[0xff, 0xd8, 0xff, 0xe1, 0x00, 0x6d], jpeg, jpeg[2..]])
+  with_ink(() => {
+    expect upload_file(file).int_at("bytes") == 218
+    for size in [113, 217] {
+      expect_refusal(upload_file(file[..size]), 415, "incomplete_picture")
+    }
+  })
+}
+
+test "a picture that's cut off leaves its idempotency key for the whole one" {
+  with_ink(() => {
+    client = staff().with_header("idempotency-key", "k1")
+    (path, png) = ("/products/ink/photos?shows=cap", OnePixel.png.file())
+    expect_refusal(client.call_with_bytes("POST", path, png[..60]), 415, "incomplete_picture")
+    first = client.call_with_bytes("POST", path, png)
+    kill()
+    start([])
+    again = client.call_with_bytes("POST", path, png)
+    expect first.status() == 201 and again.status() == 201 and again.body == first.body
+    expect_refusal(client.call_with_bytes("POST", path, OnePixel.gif.file()), 409, "key_reused")
+    expect count_photos() == 1
   })
 }
