@@ -1,7 +1,7 @@
 import json
 import tasks
-import server/scenarios { kill, power_loss, start, wait }
-import ./sample_pictures { OnePixel }
+import server/scenarios { kill, power_loss, start, stored_rows, wait }
+import ./sample_pictures { Drawn, OnePixel }
 import ./samples { features_of }
 import ./scenes {
   pick, picker, picture, put_bin, put_product, shelve, skus_at, staff, upload_photo, with_server,
@@ -214,5 +214,45 @@ test "a picture that's cut off leaves its idempotency key for the whole one" {
     expect first.status() == 201 and again.status() == 201 and again.body == first.body
     expect_refusal(client.call_with_bytes("POST", path, OnePixel.gif.file()), 409, "key_reused")
     expect count_photos() == 1
+  })
+}
+
+test "no shorter beginning of a picture is saved" {
+  (sample, signature_size) = each((OnePixel.png, 8), (:jpeg, 3), (:gif, 6), (:webp, 12))
+  file = sample.file()
+  with_ink(() => {
+    for size in 0..file.size {
+      code = if size < signature_size { "bad_type" } else { "incomplete_picture" }
+      expect_refusal(upload_file(file[..size]), 415, code)
+    }
+
+    expect count_photos() == 0 and stored_rows("kit_files").is_empty()
+    expect upload_file(file).status() == 201
+  })
+}
+
+test "the bytes after a picture's end are kept, served and counted" {
+  (sample, bytes) = each((OnePixel.png, 77), (:jpeg, 117), (:gif, 52), (:webp, 44))
+  file = concat([sample.file(), [0; 10]])
+  with_ink(() => {
+    uploaded = upload_file(file)
+    expect uploaded.status() == 201 and uploaded.int_at("bytes") == bytes
+    expect picker().get(uploaded.text_at("url")).bytes() == file
+  })
+}
+
+test "any picture is saved if it's whole, and not if it's cut off" (
+  drawn: Drawn,
+  extra: List<u8>,
+  cuts: List<u16>,
+) {
+  file = drawn.file()
+  with_ink(() => {
+    for cut in cuts {
+      expect upload_file(file[..file.size - 1 - cut % file.size]).status() == 415
+    }
+
+    expect count_photos() == 0
+    expect picker().get(upload_file(file + extra).text_at("url")).bytes() == file + extra
   })
 }

@@ -25,3 +25,95 @@ pub fn png_of(chunks: [List<u8>]) -> List<u8> {
 fn png_chunk(name: Str, contents: [u8]) -> List<u8> {
   concat([u32(contents.size).be_bytes(), name, contents, "csum"])
 }
+
+// What a part of a picture holds. It's often just what would end a picture, if it were elsewhere.
+type Piece = byte(u8) | png_end | jpeg_end | gif_end | thumbnail | long_run
+type Contents = List<Piece> where it.size <= 4
+
+fn bytes_of(contents: Contents) -> List<u8> {
+  var bytes = List<u8>()
+  for piece in contents {
+    match piece {
+      :byte(byte) => bytes.push(byte)
+      :png_end => bytes.extend(png_chunk("IEND", []))
+      :jpeg_end => bytes.extend([0xff, 0xd9])
+      :gif_end => bytes.extend([0, ';'])
+      :thumbnail => bytes.extend(OnePixel.jpeg.file())
+      :long_run => bytes.grow_by(300, ';')  // Its length doesn't fit in a byte.
+    }
+  }
+
+  bytes
+}
+
+// The codes of the markers that have a length, apart from a scan's.
+type SegmentCode = u8 where it >= 0xc0 and it != 0xff and it is not 0xd0..=0xda
+type Restart = u8 where it <= 7
+
+// A progressive JPEG has several scans, with tables between them.
+type JpegPart = segment(SegmentCode, Contents) | scan(Contents, Restart?) | fill_byte | temporary
+
+fn jpeg_of(parts: [JpegPart]) -> List<u8> {
+  var file: List<u8> = [0xff, 0xd8]
+  for part in parts {
+    match part {
+      :segment(code, contents) => file.extend(jpeg_segment(code, bytes_of(contents)))
+      :scan(contents, restart) => {
+        data = bytes_of(contents).replace([0xff], [0xff, 0])
+        file.extend(concat([jpeg_segment(0xda, [1, 0xff, 0xd9, 0, 63, 0]), data]))
+        if restart is some(number) { file.extend(concat([[0xff, 0xd0 + number], data])) }
+      }
+      :fill_byte => file.push(0xff)
+      :temporary => file.extend([0xff, 0x01])
+    }
+  }
+
+  concat([file, [0xff, 0xd9]])
+}
+
+fn jpeg_segment(code: u8, contents: [u8]) -> List<u8> {
+  concat([[0xff, code], u16(contents.size + 2).be_bytes(), contents])
+}
+
+// An animation has several images. A byte here is the flags that say what colors follow.
+type GifBlock = extension(u8, Contents) | image(u8, Contents) | stray_zero
+
+fn gif_of(is_old: Bool, flags: u8, blocks: [GifBlock]) -> List<u8> {
+  var file = concat([if is_old { "GIF87a" } else { "GIF89a" }, ";;;;", [flags], ";;", colors(flags)])
+  for block in blocks {
+    file.extend(match block {
+      :extension(label, contents) => concat(["!", [label], sub_blocks(contents)])
+      :image(own, contents) => concat([",;;;;;;;;", [own], colors(own), [8], sub_blocks(contents)])
+      :stray_zero => [0]
+    })
+  }
+
+  concat([file, ";"])
+}
+
+fn colors(flags: u8) -> Text { if flags < 128 { "" } else { ";;;".repeat(Int(2).pow(flags % 8 + 1)) } }
+
+fn sub_blocks(contents: Contents) -> List<u8> {
+  var bytes = List<u8>()
+  for block in bytes_of(contents).chunks(255) { bytes.extend(concat([[u8(block.size)], block])) }
+  concat([bytes, [0]])
+}
+
+// Any whole picture, put together from the parts that its format has.
+pub type Drawn =
+  | png(List<Contents>)
+  | jpeg(before: List<JpegPart>, scan: Contents, after: List<JpegPart>)
+  | gif(is_old: Bool, flags: u8, blocks: List<GifBlock>)
+  | webp(Contents)
+
+pub fn Drawn.file(self) -> List<u8> {
+  match self {
+    :png(chunks) => png_of(chunks.map(contents => bytes_of(contents)))
+    :jpeg(before, scan, after) => jpeg_of(before + [JpegPart.scan(scan, none)] + after)
+    :gif(is_old, flags, blocks) => gif_of(is_old, flags, blocks)
+    :webp(contents) => {
+      bytes = bytes_of(contents)
+      concat(["RIFF", u32(bytes.size + 4).le_bytes(), "WEBP", bytes])
+    }
+  }
+}
