@@ -5,9 +5,6 @@
   rules out a neighbor if staff spell one thing two ways: "grey" and "gray", "5mm" and "5 mm", two
   kinds of hyphen, full-width letters, or Turkish "kırmızı" and "KIRMIZI". And "1 mΩ" doesn't differ
   from "1 MΩ". Lists would end both, but staff would have to keep them.
-- Should a damaged picture be refused? Today the first 3 bytes of a JPEG are accepted, and as the
-  smallest photo they win any tie, so the picker sees nothing. Decoding each upload would catch
-  that, but takes time, and may refuse a rare kind of picture that the scanners can show.
 - Should an upload with an unknown query parameter be refused? Today `?show=cap` or `?shows[]=cap`
   saves a photo that shows nothing, as its reply says.
 - Should a busy server acknowledge a move without its answers? Today a move whose answers take over
@@ -28,6 +25,10 @@
 9. Looking alike is mutual.
 10. A nearby product whose recorded features are all among mine, with the same values, is always
     named.
+11. An upload that's cut off is never saved, wherever the cut falls, and a whole picture is never
+    refused as cut off.
+12. A refused upload changes no answer, and an upload that's repeated under its idempotency key is
+    saved only once.
 
 ## Other rules
 - Nearby means in the same aisle, and within 150 cm in a straight line, which the operator can
@@ -49,7 +50,13 @@
   again what it shows. A photo of the old red cap could send a picker to a red-capped neighbor.
 - Noting a photo again keeps its place in the order of upload. Its picture is never replaced.
 - If no photo rules anything out, the picker still gets the smallest.
-- A picture is recognized by its first bytes. It isn't decoded, and is served just as it was sent.
+- A file begins like a picture once it has its format's whole signature: 8 bytes for a PNG, 3 for a
+  JPEG, 6 for a GIF and 12 for a WebP. Anything shorter gets `bad_type`.
+- A JPEG that ends before its first scan isn't whole. Nor is a GIF with anything but zeros between
+  its blocks, since its structure can't be followed.
+- An upload's 201 has the picture's hash in the header `x-picture-sha256`.
+- An upload that's refused because its product changed or filled up while the picture was arriving
+  has the header `x-partly-done`, though nothing of it is kept.
 - A bin may hold several products, and a product may be in several bins. Quantities aren't kept.
 - A product or a bin can't be deleted while it has stock. Deleting a product deletes its photos.
 - A move that's repeated under its idempotency key replies with the answers as they are now.

@@ -86,6 +86,26 @@ bins. A reply stops at 50 answers, or sooner once they have named 10,000 look-al
 each once for every bin that it's in. `also_affected` then has the bin and SKU of the rest. A page
 of confusions has the same limits.
 
+### Pictures
+A picture has to be whole. Its format's own structure, followed from the start, has to reach its end
+within the file:
+
+| Format | Its end |
+|-|-|
+| PNG | The whole IEND chunk |
+| JPEG | The end-of-image marker after the main picture's data, and not a thumbnail's |
+| GIF | The trailer |
+| WebP | The length that its header declares |
+
+An upload that begins like one of these and isn't whole gets 415 `incomplete_picture`, and anything
+else that isn't a picture gets 415 `bad_type`. Neither saves anything, or uses up its idempotency
+key. Bytes after the end are allowed, and are kept, served and counted in the size.
+
+That check has two limits:
+- Pixels aren't decoded and checksums aren't checked, so a picture that's damaged inside is accepted.
+- Photos that an earlier release saved stay as they are. One that's cut off can still be sent to a
+  picker, until staff delete it.
+
 ## What's checked
 A number in brackets is one of the rules in NOTES.md.
 
@@ -141,6 +161,9 @@ them, two values differ if their stored text does, even if staff meant the same 
 - That values count as the same if they differ only in case (by Unicode's default rules), in extra
   spaces or in invisible characters. That includes values saved by an earlier release.
 - That a photo is outdated if what it shows changed while it was being uploaded.
+- That a picture is saved just when it's whole [11], on drawn pictures of each format cut at every
+  byte. Only that this check always finishes, and never panics, is proved.
+- That a refused upload saves nothing, and a repeated one is saved once [12].
 - That the pages of confusions list each one once, and that a page does limited work in a crowd.
 - That acknowledged photos and moves outlast crashes, power failures and full disks [7].
 - That only a staff token makes a caller staff [7].

@@ -16,6 +16,7 @@ import ./photos
 import ./picks { Reach }
 import ./products
 import ./state { database }
+import ./uploads
 
 const staff_role = 1
 
@@ -71,6 +72,7 @@ pub fn main() {
   http_config.validate(host)
   with saved_state.Store = database.open(saved_state.Options { files: catalog_quota }),
       settings.Given = settings.give(reach) {
+    uploads.delete_leftovers()
     cores.each(config.core_count(port), _ => {
       http.serve(
         host,

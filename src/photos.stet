@@ -3,20 +3,18 @@ import error
 import json { Json }
 import server/attachments
 import server/http { Created, Reply, Request, Response, SignedIn, Staff }
-import server/rules
 import server/verbs { Verbs }
 import ./choice { Photo, is_current, is_true_of }
 import ./features { FeatureName, Features }
 import ./state { Code, State, StoredPhoto, database, max_photos_per_product }
-
-const max_photo_bytes = 20 << 20
+import ./uploads { max_picture_bytes }
 
 pub fn add_routes(edit router: http.Router<Text>) {
   router.read("GET /products/:sku/photos", list)
   router.stream("GET /products/:sku/photos/:id", download)
   router.write("PATCH /products/:sku/photos/:id", note_again)
   router.write("DELETE /products/:sku/photos/:id", remove)
-  router.with(http.Options { max_body: max_photo_bytes, stream_body: true }, group => {
+  router.with(http.Options { max_body: max_picture_bytes, stream_body: true }, group => {
     group.write_stream("POST /products/:sku/photos", upload)
   })
 }
@@ -79,22 +77,15 @@ data Upload is http.Query { shows: List<FeatureName> = [] }
 fn upload(caller: Staff<Text>, edit out: http.Stream, request: Request, sku: Code, noted: Upload) {
   // The product may change while the picture is on its way, and the picture doesn't change with it.
   when_noted = database.read(request, state => state.products.get(sku))
-  attachments.receive_only(
-    [:png, :jpeg, :gif, :webp],
+  uploads.receive(
+    caller,
     request,
-    rules.staff(caller),
-    database.upload_folder(),
-    max_photo_bytes,
     edit out,
-    database,
-    (state, _) => {
-      check_upload(state, sku, noted.shows)
-      "catalog"  // Every file has this owner, since a photo isn't its uploader's own.
-    },
-    (state, tx, file, file_type) => {
+    state => check_upload(state, sku, noted.shows),
+    (state, tx, picture) => {
       product = error.found(state.products.get(sku))
       shows = shown_features(error.found(when_noted).features, noted.shows)
-      stored = StoredPhoto { file, media_type: file_type.media_type, shows }
+      stored = StoredPhoto { file: picture.file, media_type: picture.media_type, shows }
       id = tx.new_id()
       state.photos.insert((sku, id), stored)
       Created(view(sku, product.features, stored.photo(id))).respond()

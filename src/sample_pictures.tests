@@ -79,7 +79,8 @@ fn jpeg_segment(code: u8, contents: [u8]) -> List<u8> {
 type GifBlock = extension(u8, Contents) | image(u8, Contents) | stray_zero
 
 fn gif_of(is_old: Bool, flags: u8, blocks: [GifBlock]) -> List<u8> {
-  var file = concat([if is_old { "GIF87a" } else { "GIF89a" }, ";;;;", [flags], ";;", colors(flags)])
+  var file =
+    concat([if is_old { "GIF87a" } else { "GIF89a" }, ";;;;", [flags], ";;", colors(flags)])
   for block in blocks {
     file.extend(match block {
       :extension(label, contents) => concat(["!", [label], sub_blocks(contents)])
@@ -91,7 +92,9 @@ fn gif_of(is_old: Bool, flags: u8, blocks: [GifBlock]) -> List<u8> {
   concat([file, ";"])
 }
 
-fn colors(flags: u8) -> Text { if flags < 128 { "" } else { ";;;".repeat(Int(2).pow(flags % 8 + 1)) } }
+fn colors(flags: u8) -> Text {
+  if flags < 128 { "" } else { ";;;".repeat(Int(2).pow(flags % 8 + 1)) }
+}
 
 fn sub_blocks(contents: Contents) -> List<u8> {
   var bytes = List<u8>()

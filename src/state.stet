@@ -52,6 +52,8 @@ pub type State {
   pub bins: store.Table<Text, Position, store.InMemory, BinIndexes> = store.Table(),  // by name
   // by bin and SKU
   pub stock: store.Table<(Text, Text), Stocked, store.InMemory, StockIndexes> = store.Table(),
+  // Pictures that have just arrived and aren't photos yet, by their requests' audit ids.
+  pub unclaimed_files: store.Table<Text, attachments.File> = store.Table(),
 }
 
 pub State is store.Tables
@@ -96,7 +98,7 @@ pub State is saved_state.Stored {
   keeps_files = true
 
   fn rules(before: State, after: State, edit tx: Tx) {
-    State { products, photos, bins, stock } = after
+    State { products, photos, bins, stock, .. } = after
 
     photos_are_known = photos.all_changes(before.photos, ((sku, _), _, photo) => {
       photo is none or products.has(sku)

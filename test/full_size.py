@@ -5,6 +5,7 @@ import json
 import os
 import subprocess
 import time
+import urllib.error
 import urllib.request
 from concurrent.futures import ThreadPoolExecutor
 
@@ -63,7 +64,8 @@ def shelve(sku, odd_values, cabinet="screws"):
     fill(sku, sku, cabinet)
 
 
-largest = PNG.ljust(20 << 20, b"\xff")
+# Padding before a JPEG's last marker is the slowest thing to check, since it's read byte by byte.
+largest = b"\xff\xd8\xff\xda\0\2".ljust((20 << 20) - 1, b"\xff") + b"\xd9"
 
 with server():
     shelve("plain", {})
@@ -73,6 +75,12 @@ with server():
     for n in range(99):
         query = "&".join(f"shows={name}" for name in FEATURES[: n % 16 + 1])
         call("POST", f"/products/plain/photos?{query}", PNG + bytes(n))
+
+    try:
+        timed("POST", "/products/plain/photos", largest[:-1])
+        raise AssertionError("a picture without its last byte was saved")
+    except urllib.error.HTTPError as refusal:
+        assert json.load(refusal)["error"] == "incomplete_picture"
 
     url = timed("POST", "/products/plain/photos", largest)["url"]
 
