@@ -4,7 +4,7 @@ import server/scenarios { Reply, TestClient, as_user }
 import ./main
 import ./sample_pictures { png_of }
 
-const tokens: List<Str> = [
+pub const tokens: List<Str> = [
   "STAFF_TOKENS=ann:[REDACTED]", "PICKER_TOKENS=bo:[REDACTED]",
 ]
 

@@ -1,0 +1,118 @@
+// Starts the server on data that it would no longer accept, saved as an earlier release saved it.
+import server/attachments
+import server/auth
+import server/config
+import server/http { Request, Response, Staff }
+import server/rules
+import server/saved_state
+import server/scenarios { Reply, kill, start }
+import server/verbs { Verbs }
+import ./features { Features, one_spelling }
+import ./main
+import ./sample_pictures { OnePixel }
+import ./scenes { picker, staff, tokens }
+import ./state { Product, StoredPhoto, database }
+
+with scenarios
+
+fn save_any_value(caller: Staff<Text>, request: Request, sku: Str, value: http.Body) -> Response {
+  features: Features = Map.of_pairs([("cap", one_spelling(value.bytes.utf8_lossy()))])
+  database.write(request, caller, (state, _) => {
+    state.products.put(sku, Product { name: "Ink", features })
+    http.empty(204)
+  })
+}
+
+fn upload_any_png(caller: Staff<Text>, edit out: http.Stream, request: Request, sku: Str) {
+  attachments.receive_only(
+    [:png],
+    request,
+    rules.staff(caller),
+    database.upload_folder(),
+    1000,
+    edit out,
+    database,
+    (_, _) => "catalog",
+    (state, tx, file, file_type) => {
+      id = tx.new_id()
+      state.photos.insert((sku, id), StoredPhoto {
+        file,
+        media_type: file_type.media_type,
+        shows: Features(),
+      })
+
+      http.text(201, "/products/{sku}/photos/{id}")
+    },
+  )
+}
+
+fn add_earlier_routes(edit router: http.Router<Text>) {
+  router.write("PUT /products/:sku", save_any_value)
+  router.with(http.Options { stream_body: true }, group => {
+    group.write_stream("POST /products/:sku/photos", upload_any_png)
+  })
+}
+
+fn serve_earlier_routes() {
+  staff_tokens = config.tokens_from_env("STAFF_TOKENS")
+  with saved_state.Store = database.open() {
+    http.serve(
+      "127.0.0.1",
+      8090,
+      http.Config { staff_role: 1 },
+      request => auth.by_proof(auth.verify_token(request.bearer(), staff_tokens), 1),
+      http.coded_errors,
+      add_earlier_routes,
+      store: database.upkeep(),
+    )
+  }
+}
+
+fn either_release() -> u8 {
+  if Env.get("RELEASE") != "earlier" { return main.main() }
+  serve_earlier_routes() catch e {
+    Log.line("{e}")
+    return 1
+  }
+
+  0
+}
+
+fn with_earlier_release(scene: fn()) {
+  scenarios.run(either_release, settings: tokens + ["RELEASE=earlier"], scene)
+}
+
+fn upgrade() {
+  kill()
+  start(["RELEASE=this"])
+}
+
+fn upload_under_key(file: [u8]) -> Reply {
+  staff()
+    .with_header("idempotency-key", "key")
+    .call_with_bytes("POST", "/products/red/photos", file)
+}
+
+test "a saved photo that's cut off is still listed, served and deleted" {
+  cut_off = copy OnePixel.png.file()[..60]
+  with_earlier_release(() => {
+    _ = staff().put("/products/red", "red", :text)
+    url = upload_under_key(cut_off).body
+    upgrade()
+    expect staff().get("/products/red/photos").text_at("photos.0.url") == url
+    expect picker().get(url).bytes() == cut_off
+    expect staff().delete(url).status() == 204
+  })
+}
+
+test "an upload that's repeated after an upgrade gets its first reply" {
+  with_earlier_release(() => {
+    _ = staff().put("/products/red", "red", :text)
+    first = upload_under_key(OnePixel.png.file())
+    upgrade()
+    again = upload_under_key(OnePixel.png.file())
+    expect again.status() == 201 and again.body == first.body
+    expect upload_under_key(OnePixel.gif.file()).text_at("error") == "key_reused"
+    expect staff().get("/products/red/photos").int_at("photos.size") == 1
+  })
+}
