@@ -256,3 +256,26 @@ test "any picture is saved if it's whole, and not if it's cut off" (
     expect picker().get(upload_file(file + extra).text_at("url")).bytes() == file + extra
   })
 }
+
+test "an upload with a misspelled parameter is refused" {
+  (query, name) = each(
+    ("?show=cap", "show"),
+    ("?Shows=cap", "Shows"),
+    ("?shows[]=cap", "shows[]"),
+    ("?shows=cap&show=tip", "show"),
+  )
+
+  with_ink(() => {
+    refused = upload_file(OnePixel.png.file(), query)
+    expect_refusal(refused, 400, "unknown_name")
+    expect refused.text_at("message").starts_with("{name}: ") and count_photos() == 0
+  })
+}
+
+test "an upload may show nothing, or several features" {
+  with_ink(() => {
+    expect upload_file(OnePixel.png.file(), "").json_at("shows") == "\{}"
+    expect upload_file(OnePixel.png.file(), "?shows=cap&shows=tip").json_at("shows")
+      == `{"cap":"red","tip":"fine"}`
+  })
+}
