@@ -279,3 +279,38 @@ test "an upload may show nothing, or several features" {
       == `{"cap":"red","tip":"fine"}`
   })
 }
+
+type ShortText = Text where it.size <= 20
+type Parameter = cap | escaped_tip | other(name: ShortText, value: ShortText?)
+
+test "every parameter of an upload is either noted, or named in its refusal" (
+  parameters: List<Parameter>,
+) {
+  var pairs = List<Text>(), shown = Set<Text>(), unknown = List<Text>()
+  for parameter in parameters.first_items(5) {
+    match parameter {
+      :cap => {
+        pairs.push("shows=cap")
+        shown.add("cap")
+      }
+      :escaped_tip => {
+        pairs.push("%73hows=tip")
+        shown.add("tip")
+      }
+      :other(name, value) => if name != "shows" and (name != "" or value is not none) {
+        pairs.push(name.percent_encode() + (value.map(text => "={text.percent_encode()}") else ""))
+        unknown.push(name)
+      }
+    }
+  }
+
+  with_ink(() => {
+    reply = upload_file(picture(100), "?{pairs.join("&")}")
+    if unknown.first() is some(name) {
+      expect_refusal(reply, 400, "unknown_name")
+      expect reply.text_at("message").contains(name) and count_photos() == 0
+    } else {
+      expect Set.of(json.decode<Map<Text, Text>>(reply.json_at("shows")).keys()) == shown
+    }
+  })
+}
