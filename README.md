@@ -73,7 +73,7 @@ token. A write with an `idempotency-key` header is safe to send again. An error 
 |-|-|
 | `GET /bins/:bin/stock/:sku` | Gives the answer for that product in that bin |
 | `PUT`, `GET`, `DELETE /products/:sku` | A product: `name` and `features` |
-| `POST /products/:sku/photos?shows=a&shows=b` | Uploads the body, a PNG, JPEG, GIF or WebP of up to 20 MiB |
+| `POST /products/:sku/photos?shows=a&shows=b` | Uploads the body, a PNG, JPEG, GIF or WebP of up to 20 MiB. Any parameter but `shows` gets 400 `unknown_name`, which names the first of them |
 | `GET /products/:sku/photos` | Lists its photos, and says which are outdated |
 | `GET`, `DELETE /products/:sku/photos/:id` | The picture itself |
 | `PATCH /products/:sku/photos/:id` | Notes again what it shows: `{"shows": ["cap"]}` |
@@ -164,6 +164,7 @@ them, two values differ if their stored text does, even if staff meant the same 
 - That a picture is saved just when it's whole [11], on drawn pictures of each format cut at every
   byte. Only that this check always finishes, and never panics, is proved.
 - That a refused upload saves nothing, and a repeated one is saved once [12].
+- That an upload with an unknown parameter is refused.
 - That the pages of confusions list each one once, and that a page does limited work in a crowd.
 - That acknowledged photos and moves outlast crashes, power failures and full disks [7].
 - That only a staff token makes a caller staff [7].

@@ -1,6 +1,7 @@
 // The routes for a product's photos.
 import error
 import json { Json }
+import url
 import server/attachments
 import server/http { Created, Reply, Request, Response, SignedIn, Staff }
 import server/verbs { Verbs }
@@ -74,7 +75,25 @@ fn shown_features(product: Features, names: [FeatureName]) -> Features {
 
 data Upload is http.Query { shows: List<FeatureName> = [] }
 
-fn upload(caller: Staff<Text>, edit out: http.Stream, request: Request, sku: Code, noted: Upload) {
+// The library skips a query's unknown names, so a misspelled `shows` would quietly show nothing.
+fn refuse_unknown_names(request: Request) {
+  (_, query) = request.target().cut('?')
+  if url.parse_query(query else "").first_where(param => param.name != "shows") is some(unknown) {
+    refusal = error.bad_request("isn't a known parameter", code: "unknown_name")
+    fail error.with_field(refusal, unknown.name)
+  }
+}
+
+fn upload(
+  caller: Staff<Text>,
+  edit out: http.Stream,
+  request: Request,
+  sku: Code,
+  query: http.Later<Upload>,
+) {
+  refuse_unknown_names(request)
+  noted = query.read()
+
   // The product may change while the picture is on its way, and the picture doesn't change with it.
   when_noted = database.read(request, state => state.products.get(sku))
   uploads.receive(

@@ -263,6 +263,7 @@ test "an upload with a misspelled parameter is refused" {
     ("?Shows=cap", "Shows"),
     ("?shows[]=cap", "shows[]"),
     ("?shows=cap&show=tip", "show"),
+    ("?shows=Not%20a%20name&show=tip", "show"),
   )
 
   with_ink(() => {
