@@ -1,3 +1,4 @@
+import json
 import server/scenarios { kill, start }
 import ./scenes { picker, put_product, staff, upload_photo, with_server }
 
@@ -38,5 +39,27 @@ test "deleting a product deletes its photos, and no others" {
 
     expect staff().delete("/products/ink").status() == 204
     expect urls.map(url => picker().get(url).status()) == [404, 200]
+  })
+}
+
+fn with_label(value: Str) -> Text { json.object().put("label", value).finish() }
+
+fn expect_can_be_sent_back(sku: Str) {
+  saved = staff().get("/products/{sku}")
+  body = `{"name":` + saved.json_at("name") + `,"features":` + saved.json_at("features") + "}"
+  expect staff().put("/products/{sku}", body).status() == 200
+  expect staff().get("/products/{sku}").body == saved.body
+}
+
+test "a value has to fit in 100 bytes both as it's sent and as it's kept" {
+  too_long = each("İ".repeat(34), "İ".repeat(50), "a" + " ".repeat(100))
+  with_server(() => {
+    saved = put_product("ink", with_label("İ".repeat(33) + "a"))
+    expect saved.status() == 201 and saved.text_at("features.label").size == 100
+    expect_can_be_sent_back("ink")
+
+    refused = put_product("ink", with_label(too_long))
+    expect refused.status() == 400 and refused.text_at("message").starts_with("features.label: ")
+    expect staff().get("/products/ink").body == saved.body
   })
 }
