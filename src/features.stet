@@ -17,6 +17,8 @@ pub type FeatureValue = Text
 pub type TypedFeatures = Map<FeatureName, FeatureValue> where 1 <= it.size <= max_features
 
 pub fn normalized(typed: TypedFeatures) -> Features {
+  claim every _, kept in result { 1 <= kept.size <= 100 }
+
   var features = Features()
   for name, value in typed { features[name] = one_spelling(value) }
   features

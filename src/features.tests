@@ -72,3 +72,22 @@ test "every letter, number, sign and accent that can be seen is kept" (char: Cha
     expect kept_as("red{char}") is some(kept) and kept != "red" and kept_as(kept) == kept
   }
 }
+
+test "a value is kept only if it can be sent again and stay the same, whatever its characters" {
+  var changed = List<Char>()
+  for char in ["L", "M", "N", "P", "S"].flat_map(it => chars_with(it)) {
+    if one_spelling("{char}") != "{char}" { changed.push(char) }
+  }
+
+  expect changed.has('İ')
+  for char in changed {
+    for typed in ["{char}", "{char}\u{345}\u{301}", "{char}".repeat(100 / char.utf8_size())] {
+      kept = one_spelling(typed)
+      if kept_as(typed) is none {
+        expect kept.is_empty() or kept.size > 100
+      } else {
+        expect kept_as(kept) == kept
+      }
+    }
+  }
+}

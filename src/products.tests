@@ -1,5 +1,5 @@
 import json
-import server/scenarios { kill, start }
+import server/scenarios { kill, start, stored_rows }
 import ./scenes { picker, put_product, staff, upload_photo, with_server }
 
 with scenarios
@@ -61,5 +61,52 @@ test "a value has to fit in 100 bytes both as it's sent and as it's kept" {
     refused = put_product("ink", with_label(too_long))
     expect refused.status() == 400 and refused.text_at("message").starts_with("features.label: ")
     expect staff().get("/products/ink").body == saved.body
+  })
+}
+
+// Some of these grow as they're kept, some shrink, and some join the character before them.
+const odd_pieces: List<Str> = [
+  "İ",
+  "ß",
+  "ŉ",
+  "ΐ",
+  "\u{fb2c}",
+  "K",
+  "\u{301}",
+  "\u{345}",
+  " ",
+  "\u{200b}",
+  "\"",
+  "a",
+]
+
+type Piece = odd(u8) | any(Char)
+type Spare = Int where 0 <= it < 100
+
+test "any product that's saved can be sent back as it was read" (
+  pieces: [Piece; 3],
+  spare_bytes: Spare,
+  name: Name,
+) {
+  var pattern = ""
+  for piece in pieces {
+    text: Text = match piece {
+      :odd(at) => odd_pieces[at % odd_pieces.size]
+      :any(char) => "{char}"
+    }
+
+    pattern.add(text)
+  }
+
+  repeated = pattern.repeat(100)
+  value = repeated.first_bytes(100 - spare_bytes)
+  body = json.object().put("name", name).object("features", json.object().put("label", value))
+  with_server(() => {
+    status = staff().put("/products/ink", body.finish()).status()
+    if status == 201 {
+      expect_can_be_sent_back("ink")
+    } else {
+      expect status == 400 and stored_rows("products").is_empty()
+    }
   })
 }
