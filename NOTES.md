@@ -27,6 +27,8 @@
     refused as cut off.
 12. A refused upload changes no answer, and an upload that's repeated under its idempotency key is
     saved only once.
+13. Any product that I save can be sent back as I read it, by its name and features, and stays the
+    same.
 
 ## Other rules
 - Nearby means in the same aisle, and within 150 cm in a straight line, which the operator can
@@ -35,9 +37,12 @@
   neighbor looks like there.
 - A photo's size is its bytes, and not its pixels.
 - A product has 1 to 32 features, a name of up to 200 bytes, and up to 100 photos.
-- A feature's name is up to 64 lower-case letters, digits or underscores. Its value is up to 100
-  bytes, and is kept in lower case with single spaces, so "Dark  Red" doesn't differ from "dark red".
-  Invisible characters, such as a zero-width space, are dropped, and a value can't be only those.
+- A feature's name is up to 64 lower-case letters, digits or underscores. Its value is kept in lower
+  case with single spaces, so "Dark  Red" doesn't differ from "dark red". Invisible characters, such
+  as a zero-width space, are dropped, and a value can't be only those.
+- A value has to fit in 100 bytes both as it's sent and as it's kept, or the product gets a 400 that
+  names the feature. A longer one that an earlier release saved is still used, but has to be
+  shortened when its product is next saved.
 - An SKU, a bin or an aisle is named by up to 64 letters, digits, dots, hyphens or underscores, with
   no dot first. Case matters in an SKU and a bin, but an aisle is kept in upper case.
 - A bin's coordinates are whole centimeters, from 0 to 1,000,000.

@@ -160,6 +160,8 @@ them, two values differ if their stored text does, even if staff meant the same 
   and that a wanted photo has no needless feature.
 - That values count as the same if they differ only in case (by Unicode's default rules), in extra
   spaces or in invisible characters. That includes values saved by an earlier release.
+- That a product can be sent back as it was read, and stays the same [13]. Only that a value is kept
+  in 1 to 100 bytes is proved.
 - That a photo is outdated if what it shows changed while it was being uploaded.
 - That a picture is saved just when it's whole [11], on drawn pictures of each format cut at every
   byte. Only that this check always finishes, and never panics, is proved.

@@ -10,7 +10,7 @@ import server/verbs { Verbs }
 import ./features { Features, one_spelling }
 import ./main
 import ./sample_pictures { OnePixel }
-import ./scenes { picker, staff, tokens }
+import ./scenes { pick, picker, post_move, put_bin, shelve, skus_at, staff, tokens, upload_photo }
 import ./state { Product, StoredPhoto, database }
 
 with scenarios
@@ -114,5 +114,18 @@ test "an upload that's repeated after an upgrade gets its first reply" {
     expect again.status() == 201 and again.body == first.body
     expect upload_under_key(OnePixel.gif.file()).text_at("error") == "key_reused"
     expect staff().get("/products/red/photos").int_at("photos.size") == 1
+  })
+}
+
+test "a saved value of over 100 bytes still reads back, and tells products apart" {
+  with_earlier_release(() => {
+    _ = staff().put("/products/long", "İ".repeat(50), :text)
+    upgrade()
+    expect picker().get("/products/long").text_at("features.cap") == "i\u{307}".repeat(50)
+    _ = put_bin("A1", "A", 0)
+    shelve("red", `{"cap":"red"}`, "A1")
+    expect post_move("long", to: "A1").status() == 200
+    expect upload_photo("long", "cap", 100).text_at("shows.cap").size == 150
+    expect skus_at(pick("A1", "long"), "ruled_out") == ["red"]
   })
 }

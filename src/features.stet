@@ -10,8 +10,10 @@ pub type FeatureName = Text
   where 1 <= it.size <= 64 and it.bytes.all(byte => byte is 'a'..='z' | '0'..='9' | '_'),
     "must be 1 to 64 lower-case letters, digits or underscores"
 
+// A value can grow as it's kept, as "İ" does in lower case, and staff may send that back.
 pub type FeatureValue = Text
-  where it.size <= 100 and not one_spelling(it).is_empty(), "must be 1 to 100 bytes, and not blank"
+  where it.size <= 100 and 1 <= one_spelling(it).size <= 100,
+    "must be 1 to 100 bytes, both as it's sent and in lower case, and not blank"
 
 // Features as staff typed them.
 pub type TypedFeatures = Map<FeatureName, FeatureValue> where 1 <= it.size <= max_features
