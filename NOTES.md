@@ -1,13 +1,7 @@
 # Notes
 
 ## Open questions
-- Should each feature have a fixed list of values? Today a value is free text, so a photo wrongly
-  rules out a neighbor if staff spell one thing two ways: "grey" and "gray", "5mm" and "5 mm", two
-  kinds of hyphen, full-width letters, or Turkish "kırmızı" and "KIRMIZI". And "1 mΩ" doesn't differ
-  from "1 MΩ". Lists would end both, but staff would have to keep them.
-- Should a busy server acknowledge a move without its answers? Today a move whose answers take over
-  30 s is saved, but gets a 500 with the error `unsure`. That took over 100 moves at once in a
-  cabinet of 1,000 look-alikes. Repeating it under its idempotency key is safe.
+None.
 
 ## Rules that must always hold
 1. I'm never told that a photo rules out a neighbor, unless it shows a feature on which the two

@@ -17,6 +17,10 @@ The service judges only by what's recorded, so true look-alikes described under 
 feature names are missed. Give products of one kind the same feature names, and enough of them: a
 product with only a color recorded looks like anything that has a color.
 
+**Values are free text, so spell one thing one way, and tell things apart by more than case.** "grey"
+differs from "gray", and "5mm" from "5 mm", so a photo would wrongly rule out a neighbor that has the
+other spelling. But "1 mΩ" equals "1 MΩ", since values are kept in lower case.
+
 ## Running it
 
     stet build
@@ -72,7 +76,7 @@ token. A write with an `idempotency-key` header is safe to send again. An error 
 | Route | What it does |
 |-|-|
 | `GET /bins/:bin/stock/:sku` | Gives the answer for that product in that bin |
-| `PUT`, `GET`, `DELETE /products/:sku` | A product: `name` and `features` |
+| `PUT`, `GET`, `DELETE /products/:sku` | A product: `name` and `features`. A value has to fit in 100 bytes, both as it's sent and in lower case |
 | `POST /products/:sku/photos?shows=a&shows=b` | Uploads the body, a PNG, JPEG, GIF or WebP of up to 20 MiB. Any parameter but `shows` gets 400 `unknown_name`, which names the first of them |
 | `GET /products/:sku/photos` | Lists its photos, and says which are outdated |
 | `GET`, `DELETE /products/:sku/photos/:id` | The picture itself |
@@ -85,6 +89,9 @@ A move replies with new `answers`, for the stock that arrived and for its look-a
 bins. A reply stops at 50 answers, or sooner once they have named 10,000 look-alikes in all, counting
 each once for every bin that it's in. `also_affected` then has the bin and SKU of the rest. A page
 of confusions has the same limits.
+
+**A busy server may save a move and still reply 500 `unsure`.** So give each move an
+`idempotency-key`. Sending it again under that key is safe, and the move is only made once.
 
 ### Pictures
 A picture has to be whole. Its format's own structure, followed from the start, has to reach its end
@@ -164,8 +171,9 @@ them, two values differ if their stored text does, even if staff meant the same 
   in 1 to 100 bytes is proved.
 - That a photo is outdated if what it shows changed while it was being uploaded.
 - That a picture is saved just when it's whole [11], on drawn pictures of each format cut at every
-  byte. Only that this check always finishes, and never panics, is proved.
-- That a refused upload saves nothing, and a repeated one is saved once [12].
+  byte. Only that reading its structure never panics is proved.
+- That a refused upload saves nothing, and a repeated one is saved once [12]. That includes uploads
+  that overlap, crashes, and a repeat of an upload that an earlier release saved.
 - That an upload with an unknown parameter is refused.
 - That the pages of confusions list each one once, and that a page does limited work in a crowd.
 - That acknowledged photos and moves outlast crashes, power failures and full disks [7].
