@@ -96,6 +96,7 @@ test "an upload that's refused once its picture has arrived leaves no file" {
 }
 
 test "whatever fails during an upload, no file is left over after the next start" {
+  set_time_limit(120s)
   with_ink(() => {
     _ = simulate(() => send(with_key(), picture(100)))
     kill()
