@@ -1,0 +1,108 @@
+// The photos that are wanted for a product that's in several bins.
+import json { Json }
+import server/scenarios
+import ./samples { features_of }
+import ./scenes {
+  pick, placements_at, post_move, put_bin, put_product, skus_at, staff, upload_photo, with_server,
+}
+
+with scenarios
+
+const inks: List<(Text, Text)> = [
+  ("red", ""),
+  ("blue", "cap=blue"),
+  ("green", "cap=green"),
+  ("bold", "tip=bold"),
+  ("medium", "tip=medium"),
+  ("gold", "clip=gold"),
+]
+
+// Each text names what shares a bin with red. The bins are A1, B1 and C1, in different aisles. Red
+// has one photo, of its cap.
+fn with_red_beside(others: [Str], scene: fn()) {
+  with_server(() => {
+    for (sku, difference) in inks {
+      features = features_of("cap=red clip=steel tip=fine {difference}")
+      expect put_product(sku, json.encode(features)).status() == 201
+    }
+
+    for at, skus in others {
+      aisle = ["A", "B", "C"][at]
+      expect put_bin("{aisle}1", aisle, 0).status() == 201
+      for sku in "red {skus}".words() { expect post_move(sku, to: "{aisle}1").status() == 200 }
+    }
+
+    expect upload_photo("red", "cap", 100).status() == 201
+    scene()
+  })
+}
+
+data Wanted is Json { shows: Map<Text, Text>, settles: List<Text> }
+
+// Red's wanted photos in A1, each as its features and then what it settles.
+fn wants() -> List<Text> {
+  json.decode<List<Wanted>>(pick("A1", "red").json_at("wanted_photos"))
+    .map(wanted => "{wanted.shows.keys().join(" ")}: {wanted.settles.join(" ")}")
+}
+
+test "a wanted photo that would win in another bin keeps what's ruled out there" {
+  with_red_beside(["bold", "blue bold medium"], () => {
+    expect wants() == ["cap tip: bold"]
+    expect staff().get("/confusions").json_at("answers.1") == pick("A1", "red").body
+    _ = upload_photo("red", "cap tip", each(80, 900))
+    for bin in ["A1", "B1"] { expect pick(bin, "red").json_at("unresolved") == "[]" }
+  })
+}
+
+test "a wanted photo that would tie in another bin keeps what's ruled out there" {
+  with_red_beside(["bold", "blue bold"], () => { expect wants() == ["cap tip: bold"] })
+}
+
+test "a wanted photo that would lose in another bin needs nothing more" {
+  with_red_beside(["bold", "blue green bold"], () => {
+    expect wants() == ["tip: bold"]
+    id = upload_photo("red", "tip", 80).text_at("id")
+    expect pick("A1", "red").text_at("photo.id") == id
+    expect pick("B1", "red").json_at("photo.shows") == `{"cap":"red"}`
+    expect skus_at(pick("B1", "red"), "ruled_out") == ["blue", "green"]
+  })
+}
+
+test "wanted photos follow the moves at another bin, whose replies don't list this one" {
+  with_red_beside(["bold", "blue bold medium"], () => {
+    _ = post_move("red", from: "B1")
+    expect wants() == ["tip: bold"]
+    _ = post_move("red", to: "B1")
+    expect wants() == ["cap tip: bold"]
+    expect placements_at(post_move("blue", from: "B1"), "answers") == ["B1/red"]
+    expect wants() == ["tip: bold"]
+  })
+}
+
+test "a move's reply asks for a safe photo too" {
+  with_red_beside(["", "blue bold medium"], () => {
+    expect post_move("bold", to: "A1").json_at("answers.1.wanted_photos")
+      == `[{"shows":{"cap":"red","tip":"fine"},"settles":["bold"]}]`
+  })
+}
+
+test "a wanted photo is judged against the photo that the other bin gets" {
+  with_red_beside(["blue bold", "gold bold"], () => {
+    _ = upload_photo("red", "clip", 80)
+    expect pick("B1", "red").json_at("photo.shows") == `{"clip":"steel"}`
+    expect wants() == ["cap clip tip: bold"]
+  })
+}
+
+test "making a wanted photo safe in a second bin doesn't make it unsafe in a third" {
+  with_red_beside(["bold", "blue bold", "blue gold"], () => {
+    _ = upload_photo("red", "clip", 80)
+    expect wants() == ["cap clip tip: bold"]
+  })
+}
+
+test "each wanted photo is made safe by itself, and then they're put in order" {
+  with_red_beside(["bold gold", "blue bold"], () => {
+    expect wants() == ["cap clip tip: bold gold", "clip: gold", "cap tip: bold"]
+  })
+}
