@@ -11,7 +11,7 @@ None.
 4. Every nearby look-alike that my photo doesn't rule out is named in the answer.
 5. Once stock has moved, I never get a choice that was made for the old shelves.
 6. If we take a photo that the service asked for, it settles the confusions that it was listed for,
-   and brings back none.
+   and brings back none in that bin, whatever else it shows.
 7. A photo or a move that was acknowledged is never lost, and only staff can change anything.
 8. A product that isn't a look-alike of mine never changes my answer, wherever it's shelved.
 9. Looking alike is mutual.
@@ -23,6 +23,9 @@ None.
     saved only once.
 13. Any product that I save can be sent back as I read it, by its name and features, and stays the
     same.
+14. If we take a photo just as it was asked for, then whatever its size, no look-alike that was
+    ruled out becomes unresolved in any bin.
+15. The first wanted photo settles all that a photo can in its bin.
 
 ## Other rules
 - Nearby means in the same aisle, and within 150 cm in a straight line, which the operator can

@@ -128,6 +128,35 @@ pub proof fn no_stored_photo_is_better(
       or (lead == 0 and chosen.bytes == rival.bytes and chosen.id <= rival.id))
 }
 
+// Rule 14: a photo is added that shows just what one bin's answer asked for. Whatever its size and
+// its id, all that was ruled out in any of the product's bins stays ruled out.
+pub proof fn wanted_photo_brings_nothing_back(
+  before: State,
+  after: State,
+  asking: Placement,
+  placement: Placement,
+  reach: Centimeters,
+  taken: Photo,
+) {
+  require answer(before, asking, reach) returns _
+  require any wanted in answer(before, asking, reach).wanted_photos { wanted.shows == taken.shows }
+  require identical(after, State { ..before, photos: after.photos })
+  require every photo: Photo {
+    after.has_photo(asking.sku, photo)
+      == (before.has_photo(asking.sku, photo) or identical(photo, taken))
+  }
+
+  require placement.sku == asking.sku, before.holds(placement.bin, placement.sku)
+  require answer(before, placement, reach) returns _, answer(after, placement, reach) returns _
+
+  spec was = answer(before, placement, reach)
+  spec now = answer(after, placement, reach)
+  claim every named in was.ruled_out {
+    (any kept in now.ruled_out { kept.sku == named.sku })
+      and every left in now.unresolved { left.sku != named.sku }
+  }
+}
+
 // Rule 8: other products can be shelved, moved or described anew. While our product, its photos and
 // its nearby look-alikes stay as they are, so do the photo and who's named in each list.
 pub proof fn only_look_alikes_change_an_answer(
