@@ -61,6 +61,9 @@ proof fn current_photo_shows_differences(
   }
 }
 
+// The photo with the lowest rank is chosen.
+pub fn rank(photo: Photo, ruled_out: Size) -> (Int, Size, Str) { (-ruled_out, photo.bytes, photo.id) }
+
 pub fn choose(product: Features, photos: [Photo], neighbors: [Neighbor]) -> Choice {
   // There's a photo whenever one shows the product as it is, and it's never one that doesn't.
   claim (result.photo is none) == (every photo in photos { not is_true_of(photo.shows, product) })
@@ -122,7 +125,7 @@ pub fn choose(product: Features, photos: [Photo], neighbors: [Neighbor]) -> Choi
   }
 
   best = current.min_by(photo => {
-    (-look_alikes.count(neighbor => rules_out(photo.shows, neighbor)), photo.bytes, photo.id[..])
+    rank(photo, look_alikes.count(neighbor => rules_out(photo.shows, neighbor)))
   }) else return Choice { photo: none, ruled_out: [], unresolved: look_alikes }
 
   proof current_photo_shows_differences(best.shows, product, look_alikes)

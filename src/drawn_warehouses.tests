@@ -7,7 +7,7 @@ import ./picks { Answer, LookAlike, answer }
 import ./shelves { Placement }
 import ./state { Product, State, Stocked, StoredPhoto }
 
-type Warehouse { state: State = State {}, reach: Centimeters, red_bins: List<Text> = [] }
+pub data Warehouse { state: State = State {}, reach: Centimeters, red_bins: List<Text> = [] }
 
 const red: Features = Map.of(["a", "b", "c", "d", "e", "f"], name => (copy name, copy "red"))
 
@@ -61,11 +61,11 @@ fn Warehouse.add_photo(edit self, id: Str, shows: Features, bytes: Size) {
   @state.photos.put(("red", id), photo)
 }
 
-fn Warehouse.answers(self) -> List<Answer> {
+pub fn Warehouse.answers(self) -> List<Answer> {
   @red_bins.map(bin => answer(@state, Placement { bin, sku: "red" }, @reach))
 }
 
-fn in_drawn_warehouses(seed: u64, inspect: fn(Warehouse)) {
+pub fn in_drawn_warehouses(seed: u64, inspect: fn(Warehouse)) {
   var rng = random.new(seed)
   for _ in 0..10 { inspect(drawn_warehouse(edit rng)) }
 }

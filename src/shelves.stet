@@ -25,14 +25,22 @@ pub spec fn is_beside(
     and is_bin_near(state, here, reach, bin)
 }
 
+// A length of one aisle, at any height and on either side.
+pub data Stretch { aisle: Text, from_cm: Int, through_cm: Int }
+
+fn bins_along(state: State, stretch: Stretch) -> List<Text> {
+  state.bins
+    .all_by(it => it.along)
+    .from((stretch.aisle, stretch.from_cm))
+    .through((stretch.aisle, stretch.through_cm))
+    .keys()
+}
+
 fn bins_near(state: State, here: Position, reach: Centimeters) -> List<Text> {
   claim every bin: Text { result.has(bin) == is_bin_near(state, here, reach, bin) }
 
-  stretch = state.bins
-    .all_by(it => it.along)
-    .from((here.aisle, here.along_cm - reach))
-    .through((here.aisle, here.along_cm + reach))
-    .keys()
+  (from_cm, through_cm) = (here.along_cm - reach, here.along_cm + reach)
+  stretch = bins_along(state, Stretch { aisle: here.aisle, from_cm, through_cm })
 
   // The index leaves out only bins that are out of reach.
   prove every bin: Text {
@@ -104,4 +112,33 @@ pub fn neighbors_of(state: State, placement: Placement, reach: Centimeters) -> L
     product = state.stocked_product(sku)
     Neighbor { sku, name: product.name, features: product.features, bins }
   })
+}
+
+// It takes in all that's within reach. It's rounded outward, so that bins close together share one.
+fn stretch_around(here: Position, reach: Centimeters) -> Stretch {
+  start = here.along_cm - here.along_cm % (reach + 1)
+  Stretch { aisle: here.aisle, from_cm: start - reach, through_cm: start + 2 * reach }
+}
+
+// Where the product's other bins are, by the stretch around them.
+pub fn other_positions(
+  state: State,
+  placement: Placement,
+  reach: Centimeters,
+) -> Map<Stretch, List<Position>> {
+  state.bins_holding(placement.sku)
+    .filter(bin => bin != placement.bin)
+    .map(bin => state.position_of(bin))
+    .group_by(here => stretch_around(here, reach))
+}
+
+// Where each product is in the stretch, by its SKU.
+pub fn stock_along(state: State, stretch: Stretch) -> Map<Text, List<Position>> {
+  var positions = Map<Text, List<Position>>()
+  for bin in bins_along(state, stretch) {
+    there = state.position_of(bin)
+    for sku in state.skus_in(bin) { positions.get_or_insert(sku, []).push(there) }
+  }
+
+  positions
 }

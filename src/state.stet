@@ -94,6 +94,12 @@ pub fn State.skus_in(self, bin: Str) -> List<Text> {
   @stock.all().under(bin).keys().map(((_, sku)) => copy sku)
 }
 
+pub fn State.bins_holding(self, sku: Str) -> List<Text> {
+  claim every bin: Text { result.has(bin) == @holds(bin, sku) }
+
+  @stock.all_with_key(it => it.sku, sku).keys().map(((bin, _)) => copy bin)
+}
+
 pub State is saved_state.Stored {
   keeps_files = true
 
