@@ -62,7 +62,9 @@ proof fn current_photo_shows_differences(
 }
 
 // The photo with the lowest rank is chosen.
-pub fn rank(photo: Photo, ruled_out: Size) -> (Int, Size, Str) { (-ruled_out, photo.bytes, photo.id) }
+pub fn rank(photo: Photo, ruled_out: Size) -> (Int, Size, Str) {
+  (-ruled_out, photo.bytes, photo.id)
+}
 
 pub fn choose(product: Features, photos: [Photo], neighbors: [Neighbor]) -> Choice {
   // There's a photo whenever one shows the product as it is, and it's never one that doesn't.

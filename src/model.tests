@@ -213,7 +213,7 @@ table deletion_status(exists: Bool, has_stock: Bool) -> Int {
 
 fn Model.move(edit self, sku: Sku, from: Bin?, to: Bin?) {
   (from_name, to_name) = (from.map(bin => "{bin}"), to.map(bin => "{bin}"))
-  told_before = Map.of(@stock.keys(), ((bin, held)) => ((bin, held), pick("{bin}", "{held}").body))
+  told_before = Map.of(@stock.keys(), ((bin, held)) => ((bin, held), pick("{bin}", "{held}")))
   reply = post_move("{sku}", from_name, to_name)
   is_refused = from == to
     or not @products.has(sku)
@@ -228,7 +228,8 @@ fn Model.move(edit self, sku: Sku, from: Bin?, to: Bin?) {
   if to is some(bin) { @stock.add((bin, sku)) }
 
   // The reply has every placement that's new, or whose look-alikes have changed, and none of a
-  // product that's unlike the one that moved. Every other answer stays the same, to the byte.
+  // product that's unlike the one that moved. Every other answer stays the same, to the byte, apart
+  // from the wanted photos of that product and of those that were answered for in another bin.
   answered = placements_at(reply, "answers")
   expect_pickers_answers(reply)
   for (bin, held) in @stock {
@@ -240,10 +241,16 @@ fn Model.move(edit self, sku: Sku, from: Bin?, to: Bin?) {
 
     if answered.has("{bin}/{held}") {
       expect are_alike(@products[held], @products[sku])
+    } else if held == sku or answered.any(placement => placement.ends_with("/{held}")) {
+      expect without_wanted(pick("{bin}", "{held}")) == without_wanted(told_before[(bin, held)])
     } else {
-      expect pick("{bin}", "{held}").body == told_before[(bin, held)]
+      expect pick("{bin}", "{held}").body == told_before[(bin, held)].body
     }
   }
+}
+
+fn without_wanted(answer: Reply) -> Text {
+  answer.body.replace(`"wanted_photos":` + answer.json_at("wanted_photos"), "")
 }
 
 // The first wanted photo leaves only the look-alikes that no photo could rule out.
@@ -295,8 +302,18 @@ fn expect_pickers_answers(reply: Reply) {
   }
 }
 
-// Each wanted photo would rule out just what's ruled out now, and what it's listed for. It needs
-// every one of its features to do that.
+// In each of the product's bins, it rules out all that the present photo does, or else fewer.
+fn Model.is_safe(self, sku: Int, shows: Looks) -> Bool {
+  @stock.all(((bin, held)) => {
+    if held != sku { return true }
+    unresolved = @answer(bin, sku).1
+    left = @look_alikes(bin, sku).filter(other => count_differences(shows, @products[other]) == 0)
+    left.all(other => unresolved.has(other)) or left.size > unresolved.size
+  })
+}
+
+// Each wanted photo would rule out just what's ruled out now, and what it's listed for, and is
+// safe. It needs every one of its features for that.
 fn Model.expect_useful_photos(self, bin: Int, sku: Int, reply: Reply) {
   for wanted in json.decode<List<Wanted>>(reply.json_at("wanted_photos")) {
     shows = @shown(sku, all_features.map(at => wanted.shows.has("f{at}")))
@@ -305,8 +322,12 @@ fn Model.expect_useful_photos(self, bin: Int, sku: Int, reply: Reply) {
       @look_alikes(bin, sku).filter(other => count_differences(shows, @products[other]) > 0)
     expect (skus_at(reply, "ruled_out") + wanted.settles).sorted()
       == ruled_out.map(other => "{other}")
+    expect @is_safe(sku, shows)
     for at in all_features.filter(at => shows[at] != :unrecorded) {
+      var rest = copy shows
+      rest[at] = :unrecorded
       expect ruled_out.any(other => differing(shows, @products[other]) == [at])
+        or not @is_safe(sku, rest)
     }
   }
 }

@@ -7,11 +7,12 @@ import settings
 import server/http { Request, SignedIn }
 import server/verbs { Verbs }
 import ./choice {
-  Neighbor, Photo, choose, has_look_alikes_of, is_ruled_out, is_true_of,
-  order_never_changes_the_photo, usefulness,
+  Choice, Neighbor, Photo, choose, has_look_alikes_of, is_ruled_out, is_true_of,
+  order_never_changes_the_photo, rules_out, usefulness,
 }
 import ./features { Features, are_alike, differ_on, differences, look_alike }
 import ./layout { Centimeters }
+import ./other_bins { other_bins_of }
 import ./photos { PhotoView }
 import ./shelves { Placement, is_beside, neighbors_of }
 import ./state { Code, State, database }
@@ -84,7 +85,7 @@ pub fn answer(state: State, placement: Placement, reach: Centimeters) -> Answer 
 
   claim names_all(result.ruled_out, made.ruled_out, result.features)
   claim names_all(result.unresolved, made.unresolved, result.features)
-  claim identical(result.wanted_photos, wanted_photos(result.features, made))
+  claim identical(result.wanted_photos, wanted_for(state, placement, reach, result.features, made))
 
   product = state.stocked_product(placement.sku)
   neighbors = neighbors_of(state, placement, reach)
@@ -97,8 +98,20 @@ pub fn answer(state: State, placement: Placement, reach: Centimeters) -> Answer 
     photo: choice.photo.map(photo => photos.view(placement.sku, product.features, photo)),
     ruled_out: choice.ruled_out.map(neighbor => describe(neighbor, product.features)),
     unresolved: choice.unresolved.map(neighbor => describe(neighbor, product.features)),
-    wanted_photos: wanted_photos(product.features, choice),
+    wanted_photos: wanted_for(state, placement, reach, product.features, choice),
   }
+}
+
+// The product's other bins are only read if a new photo could help in this one.
+fn wanted_for(
+  state: State,
+  placement: Placement,
+  reach: Centimeters,
+  product: Features,
+  choice: Choice,
+) -> List<WantedPhoto> {
+  if not choice.unresolved.any(neighbor => rules_out(product, neighbor)) { return [] }
+  wanted_photos(product, choice, other_bins_of(state, placement, reach))
 }
 
 spec fn names_all(listed: [LookAlike], neighbors: [Neighbor], product: Features) -> Bool {

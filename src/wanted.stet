@@ -2,6 +2,7 @@
 //
 // A scanner shows just one picture, so a photo of the missing feature alone would only trade one
 // confusion for another. Each photo that's asked for also does all that the present one does.
+// Once it's taken, it competes in all of the product's bins, so it has to be safe in each.
 part lemmas/wanted
 
 import ./choice {
@@ -9,13 +10,14 @@ import ./choice {
   usefulness,
 }
 import ./features { Features, contradicts, look_alike }
+import ./other_bins { OtherBin, first_at_risk }
 
 // `settles` has the SKUs of the unresolved look-alikes that it would rule out.
 pub data WantedPhoto { shows: Features, settles: List<Text> }
 
 // The photos are alternatives, with the best first. That one settles all that a photo can. It may
 // not be possible to take, so the rest each add just one feature to those of the present photo.
-pub fn wanted_photos(product: Features, choice: Choice) -> List<WantedPhoto> {
+pub fn wanted_photos(product: Features, choice: Choice, others: [OtherBin]) -> List<WantedPhoto> {
   proved require every neighbor in choice.ruled_out {
     choice.photo is some(photo) and shows_difference(photo.shows, product, neighbor)
   }
@@ -37,21 +39,53 @@ pub fn wanted_photos(product: Features, choice: Choice) -> List<WantedPhoto> {
   // The first settles the most.
   claim every wanted in result { wanted.settles.size <= result[0].settles.size }
 
+  var photos = List<WantedPhoto>()
+  for wanted in wanted_here(product, choice) {
+    photos.push_unique(made_safe(wanted, product, choice, others))
+  }
+
+  photos.sort_by(photo => (-photo.settles.size, photo.shows.size))
+  photos
+}
+
+// What would be wanted if the product were in no other bin.
+fn wanted_here(product: Features, choice: Choice) -> List<WantedPhoto> {
   present = choice.photo?.shows else Features()
-  var photos =
-    product.keys().filter_map(added => proposal(with_feature(present, added, product), choice))
-  if proposal(product, choice) is some(complete)
+  var photos = product.keys().filter_map(added => {
+    proposal(with_features(present, [added], product), product, choice)
+  })
+
+  if proposal(product, product, choice) is some(complete)
       and photos.all(photo => photo.settles != complete.settles) {
     photos.push(complete)
   }
 
-  photos.sort_by(photo => (-photo.settles.size, photo.shows.size))
-  prove if proposal(product, choice) is some(best) {
+  prove if proposal(product, product, choice) is some(best) {
     settles_all_it_could(best.settles, product, choice)
       and any photo in photos { photo.settles == best.settles }
   }
 
   photos
+}
+
+// An unsafe photo takes on the features of the one that it might displace. That can make it a
+// contender in yet another bin, but each round adds a feature, and a photo of them all is safe.
+fn made_safe(
+  wanted: WantedPhoto,
+  product: Features,
+  choice: Choice,
+  others: [OtherBin],
+) -> WantedPhoto {
+  var grown = copy wanted.shows
+  while first_at_risk(others, grown, product) is some(other) {
+    grown = with_features(grown, other.present.keys(), product)
+  }
+
+  if grown == wanted.shows { return wanted }
+  WantedPhoto {
+    shows: without_needless(grown, product, choice, others),
+    settles: settled_by(grown, choice),
+  }
 }
 
 // Once a photo that was asked for is taken, it's the one that pickers get, however large it is and
@@ -60,6 +94,7 @@ pub proof fn wanted_photo_is_chosen(
   product: Features,
   photos: [Photo],
   neighbors: [Neighbor],
+  others: [OtherBin],
   wanted: WantedPhoto,
   taken: Photo,
   photos_after: [Photo],
@@ -67,7 +102,7 @@ pub proof fn wanted_photo_is_chosen(
   spec before = choose(product, photos, neighbors)
   spec after = choose(product, photos_after, neighbors)
 
-  require any listed in wanted_photos(product, before) { identical(listed, wanted) }
+  require any listed in wanted_photos(product, before, others) { identical(listed, wanted) }
   require is_true_of(wanted.shows, taken.shows), is_true_of(taken.shows, product)
 
   // The photos may be read back in any order.
@@ -118,55 +153,72 @@ spec fn settles_all_it_could(settles: [Text], product: Features, choice: Choice)
   }
 }
 
-fn with_feature(shown: Features, added: Str, product: Features) -> Features {
+fn with_features(shown: Features, added: [Text], product: Features) -> Features {
   claim is_true_of(result, product)
-  claim every name, _ in product { result.has(name) == (name == added or shown.has(name)) }
+  claim every name, _ in product { result.has(name) == (added.has(name) or shown.has(name)) }
   claim every neighbor: Neighbor {
     if shows_difference(shown, product, neighbor) { shows_difference(result, product, neighbor) }
   }
 
-  product.filter((name, _) => name == added or shown.has(name))
+  product.filter((name, _) => added.has(name) or shown.has(name))
 }
 
 // Returns none if a photo of these features would settle nothing.
-fn proposal(features: Features, choice: Choice) -> WantedPhoto? {
-  claim every product: Features {
-    if result is some(wanted)
-        and is_true_of(features, product)
-        and (every neighbor in choice.ruled_out { shows_difference(features, product, neighbor) }) {
-      is_worth_taking(wanted, product, choice)
-    }
+fn proposal(features: Features, product: Features, choice: Choice) -> WantedPhoto? {
+  claim if result is some(wanted)
+      and is_true_of(features, product)
+      and (every neighbor in choice.ruled_out { shows_difference(features, product, neighbor) }) {
+    is_worth_taking(wanted, product, choice)
   }
 
   claim every neighbor in choice.unresolved {
     if rules_out(features, neighbor) { result is some(wanted) and wanted.settles.has(neighbor.sku) }
   }
 
-  settles = choice.unresolved.filter_map(neighbor => {
+  settles = settled_by(features, choice)
+  if settles.is_empty() { return none }
+  WantedPhoto { shows: without_needless(features, product, choice, []), settles }
+}
+
+fn settled_by(features: Features, choice: Choice) -> List<Text> {
+  choice.unresolved.filter_map(neighbor => {
     if rules_out(features, neighbor) { copy neighbor.sku } else { none }
   })
-
-  if settles.is_empty() { return none }
-  WantedPhoto { shows: without_needless(features, choice), settles }
 }
 
 // Drops each feature that the others make up for, starting with those that rule out the fewest.
-fn without_needless(features: Features, choice: Choice) -> Features {
+// One that's only kept for safety is tried again, since a weaker photo may be safe without it.
+fn without_needless(
+  features: Features,
+  product: Features,
+  choice: Choice,
+  others: [OtherBin],
+) -> Features {
   claim stands_in_for(result, features, choice)
 
-  ranked = features.entry_list().sorted_by(entry => count_ruled_out(entry.key, entry.value, choice))
   var needed = copy features
-  for entry in ranked {
+  var to_try =
+    features.entry_list().sorted_by(entry => count_ruled_out(entry.key, entry.value, choice))
+  loop {
     invariant stands_in_for(needed, features, choice)
 
-    rest = needed.filter((name, _) => name != entry.key)
-    if makes_up_for(rest, entry.key, entry.value, choice.ruled_out)
-        and makes_up_for(rest, entry.key, entry.value, choice.unresolved) {
-      needed = rest
-    }
-  }
+    size_before = needed.size
+    for entry in replace(edit to_try, []) {
+      invariant stands_in_for(needed, features, choice)
 
-  needed
+      rest = needed.filter((name, _) => name != entry.key)
+      if makes_up_for(rest, entry.key, entry.value, choice.ruled_out)
+          and makes_up_for(rest, entry.key, entry.value, choice.unresolved) {
+        if first_at_risk(others, rest, product) is none {
+          needed = rest
+        } else {
+          to_try.push(entry)
+        }
+      }
+    }
+
+    if needed.size == size_before { return needed }
+  }
 }
 
 spec fn stands_in_for(fewer: Features, features: Features, choice: Choice) -> Bool {

@@ -120,3 +120,23 @@ with server():
 
     settled = timed("GET", "/confusions?after=z/")
     assert settled["answers"] == [] and settled["next"] is not None
+
+    # Red is in each drawer of this cabinet, so its wanted photo has to be safe in them all.
+    red = {"cap": "red", "clip": "steel", "tip": "fine"}
+    call("PUT", "/products/red", {"name": "Red", "features": red})
+    for n in range(1000):
+        odd = {"tip": "bold"} if n % 2 else {"cap": "blue"}
+        call("PUT", f"/products/ink{n}", {"name": "Ink", "features": red | odd})
+    with ThreadPoolExecutor(8) as pool:
+        list(pool.map(lambda n: fill(f"ink{n}", "red", "inks"), range(1000)))
+        list(pool.map(lambda n: fill(f"ink{n}", f"ink{n}", "inks"), range(1000)))
+    call("POST", "/products/red/photos?shows=cap", PNG.ljust(100))
+
+    for drawer in ["ink0", "ink999"]:
+        started = time.monotonic()
+        [wanted] = timed("GET", f"/bins/{drawer}/stock/red", token=PICKER)["wanted_photos"]
+        assert time.monotonic() - started < 3
+        assert wanted["shows"] == {"cap": "red", "tip": "fine"} and len(wanted["settles"]) == 500
+
+    assert timed("POST", "/moves", {"sku": "ink0", "to": "ink1"})["answers"]
+    assert timed("GET", "/confusions")["answers"]
