@@ -7,7 +7,7 @@ import ./layout { Centimeters }
 import ./picks {
   Answer, answer, configured_reach, fit_in_one_reply, have_room_for_another, mentions_in,
 }
-import ./shelves { Placement, stock_near }
+import ./shelves { Placement, count_stock_elsewhere, stock_near }
 import ./state { State, database }
 
 pub fn add_routes(edit router: http.Router<Text>) { router.read("GET /confusions", list) }
@@ -17,6 +17,9 @@ const max_examined = 1_000
 
 // Each is compared with all of the stock near it, so in a crowd a page has to end sooner.
 const max_comparisons = 25_000
+
+// Wanted photos are also checked around the product's other bins, where comparing costs far less.
+const checks_per_comparison = 10
 
 type PageSize = Int where 1 <= it <= 50
 data Paging is http.Query { after: Text?, limit: PageSize = 50 }
@@ -41,8 +44,13 @@ fn page(state: State, paging: Paging, reach: Centimeters) -> Page {
     invariant answers.size < 50 and mentions_in(answers) < 10_000 and fit_in_one_reply(answers)
 
     found = answer(state, Placement { bin, sku }, reach)
-    if not found.unresolved.is_empty() { answers.push(found) }
     comparisons += stock_near(state, state.position_of(bin), reach).size
+    if not found.wanted_photos.is_empty() and found.photo is not none {
+      comparisons += count_stock_elsewhere(state, Placement { bin, sku }, reach)
+        / checks_per_comparison
+    }
+
+    if not found.unresolved.is_empty() { answers.push(found) }
     is_full = answers.size == paging.limit or not have_room_for_another(answers)
     if is_full or at + 1 == max_examined or comparisons >= max_comparisons {
       return Page { answers, next: "{bin}/{sku}" }

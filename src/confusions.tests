@@ -1,8 +1,9 @@
+import server/attachments { fake_file }
 import server/scenarios
 import ./layout { Position }
 import ./samples { features_of, ink }
 import ./scenes { placements_at, staff, stock_inks, upload_photo, with_server }
-import ./state { Product, Stocked }
+import ./state { Product, Stocked, StoredPhoto }
 
 test "the list has each unresolved placement, in pages" with scenarios {
   with_server(() => {
@@ -69,4 +70,28 @@ test "in any crowd, a page does limited work, and the pages list every confusion
   }
 
   expect listed == state.skus_in("A1").filter(sku => state.stocked_product(sku).features == ink())
+}
+
+test "a page also ends sooner if its product's other bins are in crowds" {
+  var state = State {}
+  state.products.put("ink", Product { name: "Ink", features: ink() })
+  state.products.put("bold", Product { name: "Bold", features: features_of("cap=red tip=bold") })
+  for (sku, shown) in [("ink", "cap=red"), ("bold", "tip=bold")] {
+    photo = StoredPhoto { file: fake_file(), media_type: "image/png", shows: features_of(shown) }
+    state.photos.put((sku, "1"), photo)
+  }
+
+  for n in 0..498 {
+    state.products.put("{n}", Product { name: "Cable", features: features_of("plug={n}") })
+  }
+
+  // Each bin has an aisle to itself. The first 50 are quiet, and the rest hold 10,000 placements.
+  for n in 10..80 {
+    state.bins.put("{n}", Position { aisle: "{n}", along_cm: 0, across_cm: 0, height_cm: 0 })
+    skus: List<Text> = if n < 60 { ["bold", "ink"] } else { state.products.all().keys() }
+    for sku in skus { state.stock.put(("{n}", sku), Stocked {}) }
+  }
+
+  first = page(state, Paging { after: none }, 150)
+  expect first.answers.size == 25 and first.next == "34/ink"
 }

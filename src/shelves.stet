@@ -142,3 +142,10 @@ pub fn stock_along(state: State, stretch: Stretch) -> Map<Text, List<Position>> 
 
   positions
 }
+
+// How many placements are in the stretches around the product's other bins.
+pub fn count_stock_elsewhere(state: State, placement: Placement, reach: Centimeters) -> Int {
+  other_positions(state, placement, reach)
+    .keys()
+    .sum(stretch => bins_along(state, stretch).sum(bin => state.stock.count_under(bin)))
+}
