@@ -128,6 +128,53 @@ pub proof fn no_stored_photo_is_better(
       or (lead == 0 and chosen.bytes == rival.bytes and chosen.id <= rival.id))
 }
 
+// A photo that one bin's answer asks for is safe in every bin that holds the product.
+pub proof fn wanted_photo_is_safe(
+  state: State,
+  asking: Placement,
+  placement: Placement,
+  reach: Centimeters,
+  wanted: WantedPhoto,
+) {
+  require answer(state, asking, reach) returns _, answer(state, placement, reach) returns _
+  require placement.sku == asking.sku, state.holds(placement.bin, placement.sku)
+
+  spec told = answer(state, asking, reach)
+  spec choice =
+    choose(told.features, state.photos_of(placement.sku), neighbors_of(state, placement, reach))
+
+  require any listed in told.wanted_photos { identical(listed, wanted) }
+
+  claim is_safe(wanted.shows, told.features, choice)
+
+  prove identical(told.features, answer(state, placement, reach).features)
+  made = choose(told.features, state.photos_of(asking.sku), neighbors_of(state, asking, reach))
+  if placement.bin != asking.bin {
+    prove any neighbor in made.unresolved {
+      neighbor.sku == wanted.settles[0] and shows_difference(wanted.shows, told.features, neighbor)
+    }
+
+    prove made.unresolved.any(neighbor => shows_difference(told.features, told.features, neighbor))
+    prove bins_to_check(state, asking, reach, told.features, made) returns _
+    other_bins_tell_what_is_safe(state, asking, placement, reach, told.features, wanted.shows)
+    prove is_safe(wanted.shows, told.features, choice)
+  } else {
+    prove identical(placement, asking)
+    prove identical(made, choice)
+    prove every neighbor in made.ruled_out {
+      shows_difference(wanted.shows, told.features, neighbor)
+    }
+  }
+}
+
+spec fn brings_nothing_back(was: Answer, now: Answer) -> Bool {
+  opaque
+  every named in was.ruled_out {
+    (any kept in now.ruled_out { kept.sku == named.sku })
+      and every left in now.unresolved { left.sku != named.sku }
+  }
+}
+
 // Rule 14: a photo is added that shows just what one bin's answer asked for. Whatever its size and
 // its id, all that was ruled out in any of the product's bins stays ruled out.
 pub proof fn wanted_photo_brings_nothing_back(
@@ -151,10 +198,26 @@ pub proof fn wanted_photo_brings_nothing_back(
 
   spec was = answer(before, placement, reach)
   spec now = answer(after, placement, reach)
-  claim every named in was.ruled_out {
-    (any kept in now.ruled_out { kept.sku == named.sku })
-      and every left in now.unresolved { left.sku != named.sku }
+  claim brings_nothing_back(was, now)
+
+  prove identical(was.features, now.features)
+  neighbors_carry_over(before, after, placement, reach)
+  neighbors_carry_over(after, before, placement, reach)
+  (photos, later_photos) = (before.photos_of(placement.sku), after.photos_of(placement.sku))
+  (earlier, later) = (neighbors_of(before, placement, reach), neighbors_of(after, placement, reach))
+  first = choose(was.features, photos, earlier)
+  prove is_safe(taken.shows, was.features, first) by {
+    told = answer(before, asking, reach)
+    prove identical(told.features, was.features)
+    if told.wanted_photos.first_where(wanted => wanted.shows == taken.shows) is some(wanted) {
+      wanted_photo_is_safe(before, asking, placement, reach, wanted)
+      order_never_changes_safety(wanted.shows, taken.shows, was.features, first)
+    }
   }
+
+  safe_photo_keeps_what_is_ruled_out(was.features, photos, taken, later_photos, earlier, later)
+  second = choose(was.features, later_photos, later)
+  naming_keeps_skus(was, now, first.ruled_out, second)
 }
 
 // Rule 8: other products can be shelved, moved or described anew. While our product, its photos and

@@ -34,6 +34,14 @@ pub spec fn usefulness(photo: Photo, product: Features, neighbors: [Neighbor]) -
     .count(neighbor => shows_difference(photo.shows, product, neighbor))
 }
 
+// A photo of these features rules out all that the present one does, or else fewer look-alikes.
+pub spec fn is_safe(shown: Features, product: Features, choice: Choice) -> Bool {
+  (every neighbor in choice.ruled_out { shows_difference(shown, product, neighbor) })
+    or (choice.ruled_out + choice.unresolved).count(
+      neighbor => shows_difference(shown, product, neighbor)
+    ) < choice.ruled_out.size
+}
+
 pub spec fn has_each_once(neighbors: [Neighbor]) -> Bool {
   neighbors.all_distinct(neighbor => neighbor.sku)
 }
@@ -50,7 +58,7 @@ pub fn rules_out(shown: Features, neighbor: Neighbor) -> Bool {
 }
 
 // `rules_out` needn't look at the product, since a current photo has the product's values.
-proof fn current_photo_shows_differences(
+pub proof fn current_photo_shows_differences(
   shown: Features,
   product: Features,
   neighbors: [Neighbor],

@@ -1,14 +1,30 @@
 // Some of one product's features, as a bit for each. Judging a photo in a thousand crowded bins
 // takes millions of comparisons, which would be too slow by name.
-import ./features { Features, contradicts, max_features }
+import ./features { Features, contradicts, differ_on, max_features }
 
 pub type FeatureSet = u32
 
+pub spec fn is_shown_set(set: FeatureSet, shown: Features, product: Features) -> Bool {
+  opaque
+  product.size <= 32 and every at in 0..32 {
+    has_bit32(set, at) == (at < product.size and shown.has(product.keys()[at]))
+  }
+}
+
+pub spec fn is_differing_set(set: FeatureSet, theirs: Features, product: Features) -> Bool {
+  opaque
+  every at, name in product.keys() { has_bit32(set, at) == differ_on(name, product, theirs) }
+}
+
 pub fn shown_set(shown: Features, product: Features) -> FeatureSet {
+  claim is_shown_set(result, shown, product)
+
   set_of(product, (name, _) => shown.has(name))
 }
 
 pub fn differing_set(theirs: Features, product: Features) -> FeatureSet {
+  claim is_differing_set(result, theirs, product)
+
   set_of(product, (name, value) => contradicts(theirs, name, value))
 }
 
@@ -17,11 +33,38 @@ pub fn overlap(these: FeatureSet, those: FeatureSet) -> Bool { (these & those) !
 fn set_of(product: Features, is_in: fn(Str, Str) -> Bool) -> FeatureSet {
   require product.size <= max_features
 
+  claim every bit in 0..32 {
+    has_bit32(result, bit)
+      == (bit < product.size and is_in(product.keys()[bit], product.values()[bit]))
+  }
+
   var bits: FeatureSet = 0, at = 0
   for name, value in product {
+    invariant at + _rest.size() == product.size
+    invariant every bit in 0..32 {
+      has_bit32(bits, bit) == (bit < at and is_in(product.keys()[bit], product.values()[bit]))
+    }
+
     if is_in(name, value) { bits |= u32(1) << at }
     at += 1
   }
 
   bits
+}
+
+pub proof fn sets_overlap_on_a_difference(
+  shown: FeatureSet,
+  differing: FeatureSet,
+  shows: Features,
+  theirs: Features,
+  product: Features,
+) {
+  require is_shown_set(shown, shows, product), is_differing_set(differing, theirs, product)
+  claim overlap(shown, differing) == any name, _ in shows { differ_on(name, product, theirs) }
+
+  overlap_is_a_shared_bit(shown, differing)
+}
+
+proof fn overlap_is_a_shared_bit(these: FeatureSet, those: FeatureSet) {
+  claim overlap(these, those) == any at in 0..32 { has_bit32(these, at) and has_bit32(those, at) }
 }

@@ -2,11 +2,21 @@
 //
 // Calling `neighbors_of` and `choose` for each of them would read a crowded cabinet once for every
 // bin in it. So bins share the reading of their stretch, and each product is only compared once.
-import ./choice { Photo, is_current, rank }
-import ./feature_sets { FeatureSet, differing_set, overlap, shown_set }
-import ./features { Features, look_alike }
-import ./layout { Centimeters, Position, is_nearby }
-import ./shelves { Placement, other_positions, stock_along }
+part lemmas/other_bins
+
+import ./choice {
+  Choice, Neighbor, Photo, choose, count_splits, has_each_once, is_current, is_ruled_out, is_safe,
+  is_true_of, rank, shows_difference, usefulness,
+}
+import ./feature_sets {
+  FeatureSet, differing_set, is_differing_set, is_shown_set, overlap, sets_overlap_on_a_difference,
+  shown_set,
+}
+import ./features { Features, are_alike, look_alike }
+import ./layout { Centimeters, Position, is_nearby, is_within_reach }
+import ./shelves {
+  Placement, Stretch, is_beside, is_stocked_at, neighbors_of, other_positions, stock_along,
+}
 import ./state { State }
 
 // A bin's look-alikes, each as just the features that it differs on.
@@ -26,8 +36,17 @@ fn count_ruled_out(shown: FeatureSet, crowd: Crowd) -> Int {
   crowd.count(differing => overlap(shown, differing))
 }
 
+pub spec fn is_safe_in_all(others: [OtherBin], shows: Features, product: Features) -> Bool {
+  opaque
+  any shown: FeatureSet {
+    is_shown_set(shown, shows, product) and every other in others { other.is_safe_from(shown) }
+  }
+}
+
 // Finds a bin where a photo of these features isn't safe.
 pub fn first_at_risk(others: [OtherBin], shows: Features, product: Features) -> read OtherBin? {
+  claim if result is none { is_safe_in_all(others, shows, product) }
+
   shown = shown_set(shows, product)
   others.first_where(other => not other.is_safe_from(shown))
 }
@@ -35,17 +54,26 @@ pub fn first_at_risk(others: [OtherBin], shows: Features, product: Features) -> 
 // Bins with the same crowd are listed once. With no photo, they have nothing to lose.
 pub fn other_bins_of(state: State, placement: Placement, reach: Centimeters) -> List<OtherBin> {
   product = state.stocked_product(placement.sku).features
-  photos = state.photos_of(placement.sku)
-    .filter(photo => is_current(photo.shows, product))
-    .map(photo => Candidate { photo, shown: shown_set(photo.shows, product) })
-
-  if photos.is_empty() { return [] }
-  other_crowds(state, placement, reach, product).filter_map(crowd => choice_for(crowd, photos))
+  candidates = candidates_among(state.photos_of(placement.sku), product)
+  if candidates.is_empty() { return [] }
+  other_crowds(state, placement, reach, product).filter_map(crowd => choice_for(crowd, candidates))
 }
 
 data Candidate { photo: Photo, shown: FeatureSet }
 
+fn candidates_among(photos: [Photo], product: Features) -> List<Candidate> {
+  claim are_current_photos(result, photos, product)
+
+  photos
+    .filter(photo => is_current(photo.shows, product))
+    .map(photo => Candidate { photo, shown: shown_set(photo.shows, product) })
+}
+
 fn choice_for(crowd: Crowd, candidates: [Candidate]) -> OtherBin? {
+  claim candidates.is_empty()
+    or (result is some(other)
+      and any best in candidates { is_choice_of(other, best, crowd, candidates) })
+
   best = try candidates.min_by(each => rank(each.photo, count_ruled_out(each.shown, crowd)))
   OtherBin {
     present: best.photo.shows,
@@ -63,30 +91,71 @@ fn other_crowds(
   reach: Centimeters,
   product: Features,
 ) -> Set<Crowd> {
+  claim every bin: Text {
+    if bin != placement.bin and state.holds(bin, placement.sku) {
+      state.bins.row(bin) is some(here)
+        and has_crowd_at(result, state, here, reach, placement.sku, product)
+    }
+  }
+
   var crowds = Set<Crowd>(), compared = Map<Text, FeatureSet?>()
-  for stretch, ours in other_positions(state, placement, reach) {
-    var look_alikes = List<Shelved>()
-    for sku, positions in stock_along(state, stretch) {
-      if sku != placement.sku
-          and compared.get_or_insert_by(sku, () => compare(state, sku, product))
-            is some(differing) {
-        look_alikes.push(Shelved { sku, differing, positions })
-      }
+  groups = other_positions(state, placement, reach)
+  for stretch, ours in groups {
+    invariant every sku, outcome in compared { is_comparison(outcome, state, sku, product) }
+    invariant every done, positions in groups {
+      _rest.has(done)
+        or has_crowds_along(crowds, state, done, positions, reach, placement.sku, product)
     }
 
-    for here in ours { crowds.add(crowd_at(here, reach, look_alikes)) }
+    look_alikes = look_alikes_along(state, stretch, placement.sku, product, edit compared)
+    spec earlier = crowds
+    for at, here in ours {
+      invariant every crowd in earlier { crowds.has(crowd) }
+      invariant has_crowds_along(crowds, state, stretch, ours[..at], reach, placement.sku, product)
+
+      crowds.add(crowd_at(here, reach, look_alikes))
+    }
   }
 
   crowds
 }
 
+fn look_alikes_along(
+  state: State,
+  stretch: Stretch,
+  own_sku: Str,
+  product: Features,
+  edit compared: Map<Text, FeatureSet?>,
+) -> List<Shelved> {
+  proved require every sku, outcome in compared { is_comparison(outcome, state, sku, product) }
+
+  claim every sku, outcome in compared { is_comparison(outcome, state, sku, product) }
+  claim are_look_alikes_along(result, state, stretch, own_sku, product)
+
+  stock = stock_along(state, stretch)
+  for sku, _ in stock {
+    invariant every known, outcome in compared { is_comparison(outcome, state, known, product) }
+    invariant every seen, _ in stock { _rest.has(seen) or compared.has(seen) }
+
+    if not compared.has(sku) { compared[sku] = compare(state, sku, product) }
+  }
+
+  stock.filter_map((sku, positions) => {
+    if sku == own_sku { none } else { Shelved { sku, differing: try compared[sku], positions } }
+  })
+}
+
 // Returns none if it isn't a look-alike.
 fn compare(state: State, sku: Str, product: Features) -> FeatureSet? {
+  claim is_comparison(result, state, sku, product)
+
   theirs = state.stocked_product(sku).features
   if look_alike(product, theirs) { differing_set(theirs, product) } else { none }
 }
 
 fn crowd_at(here: Position, reach: Centimeters, look_alikes: [Shelved]) -> Crowd {
+  claim result == those_near(look_alikes, here, reach).map(shelved => shelved.differing)
+
   look_alikes.filter_map(shelved => {
     is_near = shelved.positions.any(there => is_nearby(here, there, reach))
     if is_near { shelved.differing } else { none }

@@ -7,12 +7,13 @@ import settings
 import server/http { Request, SignedIn }
 import server/verbs { Verbs }
 import ./choice {
-  Choice, Neighbor, Photo, choose, has_look_alikes_of, is_ruled_out, is_true_of,
-  order_never_changes_the_photo, rules_out, usefulness,
+  Choice, Neighbor, Photo, choose, current_photo_shows_differences, has_look_alikes_of,
+  is_ruled_out, is_safe, is_true_of, order_never_changes_safety, order_never_changes_the_photo,
+  rules_out, safe_photo_keeps_what_is_ruled_out, shows_difference, still_rules_out, usefulness,
 }
 import ./features { Features, are_alike, differ_on, differences, look_alike }
 import ./layout { Centimeters }
-import ./other_bins { other_bins_of }
+import ./other_bins { OtherBin, other_bins_of, other_bins_tell_what_is_safe }
 import ./photos { PhotoView }
 import ./shelves { Placement, is_beside, neighbors_of }
 import ./state { Code, State, database }
@@ -85,11 +86,19 @@ pub fn answer(state: State, placement: Placement, reach: Centimeters) -> Answer 
 
   claim names_all(result.ruled_out, made.ruled_out, result.features)
   claim names_all(result.unresolved, made.unresolved, result.features)
-  claim identical(result.wanted_photos, wanted_for(state, placement, reach, result.features, made))
+  claim identical(
+    result.wanted_photos,
+    wanted_photos(
+      result.features,
+      made,
+      bins_to_check(state, placement, reach, result.features, made),
+    ),
+  )
 
   product = state.stocked_product(placement.sku)
   neighbors = neighbors_of(state, placement, reach)
   choice = choose(product.features, state.photos_of(placement.sku), neighbors)
+  others = bins_to_check(state, placement, reach, product.features, choice)
   Answer {
     bin: placement.bin,
     sku: placement.sku,
@@ -98,20 +107,26 @@ pub fn answer(state: State, placement: Placement, reach: Centimeters) -> Answer 
     photo: choice.photo.map(photo => photos.view(placement.sku, product.features, photo)),
     ruled_out: choice.ruled_out.map(neighbor => describe(neighbor, product.features)),
     unresolved: choice.unresolved.map(neighbor => describe(neighbor, product.features)),
-    wanted_photos: wanted_for(state, placement, reach, product.features, choice),
+    wanted_photos: wanted_photos(product.features, choice, others),
   }
 }
 
 // The product's other bins are only read if a new photo could help in this one.
-fn wanted_for(
+fn bins_to_check(
   state: State,
   placement: Placement,
   reach: Centimeters,
   product: Features,
   choice: Choice,
-) -> List<WantedPhoto> {
+) -> List<OtherBin> {
+  claim if choice.unresolved.any(neighbor => shows_difference(product, product, neighbor)) {
+    other_bins_of(state, placement, reach) returns _
+      and identical(result, other_bins_of(state, placement, reach))
+  }
+
+  proof current_photo_shows_differences(product, product, choice.unresolved)
   if not choice.unresolved.any(neighbor => rules_out(product, neighbor)) { return [] }
-  wanted_photos(product, choice, other_bins_of(state, placement, reach))
+  other_bins_of(state, placement, reach)
 }
 
 spec fn names_all(listed: [LookAlike], neighbors: [Neighbor], product: Features) -> Bool {

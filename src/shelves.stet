@@ -28,7 +28,19 @@ pub spec fn is_beside(
 // A length of one aisle, at any height and on either side.
 pub data Stretch { aisle: Text, from_cm: Int, through_cm: Int }
 
+pub spec fn Stretch.takes_in(self, there: Position) -> Bool {
+  there.aisle == @aisle and @from_cm <= there.along_cm <= @through_cm
+}
+
+pub spec fn Stretch.surrounds(self, here: Position, reach: Int) -> Bool {
+  here.aisle == @aisle and @from_cm + reach <= here.along_cm <= @through_cm - reach
+}
+
 fn bins_along(state: State, stretch: Stretch) -> List<Text> {
+  claim every bin: Text {
+    result.has(bin) == (state.bins.row(bin) is some(there) and stretch.takes_in(there))
+  }
+
   state.bins
     .all_by(it => it.along)
     .from((stretch.aisle, stretch.from_cm))
@@ -67,8 +79,15 @@ pub fn stock_near(state: State, here: Position, reach: Centimeters) -> List<Plac
       == (state.holds(other.bin, other.sku) and is_bin_near(state, here, reach, other.bin))
   }
 
-  bins_near(state, here, reach)
-    .flat_map(bin => state.skus_in(bin).map(sku => Placement { bin, sku }))
+  stock_in(state, bins_near(state, here, reach))
+}
+
+fn stock_in(state: State, bins: [Text]) -> List<Placement> {
+  claim every other: Placement {
+    result.has(other) == (state.holds(other.bin, other.sku) and bins.has(other.bin))
+  }
+
+  bins.flat_map(bin => state.skus_in(bin).map(sku => Placement { bin, sku }))
 }
 
 // Lists each other product once, however many nearby bins it's in.
@@ -116,6 +135,8 @@ pub fn neighbors_of(state: State, placement: Placement, reach: Centimeters) -> L
 
 // It takes in all that's within reach. It's rounded outward, so that bins close together share one.
 fn stretch_around(here: Position, reach: Centimeters) -> Stretch {
+  claim result.surrounds(here, reach)
+
   start = here.along_cm - here.along_cm % (reach + 1)
   Stretch { aisle: here.aisle, from_cm: start - reach, through_cm: start + 2 * reach }
 }
@@ -126,18 +147,59 @@ pub fn other_positions(
   placement: Placement,
   reach: Centimeters,
 ) -> Map<Stretch, List<Position>> {
-  state.bins_holding(placement.sku)
-    .filter(bin => bin != placement.bin)
-    .map(bin => state.position_of(bin))
-    .group_by(here => stretch_around(here, reach))
+  claim every bin: Text {
+    if bin != placement.bin and state.holds(bin, placement.sku) {
+      state.bins.row(bin) is some(here)
+        and any stretch, ours in result { ours.has(here) and stretch.surrounds(here, reach) }
+    }
+  }
+
+  bins = state.bins_holding(placement.sku).filter(bin => bin != placement.bin)
+  by_stretch(bins.map(bin => state.position_of(bin)), reach)
+}
+
+fn by_stretch(positions: [Position], reach: Centimeters) -> Map<Stretch, List<Position>> {
+  claim every here in positions {
+    any stretch, ours in result { ours.has(here) and stretch.surrounds(here, reach) }
+  } by {
+    prove result.get(stretch_around(here, reach)) is some(ours) and ours.has(here)
+  }
+
+  positions.group_by(here => stretch_around(here, reach))
+}
+
+pub spec fn is_stocked_at(state: State, sku: Text, there: Position) -> Bool {
+  any bin: Text { state.holds(bin, sku) and state.bins.row(bin) == some(there) }
 }
 
 // Where each product is in the stretch, by its SKU.
 pub fn stock_along(state: State, stretch: Stretch) -> Map<Text, List<Position>> {
+  claim every other: Placement {
+    if state.holds(other.bin, other.sku)
+        and state.bins.row(other.bin) is some(there)
+        and stretch.takes_in(there) {
+      result.get(other.sku) is some(found) and found.has(there)
+    }
+  }
+
+  claim every sku, found in result {
+    every there in found { is_stocked_at(state, sku, there) }
+  }
+
   var positions = Map<Text, List<Position>>()
-  for bin in bins_along(state, stretch) {
-    there = state.position_of(bin)
-    for sku in state.skus_in(bin) { positions.get_or_insert(sku, []).push(there) }
+  stock = stock_in(state, bins_along(state, stretch))
+  for at, other in stock {
+    invariant every seen in stock[..at] {
+      state.bins.row(seen.bin) is some(there)
+        and positions.get(seen.sku) is some(found)
+        and found.has(there)
+    }
+
+    invariant every sku, found in positions {
+      every there in found { is_stocked_at(state, sku, there) }
+    }
+
+    positions.get_or_insert(other.sku, []).push(state.position_of(other.bin))
   }
 
   positions

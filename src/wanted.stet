@@ -10,7 +10,7 @@ import ./choice {
   usefulness,
 }
 import ./features { Features, contradicts, look_alike }
-import ./other_bins { OtherBin, first_at_risk }
+import ./other_bins { OtherBin, first_at_risk, is_safe_in_all }
 
 // `settles` has the SKUs of the unresolved look-alikes that it would rule out.
 pub data WantedPhoto { shows: Features, settles: List<Text> }
@@ -23,6 +23,7 @@ pub fn wanted_photos(product: Features, choice: Choice, others: [OtherBin]) -> L
   }
 
   claim every wanted in result { is_worth_taking(wanted, product, choice) }
+  claim every wanted in result { is_safe_in_all(others, wanted.shows, product) }
 
   // No confusion that a photo could settle is left off the list.
   claim every neighbor in choice.unresolved {
@@ -40,7 +41,18 @@ pub fn wanted_photos(product: Features, choice: Choice, others: [OtherBin]) -> L
   claim every wanted in result { wanted.settles.size <= result[0].settles.size }
 
   var photos = List<WantedPhoto>()
-  for wanted in wanted_here(product, choice) {
+  originals = wanted_here(product, choice)
+  for at, wanted in originals {
+    invariant every photo in photos {
+      is_worth_taking(photo, product, choice) and is_safe_in_all(others, photo.shows, product)
+    }
+
+    invariant every original in originals[..at] {
+      if settles_all_it_could(original.settles, product, choice) {
+        any photo in photos { settles_all_it_could(photo.settles, product, choice) }
+      }
+    }
+
     photos.push_unique(made_safe(wanted, product, choice, others))
   }
 
@@ -50,6 +62,15 @@ pub fn wanted_photos(product: Features, choice: Choice, others: [OtherBin]) -> L
 
 // What would be wanted if the product were in no other bin.
 fn wanted_here(product: Features, choice: Choice) -> List<WantedPhoto> {
+  proved require every neighbor in choice.ruled_out {
+    choice.photo is some(photo) and shows_difference(photo.shows, product, neighbor)
+  }
+
+  claim every wanted in result { is_worth_taking(wanted, product, choice) }
+  claim if choice.unresolved.any(neighbor => shows_difference(product, product, neighbor)) {
+    any wanted in result { settles_all_it_could(wanted.settles, product, choice) }
+  }
+
   present = choice.photo?.shows else Features()
   var photos = product.keys().filter_map(added => {
     proposal(with_features(present, [added], product), product, choice)
@@ -76,16 +97,25 @@ fn made_safe(
   choice: Choice,
   others: [OtherBin],
 ) -> WantedPhoto {
+  proved require is_worth_taking(wanted, product, choice)
+
+  claim is_worth_taking(result, product, choice) and is_safe_in_all(others, result.shows, product)
+  claim every sku in wanted.settles { result.settles.has(sku) }
+
+  if first_at_risk(others, wanted.shows, product) is none { return wanted }
   var grown = copy wanted.shows
   while first_at_risk(others, grown, product) is some(other) {
+    invariant is_true_of(grown, product)
+    invariant every neighbor: Neighbor {
+      if shows_difference(wanted.shows, product, neighbor) {
+        shows_difference(grown, product, neighbor)
+      }
+    }
+
     grown = with_features(grown, other.present.keys(), product)
   }
 
-  if grown == wanted.shows { return wanted }
-  WantedPhoto {
-    shows: without_needless(grown, product, choice, others),
-    settles: settled_by(grown, choice),
-  }
+  proposal(grown, product, choice, others) else panic("more features never settle less")
 }
 
 // Once a photo that was asked for is taken, it's the one that pickers get, however large it is and
@@ -164,7 +194,16 @@ fn with_features(shown: Features, added: [Text], product: Features) -> Features 
 }
 
 // Returns none if a photo of these features would settle nothing.
-fn proposal(features: Features, product: Features, choice: Choice) -> WantedPhoto? {
+fn proposal(
+  features: Features,
+  product: Features,
+  choice: Choice,
+  others: [OtherBin] = [],
+) -> WantedPhoto? {
+  claim if result is some(wanted) and is_safe_in_all(others, features, product) {
+    is_safe_in_all(others, wanted.shows, product)
+  }
+
   claim if result is some(wanted)
       and is_true_of(features, product)
       and (every neighbor in choice.ruled_out { shows_difference(features, product, neighbor) }) {
@@ -175,15 +214,12 @@ fn proposal(features: Features, product: Features, choice: Choice) -> WantedPhot
     if rules_out(features, neighbor) { result is some(wanted) and wanted.settles.has(neighbor.sku) }
   }
 
-  settles = settled_by(features, choice)
-  if settles.is_empty() { return none }
-  WantedPhoto { shows: without_needless(features, product, choice, []), settles }
-}
-
-fn settled_by(features: Features, choice: Choice) -> List<Text> {
-  choice.unresolved.filter_map(neighbor => {
+  settles = choice.unresolved.filter_map(neighbor => {
     if rules_out(features, neighbor) { copy neighbor.sku } else { none }
   })
+
+  if settles.is_empty() { return none }
+  WantedPhoto { shows: without_needless(features, product, choice, others), settles }
 }
 
 // Drops each feature that the others make up for, starting with those that rule out the fewest.
@@ -195,16 +231,21 @@ fn without_needless(
   others: [OtherBin],
 ) -> Features {
   claim stands_in_for(result, features, choice)
+  claim identical(result, features) or is_safe_in_all(others, result, product)
 
   var needed = copy features
   var to_try =
     features.entry_list().sorted_by(entry => count_ruled_out(entry.key, entry.value, choice))
   loop {
     invariant stands_in_for(needed, features, choice)
+    invariant every each in to_try { features.get(each.key) == some(each.value) }
+    invariant identical(needed, features) or is_safe_in_all(others, needed, product)
 
     size_before = needed.size
     for entry in replace(edit to_try, []) {
       invariant stands_in_for(needed, features, choice)
+      invariant every each in to_try { features.get(each.key) == some(each.value) }
+      invariant identical(needed, features) or is_safe_in_all(others, needed, product)
 
       rest = needed.filter((name, _) => name != entry.key)
       if makes_up_for(rest, entry.key, entry.value, choice.ruled_out)

@@ -67,3 +67,110 @@ proof fn usefulness_carries_over(
 
   pigeonhole(earlier, neighbor => neighbor.sku, later.map(neighbor => neighbor.sku))
 }
+
+pub spec fn still_rules_out(choice: Choice, earlier: [Neighbor]) -> Bool {
+  opaque
+  every neighbor in earlier {
+    (any kept in choice.ruled_out { kept.sku == neighbor.sku })
+      and every left in choice.unresolved { left.sku != neighbor.sku }
+  }
+}
+
+// A safe photo either wins and keeps all that was ruled out, or leaves the same photo the winner.
+pub proof fn safe_photo_keeps_what_is_ruled_out(
+  product: Features,
+  photos: [Photo],
+  taken: Photo,
+  photos_after: [Photo],
+  before: [Neighbor],
+  after: [Neighbor],
+) {
+  spec was = choose(product, photos, before)
+  spec now = choose(product, photos_after, after)
+
+  require every one in photos {
+    every two in photos { one.id != two.id or identical(one, two) }
+  }
+
+  require every photo in photos {
+    any same in photos_after { identical(same, photo) }
+  }
+
+  require every photo in photos_after {
+    identical(photo, taken) or any same in photos { identical(same, photo) }
+  }
+
+  require has_each_once(before), has_each_once(after)
+  require has_look_alikes_of(after, before, product), has_look_alikes_of(before, after, product)
+  require is_safe(taken.shows, product, was)
+
+  claim still_rules_out(now, was.ruled_out)
+
+  if was.photo is some(present) and now.photo is some(winner) {
+    usefulness_carries_over(present, product, before, after)
+    usefulness_carries_over(winner, product, after, before)
+    if identical(winner, taken) {
+      alike = before.filter(neighbor => look_alike(product, neighbor.features))
+      count_splits(
+        alike,
+        neighbor => is_ruled_out(was.photo, product, neighbor),
+        neighbor => shows_difference(taken.shows, product, neighbor),
+      )
+      prove was.ruled_out.size == usefulness(present, product, before)
+      prove usefulness(taken, product, before) >= was.ruled_out.size
+    } else {
+      prove identical(winner, present)
+    }
+  }
+
+  prove every neighbor in was.ruled_out { is_ruled_out(now.photo, product, neighbor) }
+  ruled_out_stays_listed(product, photos_after, after, was.ruled_out)
+}
+
+proof fn ruled_out_stays_listed(
+  product: Features,
+  photos: [Photo],
+  neighbors: [Neighbor],
+  earlier: [Neighbor],
+) {
+  spec now = choose(product, photos, neighbors)
+
+  require has_each_once(neighbors), has_look_alikes_of(neighbors, earlier, product)
+  require every neighbor in earlier {
+    look_alike(product, neighbor.features) and is_ruled_out(now.photo, product, neighbor)
+  }
+
+  claim every neighbor in earlier {
+    (any kept in now.ruled_out { kept.sku == neighbor.sku })
+      and every left in now.unresolved { left.sku != neighbor.sku }
+  } by {
+    if neighbors.first_where(
+      kept => kept.sku == neighbor.sku and identical(kept.features, neighbor.features)
+    ) is some(kept) {
+      prove is_ruled_out(now.photo, product, kept) and look_alike(product, kept.features)
+      prove every other in neighbors { other.sku != kept.sku or identical(other, kept) }
+    }
+  }
+}
+
+// Staff may note a photo's features in any order.
+pub proof fn order_never_changes_safety(
+  shown: Features,
+  reordered: Features,
+  product: Features,
+  choice: Choice,
+) {
+  require shown == reordered, is_safe(shown, product, choice)
+  claim is_safe(reordered, product, choice)
+
+  prove every name, _ in shown { reordered.has(name) }
+  prove every name, _ in reordered { shown.has(name) }
+  prove every neighbor: Neighbor {
+    shows_difference(shown, product, neighbor) == shows_difference(reordered, product, neighbor)
+  }
+}
+
+pub proof fn count_splits<T: Exact>(items: [T], is_first: fn(T) -> Bool, counts: fn(T) -> Bool) {
+  claim items.count(counts)
+    == items.filter(is_first).count(counts) + items.filter(item => not is_first(item)).count(counts)
+}

@@ -22,6 +22,15 @@ proof fn naming_keeps_facts(
   claim every named in listed { is_rightly_named(state, told, reach, named) }
 }
 
+proof fn naming_keeps_skus(was: Answer, now: Answer, earlier: [Neighbor], choice: Choice) {
+  require names_all(was.ruled_out, earlier, was.features)
+  require names_all(now.ruled_out, choice.ruled_out, now.features)
+  require names_all(now.unresolved, choice.unresolved, now.features)
+  require still_rules_out(choice, earlier)
+
+  claim brings_nothing_back(was, now)
+}
+
 spec fn is_rightly_named(state: State, told: Answer, reach: Int, named: LookAlike) -> Bool {
   state.products.row(named.sku) is some(other)
     and named.name == other.name

@@ -1,0 +1,429 @@
+// Terms and lemmas which show that an `OtherBin` stands for the choice that its picker gets.
+part of other_bins
+
+// A photo that's safe by `other_bins_of` is safe by the choice that each of those bins gets.
+pub proof fn other_bins_tell_what_is_safe(
+  state: State,
+  asking: Placement,
+  placement: Placement,
+  reach: Centimeters,
+  product: Features,
+  shows: Features,
+) {
+  require state.products.row(asking.sku) is some(stored) and identical(stored.features, product)
+  require placement.sku == asking.sku,
+    placement.bin != asking.bin,
+    state.holds(placement.bin, placement.sku)
+  require other_bins_of(state, asking, reach) returns _
+  require is_safe_in_all(other_bins_of(state, asking, reach), shows, product)
+  require neighbors_of(state, placement, reach) returns _
+
+  spec photos = state.photos_of(asking.sku)
+  spec neighbors = neighbors_of(state, placement, reach)
+
+  require choose(product, photos, neighbors) returns _
+
+  claim is_safe(shows, product, choose(product, photos, neighbors))
+
+  candidates = candidates_among(photos, product)
+  if candidates.is_empty() { return }
+  others = other_bins_of(state, asking, reach)
+  crowds = other_crowds(state, asking, reach, product)
+  alike = neighbors.filter(neighbor => look_alike(product, neighbor.features))
+  if state.bins.row(placement.bin) is some(here)
+      and crowds.keys()
+          .first_where(crowd => is_crowd_at(crowd, state, here, reach, asking.sku, product))
+        is some(crowd) {
+    crowd_has_the_neighbors(crowd, state, placement, here, reach, product)
+    prove choice_for(crowd, candidates) is not none
+    if choice_for(crowd, candidates) is some(other) {
+      prove any listed in others { identical(listed, other) }
+      unfold is_safe_in_all(others, shows, product)
+      prove every shown: FeatureSet {
+        if is_shown_set(shown, shows, product) and other.is_safe_from(shown) {
+          is_safe(shows, product, choose(product, photos, neighbors))
+        }
+      } by {
+        if candidates.first_where(best => is_choice_of(other, best, crowd, candidates))
+            is some(best) {
+          same_photo_is_chosen(other, best, crowd, candidates, product, photos, neighbors)
+          choice = choose(product, photos, neighbors)
+          safety_carries_over(other, best, crowd, product, alike, choice, shown, shows)
+        }
+      }
+    }
+  }
+}
+
+spec fn are_current_photos(candidates: [Candidate], photos: [Photo], product: Features) -> Bool {
+  (every each in candidates {
+    is_true_of(each.photo.shows, product)
+      and is_shown_set(each.shown, each.photo.shows, product)
+      and any photo in photos { identical(photo, each.photo) }
+  })
+    and every photo in photos {
+      if is_true_of(photo.shows, product) {
+        any each in candidates { identical(each.photo, photo) }
+      }
+    }
+}
+
+spec fn is_comparison(outcome: FeatureSet?, state: State, sku: Str, product: Features) -> Bool {
+  state.products.row(sku) is some(other)
+    and (outcome is not none) == are_alike(product, other.features)
+    and if outcome is some(differing) {
+      is_differing_set(differing, other.features, product)
+    } else {
+      true
+    }
+}
+
+spec fn are_look_alikes_along(
+  listed: [Shelved],
+  state: State,
+  stretch: Stretch,
+  own_sku: Str,
+  product: Features,
+) -> Bool {
+  opaque
+  listed.all_distinct(shelved => shelved.sku)
+    and (every shelved in listed {
+      shelved.sku != own_sku
+        and is_comparison(shelved.differing, state, shelved.sku, product)
+        and every there in shelved.positions { is_stocked_at(state, shelved.sku, there) }
+    })
+    and every other: Placement {
+      if other.sku != own_sku
+          and state.holds(other.bin, other.sku)
+          and state.bins.row(other.bin) is some(there)
+          and stretch.takes_in(there)
+          and not is_comparison(none, state, other.sku, product) {
+        any shelved in listed { shelved.sku == other.sku and shelved.positions.has(there) }
+      }
+    }
+}
+
+spec fn those_near(listed: [Shelved], here: Position, reach: Int) -> [Shelved] {
+  listed.filter(shelved => shelved.positions.any(there => is_within_reach(here, there, reach)))
+}
+
+spec fn is_crowd_at(
+  crowd: Crowd,
+  state: State,
+  here: Position,
+  reach: Int,
+  own_sku: Str,
+  product: Features,
+) -> Bool {
+  opaque
+  any listed: List<Shelved> {
+    any stretch: Stretch {
+      stretch.surrounds(here, reach)
+        and are_look_alikes_along(listed, state, stretch, own_sku, product)
+        and crowd == those_near(listed, here, reach).map(shelved => shelved.differing)
+    }
+  }
+}
+
+spec fn has_crowd_at(
+  crowds: Set<Crowd>,
+  state: State,
+  here: Position,
+  reach: Int,
+  own_sku: Str,
+  product: Features,
+) -> Bool {
+  any crowd in crowds { is_crowd_at(crowd, state, here, reach, own_sku, product) }
+}
+
+spec fn has_crowds_along(
+  crowds: Set<Crowd>,
+  state: State,
+  stretch: Stretch,
+  positions: [Position],
+  reach: Int,
+  own_sku: Str,
+  product: Features,
+) -> Bool {
+  every here in positions {
+    if stretch.surrounds(here, reach) { has_crowd_at(crowds, state, here, reach, own_sku, product) }
+  }
+}
+
+spec fn is_choice_of(
+  other: OtherBin,
+  best: Candidate,
+  crowd: Crowd,
+  candidates: [Candidate],
+) -> Bool {
+  other.ruled_out == crowd.filter(differing => overlap(best.shown, differing))
+    and other.unresolved == crowd.filter(differing => not overlap(best.shown, differing))
+    and every rival in candidates {
+      lead = crowd.count(differing => overlap(best.shown, differing))
+        - crowd.count(differing => overlap(rival.shown, differing))
+      lead > 0
+        or (lead == 0 and best.photo.bytes < rival.photo.bytes)
+        or (lead == 0 and best.photo.bytes == rival.photo.bytes and best.photo.id <= rival.photo.id)
+    }
+}
+
+spec fn is_same_product(shelved: Shelved, neighbor: Neighbor, product: Features) -> Bool {
+  shelved.sku == neighbor.sku and is_differing_set(shelved.differing, neighbor.features, product)
+}
+
+spec fn are_same_products(near: [Shelved], alike: [Neighbor], product: Features) -> Bool {
+  near.all_distinct(shelved => shelved.sku)
+    and has_each_once(alike)
+    and (every shelved in near {
+      any neighbor in alike { is_same_product(shelved, neighbor, product) }
+    })
+    and every neighbor in alike {
+      any shelved in near { is_same_product(shelved, neighbor, product) }
+    }
+}
+
+// The crowd has each of the look-alikes, and any photo rules out as many of one as of the other.
+spec fn stands_for(crowd: [FeatureSet], alike: [Neighbor], product: Features) -> Bool {
+  opaque
+  (every neighbor in alike {
+    any differing in crowd { is_differing_set(differing, neighbor.features, product) }
+  })
+    and every shows: Features {
+      every shown: FeatureSet {
+        if is_shown_set(shown, shows, product) {
+          crowd.count(differing => overlap(shown, differing))
+            == alike.count(neighbor => shows_difference(shows, product, neighbor))
+        }
+      }
+    }
+}
+
+proof fn crowd_has_the_neighbors(
+  crowd: Crowd,
+  state: State,
+  placement: Placement,
+  here: Position,
+  reach: Centimeters,
+  product: Features,
+) {
+  require state.bins.row(placement.bin) == some(here),
+    neighbors_of(state, placement, reach) returns _
+  require is_crowd_at(crowd, state, here, reach, placement.sku, product)
+
+  spec alike =
+    neighbors_of(state, placement, reach).filter(neighbor => look_alike(product, neighbor.features))
+  claim stands_for(crowd, alike, product)
+
+  unfold is_crowd_at(crowd, state, here, reach, placement.sku, product)
+  prove every listed: List<Shelved> {
+    every stretch: Stretch {
+      if stretch.surrounds(here, reach)
+          and are_look_alikes_along(listed, state, stretch, placement.sku, product) {
+        stands_for(
+          those_near(listed, here, reach).map(shelved => shelved.differing),
+          alike,
+          product,
+        )
+      }
+    }
+  } by {
+    stretch_has_the_neighbors(listed, stretch, state, placement, here, reach, product)
+    same_products_make_a_crowd(those_near(listed, here, reach), alike, product)
+  }
+}
+
+proof fn stretch_has_the_neighbors(
+  listed: [Shelved],
+  stretch: Stretch,
+  state: State,
+  placement: Placement,
+  here: Position,
+  reach: Centimeters,
+  product: Features,
+) {
+  require state.bins.row(placement.bin) == some(here),
+    neighbors_of(state, placement, reach) returns _
+  require stretch.surrounds(here, reach),
+    are_look_alikes_along(listed, state, stretch, placement.sku, product)
+
+  spec near = those_near(listed, here, reach)
+  spec neighbors = neighbors_of(state, placement, reach)
+  spec alike = neighbors.filter(neighbor => look_alike(product, neighbor.features))
+  claim are_same_products(near, alike, product)
+
+  unfold are_look_alikes_along(listed, state, stretch, placement.sku, product)
+  prove near.all_distinct(shelved => shelved.sku)
+  prove has_each_once(alike)
+  prove every shelved in near {
+    any neighbor in alike { is_same_product(shelved, neighbor, product) }
+  } by {
+    prove any bin: Text { is_beside(state, placement, reach, bin, shelved.sku) }
+    prove every bin: Text {
+      if is_beside(state, placement, reach, bin, shelved.sku) {
+        any neighbor in neighbors { neighbor.sku == shelved.sku }
+      }
+    } by {
+      other = Placement { bin, sku: shelved.sku }
+      prove is_beside(state, placement, reach, other.bin, other.sku)
+    }
+  }
+
+  prove every neighbor in alike {
+    any shelved in near { is_same_product(shelved, neighbor, product) }
+  } by {
+    other = Placement { bin: neighbor.bins[0], sku: neighbor.sku }
+    prove is_beside(state, placement, reach, other.bin, other.sku)
+    if state.bins.row(other.bin) is some(there) {
+      prove is_nearby(here, there, reach) and stretch.takes_in(there)
+      prove any shelved in listed { shelved.sku == other.sku and shelved.positions.has(there) }
+    }
+  }
+}
+
+proof fn same_products_make_a_crowd(near: [Shelved], alike: [Neighbor], product: Features) {
+  require are_same_products(near, alike, product)
+
+  spec crowd = near.map(shelved => shelved.differing)
+  claim stands_for(crowd, alike, product)
+
+  unfold stands_for(crowd, alike, product)
+  prove every shows: Features {
+    every shown: FeatureSet {
+      if is_shown_set(shown, shows, product) {
+        crowd.count(differing => overlap(shown, differing))
+          == alike.count(neighbor => shows_difference(shows, product, neighbor))
+      }
+    }
+  } by {
+    counts_agree(near, alike, product, shown, shows)
+  }
+}
+
+proof fn counts_agree(
+  near: [Shelved],
+  alike: [Neighbor],
+  product: Features,
+  shown: FeatureSet,
+  shows: Features,
+) {
+  require are_same_products(near, alike, product), is_shown_set(shown, shows, product)
+  claim near.map(shelved => shelved.differing).count(differing => overlap(shown, differing))
+    == alike.count(neighbor => shows_difference(shows, product, neighbor))
+
+  prove every shelved in near {
+    every neighbor in alike {
+      if is_same_product(shelved, neighbor, product) {
+        overlap(shown, shelved.differing) == shows_difference(shows, product, neighbor)
+      }
+    }
+  } by {
+    sets_overlap_on_a_difference(shown, shelved.differing, shows, neighbor.features, product)
+  }
+
+  these = near.filter(shelved => overlap(shown, shelved.differing))
+  those = alike.filter(neighbor => shows_difference(shows, product, neighbor))
+  prove these.all_distinct(shelved => shelved.sku)
+  prove has_each_once(those)
+  prove every shelved in these {
+    any neighbor in those { neighbor.sku == shelved.sku }
+  }
+
+  prove every neighbor in those {
+    any shelved in these { neighbor.sku == shelved.sku }
+  }
+
+  pigeonhole(these, shelved => shelved.sku, those.map(neighbor => neighbor.sku))
+  pigeonhole(those, neighbor => neighbor.sku, these.map(shelved => shelved.sku))
+}
+
+proof fn same_photo_is_chosen(
+  other: OtherBin,
+  best: Candidate,
+  crowd: Crowd,
+  candidates: [Candidate],
+  product: Features,
+  photos: [Photo],
+  neighbors: [Neighbor],
+) {
+  require choose(product, photos, neighbors) returns _
+  require every one in photos {
+    every two in photos { one.id != two.id or identical(one, two) }
+  }
+
+  require are_current_photos(candidates, photos, product),
+    any each in candidates { identical(each, best) }
+  require is_choice_of(other, best, crowd, candidates)
+
+  spec alike = neighbors.filter(neighbor => look_alike(product, neighbor.features))
+
+  require stands_for(crowd, alike, product)
+
+  claim identical(choose(product, photos, neighbors).photo, some(best.photo))
+
+  prove every each in candidates {
+    crowd.count(differing => overlap(each.shown, differing))
+      == usefulness(each.photo, product, neighbors)
+  } by {
+    unfold stands_for(crowd, alike, product)
+  }
+
+  prove choose(product, photos, neighbors).photo?.id == best.photo.id
+}
+
+proof fn safety_carries_over(
+  other: OtherBin,
+  best: Candidate,
+  crowd: Crowd,
+  product: Features,
+  alike: [Neighbor],
+  choice: Choice,
+  shown: FeatureSet,
+  shows: Features,
+) {
+  require stands_for(crowd, alike, product)
+  require is_shown_set(best.shown, best.photo.shows, product), is_shown_set(shown, shows, product)
+  require other.ruled_out == crowd.filter(differing => overlap(best.shown, differing))
+  require other.unresolved == crowd.filter(differing => not overlap(best.shown, differing))
+  require identical(
+    choice.ruled_out,
+    alike.filter(neighbor => is_ruled_out(choice.photo, product, neighbor)),
+  )
+  require identical(
+    choice.unresolved,
+    alike.filter(neighbor => not is_ruled_out(choice.photo, product, neighbor)),
+  )
+  require identical(choice.photo, some(best.photo)), other.is_safe_from(shown)
+
+  claim is_safe(shows, product, choice)
+
+  unfold stands_for(crowd, alike, product)
+  if other.ruled_out.all(differing => overlap(shown, differing)) {
+    prove every neighbor in choice.ruled_out { shows_difference(shows, product, neighbor) } by {
+      if crowd.first_where(differing => is_differing_set(differing, neighbor.features, product))
+          is some(differing) {
+        sets_overlap_on_a_difference(
+          best.shown, differing, best.photo.shows, neighbor.features, product,
+        )
+        sets_overlap_on_a_difference(shown, differing, shows, neighbor.features, product)
+      }
+    }
+  } else {
+    prove choice.ruled_out.size
+      == alike.count(neighbor => shows_difference(best.photo.shows, product, neighbor))
+    prove other.ruled_out.size == choice.ruled_out.size
+    prove other.ruled_out.count(differing => overlap(shown, differing)) < other.ruled_out.size
+    count_splits(
+      crowd,
+      differing => overlap(best.shown, differing),
+      differing => overlap(shown, differing),
+    )
+    count_splits(
+      alike,
+      neighbor => is_ruled_out(choice.photo, product, neighbor),
+      neighbor => shows_difference(shows, product, neighbor),
+    )
+    prove crowd.count(differing => overlap(shown, differing)) < other.ruled_out.size
+    prove alike.count(neighbor => shows_difference(shows, product, neighbor))
+      < choice.ruled_out.size
+  }
+}
