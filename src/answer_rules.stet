@@ -220,6 +220,41 @@ pub proof fn wanted_photo_brings_nothing_back(
   naming_keeps_skus(was, now, first.ruled_out, second)
 }
 
+// Rule 15: the first wanted photo lists every unresolved look-alike that has a recorded difference.
+pub proof fn first_wanted_photo_settles_all(
+  state: State,
+  placement: Placement,
+  reach: Centimeters,
+) {
+  require answer(state, placement, reach) returns _
+
+  spec told = answer(state, placement, reach)
+  claim every named in told.unresolved {
+    if not named.differs_on.is_empty() {
+      told.wanted_photos.size > 0 and told.wanted_photos[0].settles.has(named.sku)
+    }
+  }
+
+  neighbors = neighbors_of(state, placement, reach)
+  choice = choose(told.features, state.photos_of(placement.sku), neighbors)
+  prove has_each_once(neighbors.filter(neighbor => look_alike(told.features, neighbor.features)))
+  prove has_each_once(choice.unresolved)
+  prove every at, named in told.unresolved {
+    if not named.differs_on.is_empty() {
+      named.sku == choice.unresolved[at].sku
+        and shows_difference(told.features, told.features, choice.unresolved[at])
+    }
+  } by {
+    prove differ_on(named.differs_on[0], told.features, choice.unresolved[at].features)
+  }
+
+  if choice.unresolved.any(neighbor => shows_difference(told.features, told.features, neighbor)) {
+    others = bins_to_check(state, placement, reach, told.features, choice)
+    prove wanted_photos(told.features, choice, others) returns _
+    first_settles_all(told.features, choice, others)
+  }
+}
+
 // Rule 8: other products can be shelved, moved or described anew. While our product, its photos and
 // its nearby look-alikes stay as they are, so do the photo and who's named in each list.
 pub proof fn only_look_alikes_change_an_answer(

@@ -7,9 +7,10 @@ import settings
 import server/http { Request, SignedIn }
 import server/verbs { Verbs }
 import ./choice {
-  Choice, Neighbor, Photo, choose, current_photo_shows_differences, has_look_alikes_of,
-  is_ruled_out, is_safe, is_true_of, order_never_changes_safety, order_never_changes_the_photo,
-  rules_out, safe_photo_keeps_what_is_ruled_out, shows_difference, still_rules_out, usefulness,
+  Choice, Neighbor, Photo, choose, current_photo_shows_differences, has_each_once,
+  has_look_alikes_of, is_ruled_out, is_safe, is_true_of, order_never_changes_safety,
+  order_never_changes_the_photo, rules_out, safe_photo_keeps_what_is_ruled_out, shows_difference,
+  still_rules_out, usefulness,
 }
 import ./features { Features, are_alike, differ_on, differences, look_alike }
 import ./layout { Centimeters }
@@ -17,7 +18,7 @@ import ./other_bins { OtherBin, other_bins_of, other_bins_tell_what_is_safe }
 import ./photos { PhotoView }
 import ./shelves { Placement, is_beside, neighbors_of }
 import ./state { Code, State, database }
-import ./wanted { WantedPhoto, wanted_photos }
+import ./wanted { WantedPhoto, first_settles_all, wanted_photos }
 
 pub fn add_routes(edit router: http.Router<Text>) { router.read("GET /bins/:bin/stock/:sku", show) }
 

@@ -6,8 +6,8 @@
 part lemmas/wanted
 
 import ./choice {
-  Choice, Neighbor, Photo, choose, is_ruled_out, is_true_of, rules_out, shows_difference,
-  usefulness,
+  Choice, Neighbor, Photo, choose, current_photo_shows_differences, has_each_once, is_ruled_out,
+  is_true_of, rules_out, shows_difference, usefulness,
 }
 import ./features { Features, contradicts, look_alike }
 import ./other_bins { OtherBin, first_at_risk, is_safe_in_all }
@@ -16,7 +16,8 @@ import ./other_bins { OtherBin, first_at_risk, is_safe_in_all }
 pub data WantedPhoto { shows: Features, settles: List<Text> }
 
 // The photos are alternatives, with the best first. That one settles all that a photo can. It may
-// not be possible to take, so the rest each add just one feature to those of the present photo.
+// not be possible to take, so the rest each add just one feature to those of the present photo,
+// apart from any that they need to be safe.
 pub fn wanted_photos(product: Features, choice: Choice, others: [OtherBin]) -> List<WantedPhoto> {
   proved require every neighbor in choice.ruled_out {
     choice.photo is some(photo) and shows_difference(photo.shows, product, neighbor)
@@ -169,6 +170,7 @@ pub proof fn wanted_photo_is_chosen(
 spec fn is_worth_taking(wanted: WantedPhoto, product: Features, choice: Choice) -> Bool {
   is_true_of(wanted.shows, product)
     and wanted.settles.size > 0
+    and lists_what_it_settles(wanted, product, choice)
     and (every sku in wanted.settles {
       any neighbor in choice.unresolved {
         neighbor.sku == sku and shows_difference(wanted.shows, product, neighbor)
@@ -177,7 +179,16 @@ spec fn is_worth_taking(wanted: WantedPhoto, product: Features, choice: Choice) 
     and every neighbor in choice.ruled_out { shows_difference(wanted.shows, product, neighbor) }
 }
 
-spec fn settles_all_it_could(settles: [Text], product: Features, choice: Choice) -> Bool {
+spec fn lists_what_it_settles(wanted: WantedPhoto, product: Features, choice: Choice) -> Bool {
+  opaque
+  wanted.settles.size
+      == choice.unresolved.count(neighbor => shows_difference(wanted.shows, product, neighbor))
+    and every neighbor in choice.unresolved {
+      if shows_difference(wanted.shows, product, neighbor) { wanted.settles.has(neighbor.sku) }
+    }
+}
+
+pub spec fn settles_all_it_could(settles: [Text], product: Features, choice: Choice) -> Bool {
   every neighbor in choice.unresolved {
     if shows_difference(product, product, neighbor) { settles.has(neighbor.sku) }
   }
@@ -219,7 +230,14 @@ fn proposal(
   })
 
   if settles.is_empty() { return none }
-  WantedPhoto { shows: without_needless(features, product, choice, others), settles }
+  wanted = WantedPhoto { shows: without_needless(features, product, choice, others), settles }
+  prove if is_true_of(features, product) { lists_what_it_settles(wanted, product, choice) } by {
+    current_photo_shows_differences(wanted.shows, product, choice.unresolved)
+    prove wanted.settles.size == choice.unresolved.count(neighbor => rules_out(features, neighbor))
+    unfold lists_what_it_settles(wanted, product, choice)
+  }
+
+  wanted
 }
 
 // Drops each feature that the others make up for, starting with those that rule out the fewest.

@@ -1,4 +1,5 @@
-// Lemmas which show that a wanted photo rules out more than the present one.
+// Lemmas which show that a wanted photo rules out more than the present one, and that the first
+// settles all that any could.
 part of wanted
 
 proof fn beats_present_photo(
@@ -42,6 +43,45 @@ proof fn beats_present_photo(
     neighbor => is_ruled_out(choice.photo, product, neighbor),
     neighbor => shows_difference(shown, product, neighbor),
   )
+}
+
+pub proof fn first_settles_all(product: Features, choice: Choice, others: [OtherBin]) {
+  require every neighbor in choice.ruled_out {
+    choice.photo is some(photo) and shows_difference(photo.shows, product, neighbor)
+  }
+
+  require wanted_photos(product, choice, others) returns _, has_each_once(choice.unresolved)
+  require choice.unresolved.any(neighbor => shows_difference(product, product, neighbor))
+
+  spec photos = wanted_photos(product, choice, others)
+  claim photos.size > 0 and settles_all_it_could(photos[0].settles, product, choice)
+
+  if photos.first_where(photo => settles_all_it_could(photo.settles, product, choice))
+      is some(complete) {
+    longest_list_is_complete(photos[0], complete.settles, product, choice)
+  }
+}
+
+proof fn longest_list_is_complete(
+  first: WantedPhoto,
+  complete: [Text],
+  product: Features,
+  choice: Choice,
+) {
+  require has_each_once(choice.unresolved), settles_all_it_could(complete, product, choice)
+  require lists_what_it_settles(first, product, choice), first.settles.size >= complete.size
+  claim settles_all_it_could(first.settles, product, choice)
+
+  unfold lists_what_it_settles(first, product, choice)
+  differing = choice.unresolved.filter(neighbor => shows_difference(product, product, neighbor))
+  pigeonhole(differing, neighbor => neighbor.sku, complete)
+  if not settles_all_it_could(first.settles, product, choice) {
+    counts_more(
+      choice.unresolved,
+      neighbor => shows_difference(first.shows, product, neighbor),
+      neighbor => shows_difference(product, product, neighbor),
+    )
+  }
 }
 
 proof fn counts_more<T: Exact>(items: [T], strict: fn(T) -> Bool, loose: fn(T) -> Bool) {
