@@ -104,6 +104,15 @@ pub proof fn vague_twin_is_named(
     and is_true_of(twin.features, told.features)
 
   claim has_named(told.unresolved, other.bin, other.sku)
+
+  // It's a look-alike, and has no difference for a photo to show.
+  prove is_look_alike_in(state, told, reach, other.bin, other.sku) by {
+    if state.products.row(other.sku) is some(twin) {
+      prove look_alike(told.features, twin.features)
+    }
+  }
+
+  every_look_alike_is_named(state, placement, reach, other)
 }
 
 // Rules 2 and 3: no stored photo of the product as it is today is better than the one in the
@@ -155,12 +164,8 @@ pub proof fn wanted_photo_is_safe(
     }
 
     prove made.unresolved.any(neighbor => shows_difference(told.features, told.features, neighbor))
-    prove bins_to_check(state, asking, reach, told.features, made) returns _
     other_bins_tell_what_is_safe(state, asking, placement, reach, told.features, wanted.shows)
-    prove is_safe(wanted.shows, told.features, choice)
   } else {
-    prove identical(placement, asking)
-    prove identical(made, choice)
     prove every neighbor in made.ruled_out {
       shows_difference(wanted.shows, told.features, neighbor)
     }
@@ -208,7 +213,6 @@ pub proof fn wanted_photo_brings_nothing_back(
   first = choose(was.features, photos, earlier)
   prove is_safe(taken.shows, was.features, first) by {
     told = answer(before, asking, reach)
-    prove identical(told.features, was.features)
     if told.wanted_photos.first_where(wanted => wanted.shows == taken.shows) is some(wanted) {
       wanted_photo_is_safe(before, asking, placement, reach, wanted)
       order_never_changes_safety(wanted.shows, taken.shows, was.features, first)

@@ -41,9 +41,6 @@ fn set_of(product: Features, is_in: fn(Str, Str) -> Bool) -> FeatureSet {
   var bits: FeatureSet = 0, at = 0
   for name, value in product {
     invariant at + _rest.size() == product.size
-    invariant every bit in 0..32 {
-      has_bit32(bits, bit) == (bit < at and is_in(product.keys()[bit], product.values()[bit]))
-    }
 
     if is_in(name, value) { bits |= u32(1) << at }
     at += 1
@@ -61,10 +58,4 @@ pub proof fn sets_overlap_on_a_difference(
 ) {
   require is_shown_set(shown, shows, product), is_differing_set(differing, theirs, product)
   claim overlap(shown, differing) == any name, _ in shows { differ_on(name, product, theirs) }
-
-  overlap_is_a_shared_bit(shown, differing)
-}
-
-proof fn overlap_is_a_shared_bit(these: FeatureSet, those: FeatureSet) {
-  claim overlap(these, those) == any at in 0..32 { has_bit32(these, at) and has_bit32(those, at) }
 }

@@ -59,6 +59,7 @@ pub fn other_bins_of(state: State, placement: Placement, reach: Centimeters) -> 
   other_crowds(state, placement, reach, product).filter_map(crowd => choice_for(crowd, candidates))
 }
 
+// A photo that isn't outdated.
 data Candidate { photo: Photo, shown: FeatureSet }
 
 fn candidates_among(photos: [Photo], product: Features) -> List<Candidate> {
@@ -120,6 +121,7 @@ fn other_crowds(
   crowds
 }
 
+// `compared` keeps what `compare` gave, for the stretches to come.
 fn look_alikes_along(
   state: State,
   stretch: Stretch,

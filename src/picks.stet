@@ -7,10 +7,9 @@ import settings
 import server/http { Request, SignedIn }
 import server/verbs { Verbs }
 import ./choice {
-  Choice, Neighbor, Photo, choose, current_photo_shows_differences, has_each_once,
-  has_look_alikes_of, is_ruled_out, is_safe, is_true_of, order_never_changes_safety,
-  order_never_changes_the_photo, rules_out, safe_photo_keeps_what_is_ruled_out, shows_difference,
-  still_rules_out, usefulness,
+  Choice, Neighbor, Photo, choose, has_each_once, has_look_alikes_of, is_ruled_out, is_safe,
+  is_true_of, order_never_changes_safety, order_never_changes_the_photo, rules_out,
+  safe_photo_keeps_what_is_ruled_out, shows_difference, still_rules_out, usefulness,
 }
 import ./features { Features, are_alike, differ_on, differences, look_alike }
 import ./layout { Centimeters }
@@ -125,7 +124,6 @@ fn bins_to_check(
       and identical(result, other_bins_of(state, placement, reach))
   }
 
-  proof current_photo_shows_differences(product, product, choice.unresolved)
   if not choice.unresolved.any(neighbor => rules_out(product, neighbor)) { return [] }
   other_bins_of(state, placement, reach)
 }

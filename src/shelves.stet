@@ -161,8 +161,6 @@ pub fn other_positions(
 fn by_stretch(positions: [Position], reach: Centimeters) -> Map<Stretch, List<Position>> {
   claim every here in positions {
     any stretch, ours in result { ours.has(here) and stretch.surrounds(here, reach) }
-  } by {
-    prove result.get(stretch_around(here, reach)) is some(ours) and ours.has(here)
   }
 
   positions.group_by(here => stretch_around(here, reach))
@@ -193,10 +191,6 @@ pub fn stock_along(state: State, stretch: Stretch) -> Map<Text, List<Position>> 
       state.bins.row(seen.bin) is some(there)
         and positions.get(seen.sku) is some(found)
         and found.has(there)
-    }
-
-    invariant every sku, found in positions {
-      every there in found { is_stocked_at(state, sku, there) }
     }
 
     positions.get_or_insert(other.sku, []).push(state.position_of(other.bin))

@@ -44,10 +44,6 @@ pub fn wanted_photos(product: Features, choice: Choice, others: [OtherBin]) -> L
   var photos = List<WantedPhoto>()
   originals = wanted_here(product, choice)
   for at, wanted in originals {
-    invariant every photo in photos {
-      is_worth_taking(photo, product, choice) and is_safe_in_all(others, photo.shows, product)
-    }
-
     invariant every original in originals[..at] {
       if settles_all_it_could(original.settles, product, choice) {
         any photo in photos { settles_all_it_could(photo.settles, product, choice) }
@@ -106,7 +102,6 @@ fn made_safe(
   if first_at_risk(others, wanted.shows, product) is none { return wanted }
   var grown = copy wanted.shows
   while first_at_risk(others, grown, product) is some(other) {
-    invariant is_true_of(grown, product)
     invariant every neighbor: Neighbor {
       if shows_difference(wanted.shows, product, neighbor) {
         shows_difference(grown, product, neighbor)
@@ -233,8 +228,6 @@ fn proposal(
   wanted = WantedPhoto { shows: without_needless(features, product, choice, others), settles }
   prove if is_true_of(features, product) { lists_what_it_settles(wanted, product, choice) } by {
     current_photo_shows_differences(wanted.shows, product, choice.unresolved)
-    prove wanted.settles.size == choice.unresolved.count(neighbor => rules_out(features, neighbor))
-    unfold lists_what_it_settles(wanted, product, choice)
   }
 
   wanted
@@ -257,13 +250,10 @@ fn without_needless(
   loop {
     invariant stands_in_for(needed, features, choice)
     invariant every each in to_try { features.get(each.key) == some(each.value) }
-    invariant identical(needed, features) or is_safe_in_all(others, needed, product)
 
     size_before = needed.size
     for entry in replace(edit to_try, []) {
       invariant stands_in_for(needed, features, choice)
-      invariant every each in to_try { features.get(each.key) == some(each.value) }
-      invariant identical(needed, features) or is_safe_in_all(others, needed, product)
 
       rest = needed.filter((name, _) => name != entry.key)
       if makes_up_for(rest, entry.key, entry.value, choice.ruled_out)

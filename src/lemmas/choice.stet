@@ -163,8 +163,6 @@ pub proof fn order_never_changes_safety(
   require shown == reordered, is_safe(shown, product, choice)
   claim is_safe(reordered, product, choice)
 
-  prove every name, _ in shown { reordered.has(name) }
-  prove every name, _ in reordered { shown.has(name) }
   prove every neighbor: Neighbor {
     shows_difference(shown, product, neighbor) == shows_difference(reordered, product, neighbor)
   }

@@ -68,6 +68,7 @@ spec fn are_current_photos(candidates: [Candidate], photos: [Photo], product: Fe
     }
 }
 
+// What `compare` gives for this SKU.
 spec fn is_comparison(outcome: FeatureSet?, state: State, sku: Str, product: Features) -> Bool {
   state.products.row(sku) is some(other)
     and (outcome is not none) == are_alike(product, other.features)
@@ -78,6 +79,7 @@ spec fn is_comparison(outcome: FeatureSet?, state: State, sku: Str, product: Fea
     }
 }
 
+// Each look-alike in the stretch is listed once, with everywhere in the stretch that it's stocked.
 spec fn are_look_alikes_along(
   listed: [Shelved],
   state: State,
@@ -107,6 +109,7 @@ spec fn those_near(listed: [Shelved], here: Position, reach: Int) -> [Shelved] {
   listed.filter(shelved => shelved.positions.any(there => is_within_reach(here, there, reach)))
 }
 
+// The crowd is made of the look-alikes that are within reach, out of some stretch around here.
 spec fn is_crowd_at(
   crowd: Crowd,
   state: State,
@@ -150,6 +153,7 @@ spec fn has_crowds_along(
   }
 }
 
+// No candidate beats `best`, which splits the crowd as `other` has it.
 spec fn is_choice_of(
   other: OtherBin,
   best: Candidate,
@@ -214,7 +218,6 @@ proof fn crowd_has_the_neighbors(
     neighbors_of(state, placement, reach).filter(neighbor => look_alike(product, neighbor.features))
   claim stands_for(crowd, alike, product)
 
-  unfold is_crowd_at(crowd, state, here, reach, placement.sku, product)
   prove every listed: List<Shelved> {
     every stretch: Stretch {
       if stretch.surrounds(here, reach)
@@ -251,21 +254,11 @@ proof fn stretch_has_the_neighbors(
   spec alike = neighbors.filter(neighbor => look_alike(product, neighbor.features))
   claim are_same_products(near, alike, product)
 
-  unfold are_look_alikes_along(listed, state, stretch, placement.sku, product)
-  prove near.all_distinct(shelved => shelved.sku)
   prove has_each_once(alike)
   prove every shelved in near {
     any neighbor in alike { is_same_product(shelved, neighbor, product) }
   } by {
     prove any bin: Text { is_beside(state, placement, reach, bin, shelved.sku) }
-    prove every bin: Text {
-      if is_beside(state, placement, reach, bin, shelved.sku) {
-        any neighbor in neighbors { neighbor.sku == shelved.sku }
-      }
-    } by {
-      other = Placement { bin, sku: shelved.sku }
-      prove is_beside(state, placement, reach, other.bin, other.sku)
-    }
   }
 
   prove every neighbor in alike {
@@ -286,7 +279,6 @@ proof fn same_products_make_a_crowd(near: [Shelved], alike: [Neighbor], product:
   spec crowd = near.map(shelved => shelved.differing)
   claim stands_for(crowd, alike, product)
 
-  unfold stands_for(crowd, alike, product)
   prove every shows: Features {
     every shown: FeatureSet {
       if is_shown_set(shown, shows, product) {
@@ -316,8 +308,6 @@ proof fn counts_agree(
         overlap(shown, shelved.differing) == shows_difference(shows, product, neighbor)
       }
     }
-  } by {
-    sets_overlap_on_a_difference(shown, shelved.differing, shows, neighbor.features, product)
   }
 
   these = near.filter(shelved => overlap(shown, shelved.differing))
@@ -326,10 +316,6 @@ proof fn counts_agree(
   prove has_each_once(those)
   prove every shelved in these {
     any neighbor in those { neighbor.sku == shelved.sku }
-  }
-
-  prove every neighbor in those {
-    any shelved in these { neighbor.sku == shelved.sku }
   }
 
   pigeonhole(these, shelved => shelved.sku, those.map(neighbor => neighbor.sku))
@@ -360,14 +346,11 @@ proof fn same_photo_is_chosen(
 
   claim identical(choose(product, photos, neighbors).photo, some(best.photo))
 
+  // Each photo has the same count both ways, and ties are broken alike.
   prove every each in candidates {
     crowd.count(differing => overlap(each.shown, differing))
       == usefulness(each.photo, product, neighbors)
-  } by {
-    unfold stands_for(crowd, alike, product)
   }
-
-  prove choose(product, photos, neighbors).photo?.id == best.photo.id
 }
 
 proof fn safety_carries_over(

@@ -75,13 +75,6 @@ proof fn longest_list_is_complete(
   unfold lists_what_it_settles(first, product, choice)
   differing = choice.unresolved.filter(neighbor => shows_difference(product, product, neighbor))
   pigeonhole(differing, neighbor => neighbor.sku, complete)
-  if not settles_all_it_could(first.settles, product, choice) {
-    counts_more(
-      choice.unresolved,
-      neighbor => shows_difference(first.shows, product, neighbor),
-      neighbor => shows_difference(product, product, neighbor),
-    )
-  }
 }
 
 proof fn counts_more<T: Exact>(items: [T], strict: fn(T) -> Bool, loose: fn(T) -> Bool) {
