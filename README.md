@@ -65,8 +65,17 @@ That last request is the scanner's. It gets this *answer*, and shows the picture
 
 - `photo` is null if the product has no photo, or only outdated ones.
 - `wanted_photos` are alternatives. Only one picture is shown, so each also rules out all that the
-  present one does. The first settles the most, and the rest may be easier to take.
+  present one does. The first settles all that a photo can, and the rest may be easier to take. They
+  go by most settled, and then by fewest features. `settles` only names this bin's look-alikes.
 - If a look-alike's `differs_on` is empty, no photo can help until staff record a difference.
+
+A new photo competes in every bin that holds its product, so each wanted photo is *safe*: in each of
+those bins, it either rules out all that the present photo there does, or rules out fewer look-alikes
+and so won't be chosen. That's why it may ask for a feature that's of no use in this bin.
+
+**In other bins, that promise only covers a photo that's noted as showing just what was asked for,
+with nothing else changed.** One that's noted with an extra feature may bring back a confusion there.
+So may one that was asked for before another upload, a move or any other change, so ask again first.
 
 ## Routes
 Pickers can use every GET but `/confusions`, and the rest are for staff. `GET /healthz` needs no
@@ -88,7 +97,8 @@ token. A write with an `idempotency-key` header is safe to send again. An error 
 A move replies with new `answers`, for the stock that arrived and for its look-alikes around both
 bins. A reply stops at 50 answers, or sooner once they have named 10,000 look-alikes in all, counting
 each once for every bin that it's in. `also_affected` then has the bin and SKU of the rest. A page
-of confusions has the same limits.
+of confusions has the same limits. A move can also change those products' wanted photos in bins that
+are far away, which its reply doesn't list.
 
 **A busy server may save a move and still reply 500 `unsure`.** So give each move an
 `idempotency-key`. Sending it again under that key is safe, and the move is only made once.
@@ -135,8 +145,10 @@ A number in brackets is one of the rules in NOTES.md.
   in each list, whatever happens to other products [8].
 - If a wanted photo is added and nothing else changes, it's the one that's chosen, however large it
   is. It rules out the look-alikes that it was listed for, and all that were ruled out before [6].
-- One of the wanted photos lists every unresolved look-alike that has a recorded difference, and
-  none lists more than the first.
+- Every wanted photo is safe in every bin that holds the product. If a photo of just its features is
+  added, of any size, and nothing else changes, all that was ruled out in those bins still is [14].
+- The first wanted photo lists every unresolved look-alike that has a recorded difference [15], and
+  none lists more.
 
 **Proved** of changes:
 - A move takes the product out of one bin and puts it in the other, and changes nothing else. It's
@@ -153,8 +165,8 @@ A number in brackets is one of the rules in NOTES.md.
 **Where the proofs stop.** They take the store, its indexes and the HTTP library on trust. They're
 about answers that are given, and don't rule out a panic or a timeout. Those about answers and moves
 begin at the stored rows and end before the JSON, so they leave out the route around them. The one
-about adding a wanted photo takes it as given that the same neighbors are found afterward. To all of
-them, two values differ if their stored text does, even if staff meant the same thing.
+that a wanted photo is chosen [6] takes it as given that the same neighbors are found afterward. To
+all of them, two values differ if their stored text does, even if staff meant the same thing.
 
 **Only tested:**
 - That routes store what they were sent, answer from the latest shelves with the operator's reach
@@ -163,8 +175,9 @@ them, two values differ if their stored text does, even if staff meant the same 
 - That moving another kind of product leaves the rest of an answer alone, including its order and
   its wanted photos [8].
 - That a picker who asks during a move gets the old answer or the new, and afterward the new [5].
-- That ids follow the order of upload [3], that the first wanted photo settles all that a photo can,
-  and that a wanted photo has no needless feature.
+- That ids follow the order of upload [3].
+- That wanted photos are in order, that none is listed twice or has a needless feature, and that
+  other bins only replace one if it's unsafe, by one that settles as much.
 - That values count as the same if they differ only in case (by Unicode's default rules), in extra
   spaces or in invisible characters. That includes values saved by an earlier release.
 - That a product can be sent back as it was read, and stays the same [13]. Only that a value is kept
@@ -180,4 +193,8 @@ them, two values differ if their stored text does, even if staff meant the same 
 - That only a staff token makes a caller staff [7].
 - The largest photo, and cabinets of 1,000 look-alikes with the longest features and the most
   differences. Timed by hand, an answer there takes under half a second, and a move or a page of
-  confusions a few seconds at most.
+  confusions a few seconds at most. That includes a product that's in all 1,000 bins.
+
+An answer that wants photos reads the stock around all of its product's bins, and a move's reply can
+have 50 such answers. One took about 4 seconds where each of the 50 was in 100 aisles, beside 10,000
+products in all.
