@@ -1,7 +1,8 @@
 # Notes
 
 ## Open questions
-None.
+- Should a product that already has 100 photos be listed with a shot? The ticket has no reason for
+  it to be stuck, so it's listed, and its upload gets 409 until staff delete a photo.
 
 ## Rules that must always hold
 1. I'm never told that a photo rules out a neighbor, unless it shows a feature on which the two
@@ -26,6 +27,13 @@ None.
 14. If we take a photo just as it was asked for, then whatever its size, no look-alike that was
     ruled out becomes unresolved in any bin.
 15. The first wanted photo settles all that a photo can in its bin.
+16. If we take any listed shots just as listed, in any order and of any size, with nothing else
+    changed, each settles exactly as many confusions as it said, and none comes back in any bin.
+17. Every product that has a confusion belongs to just one of the lists of shots and stuck products,
+    and no safe shot of it settles more than the list says.
+18. Recording views never changes a picker's answer.
+19. A view has one or more features, and only ones that its product has.
+20. Pickers never wait for the list of shots, and it never ranks just part of the stock.
 
 ## Other rules
 - Nearby means in the same aisle, and within 150 cm in a straight line, which the operator can
@@ -63,3 +71,8 @@ None.
 - A bin may hold several products, and a product may be in several bins. Quantities aren't kept.
 - A product or a bin can't be deleted while it has stock. Deleting a product deletes its photos.
 - A move that's repeated under its idempotency key replies with the answers as they are now.
+- Views are read back in order of name, and a shot's `views` and `by_bin` are in that order too.
+- An upload keeps what its views had when it began, even if they're changed or cleared while its
+  picture is arriving. If the product loses one of those features meanwhile, it's refused, as it is
+  for a feature in `shows`.
+- An `aisle` or a `limit` that's empty gets 400, as does an `aisle` that couldn't be an aisle's name.
