@@ -129,3 +129,11 @@ test "a saved value of over 100 bytes still reads back, and tells products apart
     expect skus_at(pick("A1", "long"), "ruled_out") == ["red"]
   })
 }
+
+test "a product that an earlier release saved has no views" {
+  with_earlier_release(() => {
+    _ = staff().put("/products/red", "red", :text)
+    upgrade()
+    expect picker().get("/products/red/views").body == `{"views":{}}`
+  })
+}

@@ -37,6 +37,26 @@ fn is_invisible(char: Char) -> Bool {
   unicode.is_default_ignorable(char) or (unicode.category(char) == :control and not char.is_space())
 }
 
+// The names of the features that each of a product's angles reveals, by the angle's name.
+pub type Views = Map<Text, List<Text>>
+
+pub fn are_views_of(views: Views, product: Features) -> Bool {
+  views.all((_, names) => not names.is_empty() and names.all(name => product.has(name)))
+}
+
+// What's left of the views once their product has just these features.
+pub fn narrowed_to(views: Views, product: Features) -> Views {
+  claim are_views_of(result, product)
+
+  var narrowed = Views()
+  for view, names in views {
+    kept = names.filter(name => product.has(name))
+    if not kept.is_empty() { narrowed[view] = kept }
+  }
+
+  narrowed
+}
+
 // Whether the feature is known to have some other value. One that isn't recorded could be anything.
 pub fn contradicts(features: Features, name: Str, value: Str) -> Bool {
   features.get(name) is some(recorded) and recorded != value

@@ -17,6 +17,7 @@ import ./picks { Reach }
 import ./products
 import ./state { database }
 import ./uploads
+import ./views
 
 const staff_role = 1
 
@@ -39,6 +40,7 @@ fn add_routes(edit router: http.Router<Text>) {
   }
 
   products.add_routes(edit router)
+  views.add_routes(edit router)
   photos.add_routes(edit router)
   bins.add_routes(edit router)
   moves.add_routes(edit router)

@@ -1,7 +1,9 @@
 import server/access_test { Customer }
 import server/request_search
 import server/scenarios { anonymous }
-import ./scenes { pick, picker, post_move, put_bin, put_product, staff, upload_photo, with_server }
+import ./scenes {
+  pick, picker, post_move, put_bin, put_product, put_views, staff, upload_photo, with_server,
+}
 
 with scenarios
 
@@ -18,6 +20,7 @@ fn set_up_warehouse(name: Str) -> Customer {
   _ = put_bin(bin, "A", 0)
   for (sku, features) in [("{name}-red", `{"cap":"red"}`), ("{name}-blue", `{"cap":"blue"}`)] {
     _ = put_product(sku, features)
+    _ = put_views(sku, `{"front":["cap"],"top":["cap"]}`)
     _ = post_move(sku, to: bin)
     _ = pick(bin, sku)
   }

@@ -3,8 +3,8 @@ import error
 import json { Json }
 import server/http { Request, Response, SignedIn, Staff }
 import server/verbs { Verbs }
-import ./features { Features, TypedFeatures, normalized }
-import ./state { Code, Product, database }
+import ./features { Features, TypedFeatures, narrowed_to, normalized }
+import ./state { Code, Product, StoredViews, database }
 
 pub fn add_routes(edit router: http.Router<Text>) {
   router.read("GET /products/:sku", show)
@@ -30,6 +30,10 @@ fn save(caller: Staff<Text>, request: Request, sku: Code, new: NewProduct) -> Re
   database.write(request, caller, (state, _) => {
     is_new = not state.products.has(sku)
     state.products.put(sku, product)
+    if state.views.get(sku) is some(stored) {
+      state.views.put(sku, StoredViews { by_name: narrowed_to(stored.by_name, product.features) })
+    }
+
     http.json_of(if is_new { 201 } else { 200 }, view(sku, product))
   })
 }
@@ -42,6 +46,7 @@ fn remove(caller: Staff<Text>, request: Request, sku: Code) -> Response {
     }
 
     state.products.remove(sku)
+    state.views.remove(sku)
     _ = state.photos.remove_range(:under(sku))
     http.empty(204)
   })

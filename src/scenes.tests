@@ -24,6 +24,10 @@ pub fn put_product(sku: Str, features: Str) -> Reply {
   staff().put("/products/{sku}", `{"name":"Ink","features":` + features + "}")
 }
 
+pub fn put_views(sku: Str, views: Str) -> Reply {
+  staff().put("/products/{sku}/views", `{"views":` + views + "}")
+}
+
 // A whole PNG of this size, most of which is one chunk.
 pub fn picture(bytes: Size) -> List<u8> { png_of([List.filled(bytes - 32, u8(0xff))]) }
 

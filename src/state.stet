@@ -5,7 +5,7 @@ import server/attachments
 import server/saved_state { Tx }
 import server/store
 import ./choice { Photo }
-import ./features { Features, one_spelling }
+import ./features { Features, Views, are_views_of, one_spelling }
 import ./layout { Position }
 
 // What a label says: a product's SKU, or the name of a bin or an aisle. It's safe in a URL's path.
@@ -28,6 +28,9 @@ pub data StoredPhoto { file: attachments.File, media_type: Text, shows: Features
 pub fn StoredPhoto.photo(self, id: Str) -> Photo {
   Photo { id, bytes: @file.blob.size, shows: @shows }
 }
+
+// These are kept apart from the product, which is read for every neighbor in an answer.
+pub data StoredViews { by_name: Views }
 
 pub data BinIndexes { along: store.Index<(Text, Int)> }
 
@@ -54,6 +57,7 @@ pub type State {
   pub stock: store.Table<(Text, Text), Stocked, store.InMemory, StockIndexes> = store.Table(),
   // Pictures that have just arrived and aren't photos yet, by their requests' audit ids.
   pub unclaimed_files: store.Table<Text, attachments.File> = store.Table(),
+  pub views: store.Table<Text, StoredViews> = store.Table(),  // by SKU
 }
 
 pub State is store.Tables
@@ -67,6 +71,8 @@ pub fn State.stocked_product(self, sku: Str) -> Product {
 pub fn State.position_of(self, bin: Str) -> Position {
   @bins.get(bin) else panic("a bin that the tables refer to is never deleted")
 }
+
+pub fn State.views_of(self, sku: Str) -> Views { @views.get(sku)?.by_name else Views() }
 
 pub spec fn State.has_photo(self, sku: Str, photo: Photo) -> Bool {
   @photos.row((sku, photo.id)) is some(stored)
@@ -100,11 +106,16 @@ pub fn State.bins_holding(self, sku: Str) -> List<Text> {
   @stock.all_with_key(it => it.sku, sku).keys().map(((bin, _)) => copy bin)
 }
 
+fn State.has_fitting_views(self, sku: Str) -> Bool {
+  stored = @views.get(sku) else return true
+  @products.get(sku) is some(product) and are_views_of(stored.by_name, product.features)
+}
+
 pub State is saved_state.Stored {
   keeps_files = true
 
   fn rules(before: State, after: State, edit tx: Tx) {
-    State { products, photos, bins, stock, .. } = after
+    State { products, photos, bins, stock, views, .. } = after
 
     photos_are_known = photos.all_changes(before.photos, ((sku, _), _, photo) => {
       photo is none or products.has(sku)
@@ -145,5 +156,14 @@ pub State is saved_state.Stored {
       stock_is_known and keeps_stocked_bins and keeps_stocked_products,
     )
     proved require kept_stock
+
+    views_are_known = views.all_changes(before.views, (sku, _, _) => after.has_fitting_views(sku))
+    keeps_viewed_features =
+      products.all_changes(before.products, (sku, _, _) => after.has_fitting_views(sku))
+    kept_views = tx.keeps_rule(
+      "every view has some of its product's features, and no others",
+      views_are_known and keeps_viewed_features,
+    )
+    proved require kept_views
   }
 }

@@ -50,6 +50,21 @@ test "all stock has its product and its bin" {
   expect not allows(before, state => state.bins.remove("A1"))
 }
 
+test "every view has some of its product's features, and no others" {
+  of_cap = StoredViews { by_name: Map.of_pairs([("front", ["cap"])]) }
+  var before = catalog()
+  expect not allows(before, state => state.views.put("ink", of_cap))
+  before.products.put("ink", Product { name: "Ink", features: ink() })
+  expect allows(before, state => state.views.put("ink", of_cap))
+  expect not allows(before, state => state.views.put("glue", of_cap))
+  of_nothing = StoredViews { by_name: Map.of_pairs([("front", [])]) }
+  expect not allows(before, state => state.views.put("ink", of_nothing))
+  before.views.put("ink", of_cap)
+  expect not allows(before, state => state.products.remove("ink"))
+  capless = Product { name: "Ink", features: features_of("tip=fine") }
+  expect not allows(before, state => state.products.put("ink", capless))
+}
+
 test "an old product and its photo lose their invisible characters, and nothing else" {
   saved = features_of("cap=\u{feff}red tip=fine label=\u{200b} body=tall")
   product = Product.upgrade(ProductV1 { name: "Ink", features: saved })
