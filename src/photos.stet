@@ -1,12 +1,12 @@
 // The routes for a product's photos.
 import error
 import json { Json }
-import url
 import server/attachments
 import server/http { Created, Reply, Request, Response, SignedIn, Staff }
 import server/verbs { Verbs }
 import ./choice { Photo, is_current, is_true_of }
-import ./features { FeatureName, Features }
+import ./features { FeatureName, Features, Views }
+import ./queries { refuse_unknown_names }
 import ./state { Code, State, StoredPhoto, database, max_photos_per_product }
 import ./uploads { max_picture_bytes }
 
@@ -54,7 +54,7 @@ fn download(_: SignedIn<Text>, edit out: http.Stream, request: Request, sku: Cod
 }
 
 // A photo keeps the values as well as the names, so that a later change to the product is noticed.
-fn shown_features(product: Features, names: [FeatureName]) -> Features {
+fn shown_features(product: Features, names: [Text]) -> Features {
   // It's noted as showing just the features that staff named, as they are now.
   claim succeeds == every name in names { product.has(name) }
   claim if succeeds { is_true_of(result, product) }
@@ -73,15 +73,19 @@ fn shown_features(product: Features, names: [FeatureName]) -> Features {
   product.filter((name, _) => names.any(shown => shown == name))
 }
 
-data Upload is http.Query { shows: List<FeatureName> = [] }
+data Upload is http.Query { shows: List<FeatureName> = [], view: List<FeatureName> = [] }
 
-// The library skips a query's unknown names, so a misspelled `shows` would quietly show nothing.
-fn refuse_unknown_names(request: Request) {
-  (_, query) = request.target().cut('?')
-  if url.parse_query(query else "").first_where(param => param.name != "shows") is some(unknown) {
-    refusal = error.bad_request("isn't a known parameter", code: "unknown_name")
-    fail error.with_field(refusal, unknown.name)
+// The features that it names, along with those of the views that it names.
+fn Upload.feature_names(self, views: Views) -> List<Text> {
+  var names: List<Text> = @shows.map(name => copy name)
+  for name in @view {
+    names.extend(
+      views.get(name)
+        else fail error.bad_request("The product has no such view.", code: "unknown_view")
+    )
   }
+
+  names
 }
 
 fn upload(
@@ -91,19 +95,21 @@ fn upload(
   sku: Code,
   query: http.Later<Upload>,
 ) {
-  refuse_unknown_names(request)
+  refuse_unknown_names(request, ["shows", "view"])
   noted = query.read()
 
   // The product may change while the picture is on its way, and the picture doesn't change with it.
-  when_noted = database.read(request, state => state.products.get(sku))
+  // Its views are only looked into later, since a repeated upload may name one that's gone.
+  (when_noted, views) =
+    database.read(request, state => (state.products.get(sku), state.views_of(sku)))
   uploads.receive(
     caller,
     request,
     edit out,
-    state => check_upload(state, sku, noted.shows),
+    state => check_upload(state, sku, noted, views),
     (state, tx, picture) => {
       product = error.found(state.products.get(sku))
-      shows = shown_features(error.found(when_noted).features, noted.shows)
+      shows = shown_features(error.found(when_noted).features, noted.feature_names(views))
       stored = StoredPhoto { file: picture.file, media_type: picture.media_type, shows }
       id = tx.new_id()
       state.photos.insert((sku, id), stored)
@@ -113,8 +119,9 @@ fn upload(
 }
 
 // This runs before the body is read, and again in the change that saves it.
-fn check_upload(state: State, sku: Str, shows: [FeatureName]) {
-  _ = shown_features(error.found(state.products.get(sku)).features, shows)
+fn check_upload(state: State, sku: Str, noted: Upload, views: Views) {
+  product = error.found(state.products.get(sku))
+  _ = shown_features(product.features, noted.feature_names(views))
   if state.photos.count_under(sku) >= max_photos_per_product {
     fail error.conflict(
       "A product can have {max_photos_per_product} photos.",

@@ -260,6 +260,7 @@ test "any picture is saved if it's whole, and not if it's cut off" (
 test "an upload with a misspelled parameter is refused" {
   (query, name) = each(
     ("?show=cap", "show"),
+    ("?views=front", "views"),
     ("?Shows=cap", "Shows"),
     ("?shows[]=cap", "shows[]"),
     ("?shows=cap&show=tip", "show"),
@@ -298,7 +299,7 @@ test "every parameter of an upload is either noted, or named in its refusal" (
         pairs.push("%73hows=tip")
         shown.add("tip")
       }
-      :other(name, value) => if name != "shows" and (name != "" or value is not none) {
+      :other(name, value) => if name is not "shows" | "view" and (name != "" or value is not none) {
         pairs.push(name.percent_encode() + (value.map(text => "={text.percent_encode()}") else ""))
         unknown.push(name)
       }

@@ -1,6 +1,6 @@
 import tasks
-import server/scenarios { power_loss, start }
-import ./scenes { pick, picker, put_product, put_views, staff, stock_inks, with_server }
+import server/scenarios { Reply, TestClient, power_loss, start, stored_rows, wait }
+import ./scenes { pick, picker, picture, put_product, put_views, staff, stock_inks, with_server }
 
 with scenarios
 
@@ -101,5 +101,72 @@ test "recording views doesn't change a picker's answer" {
     before = pick("A1", "ink").body
     for sku in ["ink", "blue"] { expect put_views(sku, `{"front":["cap"]}`).status() == 200 }
     expect pick("A1", "ink").body == before
+  })
+}
+
+fn upload(client: TestClient, query: Str) -> Reply {
+  client.call_with_bytes("POST", "/products/red/photos?{query}", picture(10_000))
+}
+
+test "an upload shows all that its views and its `shows` name" {
+  (query, shows) = each(
+    ("view=front&view=nib", `{"cap":"red","tip":"fine"}`),
+    ("view=nib&shows=ink", `{"ink":"gel","tip":"fine"}`),
+    ("view=nib&shows=tip&view=nib", `{"tip":"fine"}`),
+  )
+
+  with_red(() => expect upload(staff(), query).json_at("shows") == shows)
+}
+
+test "an upload with an unknown view is refused, and saves nothing" {
+  with_red(() => {
+    expect upload(staff(), "view=front&view=side").text_at("error") == "unknown_view"
+    for query in ["view=cap", "view=Front", "view=", "view=nib&shows=label"] {
+      expect upload(staff(), query).status() == 400
+    }
+
+    expect stored_rows("photos").is_empty() and stored_rows("kit_files").is_empty()
+    _ = staff().delete("/products/red")
+    expect upload(staff(), "view=front").status() == 404
+  })
+}
+
+test "clearing views changes no photo, nor the reply to a repeated upload" {
+  with_red(() => {
+    (client, query) = (staff().with_header("idempotency-key", "first"), "view=nib&shows=ink")
+    first = upload(client, query)
+    expect first.json_at("is_outdated") == "false"
+    expect upload(client, "view=front&shows=ink").text_at("error") == "key_reused"
+    _ = put_views("red", `{}`)
+    again = upload(client, query)
+    expect again.status() == 201 and again.body == first.body
+    expect upload(staff().with_header("idempotency-key", "second"), query).status() == 400
+    expect staff().get("/products/red/photos").json_at("photos") == "[{first.body}]"
+  })
+}
+
+// Staff make the change while a photo of the nib is halfway there.
+fn upload_nib_during(change: concurrent fn() -> Reply) -> Reply {
+  replies = tasks.map_index(2, at => {
+    if at == 0 { return upload(staff().with_slow_body(10s), "view=nib") }
+    wait(5s)
+    change()
+  })
+
+  expect replies[1].status() == 200
+  replies[0]
+}
+
+test "an upload keeps what its view had when it began" {
+  views = each(`{}`, `{"nib":["cap","ink"]}`)
+  with_red(() => {
+    expect upload_nib_during(() => put_views("red", views)).json_at("shows") == `{"tip":"fine"}`
+  })
+}
+
+test "an upload is refused if its product loses the view's feature meanwhile" {
+  with_red(() => {
+    refused = upload_nib_during(() => put_product("red", red_without_tip))
+    expect refused.text_at("error") == "unknown_feature" and stored_rows("photos").is_empty()
   })
 }
