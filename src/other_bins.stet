@@ -1,4 +1,4 @@
-// What a new photo could undo in the other bins that hold its product.
+// What a new photo would settle, or could undo, across the bins that hold its product.
 //
 // Calling `neighbors_of` and `choose` for each of them would read a crowded cabinet once for every
 // bin in it. So bins share the reading of their stretch, and each product is only compared once.
@@ -16,18 +16,19 @@ import ./features { Features, are_alike, look_alike }
 import ./layout { Centimeters, Position, is_nearby, is_within_reach }
 import ./shelves {
   Placement, Stretch, is_beside, is_stocked_at, neighbors_of, other_positions, stock_along,
+  stretch_around,
 }
 import ./state { State }
 
 // A bin's look-alikes, each as just the features that it differs on.
 type Crowd = List<FeatureSet>
 
-// The choice that's made in another bin. `present` is what its photo shows.
-pub data OtherBin { present: Features, ruled_out: Crowd, unresolved: Crowd }
+// The choice that's made in one bin. `present` is what its photo shows.
+pub data BinChoice { present: Features, ruled_out: Crowd, unresolved: Crowd }
 
 // A photo is safe if it rules out all that the present one does, or so few that it won't be chosen.
 // A tie isn't enough, since it might be the smaller file.
-fn OtherBin.is_safe_from(self, shown: FeatureSet) -> Bool {
+fn BinChoice.is_safe_from(self, shown: FeatureSet) -> Bool {
   kept = count_ruled_out(shown, @ruled_out)
   kept == @ruled_out.size or kept + count_ruled_out(shown, @unresolved) < @ruled_out.size
 }
@@ -36,7 +37,7 @@ fn count_ruled_out(shown: FeatureSet, crowd: Crowd) -> Int {
   crowd.count(differing => overlap(shown, differing))
 }
 
-pub spec fn is_safe_in_all(others: [OtherBin], shows: Features, product: Features) -> Bool {
+pub spec fn is_safe_in_all(others: [BinChoice], shows: Features, product: Features) -> Bool {
   opaque
   any shown: FeatureSet {
     is_shown_set(shown, shows, product) and every other in others { other.is_safe_from(shown) }
@@ -44,7 +45,7 @@ pub spec fn is_safe_in_all(others: [OtherBin], shows: Features, product: Feature
 }
 
 // Finds a bin where a photo of these features isn't safe.
-pub fn first_at_risk(others: [OtherBin], shows: Features, product: Features) -> read OtherBin? {
+pub fn first_at_risk(others: [BinChoice], shows: Features, product: Features) -> read BinChoice? {
   claim if result is none { is_safe_in_all(others, shows, product) }
 
   shown = shown_set(shows, product)
@@ -52,11 +53,32 @@ pub fn first_at_risk(others: [OtherBin], shows: Features, product: Features) -> 
 }
 
 // Bins with the same crowd are listed once. With no photo, they have nothing to lose.
-pub fn other_bins_of(state: State, placement: Placement, reach: Centimeters) -> List<OtherBin> {
+pub fn other_bins_of(state: State, placement: Placement, reach: Centimeters) -> List<BinChoice> {
   product = state.stocked_product(placement.sku).features
   candidates = candidates_among(state.photos_of(placement.sku), product)
   if candidates.is_empty() { return [] }
   other_crowds(state, placement, reach, product).filter_map(crowd => choice_for(crowd, candidates))
+}
+
+// The choice in each of the product's bins, in order of their names.
+pub fn choices_by_bin(state: State, sku: Str, reach: Centimeters) -> Map<Text, BinChoice> {
+  product = state.stocked_product(sku).features
+  candidates = candidates_among(state.photos_of(sku), product)
+  var choices = Map<Text, BinChoice>()
+  var shelved = Map<Stretch, List<Shelved>>(), compared = Map<Text, FeatureSet?>()
+  for bin in state.bins_holding(sku) {
+    here = state.position_of(bin)
+    stretch = stretch_around(here, reach)
+    if not shelved.has(stretch) {
+      shelved[stretch] = look_alikes_along(state, stretch, sku, product, edit compared)
+    }
+
+    crowd = crowd_at(here, reach, shelved[stretch])
+    choices[bin] = choice_for(crowd, candidates)
+      else BinChoice { present: Features(), ruled_out: [], unresolved: crowd }
+  }
+
+  choices
 }
 
 // A photo that isn't outdated.
@@ -70,13 +92,13 @@ fn candidates_among(photos: [Photo], product: Features) -> List<Candidate> {
     .map(photo => Candidate { photo, shown: shown_set(photo.shows, product) })
 }
 
-fn choice_for(crowd: Crowd, candidates: [Candidate]) -> OtherBin? {
+fn choice_for(crowd: Crowd, candidates: [Candidate]) -> BinChoice? {
   claim candidates.is_empty()
     or (result is some(other)
       and any best in candidates { is_choice_of(other, best, crowd, candidates) })
 
   best = try candidates.min_by(each => rank(each.photo, count_ruled_out(each.shown, crowd)))
-  OtherBin {
+  BinChoice {
     present: best.photo.shows,
     ruled_out: crowd.filter(differing => overlap(best.shown, differing)),
     unresolved: crowd.filter(differing => not overlap(best.shown, differing)),

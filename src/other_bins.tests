@@ -5,8 +5,8 @@ fn crowd_of(listed: [LookAlike], product: Features) -> Crowd {
   listed.map(named => shown_set(product.filter((name, _) => named.differs_on.has(name)), product))
 }
 
-fn OtherBin.matches(self, told: Answer) -> Bool {
-  told.photo?.shows == @present
+fn BinChoice.matches(self, told: Answer) -> Bool {
+  (told.photo?.shows else Features()) == @present
     and crowd_of(told.ruled_out, told.features).sorted() == @ruled_out.sorted()
     and crowd_of(told.unresolved, told.features).sorted() == @unresolved.sorted()
 }
@@ -24,6 +24,14 @@ test "the other bins are just as their own pickers are told" (seed: u64) {
   })
 }
 
+test "the choice in each of a product's bins is just as its picker is told" (seed: u64) {
+  in_drawn_warehouses(seed, warehouse => {
+    choices = choices_by_bin(warehouse.state, "red", warehouse.reach)
+    expect choices.keys() == warehouse.red_bins
+    expect warehouse.answers().all(told => choices[told.bin].matches(told))
+  })
+}
+
 test "each of a product's 32 features has a bit of its own" {
   product = Map.of_pairs(List.filled_by(32, at => ("f{at}", copy "red")))
   sets = product.keys().map(only => shown_set(product.filter((name, _) => name == only), product))
@@ -31,7 +39,7 @@ test "each of a product's 32 features has a bit of its own" {
 }
 
 test "a photo is safe if it keeps all that's ruled out, or would lose" {
-  other = OtherBin { present: Features(), ruled_out: [1, 2], unresolved: [4, 8] }
+  other = BinChoice { present: Features(), ruled_out: [1, 2], unresolved: [4, 8] }
   expect [0, 1, 4, 1 | 2, 1 | 2 | 4].all(shown => other.is_safe_from(u32(shown)))
   expect [1 | 4, 4 | 8, 1 | 4 | 8].all(shown => not other.is_safe_from(u32(shown)))
 }

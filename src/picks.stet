@@ -13,7 +13,7 @@ import ./choice {
 }
 import ./features { Features, are_alike, differ_on, differences, look_alike }
 import ./layout { Centimeters }
-import ./other_bins { OtherBin, other_bins_of, other_bins_tell_what_is_safe }
+import ./other_bins { BinChoice, other_bins_of, other_bins_tell_what_is_safe }
 import ./photos { PhotoView }
 import ./shelves { Placement, is_beside, neighbors_of }
 import ./state { Code, State, database }
@@ -118,7 +118,7 @@ fn bins_to_check(
   reach: Centimeters,
   product: Features,
   choice: Choice,
-) -> List<OtherBin> {
+) -> List<BinChoice> {
   claim if choice.unresolved.any(neighbor => shows_difference(product, product, neighbor)) {
     other_bins_of(state, placement, reach) returns _
       and identical(result, other_bins_of(state, placement, reach))

@@ -134,7 +134,7 @@ pub fn neighbors_of(state: State, placement: Placement, reach: Centimeters) -> L
 }
 
 // It takes in all that's within reach. It's rounded outward, so that bins close together share one.
-fn stretch_around(here: Position, reach: Centimeters) -> Stretch {
+pub fn stretch_around(here: Position, reach: Centimeters) -> Stretch {
   claim result.surrounds(here, reach)
 
   start = here.along_cm - here.along_cm % (reach + 1)

@@ -10,7 +10,7 @@ import ./choice {
   is_true_of, rules_out, shows_difference, usefulness,
 }
 import ./features { Features, contradicts, look_alike }
-import ./other_bins { OtherBin, first_at_risk, is_safe_in_all }
+import ./other_bins { BinChoice, first_at_risk, is_safe_in_all }
 
 // `settles` has the SKUs of the unresolved look-alikes that it would rule out.
 pub data WantedPhoto { shows: Features, settles: List<Text> }
@@ -18,7 +18,7 @@ pub data WantedPhoto { shows: Features, settles: List<Text> }
 // The photos are alternatives, with the best first. That one settles all that a photo can. It may
 // not be possible to take, so the rest each add just one feature to those of the present photo,
 // apart from any that they need to be safe.
-pub fn wanted_photos(product: Features, choice: Choice, others: [OtherBin]) -> List<WantedPhoto> {
+pub fn wanted_photos(product: Features, choice: Choice, others: [BinChoice]) -> List<WantedPhoto> {
   proved require every neighbor in choice.ruled_out {
     choice.photo is some(photo) and shows_difference(photo.shows, product, neighbor)
   }
@@ -92,7 +92,7 @@ fn made_safe(
   wanted: WantedPhoto,
   product: Features,
   choice: Choice,
-  others: [OtherBin],
+  others: [BinChoice],
 ) -> WantedPhoto {
   proved require is_worth_taking(wanted, product, choice)
 
@@ -120,7 +120,7 @@ pub proof fn wanted_photo_is_chosen(
   product: Features,
   photos: [Photo],
   neighbors: [Neighbor],
-  others: [OtherBin],
+  others: [BinChoice],
   wanted: WantedPhoto,
   taken: Photo,
   photos_after: [Photo],
@@ -204,7 +204,7 @@ fn proposal(
   features: Features,
   product: Features,
   choice: Choice,
-  others: [OtherBin] = [],
+  others: [BinChoice] = [],
 ) -> WantedPhoto? {
   claim if result is some(wanted) and is_safe_in_all(others, features, product) {
     is_safe_in_all(others, wanted.shows, product)
@@ -239,7 +239,7 @@ fn without_needless(
   features: Features,
   product: Features,
   choice: Choice,
-  others: [OtherBin],
+  others: [BinChoice],
 ) -> Features {
   claim stands_in_for(result, features, choice)
   claim identical(result, features) or is_safe_in_all(others, result, product)

@@ -10,7 +10,7 @@ fn asked_for(
   neighbors: [Neighbor],
   elsewhere: [List<Neighbor>] = [],
 ) -> List<Text> {
-  others = elsewhere.map(there => choose(product, photos, there)).filter_map(made => OtherBin {
+  others = elsewhere.map(there => choose(product, photos, there)).filter_map(made => BinChoice {
     present: try made.photo?.shows,
     ruled_out: made.ruled_out.map(each => differing_set(each.features, product)),
     unresolved: made.unresolved.map(each => differing_set(each.features, product)),

@@ -1,4 +1,4 @@
-// Terms and lemmas which show that an `OtherBin` stands for the choice that its picker gets.
+// Terms and lemmas which show that a `BinChoice` stands for the choice that its picker gets.
 part of other_bins
 
 // A photo that's safe by `other_bins_of` is safe by the choice that each of those bins gets.
@@ -155,7 +155,7 @@ spec fn has_crowds_along(
 
 // No candidate beats `best`, which splits the crowd as `other` has it.
 spec fn is_choice_of(
-  other: OtherBin,
+  other: BinChoice,
   best: Candidate,
   crowd: Crowd,
   candidates: [Candidate],
@@ -323,7 +323,7 @@ proof fn counts_agree(
 }
 
 proof fn same_photo_is_chosen(
-  other: OtherBin,
+  other: BinChoice,
   best: Candidate,
   crowd: Crowd,
   candidates: [Candidate],
@@ -354,7 +354,7 @@ proof fn same_photo_is_chosen(
 }
 
 proof fn safety_carries_over(
-  other: OtherBin,
+  other: BinChoice,
   best: Candidate,
   crowd: Crowd,
   product: Features,

@@ -45,7 +45,7 @@ proof fn beats_present_photo(
   )
 }
 
-pub proof fn first_settles_all(product: Features, choice: Choice, others: [OtherBin]) {
+pub proof fn first_settles_all(product: Features, choice: Choice, others: [BinChoice]) {
   require every neighbor in choice.ruled_out {
     choice.photo is some(photo) and shows_difference(photo.shows, product, neighbor)
   }
