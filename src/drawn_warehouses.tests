@@ -56,7 +56,7 @@ fn drawn_warehouse(edit rng: random.Rng) -> Warehouse {
   drawn
 }
 
-fn Warehouse.add_photo(edit self, id: Str, shows: Features, bytes: Size) {
+pub fn Warehouse.add_photo(edit self, id: Str, shows: Features, bytes: Size) {
   photo = StoredPhoto { file: fake_file("x".repeat(bytes)), media_type: "image/png", shows }
   @state.photos.put(("red", id), photo)
 }
@@ -96,7 +96,7 @@ test "a wanted photo of any size settles what it lists, and brings nothing back"
   })
 }
 
-fn is_safe(shows: Features, answers: [Answer]) -> Bool {
+pub fn is_safe(shows: Features, answers: [Answer]) -> Bool {
   answers.all(told => {
     kept = skus_ruled_out(shows, told.ruled_out).size
     gained = skus_ruled_out(shows, told.unresolved).size

@@ -22,6 +22,10 @@ pub fn shown_set(shown: Features, product: Features) -> FeatureSet {
   set_of(product, (name, _) => shown.has(name))
 }
 
+pub fn named_set(names: [Text], product: Features) -> FeatureSet {
+  set_of(product, (name, _) => names.has(name))
+}
+
 pub fn differing_set(theirs: Features, product: Features) -> FeatureSet {
   claim is_differing_set(result, theirs, product)
 

@@ -28,9 +28,15 @@ pub data BinChoice { present: Features, ruled_out: Crowd, unresolved: Crowd }
 
 // A photo is safe if it rules out all that the present one does, or so few that it won't be chosen.
 // A tie isn't enough, since it might be the smaller file.
-fn BinChoice.is_safe_from(self, shown: FeatureSet) -> Bool {
+pub fn BinChoice.is_safe_from(self, shown: FeatureSet) -> Bool {
   kept = count_ruled_out(shown, @ruled_out)
   kept == @ruled_out.size or kept + count_ruled_out(shown, @unresolved) < @ruled_out.size
+}
+
+// How many confusions a safe photo settles. If it loses any that's ruled out now, it isn't chosen.
+pub fn BinChoice.settled_by(self, shown: FeatureSet) -> Int {
+  keeps_all = count_ruled_out(shown, @ruled_out) == @ruled_out.size
+  if keeps_all { count_ruled_out(shown, @unresolved) } else { 0 }
 }
 
 fn count_ruled_out(shown: FeatureSet, crowd: Crowd) -> Int {
