@@ -15,6 +15,7 @@ import ./moves
 import ./photos
 import ./picks { Reach }
 import ./products
+import ./shot_list
 import ./state { database }
 import ./uploads
 import ./views
@@ -34,9 +35,9 @@ fn add_routes(edit router: http.Router<Text>) {
     route.entry is :staff | :credential or route.text == "GET /healthz"
   }
 
-  // Only staff can list the confusions.
+  // Only staff can list the confusions and the shots.
   claim before http.Router.adds(_, route, _) {
-    route.entry is :staff or route.text != "GET /confusions"
+    route.entry is :staff or route.text is not "GET /confusions" | "GET /shots"
   }
 
   products.add_routes(edit router)
@@ -46,6 +47,7 @@ fn add_routes(edit router: http.Router<Text>) {
   moves.add_routes(edit router)
   picks.add_routes(edit router)
   confusions.add_routes(edit router)
+  shot_list.add_routes(edit router)
   router.health("/healthz", () => true)
 }
 

@@ -29,7 +29,11 @@ fn set_up_warehouse(name: Str) -> Customer {
   _ = staff().patch(url, `{"shows":["cap"]}`)
   Customer {
     people: [staff(), picker()],
-    refused: [(picker(), "POST PUT PATCH DELETE /*"), (picker(), "GET /confusions")],
+    refused: [
+      (picker(), "POST PUT PATCH DELETE /*"),
+      (picker(), "GET /confusions"),
+      (picker(), "GET /shots"),
+    ],
   }
 }
 
