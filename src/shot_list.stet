@@ -1,5 +1,7 @@
 // The photographer's work list: the shots that settle the most, and the products that have none.
+import error
 import json { Json }
+import tasks
 import server/http { Request, Staff }
 import server/verbs { Verbs }
 import ./features { Features }
@@ -10,7 +12,14 @@ import ./shelves { Stretch, stock_along }
 import ./shots { Reason, Shot, advice_for }
 import ./state { Code, State, database }
 
-pub fn add_routes(edit router: http.Router<Text>) { router.read("GET /shots", list) }
+// A list that takes more than either of these is refused.
+const max_time = 10s
+const max_memory = 200 << 20
+
+pub fn add_routes(edit router: http.Router<Text>) {
+  // Without a time limit of its own, the route would be stopped after 250 ms of CPU time.
+  router.with(http.Options { time_limit: 2 * max_time }, group => group.read("GET /shots", list))
+}
 
 type Limit = Int where 1 <= it <= 500
 data Selection { limit: Limit = 50, aisle: Code? }
@@ -39,7 +48,28 @@ fn list(_: Staff<Text>, request: Request, query: http.Later<Selection>) -> Lists
   refuse_unknown_names(request, ["limit", "aisle"])
   selection = query.read()
   reach = configured_reach()
-  database.read(request, state => ranked(state, selection, reach))
+  within_limits(() => database.read(request, state => ranked(state, selection, reach)))
+}
+
+fn within_limits(make_lists: concurrent fn() -> Lists fails error.Error) -> Lists {
+  tasks.limit_waits(max_time, () => {
+    tasks.isolated(limits: tasks.Limits { memory: max_memory }, () => make_lists()) catch e {
+      is_over_memory = e is tasks.StopReport { reason: :memory, .. }
+      if is_over_memory or tasks.cancel_reason() is some(:timed_out) {
+        fail error.new(
+          422,
+          "That's too much to rank at once. Try one aisle.",
+          code: "too_much_work",
+        )
+      }
+
+      match e {
+        error.Error(failure) => fail failure
+        tasks.StopReport { reason, .. } =>
+          fail error.new(if reason is :panic { 500 } else { 503 }, "{reason}")
+      }
+    }
+  })
 }
 
 fn ranked(state: State, selection: Selection, reach: Centimeters) -> Lists {

@@ -159,3 +159,15 @@ test "only staff get the lists, and only by `limit` and `aisle`" {
     }
   })
 }
+
+test "a list that's made during a move is of the old shelves or the new" {
+  with_red_beside(["bold", "blue"], () => {
+    before = staff().get("/shots").body
+    replies = simulate(only: [], () => tasks.map_index(2, at => {
+      if at == 0 { staff().get("/shots") } else { post_move("blue", from: "B1", to: "A1") }
+    }))
+
+    after = staff().get("/shots").body
+    expect after != before and (replies[0].body == before or replies[0].body == after)
+  })
+}

@@ -1,54 +1,12 @@
 #!/usr/bin/env python3
 """Runs the built server on the largest photo and crowded cabinets, and kills it in between."""
-import contextlib
-import json
-import os
-import subprocess
 import time
-import urllib.error
-import urllib.request
 from concurrent.futures import ThreadPoolExecutor
 
-STAFF = "staff-token-for-the-script"
-PICKER = "picker-token-for-the-script"
-PNG = b"\x89PNG\r\n\x1a\n\0\0\0\0IEND\xaeB`\x82"
+from support.harness import PICKER, PNG, Refusal, call, server, timed
+
 FEATURES = [f"{n:064}" for n in range(32)]
 SCREWS = 1000
-
-
-def call(method, path, body=None, token=STAFF):
-    headers = {"authorization": f"Bearer {token}"}
-    if isinstance(body, dict):
-        body = json.dumps(body).encode()
-        headers["content-type"] = "application/json"
-    request = urllib.request.Request(os.environ["URL"] + path, body, headers, method=method)
-    with urllib.request.urlopen(request, timeout=60) as reply:
-        is_json = reply.headers.get_content_type() == "application/json"
-        return json.load(reply) if is_json else reply.read()
-
-
-def timed(method, path, body=None, token=STAFF):
-    started = time.monotonic()
-    reply = call(method, path, body, token)
-    print(f"{time.monotonic() - started:.2f} s  {method} {path}")
-    return reply
-
-
-@contextlib.contextmanager
-def server():
-    settings = {"STAFF_TOKENS": f"ann:{STAFF}", "PICKER_TOKENS": f"bo:{PICKER}"}
-    with open("server.log", "a") as log:
-        process = subprocess.Popen([os.environ["PROGRAM"]], env=os.environ | settings, stderr=log)
-    try:
-        for _ in range(300):
-            with contextlib.suppress(OSError):
-                call("GET", "/healthz")
-                break
-            time.sleep(0.1)
-        yield
-    finally:
-        process.kill()
-        process.wait()
 
 
 def fill(drawer, sku, cabinet):
@@ -79,8 +37,8 @@ with server():
     try:
         timed("POST", "/products/plain/photos", largest[:-1])
         raise AssertionError("a picture without its last byte was saved")
-    except urllib.error.HTTPError as refusal:
-        assert json.load(refusal)["error"] == "incomplete_picture"
+    except Refusal as refusal:
+        assert refusal.args == (415, "incomplete_picture")
 
     url = timed("POST", "/products/plain/photos", largest)["url"]
 
