@@ -3,7 +3,8 @@
 import json { Json }
 import server/scenarios { Reply, kill, start }
 import ./scenes {
-  pick, placements_at, post_move, put_bin, put_product, skus_at, staff, upload_photo, with_server,
+  pick, picture, placements_at, post_move, put_bin, put_product, put_views, skus_at, staff,
+  upload_photo, with_server,
 }
 
 // There are few of each, so that steps often meet and photos often tie.
@@ -22,6 +23,10 @@ data Place { aisle: Aisle, along: Slot, across: Cells, up: Cells }
 type Looks = [Value; 6]
 const all_features = [0, 1, 2, 3, 4, 5]
 
+// The one or two features that a view reveals. A view that's none is left out.
+type Feature = Int where 0 <= it < 6
+type Angle = (Feature, Feature)?
+
 type Step =
   | describe(Sku, Looks)
   | place(Bin, Place)
@@ -32,6 +37,8 @@ type Step =
   | delete_bin(Bin, clears_first: Bool)
   | move(Sku, Bin?, Bin?)
   | photograph_as_asked(Bin, Sku)
+  | record_views(Sku, [Angle; 3])
+  | take_listed_shots(is_large: Bool)
   | restart_with_reach(Cells)
 
 data ModelPhoto { url: Text, sku: Sku, bytes: Int, shows: Looks }
@@ -40,14 +47,29 @@ type Model {
   products: Map<Int, Looks> = Map(),
   bins: Map<Int, Place> = Map(),
   reach: Cells = 3,
-  stock: Set<(Int, Int)> = Set(),  // by bin and SKU
-  photos: List<ModelPhoto> = [],   // in the order of upload
+  stock: Set<(Int, Int)> = Set(),            // by bin and SKU
+  photos: List<ModelPhoto> = [],             // in the order of upload
+  views: Map<Int, List<List<Int>>> = Map(),  // Each product has v0 to v2, unless they're empty.
 }
 
 // A photo, a look-alike and a wanted photo, as a client reads them from an answer.
 data Listed is Json { url: Text, bytes: Int, shows: Map<Text, Text>, is_outdated: Bool }
 data Named is Json { sku: Text, name: Text, bins: List<Text>, differs_on: List<Text> }
 data Wanted is Json { shows: Map<Text, Text>, settles: List<Text> }
+
+// The lists of shots and stuck products, likewise.
+data Shot {
+  sku: Text,
+  name: Text,
+  views: List<Text>,
+  shows: Map<Text, Text>,
+  settled: Int,
+  left: Int,
+  by_bin: Map<Text, Int>,
+}
+
+data Stuck { sku: Text, name: Text, left: Int, reason: Text }
+data Lists is Json { shots: List<Shot>, stuck: List<Stuck>, total_shots: Int, total_stuck: Int }
 
 fn features_in(looks: Looks) -> Map<Text, Text> {
   Map.of(all_features.filter(at => looks[at] != :unrecorded), at => ("f{at}", copy looks[at].name))
@@ -144,7 +166,9 @@ fn Model.describe(edit self, sku: Sku, looks: Looks) {
   body = json.object().put("name", "Product {sku}").put("features", features_in(looks))
   is_refused = staff().put("/products/{sku}", body.finish()).status() == 400
   expect is_refused == (count_recorded(looks) == 0)
-  if not is_refused { @products[sku] = looks }
+  if is_refused { return }
+  @products[sku] = looks
+  for edit view in @views.get_or_insert(sku, []) { view.retain(at => looks[at] != :unrecorded) }
 }
 
 fn Model.place(edit self, bin: Bin, place: Place) {
@@ -191,6 +215,7 @@ fn Model.delete_product(edit self, sku: Sku, clears_first: Bool) {
   expect staff().delete("/products/{sku}").status() == status
   if status == 204 {
     _ = @products.swap_remove(sku)
+    _ = @views.swap_remove(sku)
     @photos.retain(photo => photo.sku != sku)
   }
 }
@@ -265,6 +290,125 @@ fn Model.photograph_as_asked(edit self, bin: Bin, sku: Sku) {
   expect @answer(bin, sku).1.all(other => count_differences(@products[sku], @products[other]) == 0)
 }
 
+fn named_views(views: [List<Int>]) -> Map<Text, List<Text>> {
+  var named = Map<Text, List<Text>>()
+  for number, view in views {
+    if not view.is_empty() { named["v{number}"] = view.map(at => "f{at}") }
+  }
+
+  named
+}
+
+fn Model.record_views(edit self, sku: Sku, angles: [Angle]) {
+  views = angles.map(angle => all_features.filter(at => angle?.0 == at or angle?.1 == at))
+  told_before = @stock.map(((bin, held)) => pick("{bin}", "{held}").body)
+  status = put_views("{sku}", json.encode(named_views(views))).status()
+  expect @stock.map(((bin, held)) => pick("{bin}", "{held}").body) == told_before
+  if not @products.has(sku) {
+    expect status == 404
+  } else if views.any(view => view.any(at => @products[sku][at] == :unrecorded)) {
+    expect status == 400
+  } else {
+    expect status == 200
+    @views[sku] = views
+  }
+}
+
+// Each is a bin, and a look-alike that's unresolved there.
+fn Model.confusions(self, sku: Int) -> List<(Int, Int)> {
+  [0, 1, 2, 3]
+    .filter(bin => @stock.has((bin, sku)))
+    .flat_map(bin => @answer(bin, sku).1.map(other => (bin, other)))
+}
+
+// It finds what each shot settles by adding its photo. They're tried in the order that breaks ties.
+fn Model.best_shot(self, sku: Sku) -> Shot? {
+  views = named_views(@views[sku])
+  confusions = @confusions(sku)
+  var best: Shot? = none
+  for shot in ["v0", "v1", "v2", "v0 v1", "v0 v2", "v1 v2"] {
+    names = shot.words().map(name => copy name)
+    if not names.all(name => views.has(name)) { continue }
+    shows = @shown(sku, all_features.map(at => names.any(name => views[name].has("f{at}"))))
+    var later = copy self, by_bin = Map<Text, Int>()
+    later.photos.push(ModelPhoto { url: "", sku, bytes: 150, shows })
+    left = later.confusions(sku)
+    for (bin, _) in confusions.filter(confusion => not left.has(confusion)) {
+      by_bin.increment("{bin}")
+    }
+
+    settled = by_bin.values().sum()
+    if @is_safe(sku, shows) and settled > (best?.settled else 0) {
+      best = Shot {
+        sku: "{sku}",
+        name: "Product {sku}",
+        views: names,
+        shows: features_in(shows),
+        settled,
+        left: left.size,
+        by_bin,
+      }
+    }
+  }
+
+  best
+}
+
+fn Model.lists(self, aisle: Aisle?, limit: Int) -> Lists {
+  var shots = List<Shot>(), stuck = List<Stuck>()
+  for sku in 0..4 {
+    confusions = @confusions(sku)
+    is_kept =
+      aisle is none or @stock.any(((bin, held)) => held == sku and @bins[bin].aisle == aisle)
+    if confusions.is_empty() or not is_kept { continue }
+    if @best_shot(sku) is some(shot) {
+      shots.push(shot)
+      continue
+    }
+
+    differs =
+      confusions.any(((_, other)) => count_differences(@products[sku], @products[other]) > 0)
+    reason = if not differs {
+      "no_difference"
+    } else if named_views(@views[sku]).is_empty() {
+      "no_views"
+    } else {
+      "no_shot"
+    }
+
+    stuck.push(Stuck { sku: "{sku}", name: "Product {sku}", left: confusions.size, reason })
+  }
+
+  Lists {
+    shots: copy shots.sorted_by(shot => -shot.settled).first_items(limit),
+    stuck: copy stuck.sorted_by(product => -product.left).first_items(limit),
+    total_shots: shots.size,
+    total_stuck: stuck.size,
+  }
+}
+
+fn Model.expect_same_lists(self) {
+  expect json.decode<Lists>(staff().get("/shots").body) == @lists(none, 50)
+  expect json.decode<Lists>(staff().get("/shots?aisle=north&limit=2").body) == @lists(:north, 2)
+}
+
+// They're all taken from one list, and the last first.
+fn Model.take_listed_shots(edit self, is_large: Bool) {
+  bytes = if is_large { 300 } else { 50 }
+  for shot in reverse json.decode<Lists>(staff().get("/shots").body).shots {
+    sku = shot.sku.to_int() else panic("every SKU is a number")
+    if @is_full(sku) { continue }
+    before = @confusions(sku)
+    query = shot.views.map(name => "view={name}").join("&")
+    reply = staff().call_with_bytes("POST", "/products/{sku}/photos?{query}", picture(bytes))
+    shows = @shown(sku, all_features.map(at => shot.shows.has("f{at}")))
+    @photos.push(ModelPhoto { url: reply.text_at("url"), sku, bytes, shows })
+    after = @confusions(sku)
+    expect after.all(confusion => before.has(confusion))
+    expect before.size - after.size == shot.settled and after.size == shot.left
+  }
+}
+
 fn Model.run(edit self, step: Step) {
   match step {
     :describe(sku, looks) => @describe(sku, looks)
@@ -279,6 +423,8 @@ fn Model.run(edit self, step: Step) {
     :delete_bin(bin, clears_first) => @delete_bin(bin, clears_first)
     :move(sku, from, to) => @move(sku, from, to)
     :photograph_as_asked(bin, sku) => @photograph_as_asked(bin, sku)
+    :record_views(sku, angles) => @record_views(sku, angles)
+    :take_listed_shots(is_large) => @take_listed_shots(is_large)
     :restart_with_reach(cells) => {
       kill()
       start(["NEARBY_CM={cells * cell_cm}"])
@@ -355,10 +501,12 @@ fn Model.expect_same_answers(self) {
   expect_pickers_answers(confusions)
 }
 
-fn Model.expect_same_galleries(self) {
+fn Model.expect_same_photos_and_views(self) {
   for sku, _ in @products {
     listed = json.decode<List<Listed>>(staff().get("/products/{sku}/photos").json_at("photos"))
     expect listed == @photos.filter(photo => photo.sku == sku).map(photo => @listed(photo))
+    expect staff().get("/products/{sku}/views").json_at("views")
+      == json.encode(named_views(@views[sku]))
   }
 }
 
@@ -370,6 +518,7 @@ fn compare_with_model(catalog: [Looks], steps: [Step]) {
     var model = Model {}
     for at, along in [0, 1, 3, 4] {
       model.describe(at, [Value.dark; 6])
+      model.record_views(at, [(0, 1), (2, 2), (3, 4)])
       model.describe(at, catalog[at])
       model.place(at, Place { ..corner, along })
       model.move(at, none, at)
@@ -378,9 +527,10 @@ fn compare_with_model(catalog: [Looks], steps: [Step]) {
     for step in steps {
       model.run(step)
       model.expect_same_answers()
+      model.expect_same_lists()
     }
 
-    model.expect_same_galleries()
+    model.expect_same_photos_and_views()
   })
 }
 
@@ -447,5 +597,18 @@ test "the server agrees with the model when a deleted name is used again" with s
     :move(1, none, 1),
     :place(1, Place { ..corner, along: 6 }),
     :move(1, none, 1),  // Nor do the bin's old neighbors.
+  ])
+}
+
+test "the server agrees with the model as shots are taken and views change" with scenarios {
+  is_large = each(true, false)
+  compare_with_model(one_family(), [
+    :move(0, none, 3),
+    :record_views(1, [none, (5, 5), none]),
+    :record_views(2, [none; 3]),
+    :take_listed_shots(is_large),
+    :describe(0, [:light, :dark, :unrecorded, :dark, :dark, :dark]),
+    :place(3, Place { ..corner, aisle: :south }),
+    :take_listed_shots(is_large),
   ])
 }
