@@ -42,6 +42,15 @@ pub spec fn is_safe(shown: Features, product: Features, choice: Choice) -> Bool 
     ) < choice.ruled_out.size
 }
 
+// How many confusions a safe photo settles. One that would lose any that's ruled out isn't chosen.
+pub spec fn settled_by(shown: Features, product: Features, choice: Choice) -> Int {
+  if (every neighbor in choice.ruled_out { shows_difference(shown, product, neighbor) }) {
+    choice.unresolved.count(neighbor => shows_difference(shown, product, neighbor))
+  } else {
+    0
+  }
+}
+
 pub spec fn has_each_once(neighbors: [Neighbor]) -> Bool {
   neighbors.all_distinct(neighbor => neighbor.sku)
 }

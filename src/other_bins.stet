@@ -6,7 +6,7 @@ part lemmas/other_bins
 
 import ./choice {
   Choice, Neighbor, Photo, choose, count_splits, has_each_once, is_current, is_ruled_out, is_safe,
-  is_true_of, rank, shows_difference, usefulness,
+  is_true_of, rank, settled_by, shows_difference, usefulness,
 }
 import ./feature_sets {
   FeatureSet, differing_set, is_differing_set, is_shown_set, overlap, sets_overlap_on_a_difference,
@@ -68,11 +68,29 @@ pub fn other_bins_of(state: State, placement: Placement, reach: Centimeters) -> 
 
 // The choice in each of the product's bins, in order of their names.
 pub fn choices_by_bin(state: State, sku: Str, reach: Centimeters) -> Map<Text, BinChoice> {
+  claim result.keys() == state.bins_holding(sku)
+  claim every bin: Text { result.has(bin) == state.holds(bin, sku) }
+  claim state.products.row(sku) is some(stored) and every bin, told in result {
+    is_choice_in(told, state, Placement { bin, sku }, reach, stored.features, state.photos_of(sku))
+  }
+
   product = state.stocked_product(sku).features
-  candidates = candidates_among(state.photos_of(sku), product)
+  photos = state.photos_of(sku)
+  candidates = candidates_among(photos, product)
+  bins = state.bins_holding(sku)
   var choices = Map<Text, BinChoice>()
   var shelved = Map<Stretch, List<Shelved>>(), compared = Map<Text, FeatureSet?>()
-  for bin in state.bins_holding(sku) {
+  for at, bin in bins {
+    invariant choices.keys() == bins[..at]
+    invariant every other, outcome in compared { is_comparison(outcome, state, other, product) }
+    invariant every along, listed in shelved {
+      are_look_alikes_along(listed, state, along, sku, product)
+    }
+
+    invariant every done, told in choices {
+      is_choice_in(told, state, Placement { bin: done, sku }, reach, product, photos)
+    }
+
     here = state.position_of(bin)
     stretch = stretch_around(here, reach)
     if not shelved.has(stretch) {
@@ -80,8 +98,10 @@ pub fn choices_by_bin(state: State, sku: Str, reach: Centimeters) -> Map<Text, B
     }
 
     crowd = crowd_at(here, reach, shelved[stretch])
-    choices[bin] = choice_for(crowd, candidates)
-      else BinChoice { present: Features(), ruled_out: [], unresolved: crowd }
+    prove is_crowd_at(crowd, state, here, reach, sku, product)
+    choice = split(crowd, candidates)
+    prove is_choice_in(choice, state, Placement { bin, sku }, reach, product, photos)
+    choices[bin] = choice
   }
 
   choices
@@ -109,6 +129,14 @@ fn choice_for(crowd: Crowd, candidates: [Candidate]) -> BinChoice? {
     ruled_out: crowd.filter(differing => overlap(best.shown, differing)),
     unresolved: crowd.filter(differing => not overlap(best.shown, differing)),
   }
+}
+
+// With no photo, the whole crowd is unresolved.
+fn split(crowd: Crowd, candidates: [Candidate]) -> BinChoice {
+  claim is_split_of(result, crowd, candidates)
+
+  choice_for(crowd, candidates)
+    else BinChoice { present: Features(), ruled_out: [], unresolved: crowd }
 }
 
 // A look-alike, and where it is in one stretch.

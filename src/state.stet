@@ -102,6 +102,7 @@ pub fn State.skus_in(self, bin: Str) -> List<Text> {
 
 pub fn State.bins_holding(self, sku: Str) -> List<Text> {
   claim every bin: Text { result.has(bin) == @holds(bin, sku) }
+  claim result.all_distinct(bin => bin)
 
   @stock.all_with_key(it => it.sku, sku).keys().map(((bin, _)) => copy bin)
 }

@@ -48,11 +48,89 @@ pub proof fn other_bins_tell_what_is_safe(
             is some(best) {
           same_photo_is_chosen(other, best, crowd, candidates, product, photos, neighbors)
           choice = choose(product, photos, neighbors)
-          safety_carries_over(other, best, crowd, product, alike, choice, shown, shows)
+          judgment_carries_over(other, best, crowd, product, alike, choice, shown, shows)
         }
       }
     }
   }
+}
+
+// It has as many confusions as the choice, and judges any new photo as the choice would.
+pub spec fn judges_alike(told: BinChoice, choice: Choice, product: Features) -> Bool {
+  opaque
+  told.unresolved.size == choice.unresolved.size and every shows: Features {
+    every shown: FeatureSet {
+      if is_shown_set(shown, shows, product) {
+        told.is_safe_from(shown) == is_safe(shows, product, choice)
+          and told.settled_by(shown) == settled_by(shows, product, choice)
+      }
+    }
+  }
+}
+
+pub proof fn choice_by_bin_is_the_pickers(
+  state: State,
+  placement: Placement,
+  reach: Centimeters,
+  product: Features,
+) {
+  require state.products.row(placement.sku) is some(stored) and identical(stored.features, product)
+  require state.holds(placement.bin, placement.sku)
+  require choices_by_bin(state, placement.sku, reach) returns _
+  require neighbors_of(state, placement, reach) returns _
+
+  spec photos = state.photos_of(placement.sku)
+  spec neighbors = neighbors_of(state, placement, reach)
+
+  require choose(product, photos, neighbors) returns _
+
+  claim choices_by_bin(state, placement.sku, reach).get(placement.bin) is some(told)
+    and judges_alike(told, choose(product, photos, neighbors), product)
+
+  choices = choices_by_bin(state, placement.sku, reach)
+  if choices.get(placement.bin) is some(told) {
+    prove is_choice_in(told, state, placement, reach, product, photos)
+    unfold is_choice_in(told, state, placement, reach, product, photos)
+    if state.bins.row(placement.bin) is some(here) {
+      prove every crowd: Crowd {
+        every candidates: List<Candidate> {
+          if is_crowd_at(crowd, state, here, reach, placement.sku, product)
+              and are_current_photos(candidates, photos, product)
+              and is_split_of(told, crowd, candidates) {
+            judges_alike(told, choose(product, photos, neighbors), product)
+          }
+        }
+      } by {
+        crowd_has_the_neighbors(crowd, state, placement, here, reach, product)
+        split_judges_alike(told, crowd, candidates, product, photos, neighbors)
+      }
+    }
+  }
+}
+
+spec fn is_choice_in(
+  told: BinChoice,
+  state: State,
+  placement: Placement,
+  reach: Int,
+  product: Features,
+  photos: [Photo],
+) -> Bool {
+  opaque
+  state.bins.row(placement.bin) is some(here) and any crowd: Crowd {
+    any candidates: List<Candidate> {
+      is_crowd_at(crowd, state, here, reach, placement.sku, product)
+        and are_current_photos(candidates, photos, product)
+        and is_split_of(told, crowd, candidates)
+    }
+  }
+}
+
+// The best candidate splits the crowd as `told` has it. With none, all of it is unresolved.
+spec fn is_split_of(told: BinChoice, crowd: Crowd, candidates: [Candidate]) -> Bool {
+  opaque
+  (candidates.is_empty() and told.ruled_out.is_empty() and told.unresolved == crowd)
+    or any best in candidates { is_choice_of(told, best, crowd, candidates) }
 }
 
 spec fn are_current_photos(candidates: [Candidate], photos: [Photo], product: Features) -> Bool {
@@ -186,12 +264,16 @@ spec fn are_same_products(near: [Shelved], alike: [Neighbor], product: Features)
     }
 }
 
-// The crowd has each of the look-alikes, and any photo rules out as many of one as of the other.
+// The crowd has just the look-alikes, and any photo rules out as many of one as of the other.
 spec fn stands_for(crowd: [FeatureSet], alike: [Neighbor], product: Features) -> Bool {
   opaque
-  (every neighbor in alike {
-    any differing in crowd { is_differing_set(differing, neighbor.features, product) }
-  })
+  crowd.size == alike.size
+    and (every neighbor in alike {
+      any differing in crowd { is_differing_set(differing, neighbor.features, product) }
+    })
+    and (every differing in crowd {
+      any neighbor in alike { is_differing_set(differing, neighbor.features, product) }
+    })
     and every shows: Features {
       every shown: FeatureSet {
         if is_shown_set(shown, shows, product) {
@@ -279,6 +361,8 @@ proof fn same_products_make_a_crowd(near: [Shelved], alike: [Neighbor], product:
   spec crowd = near.map(shelved => shelved.differing)
   claim stands_for(crowd, alike, product)
 
+  pigeonhole(near, shelved => shelved.sku, alike.map(neighbor => neighbor.sku))
+  pigeonhole(alike, neighbor => neighbor.sku, near.map(shelved => shelved.sku))
   prove every shows: Features {
     every shown: FeatureSet {
       if is_shown_set(shown, shows, product) {
@@ -353,7 +437,50 @@ proof fn same_photo_is_chosen(
   }
 }
 
-proof fn safety_carries_over(
+proof fn split_judges_alike(
+  told: BinChoice,
+  crowd: Crowd,
+  candidates: [Candidate],
+  product: Features,
+  photos: [Photo],
+  neighbors: [Neighbor],
+) {
+  require choose(product, photos, neighbors) returns _
+  require every one in photos {
+    every two in photos { one.id != two.id or identical(one, two) }
+  }
+
+  spec alike = neighbors.filter(neighbor => look_alike(product, neighbor.features))
+  spec choice = choose(product, photos, neighbors)
+
+  require are_current_photos(candidates, photos, product), is_split_of(told, crowd, candidates)
+  require stands_for(crowd, alike, product)
+
+  claim judges_alike(told, choice, product)
+
+  unfold is_split_of(told, crowd, candidates)
+  if candidates.first_where(best => is_choice_of(told, best, crowd, candidates)) is some(best) {
+    same_photo_is_chosen(told, best, crowd, candidates, product, photos, neighbors)
+    prove every shows: Features {
+      every shown: FeatureSet {
+        if is_shown_set(shown, shows, product) {
+          told.is_safe_from(shown) == is_safe(shows, product, choice)
+            and told.settled_by(shown) == settled_by(shows, product, choice)
+        }
+      }
+    } by {
+      judgment_carries_over(told, best, crowd, product, alike, choice, shown, shows)
+    }
+
+    judgment_carries_over(told, best, crowd, product, alike, choice, best.shown, best.photo.shows)
+  } else {
+    prove choice.photo is none
+    prove choice.ruled_out.is_empty() and identical(choice.unresolved, alike)
+    unfold stands_for(crowd, alike, product)
+  }
+}
+
+proof fn judgment_carries_over(
   other: BinChoice,
   best: Candidate,
   crowd: Crowd,
@@ -375,38 +502,70 @@ proof fn safety_carries_over(
     choice.unresolved,
     alike.filter(neighbor => not is_ruled_out(choice.photo, product, neighbor)),
   )
-  require identical(choice.photo, some(best.photo)), other.is_safe_from(shown)
+  require identical(choice.photo, some(best.photo))
 
-  claim is_safe(shows, product, choice)
+  claim other.unresolved.size == choice.unresolved.size
+  claim other.is_safe_from(shown) == is_safe(shows, product, choice)
+  claim other.settled_by(shown) == settled_by(shows, product, choice)
 
-  unfold stands_for(crowd, alike, product)
-  if other.ruled_out.all(differing => overlap(shown, differing)) {
-    prove every neighbor in choice.ruled_out { shows_difference(shows, product, neighbor) } by {
-      if crowd.first_where(differing => is_differing_set(differing, neighbor.features, product))
-          is some(differing) {
-        sets_overlap_on_a_difference(
-          best.shown, differing, best.photo.shows, neighbor.features, product,
-        )
-        sets_overlap_on_a_difference(shown, differing, shows, neighbor.features, product)
-      }
-    }
-  } else {
+  // Both sides have as many ruled out, and the new photo rules out as many in all.
+  prove other.ruled_out.size == choice.ruled_out.size and crowd.size == alike.size by {
+    unfold stands_for(crowd, alike, product)
     prove choice.ruled_out.size
       == alike.count(neighbor => shows_difference(best.photo.shows, product, neighbor))
-    prove other.ruled_out.size == choice.ruled_out.size
-    prove other.ruled_out.count(differing => overlap(shown, differing)) < other.ruled_out.size
-    count_splits(
-      crowd,
-      differing => overlap(best.shown, differing),
-      differing => overlap(shown, differing),
-    )
-    count_splits(
-      alike,
-      neighbor => is_ruled_out(choice.photo, product, neighbor),
-      neighbor => shows_difference(shows, product, neighbor),
-    )
-    prove crowd.count(differing => overlap(shown, differing)) < other.ruled_out.size
-    prove alike.count(neighbor => shows_difference(shows, product, neighbor))
-      < choice.ruled_out.size
+  }
+
+  prove crowd.count(differing => overlap(shown, differing))
+      == alike.count(neighbor => shows_difference(shows, product, neighbor)) by {
+    unfold stands_for(crowd, alike, product)
+  }
+
+  count_splits(
+    crowd,
+    differing => overlap(best.shown, differing),
+    differing => overlap(shown, differing),
+  )
+  count_splits(
+    alike,
+    neighbor => is_ruled_out(choice.photo, product, neighbor),
+    neighbor => shows_difference(shows, product, neighbor),
+  )
+
+  // It keeps all that's ruled out on both sides, or on neither.
+  covering_carries_over(crowd, alike, product, best.shown, best.photo.shows, shown, shows)
+  prove other.ruled_out.all(differing => overlap(shown, differing))
+    == choice.ruled_out.all(neighbor => shows_difference(shows, product, neighbor))
+}
+
+proof fn covering_carries_over(
+  crowd: Crowd,
+  alike: [Neighbor],
+  product: Features,
+  present_set: FeatureSet,
+  present: Features,
+  shown: FeatureSet,
+  shows: Features,
+) {
+  require stands_for(crowd, alike, product)
+  require is_shown_set(present_set, present, product), is_shown_set(shown, shows, product)
+
+  claim (every differing in crowd {
+    overlap(shown, differing) or not overlap(present_set, differing)
+  })
+    == every neighbor in alike {
+      shows_difference(shows, product, neighbor) or not shows_difference(present, product, neighbor)
+    }
+
+  unfold stands_for(crowd, alike, product)
+  prove every differing in crowd {
+    every neighbor in alike {
+      if is_differing_set(differing, neighbor.features, product) {
+        overlap(shown, differing) == shows_difference(shows, product, neighbor)
+          and overlap(present_set, differing) == shows_difference(present, product, neighbor)
+      }
+    }
+  } by {
+    sets_overlap_on_a_difference(present_set, differing, present, neighbor.features, product)
+    sets_overlap_on_a_difference(shown, differing, shows, neighbor.features, product)
   }
 }
