@@ -43,7 +43,7 @@ pub spec fn is_safe(shown: Features, product: Features, choice: Choice) -> Bool 
 }
 
 // How many confusions a safe photo settles. One that would lose any that's ruled out isn't chosen.
-pub spec fn settled_by(shown: Features, product: Features, choice: Choice) -> Int {
+pub spec fn confusions_settled(shown: Features, product: Features, choice: Choice) -> Int {
   if (every neighbor in choice.ruled_out { shows_difference(shown, product, neighbor) }) {
     choice.unresolved.count(neighbor => shows_difference(shown, product, neighbor))
   } else {

@@ -11,6 +11,13 @@ pub spec fn is_shown_set(set: FeatureSet, shown: Features, product: Features) ->
   }
 }
 
+pub spec fn is_named_set(set: FeatureSet, names: [Text], product: Features) -> Bool {
+  opaque
+  product.size <= 32 and every at in 0..32 {
+    has_bit32(set, at) == (at < product.size and names.has(product.keys()[at]))
+  }
+}
+
 pub spec fn is_differing_set(set: FeatureSet, theirs: Features, product: Features) -> Bool {
   opaque
   every at, name in product.keys() { has_bit32(set, at) == differ_on(name, product, theirs) }
@@ -23,6 +30,8 @@ pub fn shown_set(shown: Features, product: Features) -> FeatureSet {
 }
 
 pub fn named_set(names: [Text], product: Features) -> FeatureSet {
+  claim is_named_set(result, names, product)
+
   set_of(product, (name, _) => names.has(name))
 }
 
@@ -62,4 +71,17 @@ pub proof fn sets_overlap_on_a_difference(
 ) {
   require is_shown_set(shown, shows, product), is_differing_set(differing, theirs, product)
   claim overlap(shown, differing) == any name, _ in shows { differ_on(name, product, theirs) }
+}
+
+pub proof fn named_sets_add_up(
+  first: FeatureSet,
+  second: FeatureSet,
+  these: [Text],
+  those: [Text],
+  shows: Features,
+  product: Features,
+) {
+  require is_named_set(first, these, product), is_named_set(second, those, product)
+  require every name, _ in product { shows.has(name) == (these.has(name) or those.has(name)) }
+  claim is_shown_set(first | second, shows, product)
 }

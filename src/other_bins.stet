@@ -6,7 +6,7 @@ part lemmas/other_bins
 
 import ./choice {
   Choice, Neighbor, Photo, choose, count_splits, has_each_once, is_current, is_ruled_out, is_safe,
-  is_true_of, rank, settled_by, shows_difference, usefulness,
+  is_true_of, rank, confusions_settled, shows_difference, usefulness,
 }
 import ./feature_sets {
   FeatureSet, differing_set, is_differing_set, is_shown_set, overlap, sets_overlap_on_a_difference,

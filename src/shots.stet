@@ -1,9 +1,13 @@
 // Finds the best photo of a product that can really be taken: one view, or two side by side.
+part shot_rules, lemmas/shots
+
 import json { Json }
-import ./feature_sets { FeatureSet, named_set }
+import ./choice { Choice, choose, is_safe, is_true_of, confusions_settled }
+import ./feature_sets { FeatureSet, is_named_set, is_shown_set, named_set, named_sets_add_up }
 import ./features { Features, Views }
 import ./layout { Centimeters }
-import ./other_bins { BinChoice, choices_by_bin }
+import ./other_bins { BinChoice, choice_by_bin_is_the_pickers, choices_by_bin, judges_alike }
+import ./shelves { Placement, neighbors_of }
 import ./state { State }
 
 // `by_bin` has how many confusions it settles in each bin, apart from those where that's none.
@@ -16,6 +20,10 @@ pub Reason is Json
 pub type Advice = not_confused | shoot(Shot, left: Int) | stuck(Reason, left: Int)
 
 pub fn advice_for(state: State, sku: Str, reach: Centimeters) -> Advice {
+  claim choices_by_bin(state, sku, reach) returns _
+    and state.products.row(sku) is some(stored)
+    and is_advice(result, stored.features, state.views_of(sku), choices_by_bin(state, sku, reach))
+
   choices = choices_by_bin(state, sku, reach)
   confusions = choices.values().sum(choice => choice.unresolved.size)
   if confusions == 0 { return :not_confused }
@@ -35,6 +43,9 @@ table reason_for(has_difference: Bool, has_views: Bool) -> Reason {
 }
 
 fn best_shot(product: Features, views: Views, choices: Map<Text, BinChoice>) -> Shot? {
+  claim if result is some(shot) { is_as_listed(shot, product, views, choices) }
+  claim is_unbeaten(result?.settled else 0, product, views, choices)
+
   safe = pairs_of(views, product)
     .filter(pair => choices.all((_, choice) => choice.is_safe_from(pair.shown)))
   best = try safe.min_by(pair => {
@@ -60,21 +71,48 @@ fn best_shot(product: Features, views: Views, choices: Map<Text, BinChoice>) -> 
 data Pair { first: Text, second: Text, shown: FeatureSet }
 
 fn pairs_of(views: Views, product: Features) -> List<Pair> {
-  sets = views.map((view, names) => (copy view, named_set(names, product)))
-  sets.flat_map(((first, in_first)) => {
-    sets.filter_map(((second, in_second)) => {
-      if first <= second { Pair { first, second, shown: in_first | in_second } } else { none }
-    })
-  })
+  claim every pair in result { is_pair_of(pair, views, product) }
+  claim every first, _ in views {
+    every second, _ in views { has_pair(result, first, second) }
+  }
+
+  var sets = Map<Text, FeatureSet>()
+  for view, names in views { sets[view] = named_set(names, product) }
+  var pairs = List<Pair>()
+  for first, in_first in sets {
+    invariant every each in pairs { is_pair_of(each, views, product) }
+    invariant every done, _ in sets {
+      _rest.has(done) or every second, _ in sets { has_pair(pairs, done, second) }
+    }
+
+    spec earlier = pairs
+    for second, in_second in sets {
+      invariant every each in pairs { is_pair_of(each, views, product) }
+      invariant every each in earlier { pairs.has(each) }
+      invariant every done, _ in sets { _rest.has(done) or has_pair(pairs, first, done) }
+
+      pair = Pair { first, second, shown: in_first | in_second }
+      proof sets_make_a_pair(pair, in_first, in_second, views, product)
+      if first <= second { pairs.push(pair) }
+    }
+  }
+
+  pairs
 }
 
 fn count_settled(shown: FeatureSet, choices: Map<Text, BinChoice>) -> Int {
+  claim result == total_settled(shown, choices)
+
   var settled = 0
   for _, choice in choices { settled += choice.settled_by(shown) }
   settled
 }
 
 fn settled_by_bin(shown: FeatureSet, choices: Map<Text, BinChoice>) -> Map<Text, Int> {
+  claim every bin, told in choices { (result.get(bin) else 0) == told.settled_by(shown) }
+  claim every bin, settled in result { choices.has(bin) and settled > 0 }
+  claim result.values().sum() == total_settled(shown, choices)
+
   var by_bin = Map<Text, Int>()
   for bin, choice in choices {
     settled = choice.settled_by(shown)

@@ -1,6 +1,6 @@
 // Tries every shot of "red" in drawn warehouses, by adding the photo and asking for the answers.
 import random
-import ./drawn_warehouses { Warehouse, in_drawn_warehouses, is_safe }
+import ./drawn_warehouses { Warehouse, in_drawn_warehouses }
 import ./picks { Answer }
 import ./state { StoredViews }
 
@@ -29,7 +29,7 @@ fn answers_with_photo(warehouse: Warehouse, shows: Features, bytes: Size) -> Lis
 fn try_shot(warehouse: Warehouse, before: [Answer], views: [Text]) -> Shot? {
   names = views.flat_map(view => copy warehouse.state.views_of("red")[view])
   shows = warehouse.state.stocked_product("red").features.filter((name, _) => names.has(name))
-  if not is_safe(shows, before) { return none }
+  if not drawn_warehouses.is_safe(shows, before) { return none }
   var by_bin = Map<Text, Int>()
   for at, now in answers_with_photo(warehouse, shows, 1) {
     settled = before[at].unresolved.size - now.unresolved.size

@@ -62,7 +62,7 @@ pub spec fn judges_alike(told: BinChoice, choice: Choice, product: Features) -> 
     every shown: FeatureSet {
       if is_shown_set(shown, shows, product) {
         told.is_safe_from(shown) == is_safe(shows, product, choice)
-          and told.settled_by(shown) == settled_by(shows, product, choice)
+          and told.settled_by(shown) == confusions_settled(shows, product, choice)
       }
     }
   }
@@ -465,7 +465,7 @@ proof fn split_judges_alike(
       every shown: FeatureSet {
         if is_shown_set(shown, shows, product) {
           told.is_safe_from(shown) == is_safe(shows, product, choice)
-            and told.settled_by(shown) == settled_by(shows, product, choice)
+            and told.settled_by(shown) == confusions_settled(shows, product, choice)
         }
       }
     } by {
@@ -506,7 +506,7 @@ proof fn judgment_carries_over(
 
   claim other.unresolved.size == choice.unresolved.size
   claim other.is_safe_from(shown) == is_safe(shows, product, choice)
-  claim other.settled_by(shown) == settled_by(shows, product, choice)
+  claim other.settled_by(shown) == confusions_settled(shows, product, choice)
 
   // Both sides have as many ruled out, and the new photo rules out as many in all.
   prove other.ruled_out.size == choice.ruled_out.size and crowd.size == alike.size by {
