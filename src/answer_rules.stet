@@ -172,7 +172,7 @@ pub proof fn wanted_photo_is_safe(
   }
 }
 
-spec fn brings_nothing_back(was: Answer, now: Answer) -> Bool {
+pub spec fn brings_nothing_back(was: Answer, now: Answer) -> Bool {
   opaque
   every named in was.ruled_out {
     (any kept in now.ruled_out { kept.sku == named.sku })
@@ -205,12 +205,8 @@ pub proof fn wanted_photo_brings_nothing_back(
   spec now = answer(after, placement, reach)
   claim brings_nothing_back(was, now)
 
-  prove identical(was.features, now.features)
-  neighbors_carry_over(before, after, placement, reach)
-  neighbors_carry_over(after, before, placement, reach)
-  (photos, later_photos) = (before.photos_of(placement.sku), after.photos_of(placement.sku))
-  (earlier, later) = (neighbors_of(before, placement, reach), neighbors_of(after, placement, reach))
-  first = choose(was.features, photos, earlier)
+  first =
+    choose(was.features, before.photos_of(placement.sku), neighbors_of(before, placement, reach))
   prove is_safe(taken.shows, was.features, first) by {
     told = answer(before, asking, reach)
     if told.wanted_photos.first_where(wanted => wanted.shows == taken.shows) is some(wanted) {
@@ -219,9 +215,7 @@ pub proof fn wanted_photo_brings_nothing_back(
     }
   }
 
-  safe_photo_keeps_what_is_ruled_out(was.features, photos, taken, later_photos, earlier, later)
-  second = choose(was.features, later_photos, later)
-  naming_keeps_skus(was, now, first.ruled_out, second)
+  safe_photo_is_added(before, after, placement, reach, taken)
 }
 
 // Rule 15: the first wanted photo lists every unresolved look-alike that has a recorded difference.
@@ -309,4 +303,16 @@ spec fn keeps_look_alikes(before: State, after: State, told: Answer, reach: Int)
         and identical(before.products.row(other.sku), after.products.row(other.sku))
     }
   }
+}
+
+// Rule 18: whatever views are recorded, the whole answer stays the same.
+pub proof fn views_never_change_an_answer(
+  before: State,
+  after: State,
+  placement: Placement,
+  reach: Centimeters,
+) {
+  require identical(after, State { ..before, views: after.views })
+  require answer(before, placement, reach) returns _, answer(after, placement, reach) returns _
+  claim identical(answer(before, placement, reach), answer(after, placement, reach))
 }

@@ -7,9 +7,10 @@ import settings
 import server/http { Request, SignedIn }
 import server/verbs { Verbs }
 import ./choice {
-  Choice, Neighbor, Photo, choose, has_each_once, has_look_alikes_of, is_ruled_out, is_safe,
-  is_true_of, order_never_changes_safety, order_never_changes_the_photo, rules_out,
-  safe_photo_keeps_what_is_ruled_out, shows_difference, still_rules_out, usefulness,
+  Choice, Neighbor, Photo, choose, confusions_settled, safe_photo_settles_exactly, has_each_once,
+  has_look_alikes_of, is_ruled_out, is_safe, is_true_of, order_never_changes_safety,
+  order_never_changes_the_photo, rules_out, safe_photo_keeps_what_is_ruled_out, shows_difference,
+  still_rules_out, usefulness,
 }
 import ./features { Features, are_alike, differ_on, differences, look_alike }
 import ./layout { Centimeters }

@@ -14,6 +14,53 @@ spec fn is_shot_of(
     and every name, _ in product { shows.has(name) == (these.has(name) or those.has(name)) }
 }
 
+// Rule 16: a photo is added that shows just what the shot does. Whatever its size and its id, and
+// whatever photos other products get, it settles what it said in each bin and brings nothing back.
+pub proof fn shot_settles_what_it_says(
+  before: State,
+  after: State,
+  placement: Placement,
+  reach: Centimeters,
+  shot: Shot,
+  taken: Photo,
+) {
+  require advice_for(before, placement.sku, reach) returns _
+  require advice_for(before, placement.sku, reach) is :shoot(listed, _) and identical(listed, shot)
+  require taken.shows == shot.shows
+  require identical(after, State { ..before, photos: after.photos })
+  require every photo: Photo {
+    after.has_photo(placement.sku, photo)
+      == (before.has_photo(placement.sku, photo) or identical(photo, taken))
+  }
+
+  require before.holds(placement.bin, placement.sku)
+  require answer(before, placement, reach) returns _, answer(after, placement, reach) returns _
+
+  spec was = answer(before, placement, reach)
+  spec now = answer(after, placement, reach)
+  claim brings_nothing_back(was, now)
+  claim was.unresolved.size - now.unresolved.size == (shot.by_bin.get(placement.bin) else 0)
+
+  // Those counts make up its total, and are only for its product's bins.
+  claim shot.settled == shot.by_bin.values().sum()
+  claim every bin, settled in shot.by_bin { before.holds(bin, placement.sku) and settled > 0 }
+
+  choices = choices_by_bin(before, placement.sku, reach)
+  made =
+    choose(was.features, before.photos_of(placement.sku), neighbors_of(before, placement, reach))
+  choice_by_bin_is_the_pickers(before, placement, reach, was.features)
+  listing_holds_in_bin(
+    shot,
+    was.features,
+    before.views_of(placement.sku),
+    choices,
+    placement.bin,
+    made,
+    taken.shows,
+  )
+  safe_photo_is_added(before, after, placement, reach, taken)
+}
+
 spec fn Advice.settled(self) -> Int {
   if self is :shoot(shot, _) { shot.settled } else { 0 }
 }

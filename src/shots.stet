@@ -2,11 +2,12 @@
 part shot_rules, lemmas/shots
 
 import json { Json }
-import ./choice { Choice, choose, is_safe, is_true_of, confusions_settled }
+import ./choice { Choice, Photo, choose, is_safe, is_true_of, confusions_settled }
 import ./feature_sets { FeatureSet, is_named_set, is_shown_set, named_set, named_sets_add_up }
 import ./features { Features, Views }
 import ./layout { Centimeters }
 import ./other_bins { BinChoice, choice_by_bin_is_the_pickers, choices_by_bin, judges_alike }
+import ./picks { answer, brings_nothing_back, safe_photo_is_added }
 import ./shelves { Placement, neighbors_of }
 import ./state { State }
 

@@ -127,6 +127,86 @@ pub proof fn safe_photo_keeps_what_is_ruled_out(
   ruled_out_stays_listed(product, photos_after, after, was.ruled_out)
 }
 
+// The new photo wins just where it settles something, and any other winner rules out as many.
+pub proof fn safe_photo_settles_exactly(
+  product: Features,
+  photos: [Photo],
+  taken: Photo,
+  photos_after: [Photo],
+  before: [Neighbor],
+  after: [Neighbor],
+) {
+  spec was = choose(product, photos, before)
+  spec now = choose(product, photos_after, after)
+
+  require any photo in photos_after { identical(photo, taken) }
+  require every photo in photos {
+    any same in photos_after { identical(same, photo) }
+  }
+
+  require every photo in photos_after {
+    identical(photo, taken) or any same in photos { identical(same, photo) }
+  }
+
+  require has_each_once(before), has_each_once(after)
+  require has_look_alikes_of(after, before, product), has_look_alikes_of(before, after, product)
+  require is_safe(taken.shows, product, was), is_true_of(taken.shows, product)
+
+  claim now.unresolved.size == was.unresolved.size - confusions_settled(taken.shows, product, was)
+
+  look_alikes_carry_over(product, before, after)
+  look_alikes_carry_over(product, after, before)
+  usefulness_carries_over(taken, product, before, after)
+  usefulness_carries_over(taken, product, after, before)
+  choice_adds_up(product, photos, before, taken)
+  choice_adds_up(product, photos_after, after, taken)
+  if was.photo is some(present) { usefulness_carries_over(present, product, before, after) }
+  if now.photo is some(winner) { usefulness_carries_over(winner, product, after, before) }
+  prove now.ruled_out.size == max(was.ruled_out.size, usefulness(taken, product, before))
+}
+
+proof fn choice_adds_up(product: Features, photos: [Photo], neighbors: [Neighbor], rival: Photo) {
+  spec made = choose(product, photos, neighbors)
+  spec alike = neighbors.filter(neighbor => look_alike(product, neighbor.features))
+  claim made.ruled_out.size + made.unresolved.size == alike.size
+  claim made.ruled_out.size
+    == if made.photo is some(chosen) { usefulness(chosen, product, neighbors) } else { 0 }
+  claim if is_safe(rival.shows, product, made) {
+    max(made.ruled_out.size, usefulness(rival, product, neighbors))
+      == made.ruled_out.size + confusions_settled(rival.shows, product, made)
+  }
+
+  count_splits(
+    alike,
+    neighbor => is_ruled_out(made.photo, product, neighbor),
+    neighbor => shows_difference(rival.shows, product, neighbor),
+  )
+
+  kept = made.ruled_out.count(neighbor => shows_difference(rival.shows, product, neighbor))
+  gained = made.unresolved.count(neighbor => shows_difference(rival.shows, product, neighbor))
+  prove usefulness(rival, product, neighbors) == kept + gained
+  prove (made.ruled_out + made.unresolved).count(
+    neighbor => shows_difference(rival.shows, product, neighbor)
+  ) == kept + gained
+  prove (kept == made.ruled_out.size)
+    == every neighbor in made.ruled_out { shows_difference(rival.shows, product, neighbor) }
+}
+
+proof fn look_alikes_carry_over(product: Features, before: [Neighbor], after: [Neighbor]) {
+  require has_each_once(before), has_look_alikes_of(after, before, product)
+
+  spec earlier = before.filter(neighbor => look_alike(product, neighbor.features))
+  spec later = after.filter(neighbor => look_alike(product, neighbor.features))
+  claim earlier.size <= later.size
+
+  prove has_each_once(earlier)
+  prove every neighbor in earlier {
+    any kept in later { kept.sku == neighbor.sku }
+  }
+
+  pigeonhole(earlier, neighbor => neighbor.sku, later.map(neighbor => neighbor.sku))
+}
+
 proof fn ruled_out_stays_listed(
   product: Features,
   photos: [Photo],

@@ -41,6 +41,48 @@ spec fn is_rightly_named(state: State, told: Answer, reach: Int, named: LookAlik
     and every bin in named.bins { is_look_alike_in(state, told, reach, bin, named.sku) }
 }
 
+// What a safe photo does to an answer. Other products' photos may change too.
+pub proof fn safe_photo_is_added(
+  before: State,
+  after: State,
+  placement: Placement,
+  reach: Centimeters,
+  taken: Photo,
+) {
+  require identical(after, State { ..before, photos: after.photos })
+  require every photo: Photo {
+    after.has_photo(placement.sku, photo)
+      == (before.has_photo(placement.sku, photo) or identical(photo, taken))
+  }
+
+  require answer(before, placement, reach) returns _, answer(after, placement, reach) returns _
+
+  spec was = answer(before, placement, reach)
+  spec now = answer(after, placement, reach)
+  spec first =
+    choose(was.features, before.photos_of(placement.sku), neighbors_of(before, placement, reach))
+
+  require is_safe(taken.shows, was.features, first)
+
+  claim brings_nothing_back(was, now)
+  claim if is_true_of(taken.shows, was.features) {
+    now.unresolved.size
+      == was.unresolved.size - confusions_settled(taken.shows, was.features, first)
+  }
+
+  prove identical(was.features, now.features)
+  neighbors_carry_over(before, after, placement, reach)
+  neighbors_carry_over(after, before, placement, reach)
+  (photos, later_photos) = (before.photos_of(placement.sku), after.photos_of(placement.sku))
+  (earlier, later) = (neighbors_of(before, placement, reach), neighbors_of(after, placement, reach))
+  safe_photo_keeps_what_is_ruled_out(was.features, photos, taken, later_photos, earlier, later)
+  naming_keeps_skus(was, now, first.ruled_out, choose(was.features, later_photos, later))
+  if is_true_of(taken.shows, was.features) {
+    prove after.has_photo(placement.sku, taken)
+    safe_photo_settles_exactly(was.features, photos, taken, later_photos, earlier, later)
+  }
+}
+
 proof fn neighbors_carry_over(
   before: State,
   after: State,

@@ -92,6 +92,28 @@ spec fn is_advice(
     and if advice is :shoot(shot, _) { is_as_listed(shot, product, views, choices) } else { true }
 }
 
+// Staff may note the shot's features in any order.
+proof fn listing_holds_in_bin(
+  shot: Shot,
+  product: Features,
+  views: Views,
+  choices: Map<Text, BinChoice>,
+  bin: Text,
+  made: Choice,
+  noted: Features,
+) {
+  require is_as_listed(shot, product, views, choices), noted == shot.shows
+  require choices.get(bin) is some(told) and judges_alike(told, made, product)
+
+  claim is_true_of(noted, product) and is_safe(noted, product, made)
+  claim confusions_settled(noted, product, made) == (shot.by_bin.get(bin) else 0)
+
+  unfold judges_alike(choices[bin], made, product)
+  prove every shown: FeatureSet {
+    is_shown_set(shown, shot.shows, product) == is_shown_set(shown, noted, product)
+  }
+}
+
 spec fn all_judge_alike(told: [BinChoice], made: [Choice], product: Features) -> Bool {
   told.size == made.size and every at in 0..made.size { judges_alike(told[at], made[at], product) }
 }
