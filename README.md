@@ -77,8 +77,63 @@ and so won't be chosen. That's why it may ask for a feature that's of no use in 
 with nothing else changed.** One that's noted with an extra feature may bring back a confusion there.
 So may one that was asked for before another upload, a move or any other change, so ask again first.
 
+## The photographer's round
+A wanted photo may show features that no one angle does. So staff record each product's *views*, and
+`GET /shots` ranks the photos that can really be taken. Going on from the example:
+
+```sh
+staff /products/red/views -X PUT --json '{"views": {"front": ["cap"], "nib": ["tip"]}}'
+staff '/shots?aisle=A'
+```
+
+```json
+{
+  "shots": [{"sku": "red", "name": "Red ink", "views": ["front", "nib"],
+             "shows": {"cap": "red", "tip": "fine"}, "settled": 1, "left": 0, "by_bin": {"A1": 1}}],
+  "stuck": [{"sku": "blue", "name": "Blue ink", "left": 1, "reason": "no_views"},
+            {"sku": "bold", "name": "Bold ink", "left": 1, "reason": "no_views"}],
+  "total_shots": 1, "total_stuck": 2
+}
+```
+
+The photographer takes red's front and nib side by side in one picture, and uploads it by its views:
+
+```sh
+staff '/products/red/photos?view=front&view=nib' --data-binary @front-and-nib.png
+```
+
+Red's picker now gets that picture, and red is on neither list. The shots of one list can be taken
+in any order. Ask again for the next round, and after any other change, such as a move.
+
+A *confusion* is one look-alike that's unresolved in one of a product's bins. A *shot* is one view or
+two. It has to be safe, as a wanted photo is, and *settles* the confusions that it rules out in the
+bins where it would be chosen.
+
+- `shots` has each product's best shot, by most settled and then by SKU. Between a product's shots, a
+  tie goes to fewer views and then to the first names. `left` counts the confusions that would remain.
+- `stuck` has the other products that have confusions, by most `left` and then by SKU.
+- `limit` (1 to 500, or else 50) cuts each list after ranking, and the totals are uncut. `aisle` keeps
+  the products that have stock there, which are still judged over all of their bins.
+
+| `reason` | What staff can do |
+|-|-|
+| `no_difference` | Record a feature on which it differs from its look-alikes |
+| `no_views` | Record its views |
+| `no_shot` | Record another view, or move stock |
+
+**A list that takes over 10 seconds, or over 200 MiB of memory, gets 422 `too_much_work`,** and never
+a part of the ranking. Ask for one aisle at a time then, since a smaller `limit` saves no work. The
+time is by the clock, so a busy server gets less far. Pickers are answered meanwhile. The work grows
+with the products, times the stock around each. Timed by hand:
+
+| Stock | The list |
+|-|-|
+| 20,000 products, ten to a bin, with no bin near another | 1 s |
+| 1,000 look-alikes in one cabinet | 2 s, or 5 to 8 s with 32 of the longest features |
+| 8,000 look-alikes in one cabinet | Refused |
+
 ## Routes
-Pickers can use every GET but `/confusions`, and the rest are for staff. `GET /healthz` needs no
+Pickers can use every GET but `/confusions` and `/shots`, and the rest are for staff. `GET /healthz` needs no
 token. A write with an `idempotency-key` header is safe to send again. An error looks like
 `{"error": "not_in_bin", "message": "…"}`.
 
@@ -86,13 +141,15 @@ token. A write with an `idempotency-key` header is safe to send again. An error 
 |-|-|
 | `GET /bins/:bin/stock/:sku` | Gives the answer for that product in that bin |
 | `PUT`, `GET`, `DELETE /products/:sku` | A product: `name` and `features`. A value has to fit in 100 bytes, both as it's sent and in lower case |
-| `POST /products/:sku/photos?shows=a&shows=b` | Uploads the body, a PNG, JPEG, GIF or WebP of up to 20 MiB. Any parameter but `shows` gets 400 `unknown_name`, which names the first of them |
+| `PUT`, `GET /products/:sku/views` | All of its `views`: up to eight, named as features are, each with one or more of its features. A feature that the product loses goes from them for good, as does a view left empty |
+| `POST /products/:sku/photos?shows=a&view=b` | Uploads the body, a PNG, JPEG, GIF or WebP of up to 20 MiB. It shows the features of each `shows` and each `view`, and a view that the product lacks gets 400 `unknown_view`. Any other parameter gets 400 `unknown_name`, which names the first of them |
 | `GET /products/:sku/photos` | Lists its photos, and says which are outdated |
 | `GET`, `DELETE /products/:sku/photos/:id` | The picture itself |
 | `PATCH /products/:sku/photos/:id` | Notes again what it shows: `{"shows": ["cap"]}` |
 | `PUT`, `GET`, `DELETE /bins/:bin` | A bin: `aisle`, `along_cm`, `height_cm` and optionally `across_cm`. The reply has its stock |
 | `POST /moves` | Moves `sku` out of the bin `from`, and into the bin `to`. Leave out `from` for new stock or if some stays behind, and `to` if it leaves the shelves |
 | `GET /confusions?after=NEXT&limit=50` | Lists the `answers` that have something unresolved. Go on until `next` is null, even if a page is empty |
+| `GET /shots?aisle=A&limit=50` | Ranks the shots to take, as above. Any other parameter gets 400 `unknown_name` |
 
 A move replies with new `answers`, for the stock that arrived and for its look-alikes around both
 bins. A reply stops at 50 answers, or sooner once they have named 10,000 look-alikes in all, counting
@@ -149,6 +206,14 @@ A number in brackets is one of the rules in NOTES.md.
   added, of any size, and nothing else changes, all that was ruled out in those bins still is [14].
 - The first wanted photo lists every unresolved look-alike that has a recorded difference [15], and
   none lists more.
+- Whatever views are recorded, the whole answer stays the same [18].
+
+**Proved** of the shot or the reason that's worked out for one product, likewise (src/shot_rules.stet):
+- A shot shows just the features of its one or two views. If a photo of just those is added, of any
+  size, each bin's answer has as many fewer unresolved as `by_bin` says, and all that was ruled out
+  still is. That holds whatever photos other products get, and `settled` is the sum of `by_bin` [16].
+- A product gets either a shot or a reason just when it has confusions, and `settled` and `left` add
+  up to them all. No safe shot settles more, so none settles any for a stuck product [17].
 
 **Proved** of changes:
 - A move takes the product out of one bin and puts it in the other, and changes nothing else. It's
@@ -159,14 +224,16 @@ A number in brackets is one of the rules in NOTES.md.
 - Neither that reply nor a page of confusions goes on past the limits under Routes, and a move only
   leaves answers out once it has reached one.
 - No route leaves a photo without its product, leaves stock without its product or bin, or replaces
-  a photo's picture. These three are also checked at every write.
-- Every route that writes is for staff [7], as is `/confusions`. Only `/healthz` is open to strangers.
+  a photo's picture. Nor does any leave a view empty, without its product, or with a feature that its
+  product lacks [19]. These are also checked at every write.
+- Every route that writes is for staff [7], as are `/confusions` and `/shots`. Only `/healthz` is
+  open to strangers.
 
 **Where the proofs stop.** They take the store, its indexes and the HTTP library on trust. They're
-about answers that are given, and don't rule out a panic or a timeout. Those about answers and moves
-begin at the stored rows and end before the JSON, so they leave out the route around them. The one
-that a wanted photo is chosen [6] takes it as given that the same neighbors are found afterward. To
-all of them, two values differ if their stored text does, even if staff meant the same thing.
+about answers that are given, and don't rule out a panic or a timeout. Those about answers, moves and
+shots begin at the stored rows and end before the JSON, so they leave out the route around them. The
+one that a wanted photo is chosen [6] takes it as given that the same neighbors are found afterward.
+To all of them, two values differ if their stored text does, even if staff meant the same thing.
 
 **Only tested:**
 - That routes store what they were sent, answer from the latest shelves with the operator's reach
@@ -175,6 +242,12 @@ all of them, two values differ if their stored text does, even if staff meant th
 - That moving another kind of product leaves the rest of an answer alone, including its order and
   its wanted photos [8].
 - That a picker who asks during a move gets the old answer or the new, and afterward the new [5].
+- That every product's shot or reason reaches its list [17], in order and cut by `limit` and `aisle`;
+  which reason it gets; and how ties between shots are broken. These are compared with the model too.
+- That views are stored as they were sent, and lose no more than their product does. That an upload
+  shows what its views had when it began.
+- That pickers are answered while a list of shots is made, and that one over either limit is refused
+  [20].
 - That ids follow the order of upload [3].
 - That wanted photos are in order, that none is listed twice or has a needless feature, and that
   other bins only replace one if it's unsafe, by one that settles as much.
