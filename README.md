@@ -128,7 +128,7 @@ with the products, times the stock around each. Timed by hand:
 
 | Stock | The list |
 |-|-|
-| 20,000 products, ten to a bin, with no bin near another | 1 s |
+| 20,000 products, ten to a bin, with no bin near another | 1 s, or 4 s with 32 of the longest features and 8 views |
 | 1,000 look-alikes in one cabinet | 2 s, or 5 to 8 s with 32 of the longest features |
 | 8,000 look-alikes in one cabinet | Refused |
 

@@ -72,16 +72,3 @@ pub proof fn sets_overlap_on_a_difference(
   require is_shown_set(shown, shows, product), is_differing_set(differing, theirs, product)
   claim overlap(shown, differing) == any name, _ in shows { differ_on(name, product, theirs) }
 }
-
-pub proof fn named_sets_add_up(
-  first: FeatureSet,
-  second: FeatureSet,
-  these: [Text],
-  those: [Text],
-  shows: Features,
-  product: Features,
-) {
-  require is_named_set(first, these, product), is_named_set(second, those, product)
-  require every name, _ in product { shows.has(name) == (these.has(name) or those.has(name)) }
-  claim is_shown_set(first | second, shows, product)
-}

@@ -127,7 +127,6 @@ pub proof fn no_safe_shot_settles_more(
   bins = state.bins_holding(sku)
   choices = choices_by_bin(state, sku, reach)
   prove every at in 0..made.size { judges_alike(choices.values()[at], made[at], product) } by {
-    prove neighbors_of(state, Placement { bin: bins[at], sku }, reach) returns _
     choice_by_bin_is_the_pickers(state, Placement { bin: bins[at], sku }, reach, product)
   }
 

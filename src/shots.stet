@@ -2,8 +2,8 @@
 part shot_rules, lemmas/shots
 
 import json { Json }
-import ./choice { Choice, Photo, choose, is_safe, is_true_of, confusions_settled }
-import ./feature_sets { FeatureSet, is_named_set, is_shown_set, named_set, named_sets_add_up }
+import ./choice { Choice, Photo, choose, confusions_settled, is_safe, is_true_of }
+import ./feature_sets { FeatureSet, is_named_set, is_shown_set, named_set }
 import ./features { Features, Views }
 import ./layout { Centimeters }
 import ./other_bins { BinChoice, choice_by_bin_is_the_pickers, choices_by_bin, judges_alike }

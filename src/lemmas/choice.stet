@@ -157,11 +157,12 @@ pub proof fn safe_photo_settles_exactly(
   look_alikes_carry_over(product, before, after)
   look_alikes_carry_over(product, after, before)
   usefulness_carries_over(taken, product, before, after)
-  usefulness_carries_over(taken, product, after, before)
   choice_adds_up(product, photos, before, taken)
   choice_adds_up(product, photos_after, after, taken)
   if was.photo is some(present) { usefulness_carries_over(present, product, before, after) }
   if now.photo is some(winner) { usefulness_carries_over(winner, product, after, before) }
+
+  // The winner is as useful as the better of the old winner and the new photo.
   prove now.ruled_out.size == max(was.ruled_out.size, usefulness(taken, product, before))
 }
 
@@ -175,12 +176,6 @@ proof fn choice_adds_up(product: Features, photos: [Photo], neighbors: [Neighbor
     max(made.ruled_out.size, usefulness(rival, product, neighbors))
       == made.ruled_out.size + confusions_settled(rival.shows, product, made)
   }
-
-  count_splits(
-    alike,
-    neighbor => is_ruled_out(made.photo, product, neighbor),
-    neighbor => shows_difference(rival.shows, product, neighbor),
-  )
 
   kept = made.ruled_out.count(neighbor => shows_difference(rival.shows, product, neighbor))
   gained = made.unresolved.count(neighbor => shows_difference(rival.shows, product, neighbor))
@@ -199,7 +194,6 @@ proof fn look_alikes_carry_over(product: Features, before: [Neighbor], after: [N
   spec later = after.filter(neighbor => look_alike(product, neighbor.features))
   claim earlier.size <= later.size
 
-  prove has_each_once(earlier)
   prove every neighbor in earlier {
     any kept in later { kept.sku == neighbor.sku }
   }

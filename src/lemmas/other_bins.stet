@@ -89,8 +89,6 @@ pub proof fn choice_by_bin_is_the_pickers(
 
   choices = choices_by_bin(state, placement.sku, reach)
   if choices.get(placement.bin) is some(told) {
-    prove is_choice_in(told, state, placement, reach, product, photos)
-    unfold is_choice_in(told, state, placement, reach, product, photos)
     if state.bins.row(placement.bin) is some(here) {
       prove every crowd: Crowd {
         every candidates: List<Candidate> {
@@ -396,7 +394,6 @@ proof fn counts_agree(
 
   these = near.filter(shelved => overlap(shown, shelved.differing))
   those = alike.filter(neighbor => shows_difference(shows, product, neighbor))
-  prove these.all_distinct(shelved => shelved.sku)
   prove has_each_once(those)
   prove every shelved in these {
     any neighbor in those { neighbor.sku == shelved.sku }
@@ -458,7 +455,6 @@ proof fn split_judges_alike(
 
   claim judges_alike(told, choice, product)
 
-  unfold is_split_of(told, crowd, candidates)
   if candidates.first_where(best => is_choice_of(told, best, crowd, candidates)) is some(best) {
     same_photo_is_chosen(told, best, crowd, candidates, product, photos, neighbors)
     prove every shows: Features {
@@ -473,10 +469,6 @@ proof fn split_judges_alike(
     }
 
     judgment_carries_over(told, best, crowd, product, alike, choice, best.shown, best.photo.shows)
-  } else {
-    prove choice.photo is none
-    prove choice.ruled_out.is_empty() and identical(choice.unresolved, alike)
-    unfold stands_for(crowd, alike, product)
   }
 }
 
@@ -556,7 +548,6 @@ proof fn covering_carries_over(
       shows_difference(shows, product, neighbor) or not shows_difference(present, product, neighbor)
     }
 
-  unfold stands_for(crowd, alike, product)
   prove every differing in crowd {
     every neighbor in alike {
       if is_differing_set(differing, neighbor.features, product) {
@@ -566,6 +557,5 @@ proof fn covering_carries_over(
     }
   } by {
     sets_overlap_on_a_difference(present_set, differing, present, neighbor.features, product)
-    sets_overlap_on_a_difference(shown, differing, shows, neighbor.features, product)
   }
 }

@@ -78,7 +78,6 @@ pub proof fn safe_photo_is_added(
   safe_photo_keeps_what_is_ruled_out(was.features, photos, taken, later_photos, earlier, later)
   naming_keeps_skus(was, now, first.ruled_out, choose(was.features, later_photos, later))
   if is_true_of(taken.shows, was.features) {
-    prove after.has_photo(placement.sku, taken)
     safe_photo_settles_exactly(was.features, photos, taken, later_photos, earlier, later)
   }
 }

@@ -24,14 +24,6 @@ proof fn sets_make_a_pair(
   require views.get(pair.second) is some(those) and is_named_set(second, those, product)
   require pair.shown == (first | second)
   claim is_pair_of(pair, views, product)
-
-  prove every shows: Features {
-    if is_shot_of(shows, pair.first, pair.second, views, product) {
-      is_shown_set(pair.shown, shows, product)
-    }
-  } by {
-    named_sets_add_up(first, second, views[pair.first], views[pair.second], shows, product)
-  }
 }
 
 spec fn total_settled(shown: FeatureSet, choices: Map<Text, BinChoice>) -> Int {
@@ -108,7 +100,6 @@ proof fn listing_holds_in_bin(
   claim is_true_of(noted, product) and is_safe(noted, product, made)
   claim confusions_settled(noted, product, made) == (shot.by_bin.get(bin) else 0)
 
-  unfold judges_alike(choices[bin], made, product)
   prove every shown: FeatureSet {
     is_shown_set(shown, shot.shows, product) == is_shown_set(shown, noted, product)
   }
@@ -124,7 +115,6 @@ proof fn confusions_add_up(told: [BinChoice], made: [Choice], product: Features)
 
   if made.size > 0 {
     last = made.size - 1
-    unfold judges_alike(told[last], made[last], product)
     confusions_add_up(told[..last], made[..last], product)
   }
 }
@@ -167,14 +157,8 @@ proof fn rival_settles_no_more(
 
   claim made.sum(choice => confusions_settled(shows, product, choice)) <= advice.settled()
 
-  if advice is :not_confused {
-    confusions_add_up(choices.values(), made, product)
-    prove every choice in made {
-      confusions_settled(shows, product, choice) <= choice.unresolved.size
-    }
-
-    return
-  }
+  // With no confusions, there are none to settle.
+  if advice is :not_confused { return }
 
   unfold is_unbeaten(advice.settled(), product, views, choices)
   prove is_shot_of(shows, second, first, views, product)
