@@ -1,8 +1,9 @@
 # Notes
 
 ## Open questions
-- Should a product that already has 100 photos be listed with a shot? The ticket has no reason for
-  it to be stuck, so it's listed, and its upload gets 409 until staff delete a photo.
+- Should a mark override rule 10? The ticket says that a marked pair drop out of each other's
+  answers, but doesn't lift that rule, so it stands. While one product's features are all among the
+  other's, with the same values, their mark is saved and listed but has no effect on either [9].
 
 ## Rules that must always hold
 1. I'm never told that a photo rules out a neighbor, unless it shows a feature on which the two
@@ -17,7 +18,7 @@
 8. A product that isn't a look-alike of mine never changes my answer, wherever it's shelved.
 9. Looking alike is mutual.
 10. A nearby product whose recorded features are all among mine, with the same values, is always
-    named.
+    named, even if we're marked as unlike.
 11. An upload that's cut off is never saved, wherever the cut falls, and a whole picture is never
     refused as cut off.
 12. A refused upload changes no answer, and an upload that's repeated under its idempotency key is
@@ -34,6 +35,10 @@
 18. Recording views never changes a picker's answer.
 19. A view has one or more features, and only ones that its product has.
 20. Pickers never wait for the list of shots, and it never ranks just part of the stock.
+21. Marking a pair as unlike never changes the answer for any third product.
+22. Once a mark is taken off, every answer is as if it had never been made.
+23. A marked pair aren't look-alikes, unless rule 10 has either name the other.
+24. A mark is between two different products that both exist, and either order names it.
 
 ## Other rules
 - Nearby means in the same aisle, and within 150 cm in a straight line, which the operator can
@@ -76,3 +81,4 @@
   picture is arriving. If the product loses one of those features meanwhile, it's refused, as it is
   for a feature in `shows`.
 - An `aisle` or a `limit` that's empty gets 400, as does an `aisle` that couldn't be an aisle's name.
+- Marking an unknown SKU with itself gets 404, as does taking off a product's mark with itself.
