@@ -130,10 +130,11 @@ test "a saved value of over 100 bytes still reads back, and tells products apart
   })
 }
 
-test "a product that an earlier release saved has no views" {
+test "a product that an earlier release saved has no views and no marks" {
   with_earlier_release(() => {
     _ = staff().put("/products/red", "red", :text)
     upgrade()
     expect picker().get("/products/red/views").body == `{"views":{}}`
+    expect picker().get("/products/red/unlike").body == `{"unlike":[]}`
   })
 }

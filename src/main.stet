@@ -11,6 +11,7 @@ import server/saved_state
 import ./bins
 import ./confusions
 import ./layout { max_centimeters }
+import ./marks
 import ./moves
 import ./photos
 import ./picks { Reach }
@@ -42,6 +43,7 @@ fn add_routes(edit router: http.Router<Text>) {
 
   products.add_routes(edit router)
   views.add_routes(edit router)
+  marks.add_routes(edit router)
   photos.add_routes(edit router)
   bins.add_routes(edit router)
   moves.add_routes(edit router)
@@ -70,7 +72,11 @@ pub fn main() {
   staff = config.tokens_from_env("STAFF_TOKENS")
   pickers = config.tokens_from_env("PICKER_TOKENS")
   reach = Reach { cm: settings.int("NEARBY_CM", 0, max_centimeters) else 150 }
-  http_config = http.Config { max_body: 65_536, staff_role, logged_params: ["sku", "id", "bin"] }
+  http_config = http.Config {
+    max_body: 65_536,
+    staff_role,
+    logged_params: ["sku", "other", "id", "bin"],
+  }
 
   // Check the settings first, since opening the data may upgrade it, and that can't be undone.
   http_config.validate(host)

@@ -2,7 +2,7 @@ import server/access_test { Customer }
 import server/request_search
 import server/scenarios { anonymous }
 import ./scenes {
-  pick, picker, post_move, put_bin, put_product, put_views, staff, upload_photo, with_server,
+  mark, pick, picker, post_move, put_bin, put_product, put_views, staff, upload_photo, with_server,
 }
 
 with scenarios
@@ -18,13 +18,18 @@ test "strangers can't read, and pickers can't write" {
 fn set_up_warehouse(name: Str) -> Customer {
   bin = "{name}-bin"
   _ = put_bin(bin, "A", 0)
-  for (sku, features) in [("{name}-red", `{"cap":"red"}`), ("{name}-blue", `{"cap":"blue"}`)] {
+  for (sku, features) in [
+    ("{name}-red", `{"cap":"red"}`),
+    ("{name}-blue", `{"cap":"blue"}`),
+    ("{name}-green", `{"cap":"green"}`),
+  ] {
     _ = put_product(sku, features)
     _ = put_views(sku, `{"front":["cap"],"top":["cap"]}`)
     _ = post_move(sku, to: bin)
     _ = pick(bin, sku)
   }
 
+  _ = mark("{name}-red", "{name}-green")
   url = upload_photo("{name}-red", "", 100).text_at("url")
   _ = staff().patch(url, `{"shows":["cap"]}`)
   Customer {

@@ -47,6 +47,7 @@ fn remove(caller: Staff<Text>, request: Request, sku: Code) -> Response {
 
     state.products.remove(sku)
     state.views.remove(sku)
+    state.remove_marks_of(sku)
     _ = state.photos.remove_range(:under(sku))
     http.empty(204)
   })

@@ -28,6 +28,14 @@ pub fn put_views(sku: Str, views: Str) -> Reply {
   staff().put("/products/{sku}/views", `{"views":` + views + "}")
 }
 
+pub fn mark(sku: Str, other: Str) -> Reply { staff().put("/products/{sku}/unlike/{other}", "") }
+
+pub fn unmark(sku: Str, other: Str) -> Reply { staff().delete("/products/{sku}/unlike/{other}") }
+
+pub fn marks_of(sku: Str) -> List<Text> {
+  json.decode<List<Text>>(picker().get("/products/{sku}/unlike").json_at("unlike"))
+}
+
 // A whole PNG of this size, most of which is one chunk.
 pub fn picture(bytes: Size) -> List<u8> { png_of([List.filled(bytes - 32, u8(0xff))]) }
 

@@ -49,6 +49,15 @@ StockIndexes is store.Indexes<(Text, Text), Stocked> {
   fn add_keys(edit self, key: (Text, Text), _stocked: Stocked) { @sku.add(key.1) }
 }
 
+// Says that staff have marked two products as unlike.
+pub data Mark {}
+
+pub data MarkIndexes { second: store.Index<Text> }
+
+MarkIndexes is store.Indexes<(Text, Text), Mark> {
+  fn add_keys(edit self, key: (Text, Text), _mark: Mark) { @second.add(key.1) }
+}
+
 pub type State {
   pub products: store.Table<Text, Product> = store.Table(),  // by SKU
   pub photos: store.Table<(Text, Text), StoredPhoto> = store.Table(),  // by SKU and id
@@ -58,6 +67,8 @@ pub type State {
   // Pictures that have just arrived and aren't photos yet, by their requests' audit ids.
   pub unclaimed_files: store.Table<Text, attachments.File> = store.Table(),
   pub views: store.Table<Text, StoredViews> = store.Table(),  // by SKU
+  // by both SKUs, with the lesser first
+  pub marks: store.Table<(Text, Text), Mark, store.InMemory, MarkIndexes> = store.Table(),
 }
 
 pub State is store.Tables
@@ -107,6 +118,27 @@ pub fn State.bins_holding(self, sku: Str) -> List<Text> {
   @stock.all_with_key(it => it.sku, sku).keys().map(((bin, _)) => copy bin)
 }
 
+fn mark_key(sku: Str, other: Str) -> (Text, Text) {
+  if sku < other { (sku, other) } else { (other, sku) }
+}
+
+pub fn State.is_marked(self, sku: Str, other: Str) -> Bool { @marks.has(mark_key(sku, other)) }
+
+pub fn State.mark(edit self, sku: Str, other: Str) { @marks.put(mark_key(sku, other), Mark {}) }
+
+pub fn State.unmark(edit self, sku: Str, other: Str) { @marks.remove(mark_key(sku, other)) }
+
+// In order of their bytes.
+pub fn State.marked_with(self, sku: Str) -> List<Text> {
+  @marks.all_with_key(it => it.second, sku).keys().map(((lesser, _)) => copy lesser)
+    + @marks.all().under(sku).keys().map(((_, greater)) => copy greater)
+}
+
+pub fn State.remove_marks_of(edit self, sku: Str) {
+  for key in @marks.all_with_key(it => it.second, sku).keys() { @marks.remove(key) }
+  _ = @marks.remove_range(:under(sku))
+}
+
 fn State.has_fitting_views(self, sku: Str) -> Bool {
   stored = @views.get(sku) else return true
   @products.get(sku) is some(product) and are_views_of(stored.by_name, product.features)
@@ -116,7 +148,7 @@ pub State is saved_state.Stored {
   keeps_files = true
 
   fn rules(before: State, after: State, edit tx: Tx) {
-    State { products, photos, bins, stock, views, .. } = after
+    State { products, photos, bins, stock, views, marks, .. } = after
 
     photos_are_known = photos.all_changes(before.photos, ((sku, _), _, photo) => {
       photo is none or products.has(sku)
@@ -166,5 +198,20 @@ pub State is saved_state.Stored {
       views_are_known and keeps_viewed_features,
     )
     proved require kept_views
+
+    marks_are_known = marks.all_changes(before.marks, ((first, second), _, mark) => {
+      mark is none or (first < second and products.has(first) and products.has(second))
+    })
+
+    keeps_marked_products = products.all_changes(before.products, (sku, _, product) => {
+      product is not none
+        or (marks.count_under(sku) == 0 and marks.count_by(it => it.second, sku) == 0)
+    })
+
+    kept_marks = tx.keeps_rule(
+      "every mark has its two products, in order",
+      marks_are_known and keeps_marked_products,
+    )
+    proved require kept_marks
   }
 }

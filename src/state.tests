@@ -65,6 +65,20 @@ test "every view has some of its product's features, and no others" {
   expect not allows(before, state => state.products.put("ink", capless))
 }
 
+test "every mark has its two products, in order" {
+  var before = catalog()
+  before.products.put("pen", Product { name: "Pen", features: Features() })
+  expect allows(before, state => state.marks.put(("ink", "pen"), Mark {}))
+  for (first, second) in [("pen", "ink"), ("ink", "ink"), ("glue", "ink"), ("ink", "tape")] {
+    expect not allows(before, state => state.marks.put((first, second), Mark {}))
+  }
+
+  before.mark("pen", "ink")
+  for sku in ["ink", "pen"] {
+    expect not allows(before, state => state.products.remove(sku))
+  }
+}
+
 test "an old product and its photo lose their invisible characters, and nothing else" {
   saved = features_of("cap=\u{feff}red tip=fine label=\u{200b} body=tall")
   product = Product.upgrade(ProductV1 { name: "Ink", features: saved })
