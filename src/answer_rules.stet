@@ -1,11 +1,12 @@
 // NOTES.md's rules about a picker's answer, proved from the stored rows to the answer's fields.
 part of picks
 
-// Whether a bin within reach holds this product, and it looks like the one in the answer.
+// Whether a bin within reach holds this product, and it's a look-alike of the one in the answer.
 spec fn is_look_alike_in(state: State, told: Answer, reach: Int, bin: Text, sku: Text) -> Bool {
   is_beside(state, Placement { bin: told.bin, sku: told.sku }, reach, bin, sku)
     and state.products.row(sku) is some(other)
     and are_alike(told.features, other.features)
+    and not are_unlike(state, told.sku, sku)
 }
 
 // Whether the answer's photo shows a feature on which this product differs.
@@ -87,7 +88,8 @@ pub proof fn only_look_alikes_are_named(state: State, placement: Placement, reac
   naming_keeps_facts(state, told, reach, told.unresolved, choice.unresolved)
 }
 
-// Rule 10: a nearby product whose features are all among ours is unresolved, whatever the photo.
+// Rule 10: a nearby product whose features are all among ours is unresolved, whatever the photo
+// and the marks.
 pub proof fn vague_twin_is_named(
   state: State,
   placement: Placement,

@@ -10,6 +10,7 @@ import ./picks {
 }
 import ./shelves { Placement, is_beside, stock_near }
 import ./state { Code, State, Stocked, database }
+import ./subjects { are_unlike, subject_of }
 
 pub fn add_routes(edit router: http.Router<Text>) { router.write("POST /moves", move_stock) }
 
@@ -67,6 +68,7 @@ spec fn is_look_alike_around(
     and state.products.row(sku) is some(moved)
     and state.products.row(other.sku) is some(product)
     and are_alike(product.features, moved.features)
+    and not are_unlike(state, sku, other.sku)
 }
 
 // The stock that arrived, and then its look-alikes around both bins. The product or a bin may have
@@ -98,10 +100,13 @@ fn look_alikes_around(state: State, end: Code?, sku: Str, reach: Centimeters) ->
     result.has(other) == is_look_alike_around(state, end, sku, reach, other)
   }
 
-  moved = state.products.get(sku) else return []
+  if not state.products.has(sku) { return [] }
+  moved = subject_of(state, sku)
   position = state.bins.get(end else return []) else return []
   stock_near(state, position, reach).filter(other => {
-    other.sku != sku and look_alike(state.stocked_product(other.sku).features, moved.features)
+    if other.sku == sku { return false }
+    theirs = state.stocked_product(other.sku).features
+    look_alike(theirs, moved.features) and not moved.is_unlike(other.sku, theirs)
   })
 }
 

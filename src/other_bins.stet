@@ -19,6 +19,7 @@ import ./shelves {
   stretch_around,
 }
 import ./state { State }
+import ./subjects { Subject, are_unlike, subject_of }
 
 // A bin's look-alikes, each as just the features that it differs on.
 type Crowd = List<FeatureSet>
@@ -60,10 +61,10 @@ pub fn first_at_risk(others: [BinChoice], shows: Features, product: Features) ->
 
 // Bins with the same crowd are listed once. With no photo, they have nothing to lose.
 pub fn other_bins_of(state: State, placement: Placement, reach: Centimeters) -> List<BinChoice> {
-  product = state.stocked_product(placement.sku).features
-  candidates = candidates_among(state.photos_of(placement.sku), product)
+  subject = subject_of(state, placement.sku)
+  candidates = candidates_among(state.photos_of(placement.sku), subject.features)
   if candidates.is_empty() { return [] }
-  other_crowds(state, placement, reach, product).filter_map(crowd => choice_for(crowd, candidates))
+  other_crowds(state, placement, reach, subject).filter_map(crowd => choice_for(crowd, candidates))
 }
 
 // The choice in each of the product's bins, in order of their names.
@@ -74,7 +75,8 @@ pub fn choices_by_bin(state: State, sku: Str, reach: Centimeters) -> Map<Text, B
     is_choice_in(told, state, Placement { bin, sku }, reach, stored.features, state.photos_of(sku))
   }
 
-  product = state.stocked_product(sku).features
+  subject = subject_of(state, sku)
+  product = subject.features
   photos = state.photos_of(sku)
   candidates = candidates_among(photos, product)
   bins = state.bins_holding(sku)
@@ -82,7 +84,7 @@ pub fn choices_by_bin(state: State, sku: Str, reach: Centimeters) -> Map<Text, B
   var shelved = Map<Stretch, List<Shelved>>(), compared = Map<Text, FeatureSet?>()
   for at, bin in bins {
     invariant choices.keys() == bins[..at]
-    invariant every other, outcome in compared { is_comparison(outcome, state, other, product) }
+    invariant are_comparisons(compared, state, subject)
     invariant every along, listed in shelved {
       are_look_alikes_along(listed, state, along, sku, product)
     }
@@ -94,7 +96,7 @@ pub fn choices_by_bin(state: State, sku: Str, reach: Centimeters) -> Map<Text, B
     here = state.position_of(bin)
     stretch = stretch_around(here, reach)
     if not shelved.has(stretch) {
-      shelved[stretch] = look_alikes_along(state, stretch, sku, product, edit compared)
+      shelved[stretch] = look_alikes_along(state, stretch, subject, edit compared)
     }
 
     crowd = crowd_at(here, reach, shelved[stretch])
@@ -146,8 +148,11 @@ fn other_crowds(
   state: State,
   placement: Placement,
   reach: Centimeters,
-  product: Features,
+  subject: Subject,
 ) -> Set<Crowd> {
+  proved require subject.sku == placement.sku, subject.is_as_stored(state)
+
+  spec product = subject.features
   claim every bin: Text {
     if bin != placement.bin and state.holds(bin, placement.sku) {
       state.bins.row(bin) is some(here)
@@ -158,13 +163,13 @@ fn other_crowds(
   var crowds = Set<Crowd>(), compared = Map<Text, FeatureSet?>()
   groups = other_positions(state, placement, reach)
   for stretch, ours in groups {
-    invariant every sku, outcome in compared { is_comparison(outcome, state, sku, product) }
+    invariant are_comparisons(compared, state, subject)
     invariant every done, positions in groups {
       _rest.has(done)
         or has_crowds_along(crowds, state, done, positions, reach, placement.sku, product)
     }
 
-    look_alikes = look_alikes_along(state, stretch, placement.sku, product, edit compared)
+    look_alikes = look_alikes_along(state, stretch, subject, edit compared)
     spec earlier = crowds
     for at, here in ours {
       invariant every crowd in earlier { crowds.has(crowd) }
@@ -181,34 +186,36 @@ fn other_crowds(
 fn look_alikes_along(
   state: State,
   stretch: Stretch,
-  own_sku: Str,
-  product: Features,
+  subject: Subject,
   edit compared: Map<Text, FeatureSet?>,
 ) -> List<Shelved> {
-  proved require every sku, outcome in compared { is_comparison(outcome, state, sku, product) }
+  proved require subject.is_as_stored(state), are_comparisons(compared, state, subject)
 
-  claim every sku, outcome in compared { is_comparison(outcome, state, sku, product) }
-  claim are_look_alikes_along(result, state, stretch, own_sku, product)
+  claim are_comparisons(compared, state, subject)
+  claim are_look_alikes_along(result, state, stretch, subject.sku, subject.features)
 
   stock = stock_along(state, stretch)
   for sku, _ in stock {
-    invariant every known, outcome in compared { is_comparison(outcome, state, known, product) }
+    invariant are_comparisons(compared, state, subject)
     invariant every seen, _ in stock { _rest.has(seen) or compared.has(seen) }
 
-    if not compared.has(sku) { compared[sku] = compare(state, sku, product) }
+    if not compared.has(sku) { compared[sku] = compare(state, sku, subject) }
   }
 
   stock.filter_map((sku, positions) => {
-    if sku == own_sku { none } else { Shelved { sku, differing: try compared[sku], positions } }
+    if sku == subject.sku { none } else { Shelved { sku, differing: try compared[sku], positions } }
   })
 }
 
 // Returns none if it isn't a look-alike.
-fn compare(state: State, sku: Str, product: Features) -> FeatureSet? {
-  claim is_comparison(result, state, sku, product)
+fn compare(state: State, sku: Str, subject: Subject) -> FeatureSet? {
+  proved require subject.is_as_stored(state)
+
+  claim is_comparison(result, state, sku, subject.sku, subject.features)
 
   theirs = state.stocked_product(sku).features
-  if look_alike(product, theirs) { differing_set(theirs, product) } else { none }
+  if not look_alike(subject.features, theirs) or subject.is_unlike(sku, theirs) { return none }
+  differing_set(theirs, subject.features)
 }
 
 fn crowd_at(here: Position, reach: Centimeters, look_alikes: [Shelved]) -> Crowd {

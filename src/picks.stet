@@ -18,6 +18,7 @@ import ./other_bins { BinChoice, other_bins_of, other_bins_tell_what_is_safe }
 import ./photos { PhotoView }
 import ./shelves { Placement, is_beside, neighbors_of }
 import ./state { Code, State, database }
+import ./subjects { are_unlike }
 import ./wanted { WantedPhoto, first_settles_all, wanted_photos }
 
 pub fn add_routes(edit router: http.Router<Text>) { router.read("GET /bins/:bin/stock/:sku", show) }

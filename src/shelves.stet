@@ -2,6 +2,7 @@
 import ./choice { Neighbor, has_each_once }
 import ./layout { Centimeters, Position, is_nearby, is_within_reach }
 import ./state { State }
+import ./subjects { are_unlike, subject_of }
 
 // One product in one bin. Each has its own neighbors, and so its own photo.
 pub data Placement { bin: Text, sku: Text }
@@ -90,8 +91,22 @@ fn stock_in(state: State, bins: [Text]) -> List<Placement> {
   bins.flat_map(bin => state.skus_in(bin).map(sku => Placement { bin, sku }))
 }
 
-// Lists each other product once, however many nearby bins it's in.
+// The products that are shelved nearby, apart from those that count as unlike this one.
 pub fn neighbors_of(state: State, placement: Placement, reach: Centimeters) -> List<Neighbor> {
+  claim identical(
+    result,
+    products_beside(state, placement, reach)
+      .filter(neighbor => not are_unlike(state, placement.sku, neighbor.sku)),
+  )
+
+  subject = subject_of(state, placement.sku)
+  var neighbors = products_beside(state, placement, reach)
+  neighbors.retain(neighbor => not subject.is_unlike(neighbor.sku, neighbor.features))
+  neighbors
+}
+
+// Lists each other product once, however many nearby bins it's in.
+fn products_beside(state: State, placement: Placement, reach: Centimeters) -> List<Neighbor> {
   // It finds every product that's shelved nearby.
   claim every other: Placement {
     if is_beside(state, placement, reach, other.bin, other.sku) {

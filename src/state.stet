@@ -118,6 +118,10 @@ pub fn State.bins_holding(self, sku: Str) -> List<Text> {
   @stock.all_with_key(it => it.sku, sku).keys().map(((bin, _)) => copy bin)
 }
 
+pub spec fn State.has_mark(self, sku: Str, other: Str) -> Bool {
+  @marks.row((sku, other)) is not none or @marks.row((other, sku)) is not none
+}
+
 fn mark_key(sku: Str, other: Str) -> (Text, Text) {
   if sku < other { (sku, other) } else { (other, sku) }
 }
@@ -130,6 +134,8 @@ pub fn State.unmark(edit self, sku: Str, other: Str) { @marks.remove(mark_key(sk
 
 // In order of their bytes.
 pub fn State.marked_with(self, sku: Str) -> List<Text> {
+  claim every other: Text { result.has(other) == @has_mark(sku, other) }
+
   @marks.all_with_key(it => it.second, sku).keys().map(((lesser, _)) => copy lesser)
     + @marks.all().under(sku).keys().map(((_, greater)) => copy greater)
 }

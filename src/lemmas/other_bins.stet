@@ -28,7 +28,7 @@ pub proof fn other_bins_tell_what_is_safe(
   candidates = candidates_among(photos, product)
   if candidates.is_empty() { return }
   others = other_bins_of(state, asking, reach)
-  crowds = other_crowds(state, asking, reach, product)
+  crowds = other_crowds(state, asking, reach, subject_of(state, asking.sku))
   alike = neighbors.filter(neighbor => look_alike(product, neighbor.features))
   if state.bins.row(placement.bin) is some(here)
       and crowds.keys()
@@ -145,14 +145,27 @@ spec fn are_current_photos(candidates: [Candidate], photos: [Photo], product: Fe
 }
 
 // What `compare` gives for this SKU.
-spec fn is_comparison(outcome: FeatureSet?, state: State, sku: Str, product: Features) -> Bool {
+spec fn is_comparison(
+  outcome: FeatureSet?,
+  state: State,
+  sku: Str,
+  own_sku: Str,
+  product: Features,
+) -> Bool {
   state.products.row(sku) is some(other)
-    and (outcome is not none) == are_alike(product, other.features)
+    and (outcome is not none)
+      == (are_alike(product, other.features) and not are_unlike(state, own_sku, sku))
     and if outcome is some(differing) {
       is_differing_set(differing, other.features, product)
     } else {
       true
     }
+}
+
+spec fn are_comparisons(compared: Map<Text, FeatureSet?>, state: State, subject: Subject) -> Bool {
+  every sku, outcome in compared {
+    is_comparison(outcome, state, sku, subject.sku, subject.features)
+  }
 }
 
 // Each look-alike in the stretch is listed once, with everywhere in the stretch that it's stocked.
@@ -167,7 +180,7 @@ spec fn are_look_alikes_along(
   listed.all_distinct(shelved => shelved.sku)
     and (every shelved in listed {
       shelved.sku != own_sku
-        and is_comparison(shelved.differing, state, shelved.sku, product)
+        and is_comparison(shelved.differing, state, shelved.sku, own_sku, product)
         and every there in shelved.positions { is_stocked_at(state, shelved.sku, there) }
     })
     and every other: Placement {
@@ -175,7 +188,7 @@ spec fn are_look_alikes_along(
           and state.holds(other.bin, other.sku)
           and state.bins.row(other.bin) is some(there)
           and stretch.takes_in(there)
-          and not is_comparison(none, state, other.sku, product) {
+          and not is_comparison(none, state, other.sku, own_sku, product) {
         any shelved in listed { shelved.sku == other.sku and shelved.positions.has(there) }
       }
     }

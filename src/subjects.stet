@@ -1,0 +1,47 @@
+// Says which products count as unlike one, because staff have marked them so.
+import ./features { Features }
+import ./state { State }
+
+// The product that others are compared with. Its marks are read once, and not for each neighbor.
+pub data Subject { sku: Text, features: Features, marked_with: Set<Text> }
+
+// The claims' own term for NOTES.md's rule 23, which reads the stored rows.
+pub spec fn are_unlike(state: State, sku: Str, other: Str) -> Bool {
+  state.has_mark(sku, other)
+    and state.products.row(sku) is some(ours)
+    and state.products.row(other) is some(theirs)
+    and not are_among(ours.features, theirs.features)
+    and not are_among(theirs.features, ours.features)
+}
+
+pub spec fn Subject.is_as_stored(self, state: State) -> Bool {
+  state.products.row(@sku) is some(stored)
+    and identical(@features, stored.features)
+    and every other: Text { @marked_with.has(other) == state.has_mark(@sku, other) }
+}
+
+pub fn subject_of(state: State, sku: Str) -> Subject {
+  claim result.sku == sku and result.is_as_stored(state)
+
+  features = state.stocked_product(sku).features
+  Subject { sku, features, marked_with: Set.of(state.marked_with(sku)) }
+}
+
+// A product whose features are all among ours is always named, and looking alike is mutual. So a
+// mark has no effect on such a pair.
+pub fn Subject.is_unlike(self, other: Str, theirs: Features) -> Bool {
+  claim result
+    == (@marked_with.has(other)
+      and not are_among(@features, theirs)
+      and not are_among(theirs, @features))
+
+  @marked_with.has(other) and not is_subset(@features, theirs) and not is_subset(theirs, @features)
+}
+
+spec fn are_among(these: Features, those: Features) -> Bool {
+  every name, value in these { those.get(name) == some(value) }
+}
+
+fn is_subset(these: Features, those: Features) -> Bool {
+  these.all((name, value) => those.get(name) == some(value))
+}
