@@ -53,6 +53,10 @@ fn drawn_warehouse(edit rng: random.Rng) -> Warehouse {
     drawn.add_photo("{id}", Map.of(names, name => (copy name, copy value)), 2 + rng.below(2))
   }
 
+  for sku in 0..10 {
+    if rng.chance(0.15) { drawn.state.mark("red", "{sku}") }
+  }
+
   drawn
 }
 
@@ -146,5 +150,37 @@ test "other bins only replace a wanted photo if it's unsafe, by one that settles
         )
       }
     }
+  })
+}
+
+fn Warehouse.all_answers(self) -> List<Answer> {
+  @state.stock.all().keys().map(((bin, sku)) => answer(@state, Placement { bin, sku }, @reach))
+}
+
+test "a mark changes no third product's answer, and none at all once it's off" (seed: u64) {
+  var rng = random.new(seed ^ 1)
+  in_drawn_warehouses(seed, warehouse => {
+    pair = rng.sample(warehouse.state.products.all().keys(), 2)
+    var later = copy warehouse
+    later.state.unmark(pair[0], pair[1])
+    before = later.all_answers()
+    later.state.mark(pair[0], pair[1])
+    for at, now in later.all_answers() { expect pair.has(now.sku) or now == before[at] }
+    later.state.unmark(pair[1], pair[0])
+    expect later.all_answers() == before
+  })
+}
+
+test "to its marked product, one that differs might as well be off the shelves" (seed: u64) {
+  in_drawn_warehouses(seed, warehouse => {
+    var cleared = copy warehouse
+    for sku in warehouse.state.marked_with("red") {
+      cleared.state.unmark("red", sku)
+      if warehouse.state.stocked_product(sku).features.values().has("other") {
+        for bin in warehouse.state.bins_holding(sku) { cleared.state.stock.remove((bin, sku)) }
+      }
+    }
+
+    expect warehouse.answers() == cleared.answers()
   })
 }

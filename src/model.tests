@@ -3,8 +3,8 @@
 import json { Json }
 import server/scenarios { Reply, kill, start }
 import ./scenes {
-  pick, picture, placements_at, post_move, put_bin, put_product, put_views, skus_at, staff,
-  upload_photo, with_server,
+  mark, marks_of, pick, picture, placements_at, post_move, put_bin, put_product, put_views, skus_at,
+  staff, unmark, upload_photo, with_server,
 }
 
 // There are few of each, so that steps often meet and photos often tie.
@@ -39,6 +39,8 @@ type Step =
   | photograph_as_asked(Bin, Sku)
   | record_views(Sku, [Angle; 3])
   | take_listed_shots(is_large: Bool)
+  | mark(Sku, Sku)
+  | unmark(Sku, Sku)
   | restart_with_reach(Cells)
 
 data ModelPhoto { url: Text, sku: Sku, bytes: Int, shows: Looks }
@@ -50,6 +52,7 @@ type Model {
   stock: Set<(Int, Int)> = Set(),            // by bin and SKU
   photos: List<ModelPhoto> = [],             // in the order of upload
   views: Map<Int, List<List<Int>>> = Map(),  // Each product has v0 to v2, unless they're empty.
+  marks: Set<(Int, Int)> = Set(),            // Each is there in both orders.
 }
 
 // A photo, a look-alike and a wanted photo, as a client reads them from an answer.
@@ -92,6 +95,16 @@ fn are_alike(ours: Looks, theirs: Looks) -> Bool {
   2 * (same + different) > fewer and (different == 1 or same >= different)
 }
 
+fn are_all_among(ours: Looks, theirs: Looks) -> Bool {
+  all_features.all(at => ours[at] == :unrecorded or ours[at] == theirs[at])
+}
+
+fn Model.count_as_alike(self, sku: Int, other: Int) -> Bool {
+  (ours, theirs) = (@products[sku], @products[other])
+  if are_all_among(ours, theirs) or are_all_among(theirs, ours) { return true }
+  are_alike(ours, theirs) and not @marks.has((sku, other))
+}
+
 fn Model.is_near(self, here: Place, there: Place) -> Bool {
   gaps: List<Int> = [here.along - there.along, here.across - there.across, here.up - there.up]
   here.aisle == there.aisle and gaps.sum(gap => gap * gap) <= @reach * @reach
@@ -104,9 +117,7 @@ fn Model.bins_around(self, bin: Int, sku: Int) -> List<Int> {
 
 fn Model.look_alikes(self, bin: Int, sku: Int) -> List<Int> {
   [0, 1, 2, 3].filter(other => {
-    other != sku
-      and not @bins_around(bin, other).is_empty()
-      and are_alike(@products[sku], @products[other])
+    other != sku and not @bins_around(bin, other).is_empty() and @count_as_alike(sku, other)
   })
 }
 
@@ -217,6 +228,7 @@ fn Model.delete_product(edit self, sku: Sku, clears_first: Bool) {
     _ = @products.swap_remove(sku)
     _ = @views.swap_remove(sku)
     @photos.retain(photo => photo.sku != sku)
+    @marks.retain(((first, second)) => first != sku and second != sku)
   }
 }
 
@@ -265,7 +277,7 @@ fn Model.move(edit self, sku: Sku, from: Bin?, to: Bin?) {
     }
 
     if answered.has("{bin}/{held}") {
-      expect are_alike(@products[held], @products[sku])
+      expect @count_as_alike(held, sku)
     } else if held == sku or answered.any(placement => placement.ends_with("/{held}")) {
       expect without_wanted(pick("{bin}", "{held}")) == without_wanted(told_before[(bin, held)])
     } else {
@@ -312,6 +324,31 @@ fn Model.record_views(edit self, sku: Sku, angles: [Angle]) {
     expect status == 200
     @views[sku] = views
   }
+}
+
+fn Model.answers_apart_from(self, sku: Sku, other: Sku) -> List<Text> {
+  @stock.keys()
+    .filter(((_, held)) => held != sku and held != other)
+    .map(((bin, held)) => pick("{bin}", "{held}").body)
+}
+
+fn Model.mark(edit self, sku: Sku, other: Sku) {
+  told_before = @answers_apart_from(sku, other)
+  status = mark("{sku}", "{other}").status()
+  expect @answers_apart_from(sku, other) == told_before
+  if not @products.has(sku) or not @products.has(other) {
+    expect status == 404
+  } else if sku == other {
+    expect status == 400
+  } else {
+    expect status == 204
+    @marks.extend([(sku, other), (other, sku)])
+  }
+}
+
+fn Model.unmark(edit self, sku: Sku, other: Sku) {
+  expect unmark("{sku}", "{other}").status() == if @marks.has((sku, other)) { 204 } else { 404 }
+  @marks.retain(pair => pair != (sku, other) and pair != (other, sku))
 }
 
 // Each is a bin, and a look-alike that's unresolved there.
@@ -425,6 +462,8 @@ fn Model.run(edit self, step: Step) {
     :photograph_as_asked(bin, sku) => @photograph_as_asked(bin, sku)
     :record_views(sku, angles) => @record_views(sku, angles)
     :take_listed_shots(is_large) => @take_listed_shots(is_large)
+    :mark(sku, other) => @mark(sku, other)
+    :unmark(sku, other) => @unmark(sku, other)
     :restart_with_reach(cells) => {
       kill()
       start(["NEARBY_CM={cells * cell_cm}"])
@@ -501,12 +540,14 @@ fn Model.expect_same_answers(self) {
   expect_pickers_answers(confusions)
 }
 
-fn Model.expect_same_photos_and_views(self) {
+fn Model.expect_same_catalog(self) {
   for sku, _ in @products {
     listed = json.decode<List<Listed>>(staff().get("/products/{sku}/photos").json_at("photos"))
     expect listed == @photos.filter(photo => photo.sku == sku).map(photo => @listed(photo))
     expect staff().get("/products/{sku}/views").json_at("views")
       == json.encode(named_views(@views[sku]))
+    expect marks_of("{sku}")
+      == [0, 1, 2, 3].filter(other => @marks.has((sku, other))).map(other => "{other}")
   }
 }
 
@@ -530,7 +571,7 @@ fn compare_with_model(catalog: [Looks], steps: [Step]) {
       model.expect_same_lists()
     }
 
-    model.expect_same_photos_and_views()
+    model.expect_same_catalog()
   })
 }
 
@@ -610,5 +651,24 @@ test "the server agrees with the model as shots are taken and views change" with
     :describe(0, [:light, :dark, :unrecorded, :dark, :dark, :dark]),
     :place(3, Place { ..corner, aisle: :south }),
     :take_listed_shots(is_large),
+  ])
+}
+
+test "the server agrees with the model as marked products change" with scenarios {
+  compare_with_model(one_family(), [
+    :upload(1, [true, false, false, false, false, false], false),
+    :mark(1, 0),
+    :mark(1, 2),
+    :move(1, none, 3),
+    :describe(0, [:unrecorded, :light, :dark, :dark, :dark, :dark]),  // These are all among 1's.
+    :describe(0, [:light, :light, :dark, :dark, :dark, :dark]),
+    :take_listed_shots(true),
+    :restart_with_reach(4),
+    :unmark(2, 1),
+    :delete_product(0, clears_first: false),
+    :delete_product(0, clears_first: true),
+    :describe(0, [:dark; 6]),
+    :move(0, none, 0),  // Its old mark doesn't come back.
+    :mark(3, 2),
   ])
 }
