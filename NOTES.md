@@ -65,7 +65,8 @@
 - If no photo rules anything out, the picker still gets the smallest.
 - An unsafe wanted photo takes on the features of each photo that it might displace, and then drops
   those that it doesn't need. So it may settle more, and needn't be the smallest safe photo.
-- A page of confusions ends sooner if its products have much stock around their other bins.
+- A page of confusions ends sooner if its products have much stock around their other bins, or
+  many marks.
 - A file begins like a picture once it has its format's whole signature: 8 bytes for a PNG, 3 for a
   JPEG, 6 for a GIF and 12 for a WebP. Anything shorter gets `bad_type`.
 - A JPEG that ends before its first scan isn't whole. Nor is a GIF with anything but zeros between

@@ -21,6 +21,9 @@ const max_comparisons = 25_000
 // Wanted photos are also checked around the product's other bins, where comparing costs far less.
 const checks_per_comparison = 10
 
+// Each answer reads all of its product's marks too, however little is shelved near it.
+const marks_per_comparison = 50
+
 type PageSize = Int where 1 <= it <= 50
 data Paging is http.Query { after: Text?, limit: PageSize = 50 }
 
@@ -45,6 +48,7 @@ fn page(state: State, paging: Paging, reach: Centimeters) -> Page {
 
     found = answer(state, Placement { bin, sku }, reach)
     comparisons += stock_near(state, state.position_of(bin), reach).size
+    comparisons += state.count_marks(sku) / marks_per_comparison
     if not found.wanted_photos.is_empty() and found.photo is not none {
       comparisons += count_stock_elsewhere(state, Placement { bin, sku }, reach)
         / checks_per_comparison

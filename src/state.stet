@@ -140,6 +140,10 @@ pub fn State.marked_with(self, sku: Str) -> List<Text> {
     + @marks.all().under(sku).keys().map(((_, greater)) => copy greater)
 }
 
+pub fn State.count_marks(self, sku: Str) -> Int {
+  @marks.count_under(sku) + @marks.count_by(it => it.second, sku)
+}
+
 pub fn State.remove_marks_of(edit self, sku: Str) {
   for key in @marks.all_with_key(it => it.second, sku).keys() { @marks.remove(key) }
   _ = @marks.remove_range(:under(sku))
@@ -210,8 +214,7 @@ pub State is saved_state.Stored {
     })
 
     keeps_marked_products = products.all_changes(before.products, (sku, _, product) => {
-      product is not none
-        or (marks.count_under(sku) == 0 and marks.count_by(it => it.second, sku) == 0)
+      product is not none or after.count_marks(sku) == 0
     })
 
     kept_marks = tx.keeps_rule(
