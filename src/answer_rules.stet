@@ -45,6 +45,8 @@ pub proof fn every_look_alike_is_named(
   prove any neighbor in neighbors { neighbor.sku == other.sku and neighbor.bins.has(other.bin) }
   if neighbors.first_where(neighbor => neighbor.sku == other.sku and neighbor.bins.has(other.bin))
       is some(found) {
+    prove state.products.row(other.sku) is some(stored)
+      and identical(found.features, stored.features)
     prove is_told_apart(state, told, other.sku) == is_ruled_out(choice.photo, told.features, found)
     if is_told_apart(state, told, other.sku) {
       prove any neighbor in choice.ruled_out { identical(neighbor, found) }

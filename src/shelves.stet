@@ -99,6 +99,13 @@ pub fn neighbors_of(state: State, placement: Placement, reach: Centimeters) -> L
       .filter(neighbor => not are_unlike(state, placement.sku, neighbor.sku)),
   )
 
+  claim every neighbor in result {
+    state.products.row(neighbor.sku) is some(product)
+      and identical(neighbor.features, product.features)
+  }
+
+  claim has_each_once(result)
+
   subject = subject_of(state, placement.sku)
   var neighbors = products_beside(state, placement, reach)
   neighbors.retain(neighbor => not subject.is_unlike(neighbor.sku, neighbor.features))

@@ -136,8 +136,21 @@ pub fn State.unmark(edit self, sku: Str, other: Str) { @marks.remove(mark_key(sk
 pub fn State.marked_with(self, sku: Str) -> List<Text> {
   claim every other: Text { result.has(other) == @has_mark(sku, other) }
 
-  @marks.all_with_key(it => it.second, sku).keys().map(((lesser, _)) => copy lesser)
-    + @marks.all().under(sku).keys().map(((_, greater)) => copy greater)
+  @marked_with_lesser(sku) + @marked_with_greater(sku)
+}
+
+fn State.marked_with_lesser(self, sku: Str) -> List<Text> {
+  claim every other: Text { result.has(other) == (@marks.row((other, sku)) is not none) }
+  claim result.strictly_sorted((a, b) => a < b)
+
+  @marks.all_with_key(it => it.second, sku).keys().map(((other, _)) => copy other)
+}
+
+fn State.marked_with_greater(self, sku: Str) -> List<Text> {
+  claim every other: Text { result.has(other) == (@marks.row((sku, other)) is not none) }
+  claim result.strictly_sorted((a, b) => a < b)
+
+  @marks.all().under(sku).keys().map(((_, other)) => copy other)
 }
 
 pub fn State.count_marks(self, sku: Str) -> Int {
@@ -145,8 +158,24 @@ pub fn State.count_marks(self, sku: Str) -> Int {
 }
 
 pub fn State.remove_marks_of(edit self, sku: Str) {
-  for key in @marks.all_with_key(it => it.second, sku).keys() { @marks.remove(key) }
+  // It removes all of this product's marks, and no other.
+  claim every key: (Text, Text) {
+    @marks.row(key) == if key.0 == sku or key.1 == sku { none } else { (old @marks).row(key) }
+  }
+
+  claim @count_marks(sku) == 0
+
+  keys = @marks.all_with_key(it => it.second, sku).keys()
+  for at, key in keys {
+    invariant every each: (Text, Text) {
+      @marks.row(each) == if keys[..at].has(each) { none } else { (old @marks).row(each) }
+    }
+
+    @marks.remove(key)
+  }
+
   _ = @marks.remove_range(:under(sku))
+  prove every key: (Text, Text) { @marks.rows_with(it => it.second, sku).get(key) is none }
 }
 
 fn State.has_fitting_views(self, sku: Str) -> Bool {

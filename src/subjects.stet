@@ -7,6 +7,7 @@ pub data Subject { sku: Text, features: Features, marked_with: Set<Text> }
 
 // The claims' own term for NOTES.md's rule 23, which reads the stored rows.
 pub spec fn are_unlike(state: State, sku: Str, other: Str) -> Bool {
+  opaque
   state.has_mark(sku, other)
     and state.products.row(sku) is some(ours)
     and state.products.row(other) is some(theirs)
@@ -15,6 +16,7 @@ pub spec fn are_unlike(state: State, sku: Str, other: Str) -> Bool {
 }
 
 pub spec fn Subject.is_as_stored(self, state: State) -> Bool {
+  opaque
   state.products.row(@sku) is some(stored)
     and identical(@features, stored.features)
     and every other: Text { @marked_with.has(other) == state.has_mark(@sku, other) }

@@ -28,13 +28,25 @@ pub proof fn other_bins_tell_what_is_safe(
   candidates = candidates_among(photos, product)
   if candidates.is_empty() { return }
   others = other_bins_of(state, asking, reach)
-  crowds = other_crowds(state, asking, reach, subject_of(state, asking.sku))
+  subject = subject_of(state, asking.sku)
+  prove identical(subject.features, product)
+  crowds = other_crowds(state, asking, reach, subject)
+  prove identical(others, crowds.filter_map(crowd => choice_for(crowd, candidates)))
+  prove every crowd in crowds {
+    if choice_for(crowd, candidates) is some(other) {
+      any listed in others { identical(listed, other) }
+    }
+  }
+
+  prove state.bins.row(placement.bin) is some(here)
+    and has_crowd_at(crowds, state, here, reach, asking.sku, product)
   alike = neighbors.filter(neighbor => look_alike(product, neighbor.features))
   if state.bins.row(placement.bin) is some(here)
       and crowds.keys()
           .first_where(crowd => is_crowd_at(crowd, state, here, reach, asking.sku, product))
         is some(crowd) {
     crowd_has_the_neighbors(crowd, state, placement, here, reach, product)
+    prove crowds.has(crowd)
     prove choice_for(crowd, candidates) is not none
     if choice_for(crowd, candidates) is some(other) {
       prove any listed in others { identical(listed, other) }

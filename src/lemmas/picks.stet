@@ -75,6 +75,24 @@ pub proof fn safe_photo_is_added(
   neighbors_carry_over(after, before, placement, reach)
   (photos, later_photos) = (before.photos_of(placement.sku), after.photos_of(placement.sku))
   (earlier, later) = (neighbors_of(before, placement, reach), neighbors_of(after, placement, reach))
+  prove every one in photos {
+    every two in photos { one.id != two.id or identical(one, two) }
+  } by {
+    prove before.has_photo(placement.sku, one) and before.has_photo(placement.sku, two)
+  }
+
+  prove every photo in photos {
+    any same in later_photos { identical(same, photo) }
+  } by {
+    prove after.has_photo(placement.sku, photo)
+  }
+
+  prove every photo in later_photos {
+    identical(photo, taken) or any same in photos { identical(same, photo) }
+  } by {
+    prove after.has_photo(placement.sku, photo)
+  }
+
   safe_photo_keeps_what_is_ruled_out(was.features, photos, taken, later_photos, earlier, later)
   naming_keeps_skus(was, now, first.ruled_out, choose(was.features, later_photos, later))
   if is_true_of(taken.shows, was.features) {
