@@ -1,9 +1,15 @@
 // The routes for marks, which say that nobody would mix two products up.
+part mark_rules
+
 import error
 import json { Json }
 import server/http { Request, Response, SignedIn, Staff }
 import server/verbs { Verbs }
-import ./state { Code, database }
+import ./layout { Centimeters }
+import ./picks { answer }
+import ./shelves { Placement, neighbors_of }
+import ./state { Code, State, database, has_same_marks, same_marks_are_listed_alike }
+import ./subjects { are_unlike, subject_of }
 
 pub fn add_routes(edit router: http.Router<Text>) {
   router.read("GET /products/:sku/unlike", list)

@@ -134,8 +134,6 @@ pub fn State.unmark(edit self, sku: Str, other: Str) { @marks.remove(mark_key(sk
 
 // In order of their bytes.
 pub fn State.marked_with(self, sku: Str) -> List<Text> {
-  claim every other: Text { result.has(other) == @has_mark(sku, other) }
-
   @marked_with_lesser(sku) + @marked_with_greater(sku)
 }
 
@@ -151,6 +149,30 @@ fn State.marked_with_greater(self, sku: Str) -> List<Text> {
   claim result.strictly_sorted((a, b) => a < b)
 
   @marks.all().under(sku).keys().map(((_, other)) => copy other)
+}
+
+pub spec fn has_same_marks(before: State, after: State, sku: Str) -> Bool {
+  every key: (Text, Text) {
+    if key.0 == sku or key.1 == sku { before.marks.row(key) == after.marks.row(key) }
+  }
+}
+
+pub proof fn same_marks_are_listed_alike(before: State, after: State, sku: Text) {
+  require has_same_marks(before, after, sku)
+  require before.marked_with(sku) returns _, after.marked_with(sku) returns _
+
+  claim identical(before.marked_with(sku), after.marked_with(sku))
+
+  same_members_sorted(
+    before.marked_with_lesser(sku),
+    after.marked_with_lesser(sku),
+    (a, b) => a < b,
+  )
+  same_members_sorted(
+    before.marked_with_greater(sku),
+    after.marked_with_greater(sku),
+    (a, b) => a < b,
+  )
 }
 
 pub fn State.count_marks(self, sku: Str) -> Int {
