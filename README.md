@@ -8,7 +8,7 @@ picker gets the photo that rules out the most, with ties going to the smaller fi
 earlier upload. The answer names every look-alike that's left, and the new photos that would settle
 them. NOTES.md says what counts as nearby.
 
-Two products look alike when both of these hold:
+Unless staff have marked them as unlike (below), two products look alike when both of these hold:
 1. The features recorded for both are more than half of the features of whichever product has
    fewer. Exactly half isn't enough, even if they differ on nothing.
 2. They differ on just one of those shared features, or agree on at least half.
@@ -105,6 +105,9 @@ staff '/products/red/photos?view=front&view=nib' --data-binary @front-and-nib.pn
 Red's picker now gets that picture, and red is on neither list. The shots of one list can be taken
 in any order. Ask again for the next round, and after any other change, such as a move.
 
+A product that already has 100 photos is still listed with its shot. **Delete one of its photos
+first,** or the upload gets 409 `too_many_photos`.
+
 A *confusion* is one look-alike that's unresolved in one of a product's bins. A *shot* is one view or
 two. It has to be safe, as a wanted photo is, and *settles* the confusions that it rules out in the
 bins where it would be chosen.
@@ -132,6 +135,24 @@ with the products, times the stock around each. Timed by hand:
 | 1,000 look-alikes in one cabinet | 2 s, or 5 to 8 s with 32 of the longest features |
 | 8,000 look-alikes in one cabinet | Refused |
 
+## Marking a pair as unlike
+A white bottle and a white cable of one brand look alike by their features, though nobody would mix
+them up. Staff can mark such a pair, in either order. Going on from the example:
+
+```sh
+staff /products/blue/unlike/bold -X PUT
+staff /products/bold/unlike    # {"unlike":["blue"]}
+```
+
+The two no longer count as look-alikes. They drop out of each other's answers, and don't sway each
+other's photo, wanted photos or shots. No third product's answer changes, and `DELETE` on the same
+path undoes it all. Products can be marked before they're in stock or look alike, and a mark lasts
+until it's taken off or either product is deleted.
+
+**A mark has no effect while one product's features are all among the other's, with the same
+values,** since such a neighbor is always named (rule 10 in NOTES.md). It's still saved and listed.
+To make it count, record a feature on which they differ, or give each one that the other lacks.
+
 ## Routes
 Pickers can use every GET but `/confusions` and `/shots`, and the rest are for staff. `GET /healthz` needs no
 token. A write with an `idempotency-key` header is safe to send again. An error looks like
@@ -142,6 +163,8 @@ token. A write with an `idempotency-key` header is safe to send again. An error 
 | `GET /bins/:bin/stock/:sku` | Gives the answer for that product in that bin |
 | `PUT`, `GET`, `DELETE /products/:sku` | A product: `name` and `features`. A value has to fit in 100 bytes, both as it's sent and in lower case |
 | `PUT`, `GET /products/:sku/views` | All of its `views`: up to eight, named as features are, each with one or more of its features. A feature that the product loses goes from them for good, as does a view left empty |
+| `PUT`, `DELETE /products/:sku/unlike/:other` | Marks the pair as unlike, or takes the mark off, and replies 204. An unknown product or a mark that isn't there gets 404, and marking a product with itself gets 400 |
+| `GET /products/:sku/unlike` | Lists the SKUs that it's marked with as `unlike`, sorted by bytes |
 | `POST /products/:sku/photos?shows=a&view=b` | Uploads the body, a PNG, JPEG, GIF or WebP of up to 20 MiB. It shows the features of each `shows` and each `view`, and a view that the product lacks gets 400 `unknown_view`. Any other parameter gets 400 `unknown_name`, which names the first of them |
 | `GET /products/:sku/photos` | Lists its photos, and says which are outdated |
 | `GET`, `DELETE /products/:sku/photos/:id` | The picture itself |
@@ -184,18 +207,20 @@ That check has two limits:
 A number in brackets is one of the rules in NOTES.md.
 
 **Proved** of any two products, or any two bins:
-- Products look alike just when the two conditions above hold, and that's mutual [9]. A red cap is
-  never overlooked beside a blue one, if the products are otherwise the same.
+- Marks aside, products look alike just when the two conditions above hold, and a red cap is never
+  overlooked beside a blue one, if the products are otherwise the same.
+- Looking alike is mutual, and a mark takes effect for both of its products or for neither [9].
 - Bins are nearby just when they're in one aisle, and within reach in a straight line.
 
-**Proved** of a picker's answer, for any stored products, photos, bins and stock, and any reach
-(src/answer_rules.stet, src/picks.stet and src/wanted.stet):
+**Proved** of a picker's answer, for any stored products, photos, bins, stock and marks, and any reach
+(src/answer_rules.stet, src/mark_rules.stet, src/picks.stet and src/wanted.stet):
 - Every nearby look-alike is named, and no other product is [4]. Each comes with just the nearby
-  bins that hold it, and just the features that it differs on.
+  bins that hold it, and just the features that it differs on. A marked pair aren't look-alikes,
+  unless one's features are all among the other's [23].
 - A look-alike is ruled out if the photo shows a feature on which the two differ, and is otherwise
   unresolved [1].
 - A nearby product whose features (one or more) are all among the product's, with the same values,
-  is unresolved [10].
+  is unresolved, even if the two are marked [10].
 - There's a photo whenever the product has one that isn't outdated. Of those, it rules out the most
   look-alikes [2], and a tie goes to the fewest bytes and then to the lowest id [3].
 - While a product, its photos and its nearby look-alikes stay as they are, so do its photo and who's
@@ -207,6 +232,9 @@ A number in brackets is one of the rules in NOTES.md.
 - The first wanted photo lists every unresolved look-alike that has a recorded difference [15], and
   none lists more.
 - Whatever views are recorded, the whole answer stays the same [18].
+- Marking a pair leaves every other product's whole answer the same [21]. Whatever marks have come
+  and gone, an answer only depends on those that its product has now, so taking a new mark off
+  restores every answer [22].
 
 **Proved** of the shot or the reason that's worked out for one product, likewise (src/shot_rules.stet):
 - A shot shows just the features of its one or two views. If a photo of just those is added, of any
@@ -225,7 +253,8 @@ A number in brackets is one of the rules in NOTES.md.
   leaves answers out once it has reached one.
 - No route leaves a photo without its product, leaves stock without its product or bin, or replaces
   a photo's picture. Nor does any leave a view empty, without its product, or with a feature that its
-  product lacks [19]. These are also checked at every write.
+  product lacks [19], or leave a mark without two different products [24]. These are also checked at
+  every write.
 - Every route that writes is for staff [7], as are `/confusions` and `/shots`. Only `/healthz` is
   open to strangers.
 
@@ -246,6 +275,9 @@ To all of them, two values differ if their stored text does, even if staff meant
   which reason it gets; and how ties between shots are broken. These are compared with the model too.
 - That views are stored as they were sent, and lose no more than their product does. That an upload
   shows what its views had when it began.
+- That the routes make and take off just the mark that they're given, list marks in order, and keep
+  them through saves, moves and restarts.
+- That a product with 20,000 marks can be answered for, have them listed, and be deleted.
 - That pickers are answered while a list of shots is made, and that one over either limit is refused
   [20].
 - That ids follow the order of upload [3].
