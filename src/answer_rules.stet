@@ -160,7 +160,6 @@ pub proof fn wanted_photo_is_safe(
 
   claim is_safe(wanted.shows, told.features, choice)
 
-  prove identical(told.features, answer(state, placement, reach).features)
   made = choose(told.features, state.photos_of(asking.sku), neighbors_of(state, asking, reach))
   if placement.bin != asking.bin {
     prove any neighbor in made.unresolved {

@@ -70,15 +70,10 @@ pub proof fn safe_photo_is_added(
       == was.unresolved.size - confusions_settled(taken.shows, was.features, first)
   }
 
-  prove identical(was.features, now.features)
-  neighbors_carry_over(before, after, placement, reach)
-  neighbors_carry_over(after, before, placement, reach)
   (photos, later_photos) = (before.photos_of(placement.sku), after.photos_of(placement.sku))
   (earlier, later) = (neighbors_of(before, placement, reach), neighbors_of(after, placement, reach))
   prove every one in photos {
     every two in photos { one.id != two.id or identical(one, two) }
-  } by {
-    prove before.has_photo(placement.sku, one) and before.has_photo(placement.sku, two)
   }
 
   prove every photo in photos {
