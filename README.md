@@ -153,6 +153,10 @@ until it's taken off or either product is deleted.
 values,** since such a neighbor is always named (rule 10 in NOTES.md). It's still saved and listed.
 To make it count, record a feature on which they differ, or give each one that the other lacks.
 
+A product may have any number of marks. Timed by hand, 20,000 add about 5 ms to its answer. Deleting
+one with 200,000 takes about 2 s, while other writes wait. A deletion that needs over 5 s gets 422
+`over_cpu`, so take some marks off first.
+
 ## Routes
 Pickers can use every GET but `/confusions` and `/shots`, and the rest are for staff. `GET /healthz` needs no
 token. A write with an `idempotency-key` header is safe to send again. An error looks like

@@ -9,7 +9,9 @@ import ./state { Code, Product, StoredViews, database }
 pub fn add_routes(edit router: http.Router<Text>) {
   router.read("GET /products/:sku", show)
   router.write("PUT /products/:sku", save)
-  router.write("DELETE /products/:sku", remove)
+
+  // All of a product's marks go with it, and the usual 250 ms is only enough for about 20,000.
+  router.with(http.Options { cpu: 5s }, group => group.write("DELETE /products/:sku", remove))
 }
 
 data ProductView is Json { sku: Text, name: Text, features: Features }
