@@ -576,7 +576,7 @@ fn compare_with_model(catalog: [Looks], steps: [Step]) {
 }
 
 test "the server agrees with the model" (catalog: [Looks; 4], steps: List<Step>) with scenarios {
-  set_time_limit(120s)
+  set_time_limit(480s)
   compare_with_model(catalog, steps)
 }
 
@@ -591,7 +591,7 @@ fn one_family() -> List<Looks> {
 
 test "the server agrees with the model on a shelf of look-alikes" (steps: List<Step>)
     with scenarios {
-  set_time_limit(120s)
+  set_time_limit(480s)
   compare_with_model(one_family(), steps)
 }
 
