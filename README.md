@@ -219,33 +219,36 @@ A number in brackets is one of the rules in NOTES.md.
 **Proved** of a picker's answer, for any stored products, photos, bins, stock and marks, and any reach
 (src/answer_rules.stet, src/mark_rules.stet, src/picks.stet and src/wanted.stet):
 - Every nearby look-alike is named, and no other product is [4]. Each comes with just the nearby
-  bins that hold it, and just the features that it differs on. A marked pair aren't look-alikes,
-  unless one's features are all among the other's [23].
+  bins that hold it, and just the features that it differs on.
+- A marked pair aren't look-alikes, unless one's features are all among the other's, with the same
+  values [23].
 - A look-alike is ruled out if the photo shows a feature on which the two differ, and is otherwise
   unresolved [1].
 - A nearby product whose features (one or more) are all among the product's, with the same values,
   is unresolved, even if the two are marked [10].
 - There's a photo whenever the product has one that isn't outdated. Of those, it rules out the most
   look-alikes [2], and a tie goes to the fewest bytes and then to the lowest id [3].
-- While a product, its photos and its nearby look-alikes stay as they are, so do its photo and who's
-  in each list, whatever happens to other products [8].
+- The chosen photo, and who's ruled out or unresolved, only change if the product, its photos or its
+  nearby look-alikes do [8].
 - If a wanted photo is added and nothing else changes, it's the one that's chosen, however large it
   is. It rules out the look-alikes that it was listed for, and all that were ruled out before [6].
-- Every wanted photo is safe in every bin that holds the product. If a photo of just its features is
-  added, of any size, and nothing else changes, all that was ruled out in those bins still is [14].
+- Every wanted photo is safe. If it's added just as it was asked for, at any size, and nothing else
+  changes, every look-alike that was ruled out in any of the product's bins still is [14].
 - The first wanted photo lists every unresolved look-alike that has a recorded difference [15], and
   none lists more.
 - Whatever views are recorded, the whole answer stays the same [18].
-- Marking a pair leaves every other product's whole answer the same [21]. Whatever marks have come
-  and gone, an answer only depends on those that its product has now, so taking a new mark off
-  restores every answer [22].
+- Marking a pair changes nothing in a third product's answer [21].
+- Once a mark is taken off, every answer is as if it had never been made [22].
 
-**Proved** of the shot or the reason that's worked out for one product, likewise (src/shot_rules.stet):
-- A shot shows just the features of its one or two views. If a photo of just those is added, of any
-  size, each bin's answer has as many fewer unresolved as `by_bin` says, and all that was ruled out
-  still is. That holds whatever photos other products get, and `settled` is the sum of `by_bin` [16].
-- A product gets either a shot or a reason just when it has confusions, and `settled` and `left` add
-  up to them all. No safe shot settles more, so none settles any for a stuck product [17].
+**Proved** of one product's shot, given the views that were found for it (src/shot_rules.stet).
+Finding its views, and building the two lists, are only tested.
+- A shot shows just the features of its one or two views.
+- If it's added just as listed, at any size, it settles as many confusions in each bin as `by_bin`
+  says, and brings none back. Other products may get photos meanwhile, but nothing else may change.
+  `settled` is the sum of `by_bin` [16].
+- A product with confusions either has a shot or is stuck, and one with none is neither. `settled`
+  and `left` add up to all of its confusions [17].
+- No other safe shot settles more, and a stuck product has none that settles any [17].
 
 **Proved** of changes:
 - A move takes the product out of one bin and puts it in the other, and changes nothing else. It's
@@ -253,20 +256,25 @@ A number in brackets is one of the rules in NOTES.md.
   product isn't in the old bin. Saving it can still fail, as on a full disk.
 - A move's reply lists the stock that arrived and its look-alikes around both bins, and nothing
   else. Each answer in it is the one that a picker would get from the same shelves.
-- Neither that reply nor a page of confusions goes on past the limits under Routes, and a move only
-  leaves answers out once it has reached one.
-- No route leaves a photo without its product, leaves stock without its product or bin, or replaces
-  a photo's picture. Nor does any leave a view empty, without its product, or with a feature that its
-  product lacks [19], or leave a mark without two different products [24]. These are also checked at
-  every write.
+- Neither that reply nor a page of confusions goes past 50 answers, or past the answer that brings it
+  to 10,000 named look-alikes. A move leaves no answer out before then.
+- Every route keeps these rules, which are also checked at every write:
+  - A photo has its product, and its picture is never replaced.
+  - Stock has its product and its bin.
+  - A view has its product, one or more of that product's features, and no others [19].
+  - A mark is between two different products that exist [24].
 - Every route that writes is for staff [7], as are `/confusions` and `/shots`. Only `/healthz` is
-  open to strangers.
+  open to strangers. Telling staff, pickers and strangers apart by their tokens is only tested.
 
-**Where the proofs stop.** They take the store, its indexes and the HTTP library on trust. They're
-about answers that are given, and don't rule out a panic or a timeout. Those about answers, moves and
-shots begin at the stored rows and end before the JSON, so they leave out the route around them. The
-one that a wanted photo is chosen [6] takes it as given that the same neighbors are found afterward.
-To all of them, two values differ if their stored text does, even if staff meant the same thing.
+**Where the proofs stop:**
+- They go by what staff recorded. A photo "shows" whatever it was noted as showing, and two values
+  differ if their stored text does, even if staff meant the same thing.
+- They say that an answer is right if it's given. A request may still panic or time out.
+- For answers, moves, marks and shots, they cover the work on the stored data. Reading the request
+  and sending the reply are only tested.
+- The proof that a wanted photo is chosen [6] assumes that the same neighbors are found after the
+  upload.
+- They take the store, its indexes and the HTTP library on trust.
 
 **Only tested:**
 - That routes store what they were sent, answer from the latest shelves with the operator's reach
@@ -289,17 +297,17 @@ To all of them, two values differ if their stored text does, even if staff meant
   other bins only replace one if it's unsafe, by one that settles as much.
 - That values count as the same if they differ only in case (by Unicode's default rules), in extra
   spaces or in invisible characters. That includes values saved by an earlier release.
-- That a product can be sent back as it was read, and stays the same [13]. Only that a value is kept
-  in 1 to 100 bytes is proved.
+- That a product can be sent back as it was read, and stays the same [13]. That each value is kept
+  in 1 to 100 bytes is checked on every save.
 - That a photo is outdated if what it shows changed while it was being uploaded.
 - That a picture is saved just when it's whole [11], on drawn pictures of each format cut at every
   byte. Only that reading its structure never panics is proved.
 - That a refused upload saves nothing, and a repeated one is saved once [12]. That includes uploads
   that overlap, crashes, and a repeat of an upload that an earlier release saved.
 - That an upload with an unknown parameter is refused.
-- That the pages of confusions list each one once, and that a page does limited work in a crowd.
+- That the pages of confusions list each one once, keep to `limit`, and do limited work in a crowd.
 - That acknowledged photos and moves outlast crashes, power failures and full disks [7].
-- That only a staff token makes a caller staff [7].
+- That a caller needs a token, and that only a staff token makes them staff [7].
 - The largest photo, and cabinets of 1,000 look-alikes with the longest features and the most
   differences. Timed by hand, an answer there takes under half a second, and a move or a page of
   confusions a few seconds at most. That includes a product that's in all 1,000 bins.
