@@ -46,3 +46,56 @@ are first.
    lists, and 9.5 s beside 40. An ordinary answer took at most 0.12 s, even beside 150.
 7. **A move's reply can be slow.** It took 5 s where its 50 products were each in 200 aisles, among
    40,000 products, and 11 s with 300 aisles and 90,000. A repeat under its key takes as long again.
+
+## 2027-01-08, at 26386f9: no bug found on a second look
+
+### What I tried
+I looked where the review above didn't. It was all against the built server, apart from letting a
+day pass, which took a simulated clock.
+- **Wanted photos, where they're only tested:** 16,866 of them, for 2,000 products in two to seven
+  bins each, with marks and up to 32 features. All were in order, and none was listed twice or had a
+  needless feature.
+- **Older data:** that of f5a0287 and 3e917a0, with invisible characters, overlong values, cut-off
+  pictures and used keys. Going back to f5a0287 is refused, and harms nothing.
+- **Damaged data:** each of the store's files removed, and its journal cut short, emptied or changed
+  by a bit. It either refused to start or lost nothing. With the whole store gone, it warns and starts
+  empty. A photo that's damaged on disk has its download broken off, and an upload that can't be
+  written leaves no file and keeps its key free.
+- **Transfers:** chunked, half-closed and HTTP/1.0 uploads, 600 hang-ups after the last byte, 64
+  uploads of 20 MiB at once, and 20 MiB of the smallest parts that a PNG, JPEG or GIF allows. Also
+  ranges, ETags, and deleting a product during its photo's download.
+- **Changes between requests:** 24,000 answers on other connections just after a move, with none
+  stale. Also removing each page's own stock while paging through the confusions.
+- **Settings and keys:** odd values of `NEARBY_CM`, a name or a token in both lists, odd keys, 100,000
+  keys, and a repeat on the next day.
+- **Load:** up to 400 answers, moves or pages of confusions at once among 1,000 look-alikes, and
+  120,000 products within reach of one bin.
+
+### For the owner to decide
+These add to the seven above, with the worst first. I don't count the first as a bug, since keeping
+keys for a day is usual, but the documents promise more.
+
+8. **An idempotency key is forgotten after a day.** Rule 12 and README.md say "only once", and give no
+   limit. Under keys, upload a photo and move ink from A1 to B1, and then move it back without one.
+   Repeating both after 23 hours changes nothing. After 25 hours the photo is saved twice, and ink
+   leaves A1 again, with a 200. A scanner that retries after a weekend offline would do that.
+9. **A staff name gets 100,000 keys a day.** After that, its moves and uploads with a key get 429
+   `too_many`, with a `retry-after` of nearly a day, even after a restart. Importing 20,000 products,
+   each with views, a move and three photos, would take 120,000. README.md says to give each move a
+   key, and doesn't give this limit. Another name, or a write with no key, still works.
+10. **Only uploads and `/shots` refuse an unknown parameter.** `GET /confusions?aisle=Z` lists every
+    aisle, and `?next=…` in place of `?after=…` gives the first page again, both with a 200.
+11. **Values that look the same on a screen can differ,** which widens gap 3. A photo of a "usb-c"
+    plug rules out a neighbor whose "usb‑c" was pasted with a non-breaking hyphen (U+2011). And "dark
+    red" differs from those words with just a zero-width space between them.
+12. **An upload can outlive its product.** Begin one for an SKU, showing cap red. Before it ends,
+    delete that product and save another with a red cap under the same SKU. The upload gets 201, and
+    is a current photo of the new product.
+13. **Saving a product with its features in another order can change its wanted photos.** Red has cap,
+    tip, clip and ink, beside one product that differs on cap and tip, and one that differs on clip.
+    The first wanted photo shows tip and clip, or cap and clip once red is saved with tip first. Both
+    settle the same, but an earlier ticket asked that the same data give the same answer.
+14. **A huge crowd gets no answer, even if little of it looks alike.** With 40,000 products within
+    reach, each with 32 of the longest features, the answer and the page of confusions get 507
+    `over_memory`, with no `next` to go on from. A move there gets 500 `unsure`. All three worked with
+    20,000 of those, and with 120,000 that had ten short features.
