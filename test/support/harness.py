@@ -4,6 +4,7 @@ import http.client
 import json
 import os
 import select
+import socket
 import subprocess
 import threading
 import time
@@ -21,8 +22,10 @@ class Refusal(Exception):
     """Its arguments are the status and the error's code."""
 
 
-def call(method, path, body=None, token=STAFF):
+def call(method, path, body=None, token=STAFF, key=None):
     headers = {"authorization": f"Bearer {token}"}
+    if key:
+        headers["idempotency-key"] = key
     if isinstance(body, dict):
         body = json.dumps(body).encode()
         headers["content-type"] = "application/json"
@@ -72,6 +75,28 @@ def server():
 def for_each(items, action):
     with ThreadPoolExecutor(16) as pool:
         list(pool.map(action, items))
+
+
+def post_under_each(keys, path, body):
+    """Sends one request under each key, far faster than `call` could. All have to get 200."""
+    address = os.environ["URL"].removeprefix("http://")
+    content = json.dumps(body)
+    rest = (
+        f"host: {address}\r\nauthorization: Bearer {STAFF}\r\ncontent-type: application/json\r\n"
+        f"content-length: {len(content)}\r\n\r\n{content}"
+    )
+    with contextlib.ExitStack() as stack:
+        sockets = [socket.create_connection(address.split(":"), 60) for _ in range(64)]
+        streams = [stack.enter_context(stack.enter_context(s).makefile("rwb")) for s in sockets]
+        for start in range(0, len(keys), len(streams)):
+            batch = list(zip(keys[start : start + len(streams)], streams))
+            for key, stream in batch:
+                stream.write(f"POST {path} HTTP/1.1\r\nidempotency-key: {key}\r\n{rest}".encode())
+                stream.flush()
+            for key, stream in batch:
+                status = stream.readline()
+                assert status.startswith(b"HTTP/1.1 200"), (key, status)
+                stream.read(int(http.client.parse_headers(stream)["content-length"]))
 
 
 @contextlib.contextmanager
