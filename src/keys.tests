@@ -1,7 +1,11 @@
 // How long an idempotency key is remembered. test/many_keys.py checks how many there can be.
-import server/scenarios { Reply, TestClient, day, kill, start, wait }
+import server/scenarios {
+  Reply, StoredRow, TestClient, day, kill, power_loss, start, stored_rows, wait,
+}
 import ./sample_pictures { OnePixel }
-import ./scenes { picker, post_move, put_bin, shelve, staff, with_server }
+import ./scenes {
+  picker, post_move, put_bin, put_product, put_views, shelve, staff, unmark, with_server,
+}
 
 with scenarios
 
@@ -48,5 +52,58 @@ test "an upload and a move that are retried days later aren't made again" {
 
     refused = upload_under("k1", :gif)
     expect refused.status() == 409 and refused.text_at("error") == "key_reused"
+  })
+}
+
+type Write = upload | move | save_product | save_views | save_bin | save_mark
+
+fn Write.send(self) -> Reply {
+  client = under(@name)
+  match self {
+    :upload => upload_under(@name)
+    :move => move_under(@name)
+    :save_product => client.put("/products/blue", `{"name":"Ink","features":{"cap":"navy"}}`)
+    :save_views => client.put("/products/red/views", `{"views":{"front":["cap"]}}`)
+    :save_bin => client.put("/bins/B1", `{"aisle":"C","along_cm":0,"height_cm":0}`)
+    :save_mark => client.put("/products/red/unlike/blue", "")
+  }
+}
+
+// After this, it would show if any of those writes were made again.
+fn undo_writes() {
+  expect post_move("red", from: "B1", to: "A1").status() == 200
+  expect put_product("blue", `{"cap":"blue","tip":"fine"}`).status() == 200
+  expect put_views("red", `{}`).status() == 200
+  expect put_bin("B1", "B", 0).status() == 200
+  expect unmark("red", "blue").status() == 204
+}
+
+fn warehouse() -> List<List<StoredRow>> {
+  ["products", "photos", "bins", "stock", "views", "marks"].map(table => stored_rows(table))
+}
+
+type Minutes = Int where 0 <= it < 7 * 24 * 60
+type Meanwhile = nothing | crash | power_failure
+
+test "no write is made twice under its key, at any time in seven days" (
+  retries: [(Minutes, Meanwhile); 3],
+) {
+  set_time_limit(120s)
+  last_minute: (Minutes, Meanwhile) = (7 * 24 * 60 - 1, :crash)
+  with_inks(() => {
+    first_use = Clock.now()
+    statuses = Write.all.map(write => write.send().status())
+    undo_writes()
+    before = warehouse()
+    for (minutes, meanwhile) in retries.sorted_by(retry => retry.0) + [last_minute] {
+      wait(max(first_use + 1m * minutes - Clock.now(), 0s), jumps: 5)
+      if meanwhile != :nothing {
+        if meanwhile == :crash { kill() } else { power_loss() }
+        start([])
+      }
+
+      expect Write.all.map(write => write.send().status()) == statuses
+      expect warehouse() == before
+    }
   })
 }
