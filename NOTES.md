@@ -21,8 +21,8 @@
     named, even if we're marked as unlike.
 11. An upload that's cut off is never saved, wherever the cut falls, and a whole picture is never
     refused as cut off.
-12. A refused upload changes no answer, and an upload that's repeated under its idempotency key is
-    saved only once.
+12. A refused upload changes no answer, and an upload or a move that's repeated under its
+    idempotency key within seven days is made only once.
 13. Any product that I save can be sent back as I read it, by its name and features, and stays the
     same.
 14. If we take a photo just as it was asked for, then whatever its size, no look-alike that was

@@ -159,7 +159,7 @@ one with 200,000 takes about 2 s, while other writes wait. A deletion that needs
 
 ## Routes
 Pickers can use every GET but `/confusions` and `/shots`, and the rest are for staff. `GET /healthz` needs no
-token. A write with an `idempotency-key` header is safe to send again. An error looks like
+token. A write with an `idempotency-key` header is safe to send again for seven days. An error looks like
 `{"error": "not_in_bin", "message": "…"}`.
 
 | Route | What it does |
@@ -186,6 +186,23 @@ are far away, which its reply doesn't list.
 
 **A busy server may save a move and still reply 500 `unsure`.** So give each move an
 `idempotency-key`. Sending it again under that key is safe, and the move is only made once.
+
+### Idempotency keys
+- **A key is remembered for seven days** from its first use, through restarts. After that it may
+  count as new, so its write is made again. A key that an earlier release saved keeps its one day.
+- **One staff name may use 1,000,000 keys in seven days.** Beyond that, a write with a new key gets
+  429 `too_many`, and repeats still work.
+
+Keys are held in memory, each with what its write replied. Measured by hand:
+
+| A million keys for | Memory |
+|-|-|
+| Moves | 200 MB. They also take 230 MB of disk, and add 5 s to a start |
+| Uploads that show one short feature | 500 MB |
+| Saves of a product with 32 of the longest features, which is about the worst | 7 GB |
+
+Each staff name can take that much. Keep the total under half of the server's memory, which is the
+machine's unless you set `STET_MEMORY`. Writes get 507 once it's three quarters full.
 
 ### Pictures
 A picture has to be whole. Its format's own structure, followed from the start, has to reach its end
@@ -304,6 +321,9 @@ Finding its views, and building the two lists, are only tested.
   byte. Only that reading its structure never panics is proved.
 - That a refused upload saves nothing, and a repeated one is saved once [12]. That includes uploads
   that overlap, crashes, and a repeat of an upload that an earlier release saved.
+- That an upload, a move or a save that's repeated within seven days isn't made again, through
+  crashes and power failures [12]. That a staff name gets 120,000 keys. The whole 1,000,000, and the
+  429 after them, are in slow/million_keys.py, which is run by hand.
 - That an upload with an unknown parameter is refused.
 - That the pages of confusions list each one once, keep to `limit`, and do limited work in a crowd.
 - That acknowledged photos and moves outlast crashes, power failures and full disks [7].

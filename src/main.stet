@@ -29,6 +29,13 @@ const catalog_quota = attachments.Options {
   max_files_per_owner: 10_000_000,
 }
 
+// A scanner may retry after days offline, and an import uses a key for each of its writes.
+const store_options = saved_state.Options {
+  files: catalog_quota,
+  idempotency_key_ttl: 7 * 24h,
+  max_idempotency_keys_per_caller: 1_000_000,
+}
+
 fn add_routes(edit router: http.Router<Text>) {
   // Only staff can use a route that writes, and a stranger can only ask if the server is up.
   claim before http.Router.adds(_, route, _) { route.entry is :staff or not route.writes }
@@ -80,7 +87,7 @@ pub fn main() {
 
   // Check the settings first, since opening the data may upgrade it, and that can't be undone.
   http_config.validate(host)
-  with saved_state.Store = database.open(saved_state.Options { files: catalog_quota }),
+  with saved_state.Store = database.open(store_options),
       settings.Given = settings.give(reach) {
     uploads.delete_leftovers()
     cores.each(config.core_count(port), _ => {

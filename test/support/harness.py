@@ -66,7 +66,7 @@ def server():
                 call("GET", "/healthz")
                 break
             time.sleep(0.1)
-        yield
+        yield process
     finally:
         process.kill()
         process.wait()
