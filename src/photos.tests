@@ -1,7 +1,7 @@
 import json
 import tasks
 import server/scenarios { kill, power_loss, start, stored_rows, wait }
-import ./sample_pictures { Drawn, OnePixel }
+import ./sample_pictures { Drawn, OnePixel, png_chunk, webp_chunk, webp_of }
 import ./samples { features_of }
 import ./scenes {
   pick, picker, picture, put_bin, put_product, shelve, skus_at, staff, upload_photo, with_server,
@@ -188,6 +188,55 @@ test "a picture that's cut off doesn't displace the whole one" {
 
     expect_refusal(upload_file(png[..60]), 415, "incomplete_picture")
     expect count_photos() == 1 and pick("A1", "ink").body == before.body
+  })
+}
+
+fn files_without_image_data() -> List<List<u8>> {
+  (png, gif) = (OnePixel.png.file(), OnePixel.gif.file())
+  [
+    "RIFF\0\0\0\0WEBP",
+    concat(["RIFF\0\0\0\0", OnePixel.webp.file()[8..]]),
+    webp_of(webp_chunk("VP8X", [0; 10])),
+    concat([png[..33], png[55..]]),
+    concat([png[..33], png_chunk("IDAT", []), png[55..]]),
+    concat([gif[..27], [0x3b]]),
+    concat([gif[..38], [0, 0x3b]]),
+    concat([OnePixel.jpeg.file()[..102], [0xff, 0xd9]]),
+  ]
+}
+
+test "a file with no image data doesn't displace a good photo" {
+  files = files_without_image_data()
+  expect files.map(file => file.size) == [12, 34, 30, 45, 57, 28, 40, 104]
+  with_server(() => {
+    _ = put_bin("A1", "A", 0)
+    shelve("ink", `{"cap":"red","tip":"fine"}`, "A1")
+    shelve("blue", `{"cap":"blue","tip":"fine"}`, "A1")
+    good = upload_file(OnePixel.png.file())
+    expect good.status() == 201
+    for file in files {
+      expect_refusal(upload_file(file), 415, "incomplete_picture")
+      expect count_photos() == 1 and pick("A1", "ink").json_at("photo") == good.body
+    }
+  })
+}
+
+test "image data counts after an empty or another kind of chunk, and in an animation" {
+  png = OnePixel.png.file()
+  (extended, lossless) = (webp_chunk("VP8X", [0; 10]), copy OnePixel.webp.file()[12..])
+  frame = webp_chunk("ANMF", concat([[0; 16], lossless]))
+  files = [
+    concat([png[..33], png_chunk("IDAT", []), png[33..]]),
+    webp_of(extended + lossless),
+    webp_of(extended + webp_chunk("ANIM", [0; 6]) + frame),
+  ]
+
+  expect files.map(file => file.size) == [79, 52, 90]
+  with_ink(() => {
+    for file in files {
+      expect upload_file(file).status() == 201
+      expect upload_file(concat([file, [0; 10]])).status() == 201
+    }
   })
 }
 

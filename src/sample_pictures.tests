@@ -22,8 +22,16 @@ pub fn png_of(chunks: [List<u8>]) -> List<u8> {
   file + png_chunk("IEND", [])
 }
 
-fn png_chunk(name: Str, contents: [u8]) -> List<u8> {
+pub fn png_chunk(name: Str, contents: [u8]) -> List<u8> {
   concat([u32(contents.size).be_bytes(), name, contents, "csum"])
+}
+
+pub fn webp_of(chunks: [u8]) -> List<u8> {
+  concat(["RIFF", u32(chunks.size + 4).le_bytes(), "WEBP", chunks])
+}
+
+pub fn webp_chunk(name: Str, contents: [u8]) -> List<u8> {
+  concat([name, u32(contents.size).le_bytes(), contents, List.filled(contents.size % 2, u8(0))])
 }
 
 // What a part of a picture holds. It's often just what would end a picture, if it were elsewhere.
