@@ -290,7 +290,7 @@ test "the bytes after a picture's end are kept, served and counted" {
   })
 }
 
-test "any picture is saved if it's whole, and not if it's cut off" (
+test "any picture is saved if it's whole, and not if it's cut off or has no image data" (
   drawn: Drawn,
   extra: List<u8>,
   cuts: List<u16>,
@@ -302,7 +302,13 @@ test "any picture is saved if it's whole, and not if it's cut off" (
     }
 
     expect count_photos() == 0
-    expect picker().get(upload_file(file + extra).text_at("url")).bytes() == file + extra
+    uploaded = upload_file(file + extra)
+    if drawn.has_image_data() {
+      expect picker().get(uploaded.text_at("url")).bytes() == file + extra
+    } else {
+      expect_refusal(uploaded, 415, "incomplete_picture")
+      expect stored_rows("photos").is_empty() and stored_rows("kit_files").is_empty()
+    }
   })
 }
 

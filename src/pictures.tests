@@ -6,10 +6,15 @@ fn is_whole(file: [u8]) -> Bool {
   reader.is_whole()
 }
 
-test "a picture is whole from its last byte on, and never before" (drawn: Drawn, extra: List<u8>) {
+test "a picture is whole from its last byte on, if it has image data, and never before" (
+  drawn: Drawn,
+  extra: List<u8>,
+) {
   picture = drawn.file()
   file = picture + extra
-  for size in 0..=file.size { expect is_whole(file[..size]) == (size >= picture.size) }
+  for size in 0..=file.size {
+    expect is_whole(file[..size]) == (drawn.has_image_data() and size >= picture.size)
+  }
 }
 
 test "it makes no difference how a picture's bytes arrive" (drawn: Drawn, extra: List<u8>) {
@@ -21,10 +26,17 @@ test "it makes no difference how a picture's bytes arrive" (drawn: Drawn, extra:
       reader.add(chunk)
       reader.add([])
       arrived += chunk.size
-      expect reader.is_whole() == (arrived >= picture.size) and not reader.is_no_picture()
+      expect reader.is_whole() == (drawn.has_image_data() and arrived >= picture.size)
+      expect not reader.is_no_picture()
       expect reader.unread.size < longest_signature
     }
   }
+}
+
+test "image data after a file's end doesn't count" (drawn: Drawn) {
+  // Each sample's image data begins there.
+  (sample, at) = each((OnePixel.png, 33), (:jpeg, 92), (:gif, 27), (:webp, 12))
+  expect is_whole(concat([drawn.file(), sample.file()[at..]])) == drawn.has_image_data()
 }
 
 test "other files aren't pictures, even if they begin nearly like one" {

@@ -1,4 +1,4 @@
-// Whole pictures for tests to upload, and to cut off.
+// Pictures for tests to upload, and to cut off.
 import codec
 
 pub type OnePixel = png | jpeg | gif | webp
@@ -16,10 +16,8 @@ pub fn OnePixel.file(self) -> List<u8> {
 }
 
 // Only its structure is right, and not its pixels or its checksums.
-pub fn png_of(chunks: [List<u8>]) -> List<u8> {
-  var file: List<u8> = [0x89, 'P', 'N', 'G', 13, 10, 26, 10]
-  for contents in chunks { file.extend(png_chunk("IDAT", contents)) }
-  file + png_chunk("IEND", [])
+pub fn png_of(chunks: [u8]) -> List<u8> {
+  concat([[0x89, 'P', 'N', 'G', 13, 10, 26, 10], chunks, png_chunk("IEND", [])])
 }
 
 pub fn png_chunk(name: Str, contents: [u8]) -> List<u8> {
@@ -54,22 +52,38 @@ fn bytes_of(contents: Contents) -> List<u8> {
   bytes
 }
 
+table PngKind | name_in_file: Str {
+  pixels | "IDAT"
+  comment | "tEXt"
+}
+
 // The codes of the markers that have a length, apart from a scan's.
 type SegmentCode = u8 where it >= 0xc0 and it != 0xff and it is not 0xd0..=0xda
 type Restart = u8 where it <= 7
 
-// A progressive JPEG has several scans, with tables between them.
-type JpegPart = segment(SegmentCode, Contents) | scan(Contents, Restart?) | fill_byte | temporary
+// A progressive JPEG has several scans, with tables between them. Stray bytes are in no scan.
+type JpegPart =
+  | segment(SegmentCode, Contents, stray: Contents)
+  | scan(Contents, restart: (Restart, Contents)?)
+  | fill_byte
+  | temporary
+
+fn JpegPart.has_image_data(self) -> Bool {
+  self is :scan(data, restart)
+    and (not data.is_empty() or (restart is some((_, more)) and not more.is_empty()))
+}
 
 fn jpeg_of(parts: [JpegPart]) -> List<u8> {
   var file: List<u8> = [0xff, 0xd8]
   for part in parts {
     match part {
-      :segment(code, contents) => file.extend(jpeg_segment(code, bytes_of(contents)))
-      :scan(contents, restart) => {
-        data = bytes_of(contents).replace([0xff], [0xff, 0])
-        file.extend(concat([jpeg_segment(0xda, [1, 0xff, 0xd9, 0, 63, 0]), data]))
-        if restart is some(number) { file.extend(concat([[0xff, 0xd0 + number], data])) }
+      :segment(code, contents, stray) =>
+        file.extend(jpeg_segment(code, bytes_of(contents)) + stuffed(stray))
+      :scan(data, restart) => {
+        file.extend(jpeg_segment(0xda, [1, 0xff, 0xd9, 0, 63, 0]) + stuffed(data))
+        if restart is some((number, more)) {
+          file.extend(concat([[0xff, 0xd0 + number], stuffed(more)]))
+        }
       }
       :fill_byte => file.push(0xff)
       :temporary => file.extend([0xff, 0x01])
@@ -82,6 +96,8 @@ fn jpeg_of(parts: [JpegPart]) -> List<u8> {
 fn jpeg_segment(code: u8, contents: [u8]) -> List<u8> {
   concat([[0xff, code], u16(contents.size + 2).be_bytes(), contents])
 }
+
+fn stuffed(contents: Contents) -> List<u8> { bytes_of(contents).replace([0xff], [0xff, 0]) }
 
 // An animation has several images. A byte here is the flags that say what colors follow.
 type GifBlock = extension(u8, Contents) | image(u8, Contents) | stray_zero
@@ -110,21 +126,60 @@ fn sub_blocks(contents: Contents) -> List<u8> {
   concat([bytes, [0]])
 }
 
-// Any whole picture, put together from the parts that its format has.
+table WebpKind | name_in_file: Str | is_image: Bool {
+  lossy | "VP8 " | true
+  lossless | "VP8L" | true
+  frame | "ANMF" | true
+  extended | "VP8X" | false
+  alpha | "ALPH" | false
+}
+
+data WebpChunk { kind: WebpKind, contents: Contents }
+
+fn WebpChunk.has_image_data(self) -> Bool { @kind.is_image and not @contents.is_empty() }
+
+// What comes last within a WebP's declared length. An `overlong` chunk goes one byte past that.
+type WebpTail = stray(Contents) | unpadded(WebpChunk) | overlong(WebpChunk)
+
+fn WebpTail.bytes(self) -> List<u8> {
+  (chunk, missing) = match self {
+    :stray(contents) => return bytes_of(contents)
+    :unpadded(chunk) => (chunk, 0)
+    :overlong(chunk) => (chunk, 1)
+  }
+
+  bytes = bytes_of(chunk.contents)
+  concat([chunk.kind.name_in_file, u32(bytes.size + missing).le_bytes(), bytes])
+}
+
+// Any file that reaches its format's end, put together from the parts that the format has.
 pub type Drawn =
-  | png(List<Contents>)
+  | png(List<(PngKind, Contents)>)
   | jpeg(before: List<JpegPart>, scan: Contents, after: List<JpegPart>)
   | gif(is_old: Bool, flags: u8, blocks: List<GifBlock>)
-  | webp(Contents)
+  | webp(List<WebpChunk>, WebpTail)
 
 pub fn Drawn.file(self) -> List<u8> {
   match self {
-    :png(chunks) => png_of(chunks.map(contents => bytes_of(contents)))
+    :png(chunks) =>
+      png_of(chunks.flat_map(((kind, contents)) => png_chunk(kind.name_in_file, bytes_of(contents))))
     :jpeg(before, scan, after) => jpeg_of(before + [JpegPart.scan(scan, none)] + after)
     :gif(is_old, flags, blocks) => gif_of(is_old, flags, blocks)
-    :webp(contents) => {
-      bytes = bytes_of(contents)
-      concat(["RIFF", u32(bytes.size + 4).le_bytes(), "WEBP", bytes])
+    :webp(chunks, tail) => {
+      bytes = chunks.flat_map(chunk => webp_chunk(chunk.kind.name_in_file, bytes_of(chunk.contents)))
+      webp_of(bytes + tail.bytes())
     }
+  }
+}
+
+pub fn Drawn.has_image_data(self) -> Bool {
+  match self {
+    :png(chunks) => chunks.any(((kind, contents)) => kind == :pixels and not contents.is_empty())
+    :jpeg(before, scan, after) =>
+      not scan.is_empty() or (before + after).any(part => part.has_image_data())
+    :gif(_, _, blocks) => blocks.any(block => block is :image(_, data) and not data.is_empty())
+    :webp(chunks, tail) =>
+      chunks.any(chunk => chunk.has_image_data())
+        or (tail is :unpadded(last) and last.has_image_data())
   }
 }

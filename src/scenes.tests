@@ -2,7 +2,7 @@
 import json
 import server/scenarios { Reply, TestClient, as_user }
 import ./main
-import ./sample_pictures { png_of }
+import ./sample_pictures { png_chunk, png_of }
 
 pub const tokens: List<Str> = [
   "STAFF_TOKENS=ann:[REDACTED]", "PICKER_TOKENS=bo:[REDACTED]",
@@ -37,7 +37,7 @@ pub fn marks_of(sku: Str) -> List<Text> {
 }
 
 // A whole PNG of this size, most of which is one chunk.
-pub fn picture(bytes: Size) -> List<u8> { png_of([List.filled(bytes - 32, u8(0xff))]) }
+pub fn picture(bytes: Size) -> List<u8> { png_of(png_chunk("IDAT", List.filled(bytes - 32, u8(0xff)))) }
 
 // `shows` has spaces between the features' names.
 pub fn upload_photo(sku: Str, shows: Str, bytes: Size) -> Reply {
