@@ -19,8 +19,8 @@
 9. Looking alike is mutual.
 10. A nearby product whose recorded features are all among mine, with the same values, is always
     named, even if we're marked as unlike.
-11. An upload that's cut off is never saved, wherever the cut falls, and a whole picture is never
-    refused as cut off.
+11. An upload that's cut off is never saved, wherever the cut falls, and nor is a file with no image
+    data. A whole picture is never refused as cut off.
 12. A refused upload changes no answer, and an upload or a move that's repeated under its
     idempotency key within seven days is made only once.
 13. Any product that I save can be sent back as I read it, by its name and features, and stays the
@@ -69,8 +69,11 @@
   many marks.
 - A file begins like a picture once it has its format's whole signature: 8 bytes for a PNG, 3 for a
   JPEG, 6 for a GIF and 12 for a WebP. Anything shorter gets `bad_type`.
-- A JPEG that ends before its first scan isn't whole. Nor is a GIF with anything but zeros between
-  its blocks, since its structure can't be followed.
+- A GIF with anything but zeros between its blocks isn't whole, since its structure can't be
+  followed.
+- A JPEG's scan lasts until the next segment, so stray bytes after that aren't image data.
+- Any byte in a WebP's VP8, VP8L or ANMF chunk counts as image data, even in a frame's own header.
+  The whole chunk has to be within the declared length, apart from its byte of padding.
 - An upload's 201 has the picture's hash in the header `x-picture-sha256`.
 - An upload that's refused because its product changed or filled up while the picture was arriving
   has the header `x-partly-done`, though nothing of it is kept.

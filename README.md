@@ -206,14 +206,14 @@ machine's unless you set `STET_MEMORY`. Writes get 507 once it's three quarters 
 
 ### Pictures
 A picture has to be whole. Its format's own structure, followed from the start, has to reach its end
-within the file:
+within the file, with at least one byte of image data before that:
 
-| Format | Its end |
-|-|-|
-| PNG | The whole IEND chunk |
-| JPEG | The end-of-image marker after the main picture's data, and not a thumbnail's |
-| GIF | The trailer |
-| WebP | The length that its header declares |
+| Format | Its end | Its image data |
+|-|-|-|
+| PNG | The whole IEND chunk | In an IDAT chunk |
+| JPEG | The end-of-image marker after the main picture's data, and not a thumbnail's | In a scan, after its header. Markers and their padding don't count |
+| GIF | The trailer | In a data sub-block of an image |
+| WebP | The length that its header declares | In a VP8, VP8L or ANMF chunk that lies within that length |
 
 An upload that begins like one of these and isn't whole gets 415 `incomplete_picture`, and anything
 else that isn't a picture gets 415 `bad_type`. Neither saves anything, or uses up its idempotency
@@ -221,8 +221,8 @@ key. Bytes after the end are allowed, and are kept, served and counted in the si
 
 That check has two limits:
 - Pixels aren't decoded and checksums aren't checked, so a picture that's damaged inside is accepted.
-- Photos that an earlier release saved stay as they are. One that's cut off can still be sent to a
-  picker, until staff delete it.
+- Photos that an earlier release saved stay as they are. One that's cut off or has no image data can
+  still be sent to a picker, until staff delete it.
 
 ## What's checked
 A number in brackets is one of the rules in NOTES.md.
@@ -317,8 +317,8 @@ Finding its views, and building the two lists, are only tested.
 - That a product can be sent back as it was read, and stays the same [13]. That each value is kept
   in 1 to 100 bytes is checked on every save.
 - That a photo is outdated if what it shows changed while it was being uploaded.
-- That a picture is saved just when it's whole [11], on drawn pictures of each format cut at every
-  byte. Only that reading its structure never panics is proved.
+- That a picture is saved just when it's whole [11], on drawn files of each format, with and without
+  image data, cut at every byte. Only that reading its structure never panics is proved.
 - That a refused upload saves nothing, and a repeated one is saved once [12]. That includes uploads
   that overlap, crashes, and a repeat of an upload that an earlier release saved.
 - That an upload, a move or a save that's repeated within seven days isn't made again, through

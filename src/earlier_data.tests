@@ -23,9 +23,9 @@ fn save_any_value(caller: Staff<Text>, request: Request, sku: Str, value: http.B
   })
 }
 
-fn upload_any_png(caller: Staff<Text>, edit out: http.Stream, request: Request, sku: Str) {
+fn upload_any_picture(caller: Staff<Text>, edit out: http.Stream, request: Request, sku: Str) {
   attachments.receive_only(
-    [:png],
+    [:png, :webp],
     request,
     rules.staff(caller),
     database.upload_folder(),
@@ -49,7 +49,7 @@ fn upload_any_png(caller: Staff<Text>, edit out: http.Stream, request: Request, 
 fn add_earlier_routes(edit router: http.Router<Text>) {
   router.write("PUT /products/:sku", save_any_value)
   router.with(http.Options { stream_body: true }, group => {
-    group.write_stream("POST /products/:sku/photos", upload_any_png)
+    group.write_stream("POST /products/:sku/photos", upload_any_picture)
   })
 }
 
@@ -93,14 +93,14 @@ fn upload_under_key(file: [u8]) -> Reply {
     .call_with_bytes("POST", "/products/red/photos", file)
 }
 
-test "a saved photo that's cut off is still listed, served and deleted" {
-  cut_off = copy OnePixel.png.file()[..60]
+test "a saved photo that's cut off or empty is still listed, served and deleted" {
+  file: List<u8> = each(copy OnePixel.png.file()[..60], "RIFF\0\0\0\0WEBP")
   with_earlier_release(() => {
     _ = staff().put("/products/red", "red", :text)
-    url = upload_under_key(cut_off).body
+    url = upload_under_key(file).body
     upgrade()
     expect staff().get("/products/red/photos").text_at("photos.0.url") == url
-    expect picker().get(url).bytes() == cut_off
+    expect picker().get(url).bytes() == file
     expect staff().delete(url).status() == 204
   })
 }

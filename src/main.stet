@@ -87,8 +87,7 @@ pub fn main() {
 
   // Check the settings first, since opening the data may upgrade it, and that can't be undone.
   http_config.validate(host)
-  with saved_state.Store = database.open(store_options),
-      settings.Given = settings.give(reach) {
+  with saved_state.Store = database.open(store_options), settings.Given = settings.give(reach) {
     uploads.delete_leftovers()
     cores.each(config.core_count(port), _ => {
       http.serve(

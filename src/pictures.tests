@@ -1,3 +1,4 @@
+import codec
 import ./sample_pictures { Drawn, OnePixel }
 
 fn is_whole(file: [u8]) -> Bool {
@@ -54,6 +55,11 @@ test "a JPEG that ends before its first scan isn't whole" {
     OnePixel.jpeg.file(),
     [0xff, 0xd9],
   ]))
+}
+
+test "a scan's header, markers and padding aren't image data" {
+  scan = each("ffda0000", "ffda0001", "ffda0002ffffffd0ffd7ff01", "ffda0002fffe00037878")
+  expect not is_whole(codec.from_hex("ffd8{scan}ffd9") else panic("it's in hex"))
 }
 
 test "a GIF's trailer doesn't count after something that's no block" {

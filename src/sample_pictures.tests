@@ -53,8 +53,8 @@ fn bytes_of(contents: Contents) -> List<u8> {
 }
 
 table PngKind | name_in_file: Str {
-  pixels | "IDAT"
-  comment | "tEXt"
+  pixels      | "IDAT"
+  comment     | "tEXt"
 }
 
 // The codes of the markers that have a length, apart from a scan's.
@@ -127,11 +127,11 @@ fn sub_blocks(contents: Contents) -> List<u8> {
 }
 
 table WebpKind | name_in_file: Str | is_image: Bool {
-  lossy | "VP8 " | true
-  lossless | "VP8L" | true
-  frame | "ANMF" | true
-  extended | "VP8X" | false
-  alpha | "ALPH" | false
+  lossy        | "VP8 "            | true
+  lossless     | "VP8L"            | true
+  frame        | "ANMF"            | true
+  extended     | "VP8X"            | false
+  alpha        | "ALPH"            | false
 }
 
 data WebpChunk { kind: WebpKind, contents: Contents }
@@ -161,12 +161,14 @@ pub type Drawn =
 
 pub fn Drawn.file(self) -> List<u8> {
   match self {
-    :png(chunks) =>
-      png_of(chunks.flat_map(((kind, contents)) => png_chunk(kind.name_in_file, bytes_of(contents))))
+    :png(chunks) => png_of(
+      chunks.flat_map(((kind, contents)) => png_chunk(kind.name_in_file, bytes_of(contents)))
+    )
     :jpeg(before, scan, after) => jpeg_of(before + [JpegPart.scan(scan, none)] + after)
     :gif(is_old, flags, blocks) => gif_of(is_old, flags, blocks)
     :webp(chunks, tail) => {
-      bytes = chunks.flat_map(chunk => webp_chunk(chunk.kind.name_in_file, bytes_of(chunk.contents)))
+      bytes =
+        chunks.flat_map(chunk => webp_chunk(chunk.kind.name_in_file, bytes_of(chunk.contents)))
       webp_of(bytes + tail.bytes())
     }
   }
@@ -178,8 +180,7 @@ pub fn Drawn.has_image_data(self) -> Bool {
     :jpeg(before, scan, after) =>
       not scan.is_empty() or (before + after).any(part => part.has_image_data())
     :gif(_, _, blocks) => blocks.any(block => block is :image(_, data) and not data.is_empty())
-    :webp(chunks, tail) =>
-      chunks.any(chunk => chunk.has_image_data())
-        or (tail is :unpadded(last) and last.has_image_data())
+    :webp(chunks, tail) => chunks.any(chunk => chunk.has_image_data())
+      or (tail is :unpadded(last) and last.has_image_data())
   }
 }

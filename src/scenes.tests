@@ -37,7 +37,9 @@ pub fn marks_of(sku: Str) -> List<Text> {
 }
 
 // A whole PNG of this size, most of which is one chunk.
-pub fn picture(bytes: Size) -> List<u8> { png_of(png_chunk("IDAT", List.filled(bytes - 32, u8(0xff)))) }
+pub fn picture(bytes: Size) -> List<u8> {
+  png_of(png_chunk("IDAT", List.filled(bytes - 32, u8(0xff))))
+}
 
 // `shows` has spaces between the features' names.
 pub fn upload_photo(sku: Str, shows: Str, bytes: Size) -> Reply {

@@ -108,7 +108,7 @@ fn next_chunk(request: Request, edit out: http.Stream, edit reader: pictures.Rea
   }
 
   if chunk is none and not reader.is_whole() {
-    fail error.new(415, "The picture is cut off before its end.", code: "incomplete_picture")
+    fail error.new(415, "The picture is cut off, or has no image data.", code: "incomplete_picture")
   }
 
   chunk

@@ -23,7 +23,7 @@ def shelve(sku, odd_values, cabinet="screws"):
 
 
 # Padding before a JPEG's last marker is the slowest thing to check, since it's read byte by byte.
-largest = b"\xff\xd8\xff\xda\0\2".ljust((20 << 20) - 1, b"\xff") + b"\xd9"
+largest = b"\xff\xd8\xff\xda\0\2x".ljust((20 << 20) - 1, b"\xff") + b"\xd9"
 
 with server():
     shelve("plain", {})

@@ -12,7 +12,7 @@ from concurrent.futures import ThreadPoolExecutor
 
 STAFF = "staff-token-for-the-script"
 PICKER = "picker-token-for-the-script"
-PNG = b"\x89PNG\r\n\x1a\n\0\0\0\0IEND\xaeB`\x82"
+PNG = b"\x89PNG\r\n\x1a\n\0\0\0\1IDATxcsum\0\0\0\0IEND\xaeB`\x82"
 
 # Each thread keeps its connection, which halves the time that it takes to fill a warehouse.
 per_thread = threading.local()
