@@ -10,7 +10,10 @@ import server/verbs { Verbs }
 import ./features { Features, one_spelling }
 import ./main
 import ./sample_pictures { OnePixel }
-import ./scenes { pick, picker, post_move, put_bin, shelve, skus_at, staff, tokens, upload_photo }
+import ./scenes {
+  pick, picker, post_move, put_bin, shelve, skus_at, staff, tokens, upload_during, upload_photo,
+  put_product,
+}
 import ./state { Product, StoredPhoto, database }
 
 with scenarios
@@ -136,5 +139,19 @@ test "a product that an earlier release saved has no views and no marks" {
     upgrade()
     expect picker().get("/products/red/views").body == `{"views":{}}`
     expect picker().get("/products/red/unlike").body == `{"unlike":[]}`
+  })
+}
+
+test "a product that an earlier release saved stays itself during an upload, until it's deleted" {
+  is_deleted = each(true, false)
+  with_earlier_release(() => {
+    _ = staff().put("/products/red", "red", :text)
+    upgrade()
+    uploaded = upload_during(staff(), "/products/red/photos?shows=cap", () => {
+      if is_deleted { expect staff().delete("/products/red").status() == 204 }
+      _ = put_product("red", `{"cap":"red"}`)
+    })
+
+    expect uploaded.status() == if is_deleted { 404 } else { 201 }
   })
 }

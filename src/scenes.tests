@@ -1,6 +1,7 @@
 // Helpers for the tests that run the real server on a simulated network, disk and clock.
 import json
-import server/scenarios { Reply, TestClient, as_user }
+import tasks
+import server/scenarios { Reply, TestClient, as_user, wait }
 import ./main
 import ./sample_pictures { png_chunk, png_of }
 
@@ -45,6 +46,21 @@ pub fn picture(bytes: Size) -> List<u8> {
 pub fn upload_photo(sku: Str, shows: Str, bytes: Size) -> Reply {
   query = shows.words().map(name => "shows={name}").join("&")
   staff().call_with_bytes("POST", "/products/{sku}/photos?{query}", picture(bytes))
+}
+
+// `meanwhile` runs when the picture is halfway there.
+pub fn upload_during(client: TestClient, path: Str, meanwhile: concurrent fn()) -> Reply {
+  replies = tasks.map_index(2, at => {
+    if at == 0 {
+      return some(client.with_slow_body(10s).call_with_bytes("POST", path, picture(10_000)))
+    }
+
+    wait(5s)
+    meanwhile()
+    none
+  })
+
+  replies[0] else panic("the first task uploads")
 }
 
 pub fn put_bin(bin: Str, aisle: Str, along_cm: Int) -> Reply {

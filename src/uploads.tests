@@ -1,6 +1,6 @@
 import tasks
 import server/scenarios { Reply, TestClient, kill, start, stored_rows, wait }
-import ./scenes { picture, put_product, staff, with_server }
+import ./scenes { picture, put_product, staff, upload_during, with_server }
 
 with scenarios
 
@@ -92,6 +92,33 @@ test "an upload that's refused once its picture has arrived leaves no file" {
 
     expect statuses == [404, 204]
     expect_saved(0)
+  })
+}
+
+const of_cap = "/products/ink/photos?shows=cap"
+
+test "a deleted product's picture doesn't land on its successor" {
+  successor = each(`{"cap":"red","tip":"chisel"}`, `{"cap":"red"}`)
+  with_ink(() => {
+    refused = upload_during(with_key(), of_cap, () => {
+      expect staff().delete("/products/ink").status() == 204
+      expect put_product("ink", successor).status() == 201
+    })
+
+    expect refused.status() == 404
+    expect_saved(0)
+    expect with_key().call_with_bytes("POST", of_cap, picture(10_000)).status() == 201
+    expect_saved(1)
+  })
+}
+
+test "a product that's only saved during an upload gets its photo" {
+  with_ink(() => {
+    uploaded = upload_during(with_key(), of_cap, () => {
+      expect put_product("ink", `{"cap":"red","tip":"broad"}`).status() == 200
+    })
+
+    expect uploaded.status() == 201 and uploaded.json_at("is_outdated") == "false"
   })
 }
 
