@@ -122,6 +122,44 @@ test "a product that's only saved during an upload gets its photo" {
   })
 }
 
+type Change = delete_ink | save_same_ink | save_capless_ink | delete_glue | save_glue
+
+fn Change.make(self) {
+  _ = match self {
+    :delete_ink => staff().delete("/products/ink")
+    :save_same_ink => put_product("ink", `{"cap":"red"}`)
+    :save_capless_ink => put_product("ink", `{"tip":"fine"}`)
+    :delete_glue => staff().delete("/products/glue")
+    :save_glue => put_product("glue", `{"cap":"red"}`)
+  }
+}
+
+test "whatever happens to the catalog during an upload, its photo goes to no other product" {
+  set_time_limit(120s)
+  changes = [each(Change.all), each(Change.all), each(Change.all)]
+  last_save = changes.last_where(change => change is :save_same_ink | :save_capless_ink)
+  status = if changes.has(:delete_ink) {
+    404
+  } else if last_save is some(:save_capless_ink) {
+    400
+  } else {
+    201
+  }
+
+  with_ink(() => {
+    uploaded = upload_during(with_key(), of_cap, () => {
+      for change in changes { change.make() }
+    })
+
+    expect uploaded.status() == status
+    expect_saved(if status == 201 { 1 } else { 0 })
+
+    // A refused upload has left its key free.
+    Change.save_same_ink.make()
+    expect send(with_key(), picture(100)).status() == if status == 201 { 409 } else { 201 }
+  })
+}
+
 test "whatever fails during an upload, no file is left over after the next start" {
   set_time_limit(120s)
   with_ink(() => {
