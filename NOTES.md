@@ -39,6 +39,7 @@
 22. Once a mark is taken off, every answer is as if it had never been made.
 23. A marked pair aren't look-alikes, unless rule 10 has either name the other.
 24. A mark is between two different products that both exist, and either order names it.
+25. A photo only ever belongs to the product that its upload began for.
 
 ## Other rules
 - Nearby means in the same aisle, and within 150 cm in a straight line, which the operator can
@@ -75,8 +76,11 @@
 - Any byte in a WebP's VP8, VP8L or ANMF chunk counts as image data, even in a frame's own header.
   The whole chunk has to be within the declared length, apart from its byte of padding.
 - An upload's 201 has the picture's hash in the header `x-picture-sha256`.
-- An upload that's refused because its product changed or filled up while the picture was arriving
-  has the header `x-partly-done`, though nothing of it is kept.
+- An upload that's refused because its product changed, filled up or was deleted while the picture
+  was arriving has the header `x-partly-done`, though nothing of it is kept.
+- Two replies come before the 404 for a product that's deleted during an upload. A file that isn't a
+  whole picture gets its 415. And if another request has used the upload's key by then, the upload
+  gets that one's reply, or 409 `key_reused`.
 - A bin may hold several products, and a product may be in several bins. Quantities aren't kept.
 - A product or a bin can't be deleted while it has stock. Deleting a product deletes its photos.
 - A move that's repeated under its idempotency key replies with the answers as they are now.

@@ -224,6 +224,9 @@ That check has two limits:
 - Photos that an earlier release saved stay as they are. One that's cut off or has no image data can
   still be sent to a picker, until staff delete it.
 
+If a product is deleted while its picture is arriving, the upload gets 404, saves nothing and leaves
+its key free. That's so even if an identical product has been saved under that SKU meanwhile.
+
 ## What's checked
 A number in brackets is one of the rules in NOTES.md.
 
@@ -276,6 +279,7 @@ Finding its views, and building the two lists, are only tested.
 - Neither that reply nor a page of confusions goes past 50 answers, or past the answer that brings it
   to 10,000 named look-alikes. A move leaves no answer out before then.
 - Every route keeps these rules, which are also checked at every write:
+  - A product keeps its hidden id until it's deleted. Uploads tell it from a successor by that.
   - A photo has its product, and its picture is never replaced.
   - Stock has its product and its bin.
   - A view has its product, one or more of that product's features, and no others [19].
@@ -317,6 +321,7 @@ Finding its views, and building the two lists, are only tested.
 - That a product can be sent back as it was read, and stays the same [13]. That each value is kept
   in 1 to 100 bytes is checked on every save.
 - That a photo is outdated if what it shows changed while it was being uploaded.
+- That an upload gets 404 if its product is deleted meanwhile, whatever is saved in its place [25].
 - That a picture is saved just when it's whole [11], on drawn files of each format, with and without
   image data, cut at every byte. Only that reading its structure never panics is proved.
 - That a refused upload saves nothing, and a repeated one is saved once [12]. That includes uploads

@@ -7,7 +7,7 @@ import server/verbs { Verbs }
 import ./choice { Photo, is_current, is_true_of }
 import ./features { FeatureName, Features, Views }
 import ./queries { refuse_unknown_names }
-import ./state { Code, State, StoredPhoto, database, max_photos_per_product }
+import ./state { Code, Product, State, StoredPhoto, database, max_photos_per_product }
 import ./uploads { max_picture_bytes }
 
 pub fn add_routes(edit router: http.Router<Text>) {
@@ -106,7 +106,7 @@ fn upload(
     caller,
     request,
     edit out,
-    state => check_upload(state, sku, noted, views),
+    state => check_upload(state, sku, error.found(when_noted), noted, views),
     (state, tx, picture) => {
       product = error.found(state.products.get(sku))
       shows = shown_features(error.found(when_noted).features, noted.feature_names(views))
@@ -119,8 +119,9 @@ fn upload(
 }
 
 // This runs before the body is read, and again in the change that saves it.
-fn check_upload(state: State, sku: Str, noted: Upload, views: Views) {
+fn check_upload(state: State, sku: Str, began_for: Product, noted: Upload, views: Views) {
   product = error.found(state.products.get(sku))
+  if product.id != began_for.id { fail error.not_found() }  // It was deleted, and this is another.
   _ = shown_features(product.features, noted.feature_names(views))
   if state.photos.count_under(sku) >= max_photos_per_product {
     fail error.conflict(

@@ -28,9 +28,10 @@ type Name = Text where 1 <= it.size <= 200
 data NewProduct is Json { name: Name, features: TypedFeatures }
 
 fn save(caller: Staff<Text>, request: Request, sku: Code, new: NewProduct) -> Response {
-  product = Product { name: new.name, features: normalized(new.features) }
-  database.write(request, caller, (state, _) => {
+  features = normalized(new.features)
+  database.write(request, caller, (state, tx) => {
     is_new = not state.products.has(sku)
+    product = Product { name: new.name, features, id: state.products.get(sku)?.id else tx.new_id() }
     state.products.put(sku, product)
     if state.views.get(sku) is some(stored) {
       state.views.put(sku, StoredViews { by_name: narrowed_to(stored.by_name, product.features) })

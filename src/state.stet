@@ -19,7 +19,8 @@ fn is_code(text: Str) -> Bool {
     and text.bytes.all(byte => byte.is_letter() or byte.is_digit() or byte is '.' | '-' | '_')
 }
 
-pub data Product { name: Text, features: Features }
+// `id` tells it from any other that has had its SKU. It's empty if an earlier release added it.
+pub data Product { name: Text, features: Features, id: Text = "" }
 
 pub const max_photos_per_product = 100
 
@@ -210,6 +211,16 @@ pub State is saved_state.Stored {
 
   fn rules(before: State, after: State, edit tx: Tx) {
     State { products, photos, bins, stock, views, marks, .. } = after
+
+    ids_are_fixed = products.all_changes(before.products, (_, old_product, new_product) => {
+      match (old_product, new_product) {
+        (some(was), some(now)) => now.id == was.id
+        else => true
+      }
+    })
+
+    kept_ids = tx.keeps_rule("a product keeps its id until it's deleted", ids_are_fixed)
+    proved require kept_ids
 
     photos_are_known = photos.all_changes(before.photos, ((sku, _), _, photo) => {
       photo is none or products.has(sku)

@@ -15,6 +15,17 @@ fn allows(before: State, change: fn(edit State)) -> Bool {
   tx.broken_rule is none
 }
 
+test "a product keeps its id until it's deleted" {
+  var before = State {}
+  first = Product { name: "Ink", features: ink(), id: "1" }
+  before.products.put("ink", first)
+  expect allows(before, state => state.products.put("ink", Product { ..first, name: "Pen" }))
+  expect allows(before, state => state.products.remove("ink"))
+  for id in ["", "2"] {
+    expect not allows(before, state => state.products.put("ink", Product { ..first, id }))
+  }
+}
+
 test "every photo has its product" {
   photo = StoredPhoto { file: fake_file(), media_type: "image/png", shows: Features() }
   var before = catalog()

@@ -112,6 +112,19 @@ test "a deleted product's picture doesn't land on its successor" {
   })
 }
 
+test "an upload that's overtaken under its key is a repeat, even if its product was replaced" {
+  with_ink(() => {
+    overtaken = upload_during(with_key(), of_cap, () => {
+      expect staff().delete("/products/ink").status() == 204
+      expect put_product("ink", `{"cap":"red"}`).status() == 201
+      expect with_key().call_with_bytes("POST", of_cap, picture(10_000)).status() == 201
+    })
+
+    expect overtaken.body == staff().get("/products/ink/photos").json_at("photos.0")
+    expect_saved(1)
+  })
+}
+
 test "a product that's only saved during an upload gets its photo" {
   with_ink(() => {
     uploaded = upload_during(with_key(), of_cap, () => {
