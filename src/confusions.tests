@@ -2,7 +2,9 @@ import server/attachments { fake_file }
 import server/scenarios
 import ./layout { Position }
 import ./samples { features_of, ink }
-import ./scenes { placements_at, staff, stock_inks, upload_photo, with_server }
+import ./scenes {
+  picker, placements_at, put_bin, shelve, staff, stock_inks, upload_photo, with_server,
+}
 import ./state { Product, Stocked, StoredPhoto }
 
 test "the list has each unresolved placement, in pages" with scenarios {
@@ -16,6 +18,36 @@ test "the list has each unresolved placement, in pages" with scenarios {
 
     _ = upload_photo("ink", "cap tip", 900)
     expect placements_at(staff().get("/confusions"), "answers") == ["A1/broad", "A2/blue"]
+  })
+}
+
+fn with_two_inks(scene: fn()) {
+  with_server(() => {
+    _ = put_bin("A1", "A", 0)
+    shelve("red", `{"cap":"red","tip":"fine"}`, "A1")
+    shelve("blue", `{"cap":"blue","tip":"fine"}`, "A1")
+    scene()
+  })
+}
+
+fn expect_unknown(query: Str, name: Str) {
+  refused = staff().get("/confusions?{query}")
+  expect refused.status() == 400 and refused.text_at("error") == "unknown_name"
+  expect refused.text_at("field") == name
+}
+
+test "the list refuses a parameter that it doesn't know" with scenarios {
+  with_two_inks(() => {
+    expect_unknown("aisle=Z", "aisle")
+    expect_unknown("next=A1/blue", "next")
+    expect_unknown("limit=1&Limit=2&x=1", "Limit")
+    expect picker().get("/confusions?aisle=Z").status() == 403
+
+    first = staff().get("/confusions?limit=1")
+    expect placements_at(first, "answers") == ["A1/blue"]
+    second = staff().get("/confusions?limit=1&after={first.text_at("next")}")
+    expect placements_at(second, "answers") == ["A1/red"]
+    expect picker().get("/bins/A1/stock/red?t=1").status() == 200
   })
 }
 
