@@ -51,6 +51,21 @@ test "the list refuses a parameter that it doesn't know" with scenarios {
   })
 }
 
+type OtherName = Text where 1 <= it.size <= 20 and it is not "after" | "limit"
+
+test "the first unknown parameter is named, whatever comes with it" (
+  name: OtherName,
+  later: OtherName,
+) with scenarios {
+  with_two_inks(() => {
+    for known in ["", "after=A1/blue&", "%6cimit=1&", "limit=0&", "after=nonsense&"] {
+      for value in ["", "=", "=1", "=1&{later.percent_encode()}=2"] {
+        expect_unknown(known + name.percent_encode() + value, name)
+      }
+    }
+  })
+}
+
 test "a confusion that comes after a page of settled stock is still reached" {
   var state = State {}
   for sku in ["ink", "twin"] {
