@@ -175,7 +175,7 @@ token. A write with an `idempotency-key` header is safe to send again for seven 
 | `PATCH /products/:sku/photos/:id` | Notes again what it shows: `{"shows": ["cap"]}` |
 | `PUT`, `GET`, `DELETE /bins/:bin` | A bin: `aisle`, `along_cm`, `height_cm` and optionally `across_cm`. The reply has its stock |
 | `POST /moves` | Moves `sku` out of the bin `from`, and into the bin `to`. Leave out `from` for new stock or if some stays behind, and `to` if it leaves the shelves |
-| `GET /confusions?after=NEXT&limit=50` | Lists the `answers` that have something unresolved. Go on until `next` is null, even if a page is empty |
+| `GET /confusions?after=NEXT&limit=50` | Lists the `answers` that have something unresolved. Go on until `next` is null, even if a page is empty. Any other parameter gets 400 `unknown_name`, which names the first of them |
 | `GET /shots?aisle=A&limit=50` | Ranks the shots to take, as above. Any other parameter gets 400 `unknown_name` |
 
 A move replies with new `answers`, for the stock that arrived and for its look-alikes around both
@@ -329,7 +329,7 @@ Finding its views, and building the two lists, are only tested.
 - That an upload, a move or a save that's repeated within seven days isn't made again, through
   crashes and power failures [12]. That a staff name gets 120,000 keys. The whole 1,000,000, and the
   429 after them, are in slow/million_keys.py, which is run by hand.
-- That an upload with an unknown parameter is refused.
+- That an upload or a list of confusions with an unknown parameter is refused.
 - That the pages of confusions list each one once, keep to `limit`, and do limited work in a crowd.
 - That acknowledged photos and moves outlast crashes, power failures and full disks [7].
 - That a caller needs a token, and that only a staff token makes them staff [7].

@@ -7,6 +7,7 @@ import ./layout { Centimeters }
 import ./picks {
   Answer, answer, configured_reach, fit_in_one_reply, have_room_for_another, mentions_in,
 }
+import ./queries { refuse_unknown_names }
 import ./shelves { Placement, count_stock_elsewhere, stock_near }
 import ./state { State, database }
 
@@ -30,7 +31,9 @@ data Paging is http.Query { after: Text?, limit: PageSize = 50 }
 data Page { answers: List<Answer>, next: Text? }
 Page is Json { writes_null = true }
 
-fn list(_: Staff<Text>, request: Request, paging: Paging) -> Page {
+fn list(_: Staff<Text>, request: Request, query: http.Later<Paging>) -> Page {
+  refuse_unknown_names(request, ["after", "limit"])
+  paging = query.read()
   reach = configured_reach()
   database.read(request, state => page(state, paging, reach))
 }
