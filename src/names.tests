@@ -1,6 +1,6 @@
 // What a request gets if its SKU or its bin breaks the naming rule.
 import server/scenarios { Reply }
-import ./scenes { picker, put_bin, put_product, staff, with_server }
+import ./scenes { picker, post_move, put_bin, put_product, staff, with_server }
 
 with scenarios
 
@@ -23,6 +23,38 @@ test "saving under a bad name gives the naming rule" {
     // The name comes before the body.
     expect_rule(staff().put("/products/AB+12", "\{"), "sku")
     expect_rule(staff().put("/bins/A%201", "\{"), "bin")
+  })
+}
+
+// The library refuses a path with a control byte or a segment of dots, before any route sees it.
+fn reaches_a_route(name: Str) -> Bool {
+  name is not "" | "." | ".." and name.bytes.all(byte => byte >= 32 and byte != 127)
+}
+
+fn expect_judged_as_in_a_move(name: Str) {
+  product = put_product(name.percent_encode(), `{"cap":"red"}`)
+  bin = put_bin(name.percent_encode(), "A", 0)
+  moved = post_move(name, to: name)
+  if moved.status() == 200 {
+    expect product.text_at("sku") == name and bin.text_at("bin") == name
+  } else {
+    expect_rule(moved, "sku")
+    expect_rule(product, "sku")
+    expect_rule(bin, "bin")
+  }
+}
+
+test "a name is saved if a move would take it, and otherwise gets the rule" (drawn: Text) {
+  with_server(() => {
+    if reaches_a_route(drawn) { expect_judged_as_in_a_move(drawn) }
+  })
+}
+
+test "each character of ASCII is judged as in a move, first in a name or later" {
+  with_server(() => {
+    for byte in u8(32)..127 {
+      for name in ["{Char(byte)}a", "a{Char(byte)}"] { expect_judged_as_in_a_move(name) }
+    }
   })
 }
 
