@@ -56,6 +56,8 @@
   shortened when its product is next saved.
 - An SKU, a bin or an aisle is named by up to 64 letters, digits, dots, hyphens or underscores, with
   no dot first. Case matters in an SKU and a bin, but an aisle is kept in upper case.
+- A save's bad SKU or bin is refused before its body is looked at. But a path with a control byte, or
+  with `.` or `..` as a segment, gets 400 `odd_path` whatever its route, and not the naming rule.
 - A bin's coordinates are whole centimeters, from 0 to 1,000,000.
 - A photo can only show features that its product has, and may show none. It's outdated while any
   of those has another value than when it was noted, or has been removed. An upload is noted as it

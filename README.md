@@ -178,6 +178,9 @@ token. A write with an `idempotency-key` header is safe to send again for seven 
 | `GET /confusions?after=NEXT&limit=50` | Lists the `answers` that have something unresolved. Go on until `next` is null, even if a page is empty. Any other parameter gets 400 `unknown_name`, which names the first of them |
 | `GET /shots?aisle=A&limit=50` | Ranks the shots to take, as above. Any other parameter gets 400 `unknown_name` |
 
+Saving a product or a bin under a name that breaks the naming rule in NOTES.md gets 400
+`bad_request`, with the field `sku` or `bin` and that rule, as a move does.
+
 A move replies with new `answers`, for the stock that arrived and for its look-alikes around both
 bins. A reply stops at 50 answers, or sooner once they have named 10,000 look-alikes in all, counting
 each once for every bin that it's in. `also_affected` then has the bin and SKU of the rest. A page
@@ -329,6 +332,7 @@ Finding its views, and building the two lists, are only tested.
 - That an upload, a move or a save that's repeated within seven days isn't made again, through
   crashes and power failures [12]. That a staff name gets 120,000 keys. The whole 1,000,000, and the
   429 after them, are in slow/million_keys.py, which is run by hand.
+- That saving under a bad name gets the same refusal as a move does.
 - That an upload or a list of confusions with an unknown parameter is refused.
 - That the pages of confusions list each one once, keep to `limit`, and do limited work in a crowd.
 - That acknowledged photos and moves outlast crashes, power failures and full disks [7].

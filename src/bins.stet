@@ -4,11 +4,12 @@ import json { Json }
 import server/http { Request, Response, SignedIn, Staff }
 import server/verbs { Verbs }
 import ./layout { Centimeters, Position }
+import ./names { name_to_save }
 import ./state { Code, State, database }
 
 pub fn add_routes(edit router: http.Router<Text>) {
   router.read("GET /bins/:bin", show)
-  router.write("PUT /bins/:bin", save)
+  router.write("PUT /bins/:bin*", save)
   router.write("DELETE /bins/:bin", remove)
 }
 
@@ -29,7 +30,14 @@ data NewBin is Json {
   height_cm: Centimeters,
 }
 
-fn save(caller: Staff<Text>, request: Request, bin: Code, new: NewBin) -> Response {
+fn save(
+  caller: Staff<Text>,
+  request: Request,
+  bin: http.WithSlashes,
+  body: http.Later<NewBin>,
+) -> Response {
+  code = name_to_save("bin", bin)
+  new = body.read()
   position = Position {
     aisle: new.aisle.upper_ascii(),  // Otherwise a bin in "a" would be hidden from those in "A".
     along_cm: new.along_cm,
@@ -38,9 +46,9 @@ fn save(caller: Staff<Text>, request: Request, bin: Code, new: NewBin) -> Respon
   }
 
   database.write(request, caller, (state, _) => {
-    is_new = not state.bins.has(bin)
-    state.bins.put(bin, position)
-    http.json_of(if is_new { 201 } else { 200 }, view(state, bin))
+    is_new = not state.bins.has(code)
+    state.bins.put(code, position)
+    http.json_of(if is_new { 201 } else { 200 }, view(state, code))
   })
 }
 

@@ -68,3 +68,17 @@ test "a bad name isn't found by any other request" {
     expect staff().put("/products/AB+12/views", `{"views":{}}`).status() == 404
   })
 }
+
+test "only a save reads a name with a slash in it, and never as a longer path" {
+  with_server(() => {
+    _ = put_product("ink", `{"cap":"red"}`)
+    expect_rule(staff().put("/products/ink%2Fviews", `{"views":{}}`), "sku")
+    for reply in [
+      staff().get("/products/AC%2FDC"),
+      staff().delete("/bins/A%2F1"),
+      staff().put("/products/AC%2FDC/views", `{"views":{}}`),
+    ] {
+      expect reply.text_at("error") == "odd_path"
+    }
+  })
+}

@@ -4,11 +4,12 @@ import json { Json }
 import server/http { Request, Response, SignedIn, Staff }
 import server/verbs { Verbs }
 import ./features { Features, TypedFeatures, narrowed_to, normalized }
+import ./names { name_to_save }
 import ./state { Code, Product, StoredViews, database }
 
 pub fn add_routes(edit router: http.Router<Text>) {
   router.read("GET /products/:sku", show)
-  router.write("PUT /products/:sku", save)
+  router.write("PUT /products/:sku*", save)
 
   // All of a product's marks go with it, and the usual 250 ms is only enough for about 20,000.
   router.with(http.Options { cpu: 5s }, group => group.write("DELETE /products/:sku", remove))
@@ -27,17 +28,29 @@ fn show(_: SignedIn<Text>, request: Request, sku: Code) -> ProductView {
 type Name = Text where 1 <= it.size <= 200
 data NewProduct is Json { name: Name, features: TypedFeatures }
 
-fn save(caller: Staff<Text>, request: Request, sku: Code, new: NewProduct) -> Response {
+fn save(
+  caller: Staff<Text>,
+  request: Request,
+  sku: http.WithSlashes,
+  body: http.Later<NewProduct>,
+) -> Response {
+  code = name_to_save("sku", sku)
+  new = body.read()
   features = normalized(new.features)
   database.write(request, caller, (state, tx) => {
-    is_new = not state.products.has(sku)
-    product = Product { name: new.name, features, id: state.products.get(sku)?.id else tx.new_id() }
-    state.products.put(sku, product)
-    if state.views.get(sku) is some(stored) {
-      state.views.put(sku, StoredViews { by_name: narrowed_to(stored.by_name, product.features) })
+    is_new = not state.products.has(code)
+    product = Product {
+      name: new.name,
+      features,
+      id: state.products.get(code)?.id else tx.new_id(),
     }
 
-    http.json_of(if is_new { 201 } else { 200 }, view(sku, product))
+    state.products.put(code, product)
+    if state.views.get(code) is some(stored) {
+      state.views.put(code, StoredViews { by_name: narrowed_to(stored.by_name, product.features) })
+    }
+
+    http.json_of(if is_new { 201 } else { 200 }, view(code, product))
   })
 }
 

@@ -1,0 +1,14 @@
+// Checks the name that a product or a bin is to be saved under.
+import error
+import server/http
+import ./state { Code }
+
+// A Code in a path gets 404 if it breaks the rule, which doesn't say what to fix. So a route that
+// saves takes any name at all, even with a slash in it, and calls this before it reads its body.
+pub fn name_to_save(field: Str, sent: http.WithSlashes) -> Code {
+  error.check_field(
+    field,
+    Code.of(sent.text),
+    "must be 1 to 64 letters, digits, dots, hyphens or underscores, with no dot first",
+  )
+}
