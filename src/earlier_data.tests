@@ -21,7 +21,7 @@ with scenarios
 fn save_any_value(caller: Staff<Text>, request: Request, sku: Str, value: http.Body) -> Response {
   features: Features = Map.of_pairs([("cap", one_spelling(value.bytes.utf8_lossy()))])
   database.write(request, caller, (state, _) => {
-    state.products.put(sku, Product { name: "Ink", features })
+    state.products.put(sku, Product { name: "  ", features })
     http.empty(204)
   })
 }
@@ -130,6 +130,17 @@ test "a saved value of over 100 bytes still reads back, and tells products apart
     expect post_move("long", to: "A1").status() == 200
     expect upload_photo("long", "cap", 100).text_at("shows.cap").size == 150
     expect skus_at(pick("A1", "long"), "ruled_out") == ["red"]
+  })
+}
+
+test "a saved name that's blank still reads back, and has to be replaced at the next save" {
+  with_earlier_release(() => {
+    _ = staff().put("/products/blue", "blue", :text)
+    upgrade()
+    refused = staff().put("/products/blue", `{"name":"  ","features":{"cap":"blue"}}`)
+    expect refused.status() == 400 and refused.text_at("field") == "name"
+    expect picker().get("/products/blue").text_at("name") == "  "
+    expect put_product("blue", `{"cap":"blue"}`).status() == 200
   })
 }
 

@@ -30,6 +30,23 @@ test "a product needs well-formed features" {
   })
 }
 
+fn put_named(name: Str) -> scenarios.Reply {
+  body = json.object().put("name", name).object("features", json.object().put("cap", "red"))
+  staff().put("/products/ink", body.finish())
+}
+
+test "a blank name is refused, and any other is kept as it was sent" {
+  with_server(() => {
+    expect put_named(" Red  Ink").status() == 201
+    for blank in ["  ", "\u{200b}"] {
+      refused = put_named(blank)
+      expect refused.status() == 400 and refused.text_at("field") == "name"
+    }
+
+    expect picker().get("/products/ink").text_at("name") == " Red  Ink"
+  })
+}
+
 test "deleting a product deletes its photos, and no others" {
   with_server(() => {
     urls = ["ink", "ink2"].map(sku => {
