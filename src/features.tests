@@ -1,5 +1,5 @@
 import unicode
-import ./samples { features_of }
+import ./samples { chars_with, features_of, unseen_chars }
 
 fn alike(ours: Str, theirs: Str) -> Bool { look_alike(features_of(ours), features_of(theirs)) }
 
@@ -47,20 +47,8 @@ fn kept_as(typed: Str) -> Text? {
   normalized(features)["cap"]
 }
 
-fn chars_with(property: Str) -> List<Char> {
-  ranges = unicode.property_ranges(property) else panic("Unicode has this property")
-  var chars = List<Char>()
-  for range in ranges.chunks(2) {
-    for code in range[0]..=range[1] { chars.push(Char.of(u32(code)) else continue) }
-  }
-
-  chars
-}
-
 test "no character that leaves no mark changes a value, or makes one by itself" {
-  for unseen in ["Default_Ignorable_Code_Point", "Cc", "White_Space"].flat_map(
-    it => chars_with(it)
-  ) {
+  for unseen in unseen_chars() {
     expect kept_as("{unseen}dark{unseen} {unseen} red{unseen}") == "dark red"
     expect kept_as("{unseen} {unseen}") is none
     if not unseen.is_space() { expect kept_as("ro{unseen}se{unseen}\u{301}") == "rosé" }

@@ -1,5 +1,6 @@
 import json
 import server/scenarios { kill, start, stored_rows }
+import ./samples { unseen_chars }
 import ./scenes { picker, put_product, staff, upload_photo, with_server }
 
 with scenarios
@@ -45,6 +46,17 @@ test "a blank name is refused, and any other is kept as it was sent" {
 
     expect picker().get("/products/ink").text_at("name") == " Red  Ink"
   })
+}
+
+test "no name is made just of characters that leave no mark" {
+  for unseen in unseen_chars() {
+    expect Name.of("{unseen}") is none and Name.of(" {unseen}\u{200b}{unseen}") is none
+    expect Name.of("{unseen}a{unseen}") is not none
+  }
+}
+
+test "any character that leaves a mark makes a name" (char: Char) {
+  if not unseen_chars().has(char) { expect Name.of(" {char}\u{200b}") is not none }
 }
 
 test "deleting a product deletes its photos, and no others" {

@@ -1,4 +1,5 @@
 // Short ways for a test to write its values.
+import unicode
 import ./choice { Neighbor, Photo }
 import ./features { Features }
 
@@ -30,4 +31,19 @@ pub fn shelf() -> List<Neighbor> {
     neighbor("broad", "cap=red tip=broad body=tall"),
     neighbor("cable", "cap=none body=coiled plug=usb"),
   ]
+}
+
+pub fn chars_with(property: Str) -> List<Char> {
+  ranges = unicode.property_ranges(property) else panic("Unicode has this property")
+  var chars = List<Char>()
+  for range in ranges.chunks(2) {
+    for code in range[0]..=range[1] { chars.push(Char.of(u32(code)) else continue) }
+  }
+
+  chars
+}
+
+// Every character that leaves no mark.
+pub fn unseen_chars() -> List<Char> {
+  ["Default_Ignorable_Code_Point", "Cc", "White_Space"].flat_map(it => chars_with(it))
 }
