@@ -48,6 +48,9 @@
   neighbor looks like there.
 - A photo's size is its bytes, and not its pixels.
 - A product has 1 to 32 features, a name of up to 200 bytes, and up to 100 photos.
+- A product's name is kept as it's sent, but can't be only spaces or invisible characters. A blank
+  one that an earlier release saved still reads back, but has to be replaced when its product is next
+  saved.
 - A feature's name is up to 64 lower-case letters, digits or underscores. Its value is kept in lower
   case with single spaces, so "Dark  Red" doesn't differ from "dark red". Invisible characters, such
   as a zero-width space, are dropped, and a value can't be only those.

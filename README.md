@@ -165,7 +165,7 @@ token. A write with an `idempotency-key` header is safe to send again for seven 
 | Route | What it does |
 |-|-|
 | `GET /bins/:bin/stock/:sku` | Gives the answer for that product in that bin |
-| `PUT`, `GET`, `DELETE /products/:sku` | A product: `name` and `features`. A value has to fit in 100 bytes, both as it's sent and in lower case |
+| `PUT`, `GET`, `DELETE /products/:sku` | A product: a `name` that isn't blank, and `features`. A value has to fit in 100 bytes, both as it's sent and in lower case |
 | `PUT`, `GET /products/:sku/views` | All of its `views`: up to eight, named as features are, each with one or more of its features. A feature that the product loses goes from them for good, as does a view left empty |
 | `PUT`, `DELETE /products/:sku/unlike/:other` | Marks the pair as unlike, or takes the mark off, and replies 204. An unknown product or a mark that isn't there gets 404, and marking a product with itself gets 400 |
 | `GET /products/:sku/unlike` | Lists the SKUs that it's marked with as `unlike`, sorted by bytes |
@@ -332,7 +332,8 @@ Finding its views, and building the two lists, are only tested.
 - That an upload, a move or a save that's repeated within seven days isn't made again, through
   crashes and power failures [12]. That a staff name gets 120,000 keys. The whole 1,000,000, and the
   429 after them, are in slow/million_keys.py, which is run by hand.
-- That saving under a bad name gets the same refusal as a move does.
+- That saving under a bad SKU or bin gets the same refusal as a move does, and that a product's name
+  can't be blank.
 - That an upload or a list of confusions with an unknown parameter is refused.
 - That the pages of confusions list each one once, keep to `limit`, and do limited work in a crowd.
 - That acknowledged photos and moves outlast crashes, power failures and full disks [7].

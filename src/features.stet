@@ -32,6 +32,10 @@ pub fn one_spelling(value: Str) -> Text {
   unicode.split_where(key, char => char.is_space()).filter(word => not word.is_empty()).join(" ")
 }
 
+pub fn can_be_seen(text: Str) -> Bool {
+  text.chars.any(char => not char.is_space() and not is_invisible(char))
+}
+
 // Pasted text can have these, such as a byte-order mark or a soft hyphen.
 fn is_invisible(char: Char) -> Bool {
   unicode.is_default_ignorable(char) or (unicode.category(char) == :control and not char.is_space())

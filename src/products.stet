@@ -3,7 +3,7 @@ import error
 import json { Json }
 import server/http { Request, Response, SignedIn, Staff }
 import server/verbs { Verbs }
-import ./features { Features, TypedFeatures, narrowed_to, normalized }
+import ./features { Features, TypedFeatures, can_be_seen, narrowed_to, normalized }
 import ./names { name_to_save }
 import ./state { Code, Product, StoredViews, database }
 
@@ -25,7 +25,9 @@ fn show(_: SignedIn<Text>, request: Request, sku: Code) -> ProductView {
   database.read(request, state => view(sku, error.found(state.products.get(sku))))
 }
 
-type Name = Text where 1 <= it.size <= 200
+type Name = Text
+  where 1 <= it.size <= 200, can_be_seen(it), "can't be only spaces or invisible characters"
+
 data NewProduct is Json { name: Name, features: TypedFeatures }
 
 fn save(
