@@ -5,10 +5,11 @@ import server/config
 import server/http { Request, Response, Staff }
 import server/rules
 import server/saved_state
-import server/scenarios { Reply, kill, start }
+import server/scenarios { Reply, kill, start, wait }
 import server/verbs { Verbs }
 import ./features { Features, one_spelling }
 import ./main
+import ./photos
 import ./sample_pictures { OnePixel }
 import ./scenes {
   pick, picker, post_move, put_bin, shelve, skus_at, staff, tokens, upload_during, upload_photo,
@@ -51,6 +52,9 @@ fn upload_any_picture(caller: Staff<Text>, edit out: http.Stream, request: Reque
 
 fn add_earlier_routes(edit router: http.Router<Text>) {
   router.write("PUT /products/:sku", save_any_value)
+
+  // The last release to keep keys for just a day saved an upload as this one does.
+  if Env.get("UPLOADS") == "as now" { return photos.add_routes(edit router) }
   router.with(http.Options { stream_body: true }, group => {
     group.write_stream("POST /products/:sku/photos", upload_any_picture)
   })
@@ -81,8 +85,8 @@ fn either_release() -> u8 {
   0
 }
 
-fn with_earlier_release(scene: fn()) {
-  scenarios.run(either_release, settings: tokens + ["RELEASE=earlier"], scene)
+fn with_earlier_release(settings: [Str] = [], scene: fn()) {
+  scenarios.run(either_release, settings: tokens + ["RELEASE=earlier"] + settings, scene)
 }
 
 fn upgrade() {
@@ -109,9 +113,10 @@ test "a saved photo that's cut off or empty is still listed, served and deleted"
 }
 
 test "an upload that's repeated after an upgrade gets its first reply" {
-  with_earlier_release(() => {
+  with_earlier_release([each("UPLOADS=unchecked", "UPLOADS=as now")], () => {
     _ = staff().put("/products/red", "red", :text)
     first = upload_under_key(OnePixel.png.file())
+    wait(1h)
     upgrade()
     again = upload_under_key(OnePixel.png.file())
     expect again.status() == 201 and again.body == first.body
