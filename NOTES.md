@@ -1,9 +1,7 @@
 # Notes
 
 ## Open questions
-- Should a mark override rule 10? The ticket says that a marked pair drop out of each other's
-  answers, but doesn't lift that rule, so it stands. While one product's features are all among the
-  other's, with the same values, their mark is saved and listed but has no effect on either [9].
+None.
 
 ## Rules that must always hold
 1. I'm never told that a photo rules out a neighbor, unless it shows a feature on which the two

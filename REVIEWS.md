@@ -1,4 +1,6 @@
 # Reviews
+Gaps 2, 8, 9, 10 and 12 below have since been fixed. The owner has chosen to leave the rest, and
+that rule 10 stands over a mark.
 
 ## 2027-01-08, at a6bddbe: no bug found
 
