@@ -47,8 +47,8 @@ None.
 - A photo's size is its bytes, and not its pixels.
 - A product has 1 to 32 features, a name of up to 200 bytes, and up to 100 photos.
 - A product's name is kept as it's sent, but can't be only spaces or invisible characters. A blank
-  one that an earlier release saved still reads back, but has to be replaced when its product is next
-  saved.
+  one that an earlier release saved still reads back, but has to be replaced when its product is
+  next saved.
 - A feature's name is up to 64 lower-case letters, digits or underscores. Its value is kept in lower
   case with single spaces, so "Dark  Red" doesn't differ from "dark red". Invisible characters, such
   as a zero-width space, are dropped, and a value can't be only those.
@@ -57,8 +57,9 @@ None.
   shortened when its product is next saved.
 - An SKU, a bin or an aisle is named by up to 64 letters, digits, dots, hyphens or underscores, with
   no dot first. Case matters in an SKU and a bin, but an aisle is kept in upper case.
-- A save's bad SKU or bin is refused before its body is looked at. But a path with a control byte, or
-  with `.` or `..` as a segment, gets 400 `odd_path` whatever its route, and not the naming rule.
+- A save's bad SKU or bin is refused before its body is looked at. But on any route, a path with a
+  control byte or a segment that's `.` or `..` gets 400 `odd_path`, and not the naming rule. One of
+  over 4,096 bytes gets 414.
 - A bin's coordinates are whole centimeters, from 0 to 1,000,000.
 - A photo can only show features that its product has, and may show none. It's outdated while any
   of those has another value than when it was noted, or has been removed. An upload is noted as it

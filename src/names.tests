@@ -26,9 +26,11 @@ test "saving under a bad name gives the naming rule" {
   })
 }
 
-// The library refuses a path with a control byte or a segment of dots, before any route sees it.
+// The library refuses some paths before any route sees them.
 fn reaches_a_route(name: Str) -> Bool {
-  name is not "" | "." | ".." and name.bytes.all(byte => byte >= 32 and byte != 127)
+  "/products/{name.percent_encode()}".size <= 4096
+    and name is not "" | "." | ".."
+    and name.bytes.all(byte => byte >= 32 and byte != 127)
 }
 
 fn expect_judged_as_in_a_move(name: Str) {
@@ -47,6 +49,16 @@ fn expect_judged_as_in_a_move(name: Str) {
 test "a name is saved if a move would take it, and otherwise gets the rule" (drawn: Text) {
   with_server(() => {
     if reaches_a_route(drawn) { expect_judged_as_in_a_move(drawn) }
+  })
+}
+
+test "a name that can't be in a path is refused before any route sees it" {
+  with_server(() => {
+    expect_judged_as_in_a_move("a".repeat(4086))
+    expect put_product("a".repeat(4087), `{"cap":"red"}`).status() == 414
+    for name in [".", "..", "a%0A", "a%7F"] {
+      expect put_product(name, `{"cap":"red"}`).text_at("error") == "odd_path"
+    }
   })
 }
 
