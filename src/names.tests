@@ -26,11 +26,10 @@ test "saving under a bad name gives the naming rule" {
   })
 }
 
-// The library refuses some paths before any route sees them.
-fn reaches_a_route(name: Str) -> Bool {
-  "/products/{name.percent_encode()}".size <= 4096
-    and name is not "" | "." | ".."
-    and name.bytes.all(byte => byte >= 32 and byte != 127)
+// The library refuses these before any route sees them, since a proxy might read them another way.
+fn makes_an_odd_path(name: Str) -> Bool {
+  name.split_in(ascii_set("/\\;")).any(part => part is "." | "..")
+    or name.bytes.any(byte => byte < 32 or byte == 127)
 }
 
 fn expect_judged_as_in_a_move(name: Str) {
@@ -47,8 +46,13 @@ fn expect_judged_as_in_a_move(name: Str) {
 }
 
 test "a name is saved if a move would take it, and otherwise gets the rule" (drawn: Text) {
+  if drawn.is_empty() or "/products/{drawn.percent_encode()}".size > 4096 { return }
   with_server(() => {
-    if reaches_a_route(drawn) { expect_judged_as_in_a_move(drawn) }
+    if makes_an_odd_path(drawn) {
+      expect put_product(drawn.percent_encode(), `{"cap":"red"}`).text_at("error") == "odd_path"
+    } else {
+      expect_judged_as_in_a_move(drawn)
+    }
   })
 }
 
@@ -56,7 +60,7 @@ test "a name that can't be in a path is refused before any route sees it" {
   with_server(() => {
     expect_judged_as_in_a_move("a".repeat(4086))
     expect put_product("a".repeat(4087), `{"cap":"red"}`).status() == 414
-    for name in [".", "..", "a%0A", "a%7F"] {
+    for name in [".", "..", ".%2F", "a%5C..", "a;.", "a%0A", "a%7F"] {
       expect put_product(name, `{"cap":"red"}`).text_at("error") == "odd_path"
     }
   })
