@@ -33,7 +33,7 @@ data NewBin is Json {
 fn save(
   caller: Staff<Text>,
   request: Request,
-  bin: http.WithSlashes,
+  bin: http.Later<http.WithSlashes>,
   body: http.Later<NewBin>,
 ) -> Response {
   code = name_to_save("bin", bin)

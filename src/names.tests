@@ -13,7 +13,7 @@ fn expect_rule(reply: Reply, field: Str) {
 
 test "saving under a bad name gives the naming rule" {
   with_server(() => {
-    for sku in ["AB+12", ".a", "a".repeat(65)] {
+    for sku in ["AB+12", ".a", "a".repeat(65), "%EF%BF%BD"] {
       expect_rule(put_product(sku, `{"cap":"red"}`), "sku")
     }
 

@@ -33,7 +33,7 @@ data NewProduct is Json { name: Name, features: TypedFeatures }
 fn save(
   caller: Staff<Text>,
   request: Request,
-  sku: http.WithSlashes,
+  sku: http.Later<http.WithSlashes>,
   body: http.Later<NewProduct>,
 ) -> Response {
   code = name_to_save("sku", sku)
