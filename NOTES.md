@@ -57,9 +57,9 @@ None.
   shortened when its product is next saved.
 - An SKU, a bin or an aisle is named by up to 64 letters, digits, dots, hyphens or underscores, with
   no dot first. Case matters in an SKU and a bin, but an aisle is kept in upper case.
-- A save's bad SKU or bin is refused before its body is looked at. But on any route, a path with a
-  control byte or a segment that's `.` or `..` gets 400 `odd_path`, and not the naming rule. One of
-  over 4,096 bytes gets 414.
+- A save's bad SKU or bin is refused before its body is looked at. But some names never reach a
+  route, and so don't get the naming rule. A path gets 400 `odd_path` if it has a control byte, or
+  just `.` or `..` between slashes, backslashes or semicolons, and 414 if it's over 4,096 bytes.
 - A bin's coordinates are whole centimeters, from 0 to 1,000,000.
 - A photo can only show features that its product has, and may show none. It's outdated while any
   of those has another value than when it was noted, or has been removed. An upload is noted as it

@@ -159,8 +159,8 @@ one with 200,000 takes about 2 s, while other writes wait. A deletion that needs
 
 ## Routes
 Pickers can use every GET but `/confusions` and `/shots`, and the rest are for staff. `GET /healthz` needs no
-token. A write with an `idempotency-key` header is safe to send again for seven days. An error looks like
-`{"error": "not_in_bin", "message": "…"}`.
+token. A write with an `idempotency-key` header is safe to send again for seven days. An error looks
+like `{"error": "not_in_bin", "message": "…"}`.
 
 | Route | What it does |
 |-|-|
@@ -196,7 +196,8 @@ are far away, which its reply doesn't list.
 - **One staff name may use 1,000,000 keys in seven days.** Beyond that, a write with a new key gets
   429 `too_many`, and repeats still work.
 
-Keys are held in memory, each with what its write replied. Measured by hand:
+Keys are held in memory, each with what its write replied. Measured by hand, and scaled up from
+20,000 keys or more for the last two rows:
 
 | A million keys for | Memory |
 |-|-|
@@ -282,7 +283,8 @@ Finding its views, and building the two lists, are only tested.
 - Neither that reply nor a page of confusions goes past 50 answers, or past the answer that brings it
   to 10,000 named look-alikes. A move leaves no answer out before then.
 - Every route keeps these rules, which are also checked at every write:
-  - A product keeps its hidden id until it's deleted. Uploads tell it from a successor by that.
+  - A product keeps its hidden id until it's deleted. That a successor gets another id, and that an
+    upload compares them, are only tested.
   - A photo has its product, and its picture is never replaced.
   - Stock has its product and its bin.
   - A view has its product, one or more of that product's features, and no others [19].
