@@ -11,33 +11,30 @@ None.
 4. Every nearby look-alike that my photo doesn't rule out is named in the answer.
 5. Once stock has moved, I never get a choice that was made for the old shelves.
 6. If we take a photo that the service asked for, it settles the confusions that it was listed for,
-   and brings back none in that bin, whatever else it shows.
+   and brings back none in that bin, whatever its size and whatever else it shows. If it shows just
+   what was asked for, it brings back none in any bin.
 7. A photo or a move that was acknowledged is never lost, and only staff can change anything.
-8. A product that isn't a look-alike of mine never changes my answer, wherever it's shelved.
+8. My answer is never changed by a product that isn't a look-alike of mine, wherever it's shelved,
+   nor by a mark between two other products, nor by recording views.
 9. Looking alike is mutual.
 10. A nearby product whose recorded features are all among mine, with the same values, is always
-    named, even if we're marked as unlike.
+    named, even if we're marked as unlike. Any other marked pair aren't look-alikes.
 11. An upload that's cut off is never saved, wherever the cut falls, and nor is a file with no image
     data. A whole picture is never refused as cut off.
 12. A refused upload changes no answer, and an upload or a move that's repeated under its
     idempotency key within seven days is made only once.
 13. Any product that I save can be sent back as I read it, by its name and features, and stays the
     same.
-14. If we take a photo just as it was asked for, then whatever its size, no look-alike that was
-    ruled out becomes unresolved in any bin.
-15. The first wanted photo settles all that a photo can in its bin.
-16. If we take any listed shots just as listed, in any order and of any size, with nothing else
+14. The first wanted photo settles all that a photo can in its bin.
+15. If we take any listed shots just as listed, in any order and of any size, with nothing else
     changed, each settles exactly as many confusions as it said, and none comes back in any bin.
-17. Every product that has a confusion belongs to just one of the lists of shots and stuck products,
+16. Every product that has a confusion belongs to just one of the lists of shots and stuck products,
     and no safe shot of it settles more than the list says.
-18. Recording views never changes a picker's answer.
-19. A view has one or more features, and only ones that its product has.
-20. Pickers never wait for the list of shots, and it never ranks just part of the stock.
-21. Marking a pair as unlike never changes the answer for any third product.
-22. Once a mark is taken off, every answer is as if it had never been made.
-23. A marked pair aren't look-alikes, unless rule 10 has either name the other.
-24. A mark is between two different products that both exist, and either order names it.
-25. A photo only ever belongs to the product that its upload began for.
+17. A view has one or more features, and only ones that its product has.
+18. Pickers never wait for the list of shots, and it never ranks just part of the stock.
+19. Once a mark is taken off, every answer is as if it had never been made.
+20. A mark is between two different products that both exist, and either order names it.
+21. A photo only ever belongs to the product that its upload began for.
 
 ## Other rules
 - Nearby means in the same aisle, and within 150 cm in a straight line, which the operator can

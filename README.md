@@ -245,7 +245,7 @@ A number in brackets is one of the rules in NOTES.md.
 - Every nearby look-alike is named, and no other product is [4]. Each comes with just the nearby
   bins that hold it, and just the features that it differs on.
 - A marked pair aren't look-alikes, unless one's features are all among the other's, with the same
-  values [23].
+  values [10].
 - A look-alike is ruled out if the photo shows a feature on which the two differ, and is otherwise
   unresolved [1].
 - A nearby product whose features (one or more) are all among the product's, with the same values,
@@ -257,22 +257,22 @@ A number in brackets is one of the rules in NOTES.md.
 - If a wanted photo is added and nothing else changes, it's the one that's chosen, however large it
   is. It rules out the look-alikes that it was listed for, and all that were ruled out before [6].
 - Every wanted photo is safe. If it's added just as it was asked for, at any size, and nothing else
-  changes, every look-alike that was ruled out in any of the product's bins still is [14].
-- The first wanted photo lists every unresolved look-alike that has a recorded difference [15], and
+  changes, every look-alike that was ruled out in any of the product's bins still is [6].
+- The first wanted photo lists every unresolved look-alike that has a recorded difference [14], and
   none lists more.
-- Whatever views are recorded, the whole answer stays the same [18].
-- Marking a pair changes nothing in a third product's answer [21].
-- Once a mark is taken off, every answer is as if it had never been made [22].
+- Whatever views are recorded, the whole answer stays the same [8].
+- Marking a pair changes nothing in a third product's answer [8].
+- Once a mark is taken off, every answer is as if it had never been made [19].
 
 **Proved** of one product's shot, given the views that were found for it (src/shot_rules.stet).
 Finding its views, and building the two lists, are only tested.
 - A shot shows just the features of its one or two views.
 - If it's added just as listed, at any size, it settles as many confusions in each bin as `by_bin`
   says, and brings none back. Other products may get photos meanwhile, but nothing else may change.
-  `settled` is the sum of `by_bin` [16].
+  `settled` is the sum of `by_bin` [15].
 - A product with confusions either has a shot or is stuck, and one with none is neither. `settled`
-  and `left` add up to all of its confusions [17].
-- No other safe shot settles more, and a stuck product has none that settles any [17].
+  and `left` add up to all of its confusions [16].
+- No other safe shot settles more, and a stuck product has none that settles any [16].
 
 **Proved** of changes:
 - A move takes the product out of one bin and puts it in the other, and changes nothing else. It's
@@ -287,8 +287,8 @@ Finding its views, and building the two lists, are only tested.
     upload compares them, are only tested.
   - A photo has its product, and its picture is never replaced.
   - Stock has its product and its bin.
-  - A view has its product, one or more of that product's features, and no others [19].
-  - A mark is between two different products that exist [24].
+  - A view has its product, one or more of that product's features, and no others [17].
+  - A mark is between two different products that exist [20].
 - Every route that writes is for staff [7], as are `/confusions` and `/shots`. Only `/healthz` is
   open to strangers. Telling staff, pickers and strangers apart by their tokens is only tested.
 
@@ -309,7 +309,7 @@ Finding its views, and building the two lists, are only tested.
 - That moving another kind of product leaves the rest of an answer alone, including its order and
   its wanted photos [8].
 - That a picker who asks during a move gets the old answer or the new, and afterward the new [5].
-- That every product's shot or reason reaches its list [17], in order and cut by `limit` and `aisle`;
+- That every product's shot or reason reaches its list [16], in order and cut by `limit` and `aisle`;
   which reason it gets; and how ties between shots are broken. These are compared with the model too.
 - That views are stored as they were sent, and lose no more than their product does. That an upload
   shows what its views had when it began.
@@ -317,7 +317,7 @@ Finding its views, and building the two lists, are only tested.
   them through saves, moves and restarts.
 - That a product with 20,000 marks can be answered for, have them listed, and be deleted.
 - That pickers are answered while a list of shots is made, and that one over either limit is refused
-  [20].
+  [18].
 - That ids follow the order of upload [3].
 - That wanted photos are in order, that none is listed twice or has a needless feature, and that
   other bins only replace one if it's unsafe, by one that settles as much.
@@ -326,7 +326,7 @@ Finding its views, and building the two lists, are only tested.
 - That a product can be sent back as it was read, and stays the same [13]. That each value is kept
   in 1 to 100 bytes is checked on every save.
 - That a photo is outdated if what it shows changed while it was being uploaded.
-- That an upload gets 404 if its product is deleted meanwhile, whatever is saved in its place [25].
+- That an upload gets 404 if its product is deleted meanwhile, whatever is saved in its place [21].
 - That a picture is saved just when it's whole [11], on drawn files of each format, with and without
   image data, cut at every byte. Only that reading its structure never panics is proved.
 - That a refused upload saves nothing, and a repeated one is saved once [12]. That includes uploads

@@ -42,7 +42,7 @@ are first.
    aisle", where 50 of its products were each in 300 aisles, among 90,000 products. Lists also crowd
    each other out. With 20,000 products in 20 aisles, and bins 30 cm apart on five shelves a side, one
    whole list took 8.5 s, and four at once were all refused. One aisle there took 0.4 s.
-6. **Lists of shots do slow a picker whose own answer is costly** (rule 20). Take a product with 100
+6. **Lists of shots do slow a picker whose own answer is costly** (rule 18). Take a product with 100
    photos, in all 1,000 drawers of a cabinet 2 m wide, among 1,000 look-alikes with the longest
    features. Its answer took 1.2 s, where README.md says under half a second. It took 2.1 s beside four
    lists, and 9.5 s beside 40. An ordinary answer took at most 0.12 s, even beside 150.

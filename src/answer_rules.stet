@@ -183,7 +183,7 @@ pub spec fn brings_nothing_back(was: Answer, now: Answer) -> Bool {
   }
 }
 
-// Rule 14: a photo is added that shows just what one bin's answer asked for. Whatever its size and
+// Rule 6: a photo is added that shows just what one bin's answer asked for. Whatever its size and
 // its id, all that was ruled out in any of the product's bins stays ruled out.
 pub proof fn wanted_photo_brings_nothing_back(
   before: State,
@@ -221,7 +221,7 @@ pub proof fn wanted_photo_brings_nothing_back(
   safe_photo_is_added(before, after, placement, reach, taken)
 }
 
-// Rule 15: the first wanted photo lists every unresolved look-alike that has a recorded difference.
+// Rule 14: the first wanted photo lists every unresolved look-alike that has a recorded difference.
 pub proof fn first_wanted_photo_settles_all(
   state: State,
   placement: Placement,
@@ -308,7 +308,7 @@ spec fn keeps_look_alikes(before: State, after: State, told: Answer, reach: Int)
   }
 }
 
-// Rule 18: whatever views are recorded, the whole answer stays the same.
+// Rule 8: whatever views are recorded, the whole answer stays the same.
 pub proof fn views_never_change_an_answer(
   before: State,
   after: State,

@@ -24,7 +24,7 @@ pub proof fn only_own_marks_change_an_answer(
   prove identical(neighbors_of(before, placement, reach), neighbors_of(after, placement, reach))
 }
 
-// Rule 21: a pair is marked, and any other product's whole answer stays the same.
+// Rule 8: a pair is marked, and any other product's whole answer stays the same.
 pub fn marking_changes_no_third_answer(
   edit state: State,
   sku: Str,
@@ -44,7 +44,7 @@ pub fn marking_changes_no_third_answer(
   proof_only(identical(was, now))
 }
 
-// Rule 22: a new mark is taken off, in either order, and every whole answer is as it was.
+// Rule 19: a new mark is taken off, in either order, and every whole answer is as it was.
 pub fn unmarking_restores_every_answer(
   edit state: State,
   sku: Str,

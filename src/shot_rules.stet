@@ -14,7 +14,7 @@ spec fn is_shot_of(
     and every name, _ in product { shows.has(name) == (these.has(name) or those.has(name)) }
 }
 
-// Rule 16: a photo is added that shows just what the shot does. Whatever its size and its id, and
+// Rule 15: a photo is added that shows just what the shot does. Whatever its size and its id, and
 // whatever photos other products get, it settles what it said in each bin and brings nothing back.
 pub proof fn shot_settles_what_it_says(
   before: State,
@@ -74,7 +74,7 @@ spec fn Advice.accounts_for(self, confusions: Int) -> Bool {
   }
 }
 
-// Rule 17: the advice accounts for all of a product's confusions, and no safe shot settles more.
+// Rule 16: the advice accounts for all of a product's confusions, and no safe shot settles more.
 // `made` has the choice behind the picker's answer in each of its bins.
 pub proof fn no_safe_shot_settles_more(
   state: State,

@@ -5,7 +5,7 @@ import ./state { State }
 // The product that others are compared with. Its marks are read once, and not for each neighbor.
 pub data Subject { sku: Text, features: Features, marked_with: Set<Text> }
 
-// The claims' own term for NOTES.md's rule 23, which reads the stored rows.
+// The claims' own term for NOTES.md's rule 10, which reads the stored rows.
 pub spec fn are_unlike(state: State, sku: Str, other: Str) -> Bool {
   opaque
   state.has_mark(sku, other)
