@@ -1,10 +1,9 @@
 import server/attachments { fake_file }
 import server/scenarios
+import ./inks { with_red_and_blue }
 import ./layout { Position }
 import ./samples { features_of, ink }
-import ./scenes {
-  picker, placements_at, put_bin, shelve, staff, stock_inks, upload_photo, with_server,
-}
+import ./scenes { picker, placements_at, staff, stock_inks, upload_photo, with_server }
 import ./state { Product, Stocked, StoredPhoto }
 
 test "the list has each unresolved placement, in pages" with scenarios {
@@ -21,15 +20,6 @@ test "the list has each unresolved placement, in pages" with scenarios {
   })
 }
 
-fn with_two_inks(scene: fn()) {
-  with_server(() => {
-    _ = put_bin("A1", "A", 0)
-    shelve("red", `{"cap":"red","tip":"fine"}`, "A1")
-    shelve("blue", `{"cap":"blue","tip":"fine"}`, "A1")
-    scene()
-  })
-}
-
 fn expect_unknown(query: Str, name: Str) {
   refused = staff().get("/confusions?{query}")
   expect refused.status() == 400 and refused.text_at("error") == "unknown_name"
@@ -37,7 +27,7 @@ fn expect_unknown(query: Str, name: Str) {
 }
 
 test "the list refuses a parameter that it doesn't know" with scenarios {
-  with_two_inks(() => {
+  with_red_and_blue(() => {
     expect_unknown("aisle=Z", "aisle")
     expect_unknown("next=A1/blue", "next")
     expect_unknown("limit=1&Limit=2&x=1", "Limit")
@@ -57,7 +47,7 @@ test "the first unknown parameter is named, whatever comes with it" (
   name: OtherName,
   later: OtherName,
 ) with scenarios {
-  with_two_inks(() => {
+  with_red_and_blue(() => {
     for known in ["", "after=A1/blue&", "%6cimit=1&", "limit=0&", "after=nonsense&"] {
       for value in ["", "=", "=1", "=1&{later.percent_encode()}=2"] {
         expect_unknown(known + name.percent_encode() + value, name)

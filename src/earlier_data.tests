@@ -8,12 +8,13 @@ import server/saved_state
 import server/scenarios { Reply, kill, start, wait }
 import server/verbs { Verbs }
 import ./features { Features, one_spelling }
+import ./inks { count_photos, upload_during, upload_red }
 import ./main
 import ./photos
 import ./sample_pictures { OnePixel }
 import ./scenes {
-  pick, picker, post_move, put_bin, shelve, skus_at, staff, tokens, upload_during, upload_photo,
-  put_product,
+  pick, picker, picture, post_move, put_bin, put_product, shelve, skus_at, staff, staff_with_key,
+  tokens, upload_photo,
 }
 import ./state { Product, StoredPhoto, database }
 
@@ -94,11 +95,7 @@ fn upgrade() {
   start(["RELEASE=this"])
 }
 
-fn upload_under_key(file: [u8]) -> Reply {
-  staff()
-    .with_header("idempotency-key", "key")
-    .call_with_bytes("POST", "/products/red/photos", file)
-}
+fn upload_under_key(file: [u8]) -> Reply { upload_red(staff_with_key(), "", file) }
 
 test "a saved photo that's cut off or empty is still listed, served and deleted" {
   file: List<u8> = each(copy OnePixel.png.file()[..60], "RIFF\0\0\0\0WEBP")
@@ -121,7 +118,7 @@ test "an upload that's repeated after an upgrade gets its first reply" {
     again = upload_under_key(OnePixel.png.file())
     expect again.status() == 201 and again.body == first.body
     expect upload_under_key(OnePixel.gif.file()).text_at("error") == "key_reused"
-    expect staff().get("/products/red/photos").int_at("photos.size") == 1
+    expect count_photos() == 1
   })
 }
 
@@ -163,7 +160,7 @@ test "a product that an earlier release saved stays itself during an upload, unt
   with_earlier_release(() => {
     _ = staff().put("/products/red", "red", :text)
     upgrade()
-    uploaded = upload_during(staff(), "/products/red/photos?shows=cap", () => {
+    uploaded = upload_during(staff(), "shows=cap", picture(10_000), () => {
       if is_deleted { expect staff().delete("/products/red").status() == 204 }
       _ = put_product("red", `{"cap":"red"}`)
     })

@@ -1,39 +1,24 @@
 // How long an idempotency key is remembered. test/many_keys.py checks how many there can be.
-import server/scenarios {
-  Reply, StoredRow, TestClient, day, kill, power_loss, start, stored_rows, wait,
-}
+import server/scenarios { Reply, StoredRow, day, kill, power_loss, start, stored_rows, wait }
+import ./inks { count_photos, upload_red, with_red_and_blue }
 import ./sample_pictures { OnePixel }
-import ./scenes {
-  picker, post_move, put_bin, put_product, put_views, shelve, staff, unmark, with_server,
-}
+import ./scenes { picker, post_move, put_bin, put_product, put_views, staff_with_key, unmark }
 
 with scenarios
 
-fn with_inks(scene: fn()) {
-  with_server(() => {
-    for (bin, aisle) in [("A1", "A"), ("B1", "B")] { _ = put_bin(bin, aisle, 0) }
-    shelve("red", `{"cap":"red","tip":"fine"}`, "A1")
-    shelve("blue", `{"cap":"blue","tip":"fine"}`, "A1")
-    scene()
-  })
-}
-
-fn under(key: Str) -> TestClient { staff().with_header("idempotency-key", key) }
-
 fn upload_under(key: Str, sample: OnePixel = :png) -> Reply {
-  under(key).call_with_bytes("POST", "/products/red/photos?shows=cap", sample.file())
+  upload_red(staff_with_key(key), "shows=cap", sample.file())
 }
 
 fn move_under(key: Str) -> Reply {
-  under(key).post("/moves", `{"sku":"red","from":"A1","to":"B1"}`)
+  staff_with_key(key).post("/moves", `{"sku":"red","from":"A1","to":"B1"}`)
 }
 
 fn stock_in(bin: Str) -> Text { picker().get("/bins/{bin}").json_at("stock") }
 
-fn count_photos() -> Int { picker().get("/products/red/photos").int_at("photos.size") }
-
 test "an upload and a move that are retried days later aren't made again" {
-  with_inks(() => {
+  with_red_and_blue(() => {
+    expect put_bin("B1", "B", 0).status() == 201
     id = upload_under("k1").text_at("id")
     expect move_under("k2").status() == 200
     expect post_move("red", from: "B1", to: "A1").status() == 200
@@ -58,7 +43,7 @@ test "an upload and a move that are retried days later aren't made again" {
 type Write = upload | move | save_product | save_views | save_bin | save_mark
 
 fn Write.send(self) -> Reply {
-  client = under(@name)
+  client = staff_with_key(@name)
   match self {
     :upload => upload_under(@name)
     :move => move_under(@name)
@@ -90,7 +75,8 @@ test "no write is made twice under its key, at any time in seven days" (
 ) {
   set_time_limit(120s)
   last_minute: (Minutes, Meanwhile) = (7 * 24 * 60 - 1, :crash)
-  with_inks(() => {
+  with_red_and_blue(() => {
+    expect put_bin("B1", "B", 0).status() == 201
     first_use = Clock.now()
     statuses = Write.all.map(write => write.send().status())
     undo_writes()

@@ -1,7 +1,6 @@
 // Helpers for the tests that run the real server on a simulated network, disk and clock.
 import json
-import tasks
-import server/scenarios { Reply, TestClient, as_user, wait }
+import server/scenarios { Reply, TestClient, as_user }
 import ./main
 import ./sample_pictures { png_chunk, png_of }
 
@@ -15,6 +14,10 @@ pub fn with_server(settings: [Str] = [], scene: fn()) {
 
 pub fn staff() -> TestClient {
   as_user("ann").with_header("authorization", "Bearer [REDACTED]")
+}
+
+pub fn staff_with_key(key: Str = "key") -> TestClient {
+  staff().with_header("idempotency-key", key)
 }
 
 pub fn picker() -> TestClient {
@@ -46,21 +49,6 @@ pub fn picture(bytes: Size) -> List<u8> {
 pub fn upload_photo(sku: Str, shows: Str, bytes: Size) -> Reply {
   query = shows.words().map(name => "shows={name}").join("&")
   staff().call_with_bytes("POST", "/products/{sku}/photos?{query}", picture(bytes))
-}
-
-// `meanwhile` runs when the picture is halfway there.
-pub fn upload_during(client: TestClient, path: Str, meanwhile: concurrent fn()) -> Reply {
-  replies = tasks.map_index(2, at => {
-    if at == 0 {
-      return some(client.with_slow_body(10s).call_with_bytes("POST", path, picture(10_000)))
-    }
-
-    wait(5s)
-    meanwhile()
-    none
-  })
-
-  replies[0] else panic("the first task uploads")
 }
 
 pub fn put_bin(bin: Str, aisle: Str, along_cm: Int) -> Reply {

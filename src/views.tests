@@ -1,6 +1,9 @@
 import tasks
-import server/scenarios { Reply, TestClient, power_loss, start, stored_rows, wait }
-import ./scenes { pick, picker, picture, put_product, put_views, staff, stock_inks, with_server }
+import server/scenarios { power_loss, start, stored_rows }
+import ./inks { upload_during, upload_red }
+import ./scenes {
+  pick, picker, picture, put_product, put_views, staff, staff_with_key, stock_inks, with_server,
+}
 
 with scenarios
 
@@ -10,7 +13,7 @@ const three_views = `{"back":["clip"],"front":["cap"],"nib":["tip"]}`
 
 fn views_of_red() -> Text { picker().get("/products/red/views").json_at("views") }
 
-fn with_red(scene: fn()) {
+fn with_views_of_red(scene: fn()) {
   with_server(() => {
     expect put_product("red", red).status() == 201 and views_of_red() == `{}`
     expect put_views("red", three_views).status() == 200
@@ -23,7 +26,7 @@ fn numbered_views(count: Size) -> Text {
 }
 
 test "views are replaced together, and read back sorted with each feature once" {
-  with_red(() => {
+  with_views_of_red(() => {
     saved = put_views("red", `{"side":["tip","cap","cap"],"_":["ink"],"9":["ink"]}`)
     expect saved.status() == 200
     expect saved.body == `{"views":{"9":["ink"],"_":["ink"],"side":["cap","tip"]}}`
@@ -34,7 +37,7 @@ test "views are replaced together, and read back sorted with each feature once" 
 }
 
 test "bad views are refused, and change nothing" {
-  with_red(() => {
+  with_views_of_red(() => {
     for views in [
       numbered_views(9),
       `{"side":[]}`,
@@ -63,7 +66,7 @@ test "an unknown product has no views to read or change" {
 }
 
 test "a feature that a product loses goes from its views for good, as does an empty view" {
-  with_red(() => {
+  with_views_of_red(() => {
     _ = put_product("red", red.replace(`"red"`, `"pink"`))
     expect views_of_red() == three_views
     _ = put_views("red", three_views.replace("}", `,"side":["tip","cap","cap"]}`))
@@ -77,14 +80,14 @@ test "a feature that a product loses goes from its views for good, as does an em
 }
 
 test "a product that's deleted and made again has no views" {
-  with_red(() => {
+  with_views_of_red(() => {
     expect staff().delete("/products/red").status() == 204
     expect put_product("red", red).status() == 201 and views_of_red() == `{}`
   })
 }
 
 test "a view never keeps a feature that's removed at the same time" {
-  with_red(() => {
+  with_views_of_red(() => {
     statuses = simulate(only: [], () => tasks.map_index(2, at => {
       if at == 0 { return put_product("red", red_without_tip).status() }
       put_views("red", `{"side":["cap","tip"]}`).status()
@@ -104,10 +107,6 @@ test "recording views doesn't change a picker's answer" {
   })
 }
 
-fn upload(client: TestClient, query: Str) -> Reply {
-  client.call_with_bytes("POST", "/products/red/photos?{query}", picture(10_000))
-}
-
 test "an upload shows all that its views and its `shows` name" {
   (query, shows) = each(
     ("view=front&view=nib", `{"cap":"red","tip":"fine"}`),
@@ -115,58 +114,54 @@ test "an upload shows all that its views and its `shows` name" {
     ("view=nib&shows=tip&view=nib", `{"tip":"fine"}`),
   )
 
-  with_red(() => expect upload(staff(), query).json_at("shows") == shows)
+  with_views_of_red(() => expect upload_red(staff(), query, picture(100)).json_at("shows") == shows)
 }
 
 test "an upload with an unknown view is refused, and saves nothing" {
-  with_red(() => {
-    expect upload(staff(), "view=front&view=side").text_at("error") == "unknown_view"
+  with_views_of_red(() => {
+    expect upload_red(staff(), "view=front&view=side", picture(100)).text_at("error")
+      == "unknown_view"
     for query in ["view=cap", "view=Front", "view=", "view=nib&shows=label"] {
-      expect upload(staff(), query).status() == 400
+      expect upload_red(staff(), query, picture(100)).status() == 400
     }
 
     expect stored_rows("photos").is_empty() and stored_rows("kit_files").is_empty()
     _ = staff().delete("/products/red")
-    expect upload(staff(), "view=front").status() == 404
+    expect upload_red(staff(), "view=front", picture(100)).status() == 404
   })
 }
 
 test "clearing views changes no photo, nor the reply to a repeated upload" {
-  with_red(() => {
-    (client, query) = (staff().with_header("idempotency-key", "first"), "view=nib&shows=ink")
-    first = upload(client, query)
+  with_views_of_red(() => {
+    (client, query) = (staff_with_key("first"), "view=nib&shows=ink")
+    first = upload_red(client, query, picture(100))
     expect first.json_at("is_outdated") == "false"
-    expect upload(client, "view=front&shows=ink").text_at("error") == "key_reused"
+    expect upload_red(client, "view=front&shows=ink", picture(100)).text_at("error") == "key_reused"
     _ = put_views("red", `{}`)
-    again = upload(client, query)
+    again = upload_red(client, query, picture(100))
     expect again.status() == 201 and again.body == first.body
-    expect upload(staff().with_header("idempotency-key", "second"), query).status() == 400
+    expect upload_red(staff_with_key("second"), query, picture(100)).status() == 400
     expect staff().get("/products/red/photos").json_at("photos") == "[{first.body}]"
   })
 }
 
-// Staff make the change while a photo of the nib is halfway there.
-fn upload_nib_during(change: concurrent fn() -> Reply) -> Reply {
-  replies = tasks.map_index(2, at => {
-    if at == 0 { return upload(staff().with_slow_body(10s), "view=nib") }
-    wait(5s)
-    change()
-  })
-
-  expect replies[1].status() == 200
-  replies[0]
-}
-
 test "an upload keeps what its view had when it began" {
   views = each(`{}`, `{"nib":["cap","ink"]}`)
-  with_red(() => {
-    expect upload_nib_during(() => put_views("red", views)).json_at("shows") == `{"tip":"fine"}`
+  with_views_of_red(() => {
+    uploaded = upload_during(staff(), "view=nib", picture(10_000), () => {
+      expect put_views("red", views).status() == 200
+    })
+
+    expect uploaded.json_at("shows") == `{"tip":"fine"}`
   })
 }
 
 test "an upload is refused if its product loses the view's feature meanwhile" {
-  with_red(() => {
-    refused = upload_nib_during(() => put_product("red", red_without_tip))
+  with_views_of_red(() => {
+    refused = upload_during(staff(), "view=nib", picture(10_000), () => {
+      expect put_product("red", red_without_tip).status() == 200
+    })
+
     expect refused.text_at("error") == "unknown_feature" and stored_rows("photos").is_empty()
   })
 }
