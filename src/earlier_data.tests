@@ -1,4 +1,5 @@
 // Starts the server on data that it would no longer accept, saved as an earlier release saved it.
+import json { Json }
 import server/attachments
 import server/auth
 import server/config
@@ -20,10 +21,13 @@ import ./state { Product, StoredPhoto, database }
 
 with scenarios
 
-fn save_any_value(caller: Staff<Text>, request: Request, sku: Str, value: http.Body) -> Response {
-  features: Features = Map.of_pairs([("cap", one_spelling(value.bytes.utf8_lossy()))])
+// Neither its name nor its cap is checked.
+data AnyProduct is Json { name: Text, cap: Text }
+
+fn save_any_product(caller: Staff<Text>, request: Request, sku: Str, new: AnyProduct) -> Response {
+  features: Features = Map.of_pairs([("cap", one_spelling(new.cap))])
   database.write(request, caller, (state, _) => {
-    state.products.put(sku, Product { name: "  ", features })
+    state.products.put(sku, Product { name: new.name, features })
     http.empty(204)
   })
 }
@@ -52,7 +56,7 @@ fn upload_any_picture(caller: Staff<Text>, edit out: http.Stream, request: Reque
 }
 
 fn add_earlier_routes(edit router: http.Router<Text>) {
-  router.write("PUT /products/:sku", save_any_value)
+  router.write("PUT /products/:sku", save_any_product)
 
   // The last release to keep keys for just a day saved an upload as this one does.
   if Env.get("UPLOADS") == "as now" { return photos.add_routes(edit router) }
@@ -95,12 +99,16 @@ fn upgrade() {
   start(["RELEASE=this"])
 }
 
+fn put_unchecked(sku: Str, name: Str = "Ink", cap: Str = "red") {
+  expect staff().put("/products/{sku}", json.encode(AnyProduct { name, cap })).status() == 204
+}
+
 fn upload_under_key(file: [u8]) -> Reply { upload_red(staff_with_key(), "", file) }
 
 test "a saved photo that's cut off or empty is still listed, served and deleted" {
   file: List<u8> = each(copy OnePixel.png.file()[..60], "RIFF\0\0\0\0WEBP")
   with_earlier_release(() => {
-    _ = staff().put("/products/red", "red", :text)
+    put_unchecked("red")
     url = upload_under_key(file).body
     upgrade()
     expect staff().get("/products/red/photos").text_at("photos.0.url") == url
@@ -111,7 +119,7 @@ test "a saved photo that's cut off or empty is still listed, served and deleted"
 
 test "an upload that's repeated after an upgrade gets its first reply" {
   with_earlier_release([each("UPLOADS=unchecked", "UPLOADS=as now")], () => {
-    _ = staff().put("/products/red", "red", :text)
+    put_unchecked("red")
     first = upload_under_key(OnePixel.png.file())
     wait(1h)
     upgrade()
@@ -124,7 +132,7 @@ test "an upload that's repeated after an upgrade gets its first reply" {
 
 test "a saved value of over 100 bytes still reads back, and tells products apart" {
   with_earlier_release(() => {
-    _ = staff().put("/products/long", "İ".repeat(50), :text)
+    put_unchecked("long", cap: "İ".repeat(50))
     upgrade()
     expect picker().get("/products/long").text_at("features.cap") == "i\u{307}".repeat(50)
     _ = put_bin("A1", "A", 0)
@@ -135,20 +143,24 @@ test "a saved value of over 100 bytes still reads back, and tells products apart
   })
 }
 
-test "a saved name that's blank still reads back, and has to be replaced at the next save" {
+test "a saved name that's blank still reads back and works, but has to be replaced at the next save" {
   with_earlier_release(() => {
-    _ = staff().put("/products/blue", "blue", :text)
+    put_unchecked("blue", name: "  ", cap: "blue")
     upgrade()
     refused = staff().put("/products/blue", `{"name":"  ","features":{"cap":"blue"}}`)
     expect refused.status() == 400 and refused.text_at("field") == "name"
     expect picker().get("/products/blue").text_at("name") == "  "
+    _ = put_bin("A1", "A", 0)
+    expect post_move("blue", to: "A1").status() == 200
+    expect upload_photo("blue", "cap", 100).status() == 201
+    expect pick("A1", "blue").text_at("name") == "  "
     expect put_product("blue", `{"cap":"blue"}`).status() == 200
   })
 }
 
 test "a product that an earlier release saved has no views and no marks" {
   with_earlier_release(() => {
-    _ = staff().put("/products/red", "red", :text)
+    put_unchecked("red")
     upgrade()
     expect picker().get("/products/red/views").body == `{"views":{}}`
     expect picker().get("/products/red/unlike").body == `{"unlike":[]}`
@@ -158,7 +170,7 @@ test "a product that an earlier release saved has no views and no marks" {
 test "a product that an earlier release saved stays itself during an upload, until it's deleted" {
   is_deleted = each(true, false)
   with_earlier_release(() => {
-    _ = staff().put("/products/red", "red", :text)
+    put_unchecked("red")
     upgrade()
     uploaded = upload_during(staff(), "shows=cap", picture(10_000), () => {
       if is_deleted { expect staff().delete("/products/red").status() == 204 }

@@ -1,41 +1,10 @@
 // The photos that are wanted for a product that's in several bins.
 import json { Json }
 import server/scenarios
-import ./samples { features_of }
-import ./scenes {
-  pick, placements_at, post_move, put_bin, put_product, skus_at, staff, upload_photo, with_server,
-}
+import ./inks { with_red_beside }
+import ./scenes { pick, placements_at, post_move, skus_at, staff, upload_photo }
 
 with scenarios
-
-const inks: List<(Text, Text)> = [
-  ("red", ""),
-  ("blue", "cap=blue"),
-  ("green", "cap=green"),
-  ("bold", "tip=bold"),
-  ("medium", "tip=medium"),
-  ("gold", "clip=gold"),
-]
-
-// Each text names what shares a bin with red. The bins are A1, B1 and C1, in different aisles. Red
-// has one photo, of its cap.
-fn with_red_beside(others: [Str], scene: fn()) {
-  with_server(() => {
-    for (sku, difference) in inks {
-      features = features_of("cap=red clip=steel tip=fine {difference}")
-      expect put_product(sku, json.encode(features)).status() == 201
-    }
-
-    for at, skus in others {
-      aisle = ["A", "B", "C"][at]
-      expect put_bin("{aisle}1", aisle, 0).status() == 201
-      for sku in "red {skus}".words() { expect post_move(sku, to: "{aisle}1").status() == 200 }
-    }
-
-    expect upload_photo("red", "cap", 100).status() == 201
-    scene()
-  })
-}
 
 data Wanted is Json { shows: Map<Text, Text>, settles: List<Text> }
 
@@ -74,7 +43,8 @@ test "wanted photos follow the moves at another bin, whose replies don't list th
     expect wants() == ["tip: bold"]
     _ = post_move("red", to: "B1")
     expect wants() == ["cap tip: bold"]
-    expect placements_at(post_move("blue", from: "B1"), "answers") == ["B1/red"]
+    expect placements_at(post_move("blue", from: "B1"), "answers")
+      == ["B1/bold", "B1/medium", "B1/red"]
     expect wants() == ["tip: bold"]
   })
 }

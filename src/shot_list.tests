@@ -1,49 +1,9 @@
 import server/scenarios { Reply }
+import ./inks { inks, put_ink, stock_red_beside, three_views, upload_red, with_red_beside }
 import ./samples { features_of }
-import ./scenes {
-  pick, picker, picture, post_move, put_bin, put_views, staff, upload_photo, with_server,
-}
+import ./scenes { pick, picker, picture, post_move, put_views, staff, upload_photo, with_server }
 
 with scenarios
-
-const inks: List<(Text, Text)> = [
-  ("red", ""),
-  ("twin", ""),
-  ("blue", "cap=blue"),
-  ("green", "cap=green"),
-  ("bold", "tip=bold"),
-  ("medium", "tip=medium"),
-  ("gold", "clip=gold"),
-  ("brass", "clip=brass"),
-]
-
-const three_views = `{"back":["clip"],"front":["cap"],"nib":["tip"]}`
-
-fn put_ink(sku: Str, difference: Str) {
-  features = features_of("cap=red clip=steel ink=gel tip=fine {difference}")
-  body = json.object().put("name", "Ink {sku}").put("features", features)
-  expect staff().put("/products/{sku}", body.finish()).status() is 200 | 201
-}
-
-// Each text names what shares a bin with red. The bins are A1 and B1, in aisles A and B.
-fn stock_red_beside(others: [Str]) {
-  for (sku, difference) in inks { put_ink(sku, difference) }
-  for at, skus in others {
-    aisle = ["A", "B"][at]
-    expect put_bin("{aisle}1", aisle, 0).status() == 201
-    for sku in "red {skus}".words() { expect post_move(sku, to: "{aisle}1").status() == 200 }
-  }
-}
-
-// Red has a photo of its cap and three views, and the others have neither.
-fn with_red_beside(others: [Str], scene: fn()) {
-  with_server(() => {
-    stock_red_beside(others)
-    expect upload_photo("red", "cap", 100).status() == 201
-    expect put_views("red", three_views).status() == 200
-    scene()
-  })
-}
 
 fn lists(query: Str = "") -> Lists { json.decode<Lists>(staff().get("/shots?{query}").body) }
 
@@ -61,9 +21,7 @@ fn stuck(query: Str = "") -> List<Text> {
 
 fn totals(query: Str = "") -> (Int, Int) { (lists(query).total_shots, lists(query).total_stuck) }
 
-fn shoot_red(query: Str) -> Reply {
-  staff().call_with_bytes("POST", "/products/red/photos?{query}", picture(5_000))
-}
+fn shoot_red(query: Str) -> Reply { upload_red(staff(), query, picture(5_000)) }
 
 test "a listed shot is uploaded by its views, and its product leaves the lists" {
   with_red_beside(["bold blue"], () => {

@@ -1,6 +1,6 @@
 import tasks
 import server/scenarios { power_loss, start, stored_rows }
-import ./inks { upload_during, upload_red }
+import ./inks { three_views, upload_during, upload_red }
 import ./scenes {
   pick, picker, picture, put_product, put_views, staff, staff_with_key, stock_inks, with_server,
 }
@@ -9,7 +9,6 @@ with scenarios
 
 const red = `{"cap":"red","clip":"steel","ink":"gel","tip":"fine"}`
 const red_without_tip = `{"cap":"red","clip":"steel","ink":"gel"}`
-const three_views = `{"back":["clip"],"front":["cap"],"nib":["tip"]}`
 
 fn views_of_red() -> Text { picker().get("/products/red/views").json_at("views") }
 
