@@ -3,7 +3,7 @@ import server/scenarios
 import ./inks { with_red_and_blue }
 import ./layout { Position }
 import ./samples { features_of, ink }
-import ./scenes { picker, placements_at, staff, stock_inks, upload_photo, with_server }
+import ./scenes { picker, placements_at, put_bin, staff, stock_inks, upload_photo, with_server }
 import ./state { Product, Stocked, StoredPhoto }
 
 test "the list has each unresolved placement, in pages" with scenarios {
@@ -17,6 +17,20 @@ test "the list has each unresolved placement, in pages" with scenarios {
 
     _ = upload_photo("ink", "cap tip", 900)
     expect placements_at(staff().get("/confusions"), "answers") == ["A1/broad", "A2/blue"]
+  })
+}
+
+test "a full page has a `next` even if nothing follows, and a limit is 1 to 50" with scenarios {
+  with_red_and_blue(() => {
+    expect put_bin("A1", "A", 1_000_000).status() == 200
+    full = staff().get("/confusions?limit=2")
+    expect placements_at(full, "answers") == ["A1/blue", "A1/red"]
+    expect full.text_at("next") == "A1/red"
+    expect staff().get("/confusions?limit=2&after=A1/red").body == `{"answers":[],"next":null}`
+    for limit in [0, 51] {
+      refused = staff().get("/confusions?limit={limit}")
+      expect refused.status() == 400 and refused.text_at("field") == "limit"
+    }
   })
 }
 

@@ -1,10 +1,11 @@
 // The inks that scenes start from, and ways to upload a picture of the red one.
-import json
+import json { Json }
 import tasks
 import server/scenarios { Reply, TestClient, wait }
 import ./samples { features_of }
 import ./scenes {
-  picker, post_move, put_bin, put_product, put_views, shelve, staff, upload_photo, with_server,
+  pick, picker, post_move, put_bin, put_product, put_views, shelve, staff, upload_photo,
+  with_server,
 }
 
 pub const red = `{"cap":"red","tip":"fine"}`
@@ -92,4 +93,12 @@ pub fn with_red_beside(others: [Str], scene: fn()) {
     expect put_views("red", three_views).status() == 200
     scene()
   })
+}
+
+data Wanted is Json { shows: Map<Text, Text>, settles: List<Text> }
+
+// Red's wanted photos in A1, each as its features and then what it settles.
+pub fn wants() -> List<Text> {
+  json.decode<List<Wanted>>(pick("A1", "red").json_at("wanted_photos"))
+    .map(wanted => "{wanted.shows.keys().join(" ")}: {wanted.settles.join(" ")}")
 }

@@ -4,7 +4,9 @@ import server/scenarios { kill, power_loss, start, stored_rows }
 import ./inks { count_photos, upload_during, upload_red, with_red, with_red_and_blue }
 import ./sample_pictures { Drawn, OnePixel, png_chunk, webp_chunk, webp_of }
 import ./samples { features_of }
-import ./scenes { pick, picker, picture, put_product, skus_at, staff, staff_with_key, upload_photo }
+import ./scenes {
+  expect_refusal, pick, picker, picture, put_product, skus_at, staff, staff_with_key, upload_photo,
+}
 
 with scenarios
 
@@ -148,10 +150,6 @@ test "a picture of one pixel in each format is served as what it is" {
 
 fn upload_file(file: [u8], query: Str = "shows=cap") -> scenarios.Reply {
   upload_red(staff(), query, file)
-}
-
-fn expect_refusal(reply: scenarios.Reply, status: Int, code: Str) {
-  expect reply.status() == status and reply.text_at("error") == code
 }
 
 test "a picture that's cut off doesn't displace the whole one" {

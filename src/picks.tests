@@ -1,8 +1,10 @@
+import json
 import tasks
 import server/scenarios { kill, move_clock, start }
+import ./inks { wants, with_red }
 import ./scenes {
-  pick, picker, picture, post_move, put_bin, put_product, skus_at, staff, stock_inks, upload_photo,
-  with_server,
+  pick, picker, picture, post_move, put_bin, put_product, shelve, skus_at, staff, stock_inks,
+  upload_photo, with_server,
 }
 
 with scenarios
@@ -120,5 +122,43 @@ test "a character that nobody can see doesn't hide a look-alike" {
     stock_inks()
     expect put_product("broad", `{"cap":"\ufeffred","tip":"broad"}`).status() == 200
     expect skus_at(pick("A1", "ink"), "unresolved") == ["broad"]
+  })
+}
+
+test "look-alikes are named in order along the aisle, and then by bin and by SKU" {
+  with_red(() => {
+    for sku in ["zed", "ant", "bee", "cat"] {
+      expect put_product(sku, json.object().put("cap", sku).put("tip", "fine").finish()).status()
+        == 201
+    }
+
+    for (bin, aisle, along_cm, skus) in [
+      ("a1", "a", 200, "bee ant"),
+      ("A1", "A", 200, "zed cat"),
+      ("Z1", "A", 0, "zed"),
+      ("M1", "A", 100, "red"),
+    ] {
+      expect put_bin(bin, aisle, along_cm).status() == 201
+      for sku in skus.words() { expect post_move(sku, to: bin).status() == 200 }
+    }
+
+    answer = pick("M1", "red")
+    expect skus_at(answer, "unresolved") == ["zed", "cat", "ant", "bee"]
+    expect List.filled_by(4, at => answer.json_at("unresolved.{at}.bins"))
+      == [`["Z1","A1"]`, `["A1"]`, `["a1"]`, `["a1"]`]
+    expect answer.json_at("wanted_photos")
+      == `[{"shows":{"cap":"red"},"settles":["zed","cat","ant","bee"]}]`
+  })
+}
+
+test "the order of a product's features decides between equally good wanted photos" {
+  with_server(() => {
+    expect put_bin("A1", "A", 0).status() == 201
+    shelve("red", `{"cap":"red","tip":"fine","clip":"steel","ink":"gel"}`, "A1")
+    shelve("x", `{"cap":"blue","tip":"bold","clip":"steel","ink":"gel"}`, "A1")
+    shelve("y", `{"cap":"red","tip":"fine","clip":"gold","ink":"gel"}`, "A1")
+    expect wants() == ["tip clip: x y", "cap: x", "tip: x", "clip: y"]
+    _ = put_product("red", `{"tip":"fine","cap":"red","clip":"steel","ink":"gel"}`)
+    expect wants() == ["cap clip: x y", "tip: x", "cap: x", "clip: y"]
   })
 }

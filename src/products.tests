@@ -31,9 +31,25 @@ test "a product needs well-formed features" {
   })
 }
 
-fn put_named(name: Str) -> scenarios.Reply {
-  body = json.object().put("name", name).object("features", json.object().put("cap", "red"))
-  staff().put("/products/ink", body.finish())
+fn put_named(name: Str, feature_count: Size = 1) -> scenarios.Reply {
+  features = Map.of_pairs(List.filled_by(feature_count, at => ("f{at}", copy "red")))
+  staff().put("/products/ink", json.object().put("name", name).put("features", features).finish())
+}
+
+test "a product may have 32 features and a name of 200 bytes, and no more" {
+  longest = "é".repeat(100)
+  with_server(() => {
+    saved = put_named(longest, 32)
+    expect saved.status() == 201
+    for (refused, field) in [
+      (put_named(longest, 33), "features"),
+      (put_named("{longest}a", 32), "name"),
+    ] {
+      expect refused.status() == 400 and refused.text_at("field") == field
+    }
+
+    expect picker().get("/products/ink").body == saved.body
+  })
 }
 
 test "a blank name is refused, and any other is kept as it was sent" {

@@ -91,3 +91,7 @@ pub fn shelve(sku: Str, features: Str, bin: Str) {
   expect put_product(sku, features).status() == 201
   expect post_move(sku, to: bin).status() == 200
 }
+
+pub fn expect_refusal(reply: Reply, status: Int, code: Str) {
+  expect reply.status() == status and reply.text_at("error") == code
+}

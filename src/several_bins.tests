@@ -1,18 +1,9 @@
 // The photos that are wanted for a product that's in several bins.
-import json { Json }
 import server/scenarios
-import ./inks { with_red_beside }
+import ./inks { wants, with_red_beside }
 import ./scenes { pick, placements_at, post_move, skus_at, staff, upload_photo }
 
 with scenarios
-
-data Wanted is Json { shows: Map<Text, Text>, settles: List<Text> }
-
-// Red's wanted photos in A1, each as its features and then what it settles.
-fn wants() -> List<Text> {
-  json.decode<List<Wanted>>(pick("A1", "red").json_at("wanted_photos"))
-    .map(wanted => "{wanted.shows.keys().join(" ")}: {wanted.settles.join(" ")}")
-}
 
 test "a wanted photo that would win in another bin keeps what's ruled out there" {
   with_red_beside(["bold", "blue bold medium"], () => {

@@ -1,7 +1,11 @@
 import server/scenarios { Reply }
-import ./inks { inks, put_ink, stock_red_beside, three_views, upload_red, with_red_beside }
+import ./inks {
+  inks, put_ink, stock_red_beside, three_views, upload_red, with_red_and_blue, with_red_beside,
+}
 import ./samples { features_of }
-import ./scenes { pick, picker, picture, post_move, put_views, staff, upload_photo, with_server }
+import ./scenes {
+  pick, picker, picture, post_move, put_bin, put_views, staff, upload_photo, with_server,
+}
 
 with scenarios
 
@@ -127,5 +131,12 @@ test "a list that's made during a move is of the old shelves or the new" {
 
     after = staff().get("/shots").body
     expect after != before and (replies[0].body == before or replies[0].body == after)
+  })
+}
+
+test "an aisle's lists take in its very last centimeter" {
+  with_red_and_blue(() => {
+    expect put_bin("A1", "A", 1_000_000).status() == 200
+    expect stuck("aisle=A") == ["blue 1 no_views", "red 1 no_views"]
   })
 }

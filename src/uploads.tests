@@ -1,7 +1,8 @@
 import tasks
 import server/scenarios { kill, start, stored_rows }
-import ./inks { red, upload_during, upload_red, with_red }
-import ./scenes { picture, put_product, staff, staff_with_key }
+import ./inks { count_photos, red, upload_during, upload_red, with_red }
+import ./sample_pictures { OnePixel }
+import ./scenes { expect_refusal, picture, put_product, put_views, staff, staff_with_key }
 
 with scenarios
 
@@ -176,5 +177,82 @@ test "the body has to be the file itself" {
 
   with_red(() => {
     expect upload_red(staff().with_header(name, value), "", picture(100)).status() == status
+  })
+}
+
+test "an upload and its repeat have the picture's hash, and a form or too large a body is refused" {
+  png = OnePixel.png.file()
+  with_red(() => {
+    for _ in 0..2 {
+      uploaded = upload_red(staff_with_key("k1"), "", png)
+      expect uploaded.status() == 201
+      expect uploaded.header("x-picture-sha256")
+        == "ebf4f635a17d10d6eb46ba680b70142419aa3220f228001a036d311a22ee9d2a"
+    }
+
+    as_form = staff().with_header("content-type", "multipart/form-data; boundary=x")
+    expect_refusal(upload_red(as_form, "", png), 415, "bad_type")
+    expect_refusal(upload_red(staff(), "", picture((20 << 20) + 1)), 413, "too_large")
+    expect count_photos() == 1
+  })
+}
+
+// Returns their URLs.
+fn add_photos(count: Size) -> List<Text> {
+  List.filled_by(count, _ => upload_red(staff(), "", OnePixel.png.file()).text_at("url"))
+}
+
+test "an upload whose product fills up meanwhile is refused as partly done, and leaves its key" {
+  png = OnePixel.png.file()
+  with_red(() => {
+    urls = add_photos(99)
+    refused = upload_during(staff_with_key("k1"), "", png, () => _ = add_photos(1))
+    expect_refusal(refused, 409, "too_many_photos")
+    expect refused.contains("x-partly-done")
+    expect staff().delete(urls[0]).status() == 204
+    expect upload_red(staff_with_key("k1"), "", png).status() == 201
+  })
+}
+
+test "an upload's views, its features and the room for it are checked in turn, before its picture" {
+  png = OnePixel.png.file()
+  with_red(() => {
+    _ = add_photos(100)
+    expect put_views("red", `{"front":["cap"]}`).status() == 200
+    for (query, status, code) in [
+      ("shows=plug&view=side", 400, "unknown_view"),
+      ("shows=plug&view=front", 400, "unknown_feature"),
+      ("view=front", 409, "too_many_photos"),
+    ] {
+      for size in [67, 60] {
+        refused = upload_red(staff(), query, png[..size])
+        expect_refusal(refused, status, code)
+        expect not refused.contains("x-partly-done")
+      }
+    }
+  })
+}
+
+test "a feature may go and come back during an upload, and the photo shows it as it first was" {
+  with_red(() => {
+    uploaded = upload_during(staff(), "shows=cap", OnePixel.png.file(), () => {
+      expect put_product("red", `{"tip":"fine"}`).status() == 200
+      expect put_product("red", `{"cap":"blue","tip":"fine"}`).status() == 200
+    })
+
+    expect uploaded.status() == 201 and uploaded.json_at("shows") == `{"cap":"red"}`
+    expect uploaded.json_at("is_outdated") == "true"
+    expect put_product("red", red).status() == 200
+    expect staff().get("/products/red/photos").json_at("photos.0.is_outdated") == "false"
+  })
+}
+
+test "a picture that's cut off is refused as that, even if its product is deleted meanwhile" {
+  with_red(() => {
+    refused = upload_during(staff(), "shows=cap", OnePixel.png.file()[..60], () => {
+      expect staff().delete("/products/red").status() == 204
+    })
+
+    expect_refusal(refused, 415, "incomplete_picture")
   })
 }
