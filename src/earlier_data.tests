@@ -11,13 +11,13 @@ import server/verbs { Verbs }
 import ./features { Features, one_spelling }
 import ./inks { count_photos, upload_during, upload_red }
 import ./main
-import ./photos
 import ./sample_pictures { OnePixel }
 import ./scenes {
   pick, picker, picture, post_move, put_bin, put_product, shelve, skus_at, staff, staff_with_key,
   tokens, upload_photo,
 }
 import ./state { Product, StoredPhoto, database }
+import ./uploads
 
 with scenarios
 
@@ -59,7 +59,7 @@ fn add_earlier_routes(edit router: http.Router<Text>) {
   router.write("PUT /products/:sku", save_any_product)
 
   // The last release to keep keys for just a day saved an upload as this one does.
-  if Env.get("UPLOADS") == "as now" { return photos.add_routes(edit router) }
+  if Env.get("UPLOADS") == "as now" { return uploads.add_routes(edit router) }
   router.with(http.Options { stream_body: true }, group => {
     group.write_stream("POST /products/:sku/photos", upload_any_picture)
   })

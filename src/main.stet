@@ -52,6 +52,7 @@ fn add_routes(edit router: http.Router<Text>) {
   views.add_routes(edit router)
   marks.add_routes(edit router)
   photos.add_routes(edit router)
+  uploads.add_routes(edit router)
   bins.add_routes(edit router)
   moves.add_routes(edit router)
   picks.add_routes(edit router)

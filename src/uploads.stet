@@ -1,4 +1,4 @@
-// Receives a picture and saves it once, but only if it's whole.
+// The route that adds a photo. It saves a picture once, however often it's sent under one key.
 //
 // `attachments.receive` would do most of this, but it gives no way to look at the bytes, and
 // holding them in memory first would take 20 MiB for each upload. `attachments.create` lets us
@@ -7,111 +7,123 @@
 import codec
 import error
 import sha256
-import server/attachments { File }
-import server/http { Request, Response, Staff }
-import server/marks
+import server/attachments
+import server/http { Created, Reply, Request, Response, Staff }
 import server/rules
-import server/saved_state { Tx }
-import ./pictures
-import ./state { State, database }
+import server/verbs { Verbs }
+import ./features { FeatureName, Features, Views }
+import ./photos { check_has_features, shown_features }
+import ./picture_files { max_picture_bytes, store_whole_picture }
+import ./queries { refuse_unknown_names }
+import ./state { Code, Product, State, StoredPhoto, database, max_photos_per_product }
 
-pub const max_picture_bytes = 20 << 20
-
-// Every file has this owner, since a photo isn't its uploader's own.
-const owner = "catalog"
+pub fn add_routes(edit router: http.Router<Text>) {
+  router.with(http.Options { max_body: max_picture_bytes, stream_body: true }, group => {
+    group.write_stream("POST /products/:sku/photos", receive)
+  })
+}
 
 // The library can't compare streamed bodies, so the reply that it keeps for a key has the hash.
 const hash_header = "x-picture-sha256"
 
-pub data Picture { file: File, media_type: Text }
+data Noted is http.Query { shows: List<FeatureName> = [], view: List<FeatureName> = [] }
 
-// `check` runs before the body is read, and again in the change in which `save` puts the picture in
-// a row. A repeat gets the first response, and neither function runs.
-pub fn receive(
+// All that stood when an upload began. The product may change while the picture is on its way, and
+// the picture doesn't change with it. None of this is checked until the key has been tried, since a
+// repeat gets its first reply even if its product or its view has gone.
+data Upload { sku: Text, noted: Noted, product: Product?, views: Views }
+
+fn receive(
   caller: Staff<Text>,
-  request: Request,
   edit out: http.Stream,
-  check: pure fn(State) fails error.Error allowing marks.Rows,
-  save: saved_state.EditWith<State, Picture, Response>,
+  request: Request,
+  sku: Code,
+  query: http.Later<Noted>,
 ) {
-  without_body = request.with_body("")
+  refuse_unknown_names(request, ["shows", "view"])
+  noted = query.read()
+  upload = database.read(request, state => {
+    Upload { sku, noted, product: state.products.get(sku), views: state.views_of(sku) }
+  })
 
-  // This write saves nothing. It finds out whether the key has been used, before the body is read.
-  trial = database.write(without_body, caller, (state, tx) => {
-    check(state)
+  match try_key(caller, request, upload) {
+    :unused => save(caller, request, edit out, upload)
+    :repeated(first) => out.send(for_same_picture(first, hash_body(request, edit out)))
+    :unmatched => refuse_key_or_repeat_earlier_release(caller, request, edit out)
+  }
+}
+
+// What a new photo shows, and the features that its product has now.
+data Checked { shows: Features, product: Features }
+
+// This runs before the body is read, and again in the change that saves the photo.
+fn Upload.check(self, state: State) -> Checked {
+  (at_start, now) = (error.found(@product), error.found(state.products.get(@sku)))
+  if now.id != at_start.id { fail error.not_found() }  // It was deleted, and this is another.
+  names = @feature_names()
+  check_has_features(now.features, names)
+  if state.photos.count_under(@sku) >= max_photos_per_product {
+    fail error.conflict(
+      "A product can have {max_photos_per_product} photos.",
+      code: "too_many_photos",
+    )
+  }
+
+  Checked { shows: shown_features(at_start.features, names), product: now.features }
+}
+
+// The features that it names, along with those of the views that it names.
+fn Upload.feature_names(self) -> List<Text> {
+  var names: List<Text> = @noted.shows.map(name => copy name)
+  for name in @noted.view {
+    names.extend(
+      @views.get(name)
+        else fail error.bad_request("The product has no such view.", code: "unknown_view")
+    )
+  }
+
+  names
+}
+
+// A request with no key counts as `unused`. `repeated` has the reply to the first request with this
+// path and query, whose picture is still to be compared. Any other use of the key is `unmatched`.
+type KeyUse = unused | repeated(Response) | unmatched
+
+// Only a write can look a key up, so this makes one that saves nothing, before the body is read.
+// It fails if the key is unused and the upload would be refused anyway.
+fn try_key(caller: Staff<Text>, request: Request, upload: Upload) -> KeyUse {
+  trial = database.write(request.with_body(""), caller, (state, tx) => {
+    _ = upload.check(state)
+
+    // A request may only write again if its first write rolled back and returned a 4xx. Any would
+    // do, since this one is never sent.
     tx.rollback()
     http.empty(412)
   }) catch e {
     if e.server_kind() != :key_reused { fail e }
-    return repeat_for_earlier_release(caller, request, edit out)
+    return :unmatched
   }
 
-  if trial.is_repeat {
-    return out.send(for_same_picture(trial, hash_body(request, edit out)))
-  }
+  if trial.is_repeat { :repeated(trial) } else { :unused }
+}
 
-  check_headers(request)
+// Stores the picture as an unclaimed file, claims it for a new photo, and replies.
+fn save(caller: Staff<Text>, request: Request, edit out: http.Stream, upload: Upload) {
   unclaimed = Unclaimed { id: request.audit_id() }
   picture = store_whole_picture(caller, request, edit out, unclaimed.id)
-  response = database.write(without_body, caller, (state, tx) => {
-    check(state)
+  response = database.write(request.with_body(""), caller, (state, tx) => {
+    Checked { shows, product } = upload.check(state)
+    id = tx.new_id()
+    stored = StoredPhoto { file: picture.file, media_type: picture.media_type, shows }
     state.unclaimed_files.remove(unclaimed.id)
-    save(edit state, edit tx, picture).header(hash_header, picture.file.sha256)
+    state.photos.insert((upload.sku, id), stored)
+    Created(photos.view(upload.sku, product, stored.photo(id)))
+      .respond()
+      .header(hash_header, picture.file.sha256)
   })
 
   // Another request may have used the key while this one's picture was arriving.
   out.send(for_same_picture(response, picture.file.sha256))
-}
-
-// Refuses a request which says that its body is something other than the file itself.
-fn check_headers(request: Request) {
-  error.check(request.header("content-range") is none, "partial uploads aren't supported")
-  encodings = (request.header("content-encoding") else "").lower_ascii()
-  if encodings.split(',').any(encoding => encoding.trim() is not "" | "identity")
-      or request.media_type() == "multipart/form-data" {
-    fail error.new(415, "send the unencoded file as the whole body", code: "bad_type")
-  }
-}
-
-fn store_whole_picture(
-  caller: Staff<Text>,
-  request: Request,
-  edit out: http.Stream,
-  id: Str,
-) -> Picture {
-  var reader = pictures.Reader()
-  file = attachments.create(
-    caller,
-    owner,
-    database.upload_folder(),
-    max_picture_bytes,
-    () => next_chunk(request, edit out, edit reader),
-    database,
-    (state, _, file) => {
-      state.unclaimed_files.put(id, file)
-      file
-    },
-  )
-
-  format = reader.format else panic("a whole picture has a format")
-  Picture { file, media_type: format.media_type }
-}
-
-fn next_chunk(request: Request, edit out: http.Stream, edit reader: pictures.Reader) -> List<u8>? {
-  // A file is only saved once this has returned none.
-  claim if succeeds and result is none { reader.is_whole() }
-
-  chunk = out.next_chunk(request)
-  if chunk is some(bytes) { reader.add(bytes) }
-  if reader.is_no_picture() or (chunk is none and reader.format is none) {
-    fail error.new(415, "the file has to be a PNG, JPEG, GIF or WebP", code: "bad_type")
-  }
-
-  if chunk is none and not reader.is_whole() {
-    fail error.new(415, "The picture is cut off, or has no image data.", code: "incomplete_picture")
-  }
-
-  chunk
 }
 
 fn hash_body(request: Request, edit out: http.Stream) -> Text {
@@ -133,9 +145,13 @@ fn for_same_picture(take response: Response, hash: Str) -> Response {
   response
 }
 
-// Earlier releases saved their uploads' keys through `attachments.receive`, and only it can match
-// those. It sends the first response to a repeat, and 409 to any other request.
-fn repeat_for_earlier_release(caller: Staff<Text>, request: Request, edit out: http.Stream) {
+// Replies 409 `key_reused`, unless this repeats an upload that an earlier release saved, which gets
+// its first reply. Those keys were saved by `attachments.receive`, and only it can match them.
+fn refuse_key_or_repeat_earlier_release(
+  caller: Staff<Text>,
+  request: Request,
+  edit out: http.Stream,
+) {
   attachments.receive(
     request,
     rules.staff(caller),
