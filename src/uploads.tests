@@ -1,8 +1,14 @@
+// Uploads: what they note, when they're refused, their keys, and what may happen while one arrives.
+// picture_files.tests has which files are accepted, and views.tests has uploading by a view.
+import json
 import tasks
 import server/scenarios { kill, start, stored_rows }
 import ./inks { count_photos, red, upload_during, upload_red, with_red }
 import ./sample_pictures { OnePixel }
-import ./scenes { expect_refusal, picture, put_product, put_views, staff, staff_with_key }
+import ./samples { features_of }
+import ./scenes {
+  expect_refusal, picker, picture, put_product, put_views, staff, staff_with_key, upload_photo,
+}
 
 with scenarios
 
@@ -10,6 +16,114 @@ with scenarios
 fn expect_saved(count: Int) {
   expect stored_rows("photos").size == count and stored_rows("kit_files").size == count
   expect stored_rows("unclaimed_files").is_empty()
+}
+
+test "an upload has to be a picture of a known product's features" {
+  with_red(() => {
+    expect upload_photo("glue", "cap", 100).status() == 404
+    expect upload_photo("red", "cap plug", 100).text_at("error") == "unknown_feature"
+    for body in ["", "<svg onload='alert(1)'/>"] {
+      expect upload_red(staff(), "", body).status() == 415
+    }
+
+    expect count_photos() == 0
+  })
+}
+
+test "of two uploads for a product's last place, one is refused" {
+  with_red(() => {
+    for _ in 0..99 { expect upload_photo("red", "", 100).status() == 201 }
+    statuses = tasks.map_index(2, _ => upload_photo("red", "", 100).status())
+    expect statuses.sorted() == [201, 409]
+  })
+}
+
+test "an upload that races with its product's deletion leaves no photo behind" {
+  with_red(() => {
+    statuses = simulate(only: [], () => {
+      tasks.map_index(2, at => {
+        reply = if at == 0 {
+          upload_photo("red", "cap", 100)
+        } else {
+          staff().delete("/products/red")
+        }
+
+        reply.status()
+      })
+    })
+
+    expect statuses == [201, 204] or statuses == [404, 204]
+    expect put_product("red", `{"cap":"red"}`).status() == 201
+    expect count_photos() == 0
+  })
+}
+
+test "whatever fails, an acknowledged photo is kept and a retry doesn't store it twice" {
+  with_red(() => {
+    client = staff_with_key()
+    first = simulate(() => upload_red(client, "shows=cap", picture(100)))
+    if first.end is :status(201) {
+      expect picker().get(first.text_at("url")).bytes() == picture(100)
+    }
+
+    retry = upload_red(client, "shows=cap", picture(100))
+    expect picker().get(retry.text_at("url")).bytes() == picture(100)
+    expect count_photos() == 1
+  })
+}
+
+test "a photo of the old cap is outdated, if the cap changed while it was being sent" {
+  with_red(() => {
+    uploaded = upload_during(staff(), "shows=cap", picture(10_000), () => {
+      expect put_product("red", `{"cap":"blue","tip":"fine"}`).status() == 200
+    })
+
+    expect uploaded.json_at("shows") == `{"cap":"red"}`
+    expect uploaded.json_at("is_outdated") == "true"
+  })
+}
+
+test "whatever changes during an upload, the photo only shows what staff noted" {
+  with_red(() => {
+    cap = each("cap=red", "cap=blue", "")
+    others = each("tip=fine", "tip=broad", "body=tall")
+    uploaded = upload_during(staff(), "shows=cap", picture(10_000), () => {
+      expect put_product("red", json.encode(features_of("{cap} {others}"))).status() == 200
+    })
+
+    gallery = staff().get("/products/red/photos")
+    if cap.is_empty() {
+      expect uploaded.text_at("error") == "unknown_feature" and gallery.json_at("photos") == "[]"
+    } else {
+      expect gallery.json_at("photos.0") == uploaded.body
+      expect uploaded.json_at("shows") == `{"cap":"red"}`
+      expect uploaded.json_at("is_outdated") == "{cap != "cap=red"}"
+    }
+  })
+}
+
+test "a repeated upload gets its first reply, even once its product has been deleted" {
+  with_red(() => {
+    client = staff_with_key()
+    first = upload_red(client, "shows=cap", picture(100))
+    expect first.status() == 201 and staff().delete("/products/red").status() == 204
+    expect upload_red(client, "shows=cap", picture(100)).body == first.body
+  })
+}
+
+test "a picture that's cut off leaves its idempotency key for the whole one" {
+  with_red(() => {
+    client = staff_with_key()
+    png = OnePixel.png.file()
+    expect_refusal(upload_red(client, "shows=cap", png[..60]), 415, "incomplete_picture")
+    first = upload_red(client, "shows=cap", png)
+    kill()
+    start([])
+    again = upload_red(client, "shows=cap", png)
+    expect first.status() == 201 and again.status() == 201 and again.body == first.body
+    expect_refusal(upload_red(client, "shows=cap", OnePixel.gif.file()), 409, "key_reused")
+    expect count_photos() == 1
+  })
 }
 
 test "of uploads that share a key and overlap, one is saved and just its twins get its reply" {
@@ -168,18 +282,6 @@ test "whatever fails during an upload, no file is left over after the next start
   })
 }
 
-test "the body has to be the file itself" {
-  (name, value, status) = each(
-    ("content-range", "bytes 0-99/200", 400),
-    ("content-encoding", "gzip", 415),
-    ("content-encoding", "Identity", 201),
-  )
-
-  with_red(() => {
-    expect upload_red(staff().with_header(name, value), "", picture(100)).status() == status
-  })
-}
-
 test "an upload and its repeat have the picture's hash, and a form or too large a body is refused" {
   png = OnePixel.png.file()
   with_red(() => {
@@ -254,5 +356,65 @@ test "a picture that's cut off is refused as that, even if its product is delete
     })
 
     expect_refusal(refused, 415, "incomplete_picture")
+  })
+}
+
+test "an upload with a misspelled parameter is refused" {
+  (query, name) = each(
+    ("show=cap", "show"),
+    ("views=front", "views"),
+    ("Shows=cap", "Shows"),
+    ("shows[]=cap", "shows[]"),
+    ("shows=cap&show=tip", "show"),
+    ("shows=Not%20a%20name&show=tip", "show"),
+  )
+
+  with_red(() => {
+    refused = upload_red(staff(), query, OnePixel.png.file())
+    expect_refusal(refused, 400, "unknown_name")
+    expect refused.text_at("message").starts_with("{name}: ") and count_photos() == 0
+  })
+}
+
+test "an upload may show nothing, or several features" {
+  with_red(() => {
+    expect upload_red(staff(), "", OnePixel.png.file()).json_at("shows") == "\{}"
+    expect upload_red(staff(), "shows=cap&shows=tip", OnePixel.png.file()).json_at("shows")
+      == `{"cap":"red","tip":"fine"}`
+  })
+}
+
+type ShortText = Text where it.size <= 20
+type Parameter = cap | escaped_tip | other(name: ShortText, value: ShortText?)
+
+test "every parameter of an upload is either noted, or named in its refusal" (
+  parameters: List<Parameter>,
+) {
+  var pairs = List<Text>(), shown = Set<Text>(), unknown = List<Text>()
+  for parameter in parameters.first_items(5) {
+    match parameter {
+      :cap => {
+        pairs.push("shows=cap")
+        shown.add("cap")
+      }
+      :escaped_tip => {
+        pairs.push("%73hows=tip")
+        shown.add("tip")
+      }
+      :other(name, value) => if name is not "shows" | "view" and (name != "" or value is not none) {
+        pairs.push(name.percent_encode() + (value.map(text => "={text.percent_encode()}") else ""))
+        unknown.push(name)
+      }
+    }
+  }
+
+  with_red(() => {
+    reply = upload_red(staff(), pairs.join("&"), picture(100))
+    if unknown.first() is some(name) {
+      expect_refusal(reply, 400, "unknown_name")
+      expect reply.text_at("message").contains(name) and count_photos() == 0
+    } else {
+      expect Set.of(json.decode<Map<Text, Text>>(reply.json_at("shows")).keys()) == shown
+    }
   })
 }
