@@ -4,8 +4,8 @@ import json { Json }
 import server/http { Request, Response, SignedIn, Staff }
 import server/verbs { Verbs }
 import ./layout { Centimeters, Position }
-import ./names { name_to_save }
-import ./state { Code, State, database }
+import ./names { Code, name_to_save }
+import ./state { State, database }
 
 pub fn add_routes(edit router: http.Router<Text>) {
   router.read("GET /bins/:bin", show)

@@ -6,9 +6,10 @@ import json { Json }
 import server/http { Request, Response, SignedIn, Staff }
 import server/verbs { Verbs }
 import ./layout { Centimeters }
+import ./names { Code }
 import ./picks { answer }
 import ./shelves { Placement, neighbors_of }
-import ./state { Code, State, database, has_same_marks, same_marks_are_listed_alike }
+import ./state { State, database, has_same_marks, same_marks_are_listed_alike }
 import ./subjects { are_unlike, subject_of }
 
 pub fn add_routes(edit router: http.Router<Text>) {

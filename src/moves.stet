@@ -5,11 +5,12 @@ import server/http { Request, Response, Staff }
 import server/verbs { Verbs }
 import ./features { are_alike, look_alike }
 import ./layout { Centimeters }
+import ./names { Code }
 import ./picks {
   Answer, answer, configured_reach, fit_in_one_reply, have_room_for_another, mentions_in,
 }
 import ./shelves { Placement, is_beside, stock_near }
-import ./state { Code, State, Stocked, database }
+import ./state { State, Stocked, database }
 import ./subjects { are_unlike, subject_of }
 
 pub fn add_routes(edit router: http.Router<Text>) { router.write("POST /moves", move_stock) }

@@ -6,7 +6,8 @@ import server/http { Request, Response, SignedIn, Staff }
 import server/verbs { Verbs }
 import ./choice { Photo, is_current, is_true_of }
 import ./features { FeatureName, Features }
-import ./state { Code, database }
+import ./names { Code }
+import ./state { database }
 
 pub fn add_routes(edit router: http.Router<Text>) {
   router.read("GET /products/:sku/photos", list)

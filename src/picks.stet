@@ -14,10 +14,11 @@ import ./choice {
 }
 import ./features { Features, are_alike, differ_on, differences, look_alike }
 import ./layout { Centimeters }
+import ./names { Code }
 import ./other_bins { BinChoice, other_bins_of, other_bins_tell_what_is_safe }
 import ./photos { PhotoView }
 import ./shelves { Placement, is_beside, neighbors_of }
-import ./state { Code, State, database }
+import ./state { State, database }
 import ./subjects { are_unlike }
 import ./wanted { WantedPhoto, first_settles_all, wanted_photos }
 

@@ -4,8 +4,8 @@ import json { Json }
 import server/http { Request, Response, SignedIn, Staff }
 import server/verbs { Verbs }
 import ./features { Features, TypedFeatures, can_be_seen, narrowed_to, normalized }
-import ./names { name_to_save }
-import ./state { Code, Product, StoredViews, database }
+import ./names { Code, name_to_save }
+import ./state { Product, StoredViews, database }
 
 pub fn add_routes(edit router: http.Router<Text>) {
   router.read("GET /products/:sku", show)

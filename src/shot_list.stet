@@ -6,11 +6,12 @@ import server/http { Request, Staff }
 import server/verbs { Verbs }
 import ./features { Features }
 import ./layout { Centimeters, max_centimeters }
+import ./names { Code }
 import ./picks { configured_reach }
 import ./queries { refuse_unknown_names }
 import ./shelves { Stretch, stock_along }
 import ./shots { Reason, Shot, advice_for }
-import ./state { Code, State, database }
+import ./state { State, database }
 
 // A list that takes more than either of these is refused.
 const max_time = 10s

@@ -8,17 +8,6 @@ import ./choice { Photo }
 import ./features { Features, Views, are_views_of, one_spelling }
 import ./layout { Position }
 
-// What a label says: a product's SKU, or the name of a bin or an aisle. It's safe in a URL's path.
-pub type Code = Text
-  where is_code(it),
-    "must be 1 to 64 letters, digits, dots, hyphens or underscores, with no dot first"
-
-fn is_code(text: Str) -> Bool {
-  1 <= text.size <= 64
-    and not text.starts_with(".")
-    and text.bytes.all(byte => byte.is_letter() or byte.is_digit() or byte is '.' | '-' | '_')
-}
-
 // `id` tells it from any other that has had its SKU. It's empty if an earlier release added it.
 pub data Product { name: Text, features: Features, id: Text = "" }
 

@@ -12,10 +12,11 @@ import server/http { Created, Reply, Request, Response, Staff }
 import server/rules
 import server/verbs { Verbs }
 import ./features { FeatureName, Features, Views }
+import ./names { Code }
 import ./photos { check_has_features, shown_features }
 import ./picture_files { max_picture_bytes, store_whole_picture }
 import ./queries { refuse_unknown_names }
-import ./state { Code, Product, State, StoredPhoto, database, max_photos_per_product }
+import ./state { Product, State, StoredPhoto, database, max_photos_per_product }
 
 pub fn add_routes(edit router: http.Router<Text>) {
   router.with(http.Options { max_body: max_picture_bytes, stream_body: true }, group => {

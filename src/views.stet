@@ -4,7 +4,8 @@ import json { Json }
 import server/http { Request, Response, SignedIn, Staff }
 import server/verbs { Verbs }
 import ./features { FeatureName, Views, are_views_of }
-import ./state { Code, StoredViews, database }
+import ./names { Code }
+import ./state { StoredViews, database }
 
 pub fn add_routes(edit router: http.Router<Text>) {
   router.read("GET /products/:sku/views", show)
