@@ -4,10 +4,10 @@ import json { Json }
 import server/http { Request, Staff }
 import server/verbs { Verbs }
 import ./layout { Centimeters }
-import ./picks {
-  Answer, answer, configured_reach, fit_in_one_reply, have_room_for_another, mentions_in,
-}
+import ./picks { Answer, answer }
 import ./queries { refuse_unknown_names }
+import ./reach { configured_reach }
+import ./reply_limits { fit_in_one_reply, have_room_for_another, mentions_in }
 import ./shelves { Placement, count_stock_elsewhere, stock_near }
 import ./state { State, database }
 

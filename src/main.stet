@@ -10,12 +10,12 @@ import server/http
 import server/saved_state
 import ./bins
 import ./confusions
-import ./layout { max_centimeters }
 import ./marks
 import ./moves
 import ./photos
-import ./picks { Reach }
+import ./picks
 import ./products
+import ./reach { reach_from_env }
 import ./shot_list
 import ./state { database }
 import ./uploads
@@ -79,7 +79,7 @@ pub fn main() {
   port = settings.port("PORT") else 8080
   staff = config.tokens_from_env("STAFF_TOKENS")
   pickers = config.tokens_from_env("PICKER_TOKENS")
-  reach = Reach { cm: settings.int("NEARBY_CM", 0, max_centimeters) else 150 }
+  reach = reach_from_env()
   http_config = http.Config {
     max_body: 65_536,
     staff_role,

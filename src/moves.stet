@@ -6,9 +6,9 @@ import server/verbs { Verbs }
 import ./features { are_alike, look_alike }
 import ./layout { Centimeters }
 import ./names { Code }
-import ./picks {
-  Answer, answer, configured_reach, fit_in_one_reply, have_room_for_another, mentions_in,
-}
+import ./picks { Answer, answer }
+import ./reach { configured_reach }
+import ./reply_limits { fit_in_one_reply, have_room_for_another, mentions_in }
 import ./shelves { Placement, is_beside, stock_near }
 import ./state { State, Stocked, database }
 import ./subjects { are_unlike, subject_of }

@@ -3,7 +3,6 @@ part answer_rules, lemmas/picks
 
 import error
 import json { Json }
-import settings
 import server/http { Request, SignedIn }
 import server/verbs { Verbs }
 import ./choice {
@@ -17,17 +16,13 @@ import ./layout { Centimeters }
 import ./names { Code }
 import ./other_bins { BinChoice, other_bins_of, other_bins_tell_what_is_safe }
 import ./photos { PhotoView }
+import ./reach { configured_reach }
 import ./shelves { Placement, is_beside, neighbors_of }
 import ./state { State, database }
 import ./subjects { are_unlike }
 import ./wanted { WantedPhoto, first_settles_all, wanted_photos }
 
 pub fn add_routes(edit router: http.Router<Text>) { router.read("GET /bins/:bin/stock/:sku", show) }
-
-// How far away a bin can be, and still be nearby.
-pub data Reach { cm: Centimeters }
-
-pub fn configured_reach() -> Centimeters { settings.Given<Reach>.get().cm }
 
 pub data LookAlike { sku: Text, name: Text, bins: List<Text>, differs_on: List<Text> }
 
@@ -43,31 +38,6 @@ pub data Answer {
 }
 
 pub Answer is Json { writes_null = true }
-
-// How many times these answers name a look-alike in a bin. A reply's size grows with that.
-pub spec fn mentions_in(answers: [Answer]) -> Int {
-  answers.sum(told => {
-    told.ruled_out.sum(named => named.bins.size) + told.unresolved.sum(named => named.bins.size)
-  })
-}
-
-// Only the last answer may take a reply to 10,000 mentions, since an answer is never cut short.
-pub spec fn fit_in_one_reply(answers: [Answer]) -> Bool {
-  answers.is_empty() or (answers.size <= 50 and mentions_in(answers[..answers.size - 1]) < 10_000)
-}
-
-// In a cabinet of look-alikes every answer names all the others, so the full set grows as a square.
-const max_answers = 50
-const max_mentions = 10_000
-
-pub fn have_room_for_another(answers: [Answer]) -> Bool {
-  claim result == (answers.size < 50 and mentions_in(answers) < 10_000)
-
-  mentions = answers.sum(told => count_bins(told.ruled_out) + count_bins(told.unresolved))
-  answers.size < max_answers and mentions < max_mentions
-}
-
-fn count_bins(listed: [LookAlike]) -> Int { listed.sum(named => named.bins.size) }
 
 // This is worked out on each request and never stored, so no change can leave it stale.
 pub fn answer(state: State, placement: Placement, reach: Centimeters) -> Answer {

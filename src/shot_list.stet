@@ -7,8 +7,8 @@ import server/verbs { Verbs }
 import ./features { Features }
 import ./layout { Centimeters, max_centimeters }
 import ./names { Code }
-import ./picks { configured_reach }
 import ./queries { refuse_unknown_names }
+import ./reach { configured_reach }
 import ./shelves { Stretch, stock_along }
 import ./shots { Reason, Shot, advice_for }
 import ./state { State, database }
