@@ -141,6 +141,54 @@ pub proof fn no_stored_photo_is_better(
       or (lead == 0 and chosen.bytes == rival.bytes and chosen.id <= rival.id))
 }
 
+// Rule 6, in the bin that asked: once a wanted photo is taken, it's the one that pickers get,
+// however large it is and whatever else it shows. It then settles what it was listed for, and
+// brings back no confusion. This starts from the neighbors, and not from the stored rows.
+pub proof fn wanted_photo_is_chosen(
+  product: Features,
+  photos: [Photo],
+  neighbors: [Neighbor],
+  others: [BinChoice],
+  wanted: WantedPhoto,
+  taken: Photo,
+  photos_after: [Photo],
+) {
+  spec before = choose(product, photos, neighbors)
+  spec after = choose(product, photos_after, neighbors)
+
+  require any listed in wanted_photos(product, before, others) { identical(listed, wanted) }
+  require is_true_of(wanted.shows, taken.shows), is_true_of(taken.shows, product)
+
+  // The photos may be read back in any order.
+  require any photo in photos_after { identical(photo, taken) }
+  require every photo in photos_after {
+    identical(photo, taken) or any earlier in photos { identical(earlier, photo) }
+  }
+
+  claim identical(after.photo, some(taken))
+  claim every sku in wanted.settles {
+    any neighbor in after.ruled_out { neighbor.sku == sku }
+  }
+
+  claim every neighbor in before.ruled_out { after.ruled_out.has(neighbor) }
+
+  look_alikes = neighbors.filter(neighbor => look_alike(product, neighbor.features))
+  beats_present_photo(product, look_alikes, before, wanted, taken.shows)
+
+  // It beats every earlier photo outright, so its size and its id don't come into it.
+  prove every photo in photos {
+    if is_true_of(photo.shows, product) {
+      usefulness(taken, product, neighbors) > usefulness(photo, product, neighbors)
+    }
+  }
+
+  prove identical(after.photo, some(taken))
+  prove identical(
+    after.ruled_out,
+    look_alikes.filter(neighbor => shows_difference(taken.shows, product, neighbor)),
+  )
+}
+
 // A photo that one bin's answer asks for is safe in every bin that holds the product.
 pub proof fn wanted_photo_is_safe(
   state: State,
@@ -166,7 +214,7 @@ pub proof fn wanted_photo_is_safe(
       neighbor.sku == wanted.settles[0] and shows_difference(wanted.shows, told.features, neighbor)
     }
 
-    prove made.unresolved.any(neighbor => shows_difference(told.features, told.features, neighbor))
+    prove made.unresolved.any(neighbor => some_photo_could_settle(told.features, neighbor))
     other_bins_tell_what_is_safe(state, asking, placement, reach, told.features, wanted.shows)
   } else {
     prove every neighbor in made.ruled_out {
@@ -183,8 +231,8 @@ pub spec fn brings_nothing_back(was: Answer, now: Answer) -> Bool {
   }
 }
 
-// Rule 6: a photo is added that shows just what one bin's answer asked for. Whatever its size and
-// its id, all that was ruled out in any of the product's bins stays ruled out.
+// Rule 6, in every bin: a photo is added that shows just what one bin's answer asked for. Whatever
+// its size and its id, all that was ruled out in any of the product's bins stays ruled out.
 pub proof fn wanted_photo_brings_nothing_back(
   before: State,
   after: State,
@@ -243,13 +291,13 @@ pub proof fn first_wanted_photo_settles_all(
   prove every at, named in told.unresolved {
     if not named.differs_on.is_empty() {
       named.sku == choice.unresolved[at].sku
-        and shows_difference(told.features, told.features, choice.unresolved[at])
+        and some_photo_could_settle(told.features, choice.unresolved[at])
     }
   } by {
     prove differ_on(named.differs_on[0], told.features, choice.unresolved[at].features)
   }
 
-  if choice.unresolved.any(neighbor => shows_difference(told.features, told.features, neighbor)) {
+  if choice.unresolved.any(neighbor => some_photo_could_settle(told.features, neighbor)) {
     others = bins_to_check(state, placement, reach, told.features, choice)
     prove wanted_photos(told.features, choice, others) returns _
     first_settles_all(told.features, choice, others)

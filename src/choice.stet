@@ -24,6 +24,11 @@ pub spec fn shows_difference(shown: Features, product: Features, neighbor: Neigh
   any name, _ in shown { differ_on(name, product, neighbor.features) }
 }
 
+// The two have a recorded difference, so a photo of all the product's features would show it.
+pub spec fn some_photo_could_settle(product: Features, neighbor: Neighbor) -> Bool {
+  shows_difference(product, product, neighbor)
+}
+
 pub spec fn is_ruled_out(photo: Photo?, product: Features, neighbor: Neighbor) -> Bool {
   photo is some(chosen) and shows_difference(chosen.shows, product, neighbor)
 }

@@ -9,7 +9,7 @@ import ./choice {
   Choice, Neighbor, Photo, choose, confusions_settled, safe_photo_settles_exactly, has_each_once,
   has_look_alikes_of, is_ruled_out, is_safe, is_true_of, order_never_changes_safety,
   order_never_changes_the_photo, rules_out, safe_photo_keeps_what_is_ruled_out, shows_difference,
-  still_rules_out, usefulness,
+  some_photo_could_settle, still_rules_out, usefulness,
 }
 import ./features { Features, are_alike, differ_on, differences, look_alike }
 import ./layout { Centimeters }
@@ -20,7 +20,7 @@ import ./reach { configured_reach }
 import ./shelves { Placement, is_beside, neighbors_of }
 import ./state { State, database }
 import ./subjects { are_unlike }
-import ./wanted { WantedPhoto, first_settles_all, wanted_photos }
+import ./wanted { WantedPhoto, beats_present_photo, first_settles_all, wanted_photos }
 
 pub fn add_routes(edit router: http.Router<Text>) { router.read("GET /bins/:bin/stock/:sku", show) }
 
@@ -92,13 +92,13 @@ fn bins_to_check(
   product: Features,
   choice: Choice,
 ) -> List<BinChoice> {
-  claim if choice.unresolved.any(neighbor => shows_difference(product, product, neighbor)) {
+  claim if choice.unresolved.any(neighbor => some_photo_could_settle(product, neighbor)) {
     other_bins_of(state, placement, reach) returns _
       and identical(result, other_bins_of(state, placement, reach))
   }
 
-  if not choice.unresolved.any(neighbor => rules_out(product, neighbor)) { return [] }
-  other_bins_of(state, placement, reach)
+  could_help = choice.unresolved.any(neighbor => rules_out(product, neighbor))
+  if could_help { other_bins_of(state, placement, reach) } else { [] }
 }
 
 spec fn names_all(listed: [LookAlike], neighbors: [Neighbor], product: Features) -> Bool {

@@ -6,10 +6,10 @@
 part lemmas/wanted
 
 import ./choice {
-  Choice, Neighbor, Photo, choose, current_photo_shows_differences, has_each_once, is_ruled_out,
-  is_true_of, rules_out, shows_difference, usefulness,
+  Choice, Neighbor, current_photo_shows_differences, has_each_once, is_ruled_out, is_true_of,
+  rules_out, shows_difference, some_photo_could_settle,
 }
-import ./features { Features, contradicts, look_alike }
+import ./features { Features, contradicts }
 import ./other_bins { BinChoice, first_at_risk, is_safe_in_all }
 
 // `settles` has the SKUs of the unresolved look-alikes that it would rule out.
@@ -26,15 +26,8 @@ pub fn wanted_photos(product: Features, choice: Choice, others: [BinChoice]) -> 
   claim every wanted in result { is_worth_taking(wanted, product, choice) }
   claim every wanted in result { is_safe_in_all(others, wanted.shows, product) }
 
-  // No confusion that a photo could settle is left off the list.
-  claim every neighbor in choice.unresolved {
-    if shows_difference(product, product, neighbor) {
-      any wanted in result { wanted.settles.has(neighbor.sku) }
-    }
-  }
-
-  // One of the photos settles them all.
-  claim if choice.unresolved.any(neighbor => shows_difference(product, product, neighbor)) {
+  // One of the photos settles every confusion that any photo could, so none is left off the list.
+  claim if choice.unresolved.any(neighbor => some_photo_could_settle(product, neighbor)) {
     any wanted in result { settles_all_it_could(wanted.settles, product, choice) }
   }
 
@@ -64,7 +57,7 @@ fn wanted_here(product: Features, choice: Choice) -> List<WantedPhoto> {
   }
 
   claim every wanted in result { is_worth_taking(wanted, product, choice) }
-  claim if choice.unresolved.any(neighbor => shows_difference(product, product, neighbor)) {
+  claim if choice.unresolved.any(neighbor => some_photo_could_settle(product, neighbor)) {
     any wanted in result { settles_all_it_could(wanted.settles, product, choice) }
   }
 
@@ -73,6 +66,7 @@ fn wanted_here(product: Features, choice: Choice) -> List<WantedPhoto> {
     proposal(with_features(present, [added], product), product, choice)
   })
 
+  // A photo of all the product's features settles all that any could.
   if proposal(product, product, choice) is some(complete)
       and photos.all(photo => photo.settles != complete.settles) {
     photos.push(complete)
@@ -114,53 +108,6 @@ fn made_safe(
   proposal(grown, product, choice, others) else panic("more features never settle less")
 }
 
-// Once a photo that was asked for is taken, it's the one that pickers get, however large it is and
-// whatever else it shows. It then settles what it was listed for, and brings back no confusion.
-pub proof fn wanted_photo_is_chosen(
-  product: Features,
-  photos: [Photo],
-  neighbors: [Neighbor],
-  others: [BinChoice],
-  wanted: WantedPhoto,
-  taken: Photo,
-  photos_after: [Photo],
-) {
-  spec before = choose(product, photos, neighbors)
-  spec after = choose(product, photos_after, neighbors)
-
-  require any listed in wanted_photos(product, before, others) { identical(listed, wanted) }
-  require is_true_of(wanted.shows, taken.shows), is_true_of(taken.shows, product)
-
-  // The photos may be read back in any order.
-  require any photo in photos_after { identical(photo, taken) }
-  require every photo in photos_after {
-    identical(photo, taken) or any earlier in photos { identical(earlier, photo) }
-  }
-
-  claim identical(after.photo, some(taken))
-  claim every sku in wanted.settles {
-    any neighbor in after.ruled_out { neighbor.sku == sku }
-  }
-
-  claim every neighbor in before.ruled_out { after.ruled_out.has(neighbor) }
-
-  look_alikes = neighbors.filter(neighbor => look_alike(product, neighbor.features))
-  beats_present_photo(product, look_alikes, before, wanted, taken.shows)
-
-  // It beats every earlier photo outright, so its size and its id don't come into it.
-  prove every photo in photos {
-    if is_true_of(photo.shows, product) {
-      usefulness(taken, product, neighbors) > usefulness(photo, product, neighbors)
-    }
-  }
-
-  prove identical(after.photo, some(taken))
-  prove identical(
-    after.ruled_out,
-    look_alikes.filter(neighbor => shows_difference(taken.shows, product, neighbor)),
-  )
-}
-
 // It's of the product as it is, settles what it says it does, and brings back no confusion.
 spec fn is_worth_taking(wanted: WantedPhoto, product: Features, choice: Choice) -> Bool {
   is_true_of(wanted.shows, product)
@@ -185,7 +132,7 @@ spec fn lists_what_it_settles(wanted: WantedPhoto, product: Features, choice: Ch
 
 pub spec fn settles_all_it_could(settles: [Text], product: Features, choice: Choice) -> Bool {
   every neighbor in choice.unresolved {
-    if shows_difference(product, product, neighbor) { settles.has(neighbor.sku) }
+    if some_photo_could_settle(product, neighbor) { settles.has(neighbor.sku) }
   }
 }
 

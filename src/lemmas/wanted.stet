@@ -2,7 +2,7 @@
 // settles all that any could.
 part of wanted
 
-proof fn beats_present_photo(
+pub proof fn beats_present_photo(
   product: Features,
   look_alikes: [Neighbor],
   choice: Choice,
@@ -51,7 +51,7 @@ pub proof fn first_settles_all(product: Features, choice: Choice, others: [BinCh
   }
 
   require wanted_photos(product, choice, others) returns _, has_each_once(choice.unresolved)
-  require choice.unresolved.any(neighbor => shows_difference(product, product, neighbor))
+  require choice.unresolved.any(neighbor => some_photo_could_settle(product, neighbor))
 
   spec photos = wanted_photos(product, choice, others)
   claim photos.size > 0 and settles_all_it_could(photos[0].settles, product, choice)
@@ -73,7 +73,7 @@ proof fn longest_list_is_complete(
   claim settles_all_it_could(first.settles, product, choice)
 
   unfold lists_what_it_settles(first, product, choice)
-  differing = choice.unresolved.filter(neighbor => shows_difference(product, product, neighbor))
+  differing = choice.unresolved.filter(neighbor => some_photo_could_settle(product, neighbor))
   pigeonhole(differing, neighbor => neighbor.sku, complete)
 }
 
