@@ -1,7 +1,7 @@
 // Chooses the one photo that a picker sees.
 part lemmas/choice
 
-import ./features { Features, contradicts, differ_on, look_alike }
+import ./features { Features, contradicts, differ_on, is_subset, is_true_of, look_alike }
 
 pub data Photo {
   id: Text,  // A later upload has a greater id.
@@ -16,10 +16,6 @@ pub data Neighbor { sku: Text, name: Text, features: Features, bins: List<Text> 
 pub data Choice { photo: Photo?, ruled_out: List<Neighbor>, unresolved: List<Neighbor> }
 
 // The claims' own terms, which share no code with what they judge.
-pub spec fn is_true_of(shown: Features, product: Features) -> Bool {
-  every name, value in shown { product.get(name) == some(value) }
-}
-
 pub spec fn shows_difference(shown: Features, product: Features, neighbor: Neighbor) -> Bool {
   any name, _ in shown { differ_on(name, product, neighbor.features) }
 }
@@ -60,12 +56,8 @@ pub spec fn has_each_once(neighbors: [Neighbor]) -> Bool {
   neighbors.all_distinct(neighbor => neighbor.sku)
 }
 
-// Whether the product still looks as it does in a photo that shows these features.
-pub fn is_current(shown: Features, product: Features) -> Bool {
-  claim result == is_true_of(shown, product)
-
-  shown.all((name, value) => product.get(name) == some(value))
-}
+// Whether the product still looks as it does in this photo.
+pub fn Photo.is_current(self, product: Features) -> Bool { is_subset(@shows, product) }
 
 pub fn rules_out(shown: Features, neighbor: Neighbor) -> Bool {
   shown.any((name, value) => contradicts(neighbor.features, name, value))
@@ -140,7 +132,7 @@ pub fn choose(product: Features, photos: [Photo], neighbors: [Neighbor]) -> Choi
   }
 
   look_alikes = neighbors.filter(neighbor => look_alike(product, neighbor.features))
-  current = photos.filter(photo => is_current(photo.shows, product))
+  current = photos.filter(photo => photo.is_current(product))
   prove every photo in current {
     look_alikes.count(neighbor => rules_out(photo.shows, neighbor))
       == usefulness(photo, product, neighbors)

@@ -73,6 +73,10 @@ pub spec fn differ_on(name: Str, ours: Features, theirs: Features) -> Bool {
     and our_value != their_value
 }
 
+pub spec fn is_true_of(these: Features, product: Features) -> Bool {
+  every name, value in these { product.get(name) == some(value) }
+}
+
 // README.md's two conditions for looking alike.
 pub spec fn are_alike(ours: Features, theirs: Features) -> Bool {
   shared = ours.count((name, _) => theirs.has(name))
@@ -84,6 +88,13 @@ pub spec fn are_alike(ours: Features, theirs: Features) -> Bool {
 // Whether over half of our features are recorded for them too.
 spec fn is_mostly_shared(ours: Features, theirs: Features) -> Bool {
   2 * ours.count((name, _) => theirs.has(name)) > ours.size
+}
+
+// Whether the product has all of these features, with the same values.
+pub fn is_subset(these: Features, product: Features) -> Bool {
+  claim result == is_true_of(these, product)
+
+  these.all((name, value) => product.get(name) == some(value))
 }
 
 // The names of the features on which two products are known to differ.

@@ -5,14 +5,14 @@
 part lemmas/other_bins
 
 import ./choice {
-  Choice, Neighbor, Photo, choose, count_splits, has_each_once, is_current, is_ruled_out, is_safe,
-  is_true_of, rank, confusions_settled, shows_difference, usefulness,
+  Choice, Neighbor, Photo, choose, confusions_settled, count_splits, has_each_once, is_ruled_out,
+  is_safe, rank, shows_difference, usefulness,
 }
 import ./feature_sets {
   FeatureSet, differing_set, is_differing_set, is_shown_set, overlap, sets_overlap_on_a_difference,
   shown_set,
 }
-import ./features { Features, are_alike, look_alike }
+import ./features { Features, are_alike, is_true_of, look_alike }
 import ./layout { Centimeters, Position, is_nearby, is_within_reach }
 import ./shelves {
   Placement, Stretch, is_beside, is_stocked_at, neighbors_of, other_positions, stock_along,
@@ -116,7 +116,7 @@ fn candidates_among(photos: [Photo], product: Features) -> List<Candidate> {
   claim are_current_photos(result, photos, product)
 
   photos
-    .filter(photo => is_current(photo.shows, product))
+    .filter(photo => photo.is_current(product))
     .map(photo => Candidate { photo, shown: shown_set(photo.shows, product) })
 }
 

@@ -4,8 +4,8 @@ import json { Json }
 import server/attachments
 import server/http { Request, Response, SignedIn, Staff }
 import server/verbs { Verbs }
-import ./choice { Photo, is_current, is_true_of }
-import ./features { FeatureName, Features }
+import ./choice { Photo }
+import ./features { FeatureName, Features, is_true_of }
 import ./names { Code }
 import ./state { database }
 
@@ -31,7 +31,7 @@ pub fn view(sku: Str, product: Features, photo: Photo) -> PhotoView {
     url: "/products/{sku}/photos/{photo.id}",
     bytes: photo.bytes,
     shows: photo.shows,
-    is_outdated: not is_current(photo.shows, product),
+    is_outdated: not photo.is_current(product),
   }
 }
 

@@ -6,12 +6,12 @@ import json { Json }
 import server/http { Request, SignedIn }
 import server/verbs { Verbs }
 import ./choice {
-  Choice, Neighbor, Photo, choose, confusions_settled, safe_photo_settles_exactly, has_each_once,
-  has_look_alikes_of, is_ruled_out, is_safe, is_true_of, order_never_changes_safety,
-  order_never_changes_the_photo, rules_out, safe_photo_keeps_what_is_ruled_out, shows_difference,
+  Choice, Neighbor, Photo, choose, confusions_settled, has_each_once, has_look_alikes_of,
+  is_ruled_out, is_safe, order_never_changes_safety, order_never_changes_the_photo, rules_out,
+  safe_photo_keeps_what_is_ruled_out, safe_photo_settles_exactly, shows_difference,
   some_photo_could_settle, still_rules_out, usefulness,
 }
-import ./features { Features, are_alike, differ_on, differences, look_alike }
+import ./features { Features, are_alike, differ_on, differences, is_true_of, look_alike }
 import ./layout { Centimeters }
 import ./names { Code }
 import ./other_bins { BinChoice, other_bins_of, other_bins_tell_what_is_safe }

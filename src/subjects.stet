@@ -1,5 +1,5 @@
 // Says which products count as unlike one, because staff have marked them so.
-import ./features { Features }
+import ./features { Features, is_subset, is_true_of }
 import ./state { State }
 
 // The product that others are compared with. Its marks are read once, and not for each neighbor.
@@ -11,8 +11,8 @@ pub spec fn are_unlike(state: State, sku: Str, other: Str) -> Bool {
   state.has_mark(sku, other)
     and state.products.row(sku) is some(ours)
     and state.products.row(other) is some(theirs)
-    and not are_among(ours.features, theirs.features)
-    and not are_among(theirs.features, ours.features)
+    and not is_true_of(ours.features, theirs.features)
+    and not is_true_of(theirs.features, ours.features)
 }
 
 pub spec fn Subject.is_as_stored(self, state: State) -> Bool {
@@ -34,16 +34,8 @@ pub fn subject_of(state: State, sku: Str) -> Subject {
 pub fn Subject.is_unlike(self, other: Str, theirs: Features) -> Bool {
   claim result
     == (@marked_with.has(other)
-      and not are_among(@features, theirs)
-      and not are_among(theirs, @features))
+      and not is_true_of(@features, theirs)
+      and not is_true_of(theirs, @features))
 
   @marked_with.has(other) and not is_subset(@features, theirs) and not is_subset(theirs, @features)
-}
-
-spec fn are_among(these: Features, those: Features) -> Bool {
-  every name, value in these { those.get(name) == some(value) }
-}
-
-fn is_subset(these: Features, those: Features) -> Bool {
-  these.all((name, value) => those.get(name) == some(value))
 }

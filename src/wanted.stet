@@ -6,10 +6,10 @@
 part lemmas/wanted
 
 import ./choice {
-  Choice, Neighbor, current_photo_shows_differences, has_each_once, is_ruled_out, is_true_of,
-  rules_out, shows_difference, some_photo_could_settle,
+  Choice, Neighbor, current_photo_shows_differences, has_each_once, is_ruled_out, rules_out,
+  shows_difference, some_photo_could_settle,
 }
-import ./features { Features, contradicts }
+import ./features { Features, contradicts, is_true_of }
 import ./other_bins { BinChoice, first_at_risk, is_safe_in_all }
 
 // `settles` has the SKUs of the unresolved look-alikes that it would rule out.
