@@ -4,9 +4,7 @@ part of picks
 // Whether a bin within reach holds this product, and it's a look-alike of the one in the answer.
 spec fn is_look_alike_in(state: State, told: Answer, reach: Int, bin: Text, sku: Text) -> Bool {
   is_beside(state, Placement { bin: told.bin, sku: told.sku }, reach, bin, sku)
-    and state.products.row(sku) is some(other)
-    and are_alike(told.features, other.features)
-    and not are_unlike(state, told.sku, sku)
+    and count_as_look_alikes(state, told.sku, sku)
 }
 
 // Whether the answer's photo shows a feature on which this product differs.
@@ -40,7 +38,7 @@ pub proof fn every_look_alike_is_named(
     has_named(told.unresolved, other.bin, other.sku)
   }
 
-  neighbors = neighbors_of(state, placement, reach)
+  neighbors = unmarked_look_alikes(state, placement, reach)
   choice = choose(told.features, state.photos_of(placement.sku), neighbors)
   prove any neighbor in neighbors { neighbor.sku == other.sku and neighbor.bins.has(other.bin) }
   if neighbors.first_where(neighbor => neighbor.sku == other.sku and neighbor.bins.has(other.bin))
@@ -70,7 +68,7 @@ pub proof fn only_look_alikes_are_named(state: State, placement: Placement, reac
     is_rightly_named(state, told, reach, named) and not is_told_apart(state, told, named.sku)
   }
 
-  neighbors = neighbors_of(state, placement, reach)
+  neighbors = unmarked_look_alikes(state, placement, reach)
   choice = choose(told.features, state.photos_of(placement.sku), neighbors)
   prove every neighbor in neighbors {
     is_told_apart(state, told, neighbor.sku) == is_ruled_out(choice.photo, told.features, neighbor)
@@ -78,14 +76,7 @@ pub proof fn only_look_alikes_are_named(state: State, placement: Placement, reac
 
   prove names_all(told.ruled_out, choice.ruled_out, told.features)
   prove names_all(told.unresolved, choice.unresolved, told.features)
-  prove every neighbor in neighbors {
-    if look_alike(told.features, neighbor.features) {
-      is_stored_look_alike(state, told, reach, neighbor)
-    }
-  }
-
-  alike = neighbors.filter(neighbor => look_alike(told.features, neighbor.features))
-  prove every neighbor in alike { is_stored_look_alike(state, told, reach, neighbor) }
+  prove every neighbor in neighbors { is_stored_look_alike(state, told, reach, neighbor) }
   naming_keeps_facts(state, told, reach, told.ruled_out, choice.ruled_out)
   naming_keeps_facts(state, told, reach, told.unresolved, choice.unresolved)
 }
@@ -112,7 +103,7 @@ pub proof fn vague_twin_is_named(
   // It's a look-alike, and has no difference for a photo to show.
   prove is_look_alike_in(state, told, reach, other.bin, other.sku) by {
     if state.products.row(other.sku) is some(twin) {
-      prove look_alike(told.features, twin.features)
+      prove features_look_alike(told.features, twin.features)
     }
   }
 
@@ -133,8 +124,8 @@ pub proof fn no_stored_photo_is_better(
 
   require state.has_photo(placement.sku, rival), is_true_of(rival.shows, told.features)
 
-  spec lead =
-    told.ruled_out.size - usefulness(rival, told.features, neighbors_of(state, placement, reach))
+  spec lead = told.ruled_out.size
+    - usefulness(rival, told.features, unmarked_look_alikes(state, placement, reach))
   claim told.photo is some(chosen)
     and (lead > 0
       or (lead == 0 and chosen.bytes < rival.bytes)
@@ -143,18 +134,18 @@ pub proof fn no_stored_photo_is_better(
 
 // Rule 6, in the bin that asked: once a wanted photo is taken, it's the one that pickers get,
 // however large it is and whatever else it shows. It then settles what it was listed for, and
-// brings back no confusion. This starts from the neighbors, and not from the stored rows.
+// brings back no confusion. This starts from the look-alikes, and not from the stored rows.
 pub proof fn wanted_photo_is_chosen(
   product: Features,
   photos: [Photo],
-  neighbors: [Neighbor],
+  look_alikes: [Neighbor],
   others: [BinChoice],
   wanted: WantedPhoto,
   taken: Photo,
   photos_after: [Photo],
 ) {
-  spec before = choose(product, photos, neighbors)
-  spec after = choose(product, photos_after, neighbors)
+  spec before = choose(product, photos, look_alikes)
+  spec after = choose(product, photos_after, look_alikes)
 
   require any listed in wanted_photos(product, before, others) { identical(listed, wanted) }
   require is_true_of(wanted.shows, taken.shows), is_true_of(taken.shows, product)
@@ -172,13 +163,12 @@ pub proof fn wanted_photo_is_chosen(
 
   claim every neighbor in before.ruled_out { after.ruled_out.has(neighbor) }
 
-  look_alikes = neighbors.filter(neighbor => look_alike(product, neighbor.features))
   beats_present_photo(product, look_alikes, before, wanted, taken.shows)
 
   // It beats every earlier photo outright, so its size and its id don't come into it.
   prove every photo in photos {
     if is_true_of(photo.shows, product) {
-      usefulness(taken, product, neighbors) > usefulness(photo, product, neighbors)
+      usefulness(taken, product, look_alikes) > usefulness(photo, product, look_alikes)
     }
   }
 
@@ -201,14 +191,18 @@ pub proof fn wanted_photo_is_safe(
   require placement.sku == asking.sku, state.holds(placement.bin, placement.sku)
 
   spec told = answer(state, asking, reach)
-  spec choice =
-    choose(told.features, state.photos_of(placement.sku), neighbors_of(state, placement, reach))
+  spec choice = choose(
+    told.features,
+    state.photos_of(placement.sku),
+    unmarked_look_alikes(state, placement, reach),
+  )
 
   require any listed in told.wanted_photos { identical(listed, wanted) }
 
   claim is_safe(wanted.shows, told.features, choice)
 
-  made = choose(told.features, state.photos_of(asking.sku), neighbors_of(state, asking, reach))
+  made =
+    choose(told.features, state.photos_of(asking.sku), unmarked_look_alikes(state, asking, reach))
   if placement.bin != asking.bin {
     prove any neighbor in made.unresolved {
       neighbor.sku == wanted.settles[0] and shows_difference(wanted.shows, told.features, neighbor)
@@ -256,8 +250,11 @@ pub proof fn wanted_photo_brings_nothing_back(
   spec now = answer(after, placement, reach)
   claim brings_nothing_back(was, now)
 
-  first =
-    choose(was.features, before.photos_of(placement.sku), neighbors_of(before, placement, reach))
+  first = choose(
+    was.features,
+    before.photos_of(placement.sku),
+    unmarked_look_alikes(before, placement, reach),
+  )
   prove is_safe(taken.shows, was.features, first) by {
     told = answer(before, asking, reach)
     if told.wanted_photos.first_where(wanted => wanted.shows == taken.shows) is some(wanted) {
@@ -284,9 +281,8 @@ pub proof fn first_wanted_photo_settles_all(
     }
   }
 
-  neighbors = neighbors_of(state, placement, reach)
+  neighbors = unmarked_look_alikes(state, placement, reach)
   choice = choose(told.features, state.photos_of(placement.sku), neighbors)
-  prove has_each_once(neighbors.filter(neighbor => look_alike(told.features, neighbor.features)))
   prove has_each_once(choice.unresolved)
   prove every at, named in told.unresolved {
     if not named.differs_on.is_empty() {
@@ -341,8 +337,8 @@ pub proof fn only_look_alikes_change_an_answer(
     was.features,
     before.photos_of(placement.sku),
     after.photos_of(placement.sku),
-    neighbors_of(before, placement, reach),
-    neighbors_of(after, placement, reach),
+    unmarked_look_alikes(before, placement, reach),
+    unmarked_look_alikes(after, placement, reach),
   )
 }
 

@@ -1,7 +1,7 @@
 // Chooses the one photo that a picker sees.
 part lemmas/choice
 
-import ./features { Features, contradicts, differ_on, is_subset, is_true_of, look_alike }
+import ./features { Features, contradicts, differ_on, is_subset, is_true_of }
 
 pub data Photo {
   id: Text,  // A later upload has a greater id.
@@ -29,10 +29,8 @@ pub spec fn is_ruled_out(photo: Photo?, product: Features, neighbor: Neighbor) -
   photo is some(chosen) and shows_difference(chosen.shows, product, neighbor)
 }
 
-pub spec fn usefulness(photo: Photo, product: Features, neighbors: [Neighbor]) -> Int {
-  neighbors
-    .filter(neighbor => look_alike(product, neighbor.features))
-    .count(neighbor => shows_difference(photo.shows, product, neighbor))
+pub spec fn usefulness(photo: Photo, product: Features, look_alikes: [Neighbor]) -> Int {
+  look_alikes.count(neighbor => shows_difference(photo.shows, product, neighbor))
 }
 
 // A photo of these features rules out all that the present one does, or else fewer look-alikes.
@@ -80,7 +78,7 @@ pub fn rank(photo: Photo, ruled_out: Size) -> (Int, Size, Str) {
   (-ruled_out, photo.bytes, photo.id)
 }
 
-pub fn choose(product: Features, photos: [Photo], neighbors: [Neighbor]) -> Choice {
+pub fn choose(product: Features, photos: [Photo], look_alikes: [Neighbor]) -> Choice {
   // There's a photo whenever one shows the product as it is, and it's never one that doesn't.
   claim (result.photo is none) == (every photo in photos { not is_true_of(photo.shows, product) })
   claim if result.photo is some(chosen) {
@@ -91,7 +89,7 @@ pub fn choose(product: Features, photos: [Photo], neighbors: [Neighbor]) -> Choi
   claim if result.photo is some(chosen) {
     every other in photos {
       if is_true_of(other.shows, product) {
-        lead = usefulness(chosen, product, neighbors) - usefulness(other, product, neighbors)
+        lead = usefulness(chosen, product, look_alikes) - usefulness(other, product, look_alikes)
         lead > 0
           or (lead == 0 and chosen.bytes < other.bytes)
           or (lead == 0 and chosen.bytes == other.bytes and chosen.id <= other.id)
@@ -105,64 +103,49 @@ pub fn choose(product: Features, photos: [Photo], neighbors: [Neighbor]) -> Choi
   }
 
   // They're told of each look-alike that it does rule out, and of no other product.
-  spec alike = neighbors.filter(neighbor => look_alike(product, neighbor.features))
   claim identical(
     result.ruled_out,
-    alike.filter(neighbor => is_ruled_out(result.photo, product, neighbor)),
+    look_alikes.filter(neighbor => is_ruled_out(result.photo, product, neighbor)),
   )
 
   // No other photo of the product as it is could have made that list longer.
   claim every photo in photos {
     if is_true_of(photo.shows, product) {
-      usefulness(photo, product, neighbors) <= result.ruled_out.size
+      usefulness(photo, product, look_alikes) <= result.ruled_out.size
     }
   }
 
   // They're warned of every other look-alike, and of nothing else.
   claim identical(
     result.unresolved,
-    alike.filter(neighbor => not is_ruled_out(result.photo, product, neighbor)),
+    look_alikes.filter(neighbor => not is_ruled_out(result.photo, product, neighbor)),
   )
 
   // That includes any neighbor whose recorded features are all true of the product too.
-  claim every neighbor in neighbors {
+  claim every neighbor in look_alikes {
     if not neighbor.features.is_empty() and is_true_of(neighbor.features, product) {
       result.unresolved.has(neighbor)
     }
   }
 
-  look_alikes = neighbors.filter(neighbor => look_alike(product, neighbor.features))
   current = photos.filter(photo => photo.is_current(product))
   prove every photo in current {
     look_alikes.count(neighbor => rules_out(photo.shows, neighbor))
-      == usefulness(photo, product, neighbors)
+      == usefulness(photo, product, look_alikes)
   } by {
     current_photo_shows_differences(photo.shows, product, look_alikes)
   }
 
-  best = current.min_by(photo => {
+  best: read Photo? = current.min_by(photo => {
     rank(photo, look_alikes.count(neighbor => rules_out(photo.shows, neighbor)))
-  }) else return Choice { photo: none, ruled_out: [], unresolved: look_alikes }
+  })
 
-  proof current_photo_shows_differences(best.shows, product, look_alikes)
+  // With no photo, nothing is ruled out.
+  shown = best?.shows else Features()
+  proof current_photo_shows_differences(shown, product, look_alikes)
   Choice {
     photo: best,
-    ruled_out: look_alikes.filter(neighbor => rules_out(best.shows, neighbor)),
-    unresolved: look_alikes.filter(neighbor => not rules_out(best.shows, neighbor)),
+    ruled_out: look_alikes.filter(neighbor => rules_out(shown, neighbor)),
+    unresolved: look_alikes.filter(neighbor => not rules_out(shown, neighbor)),
   }
-}
-
-// Other products can come and go, anywhere among the neighbors, and the choice stays the same.
-pub proof fn only_look_alikes_matter(
-  product: Features,
-  photos: [Photo],
-  before: [Neighbor],
-  after: [Neighbor],
-) {
-  require identical(
-    before.filter(neighbor => look_alike(product, neighbor.features)),
-    after.filter(neighbor => look_alike(product, neighbor.features)),
-  )
-
-  claim identical(choose(product, photos, before), choose(product, photos, after))
 }

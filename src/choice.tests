@@ -1,8 +1,8 @@
-import ./samples { features_of, ink, neighbor, photo, shelf }
+import ./samples { choose_beside, features_of, ink, neighbor, photo, shelf }
 
 // Returns the photo's id, what it rules out and what's unresolved.
 fn outcome(photos: [Photo], neighbors: [Neighbor]) -> Text {
-  choice = choose(ink(), photos, neighbors)
+  choice = choose_beside(ink(), photos, neighbors)
   "{choice.photo?.id else "none"} / {skus(choice.ruled_out)} / {skus(choice.unresolved)}"
 }
 
@@ -57,5 +57,5 @@ test "other kinds of product never change a choice" (ours: Item, others: List<It
     if other.kind == ours.kind { same_kind.push(shelved) }
   }
 
-  expect choose(product, photos, everything) == choose(product, photos, same_kind)
+  expect choose_beside(product, photos, everything) == choose_beside(product, photos, same_kind)
 }

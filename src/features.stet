@@ -107,7 +107,7 @@ pub fn differences(ours: Features, theirs: Features) -> List<Text> {
 // Products of different kinds share few features, such as just a brand or a color. Between those
 // that share most, a single difference isn't enough to be unlike, since it may be all that staff
 // have recorded.
-pub fn look_alike(ours: Features, theirs: Features) -> Bool {
+pub fn features_look_alike(ours: Features, theirs: Features) -> Bool {
   claim result == are_alike(ours, theirs)
 
   // Nobody is warned of a product that has little in common with theirs.
@@ -136,7 +136,7 @@ pub fn look_alike(ours: Features, theirs: Features) -> Bool {
 }
 
 pub proof fn looking_alike_is_mutual(ours: Features, theirs: Features) {
-  claim look_alike(ours, theirs) == look_alike(theirs, ours)
+  claim features_look_alike(ours, theirs) == features_look_alike(theirs, ours)
 
   counts_carry_over(ours, theirs)
   counts_carry_over(theirs, ours)
@@ -146,7 +146,7 @@ pub proof fn looking_alike_is_mutual(ours: Features, theirs: Features) {
 pub proof fn one_difference_is_never_overlooked(ours: Features, theirs: Features, odd: Text) {
   require differ_on(odd, ours, theirs)
   require every name, value in ours { name == odd or theirs.get(name) == some(value) }
-  claim look_alike(ours, theirs)
+  claim features_look_alike(ours, theirs)
 }
 
 proof fn shared_features_agree_or_differ(ours: Features, theirs: Features) {

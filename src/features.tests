@@ -1,7 +1,9 @@
 import unicode
 import ./samples { chars_with, features_of, unseen_chars }
 
-fn alike(ours: Str, theirs: Str) -> Bool { look_alike(features_of(ours), features_of(theirs)) }
+fn alike(ours: Str, theirs: Str) -> Bool {
+  features_look_alike(features_of(ours), features_of(theirs))
+}
 
 test "products look alike if they differ on one feature, or agree on half" {
   expect alike("a=1", "a=1")
@@ -37,7 +39,8 @@ fn drawn(values: [Value?]) -> Features {
 }
 
 test "looking alike is mutual" (ours: List<Value?>, theirs: List<Value?>) {
-  expect look_alike(drawn(ours), drawn(theirs)) == look_alike(drawn(theirs), drawn(ours))
+  expect features_look_alike(drawn(ours), drawn(theirs))
+    == features_look_alike(drawn(theirs), drawn(ours))
 }
 
 // Returns none if the value is refused.

@@ -1,9 +1,15 @@
 // NOTES.md's rules about marks, proved from the stored rows to the whole answer.
 part of marks
 
-// Rule 9: a mark takes effect for both of its products, or for neither.
+// Rule 9: a mark takes effect for both of its products or for neither, so they count as each
+// other's look-alikes or neither does.
 pub proof fn being_unlike_is_mutual(state: State, sku: Text, other: Text) {
   claim are_unlike(state, sku, other) == are_unlike(state, other, sku)
+  claim count_as_look_alikes(state, sku, other) == count_as_look_alikes(state, other, sku)
+
+  if state.products.row(sku) is some(ours) and state.products.row(other) is some(theirs) {
+    looking_alike_is_mutual(ours.features, theirs.features)
+  }
 }
 
 // Whatever marks have come and gone, an answer only depends on those that its product has now.
@@ -21,7 +27,10 @@ pub proof fn only_own_marks_change_an_answer(
 
   same_marks_are_listed_alike(before, after, placement.sku)
   prove identical(subject_of(before, placement.sku), subject_of(after, placement.sku))
-  prove identical(neighbors_of(before, placement, reach), neighbors_of(after, placement, reach))
+  prove identical(
+    unmarked_look_alikes(before, placement, reach),
+    unmarked_look_alikes(after, placement, reach),
+  )
 }
 
 // Rule 8: a pair is marked, and any other product's whole answer stays the same.

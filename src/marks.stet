@@ -5,12 +5,13 @@ import error
 import json { Json }
 import server/http { Request, Response, SignedIn, Staff }
 import server/verbs { Verbs }
+import ./features { looking_alike_is_mutual }
 import ./layout { Centimeters }
+import ./likeness_and_marks { are_unlike, count_as_look_alikes, subject_of }
 import ./names { Code }
 import ./picks { answer }
-import ./shelves { Placement, neighbors_of }
+import ./shelves { Placement, unmarked_look_alikes }
 import ./state { State, database, has_same_marks, same_marks_are_listed_alike }
-import ./subjects { are_unlike, subject_of }
 
 pub fn add_routes(edit router: http.Router<Text>) {
   router.read("GET /products/:sku/unlike", list)

@@ -3,15 +3,14 @@ import error
 import json { Json }
 import server/http { Request, Response, Staff }
 import server/verbs { Verbs }
-import ./features { are_alike, look_alike }
 import ./layout { Centimeters }
+import ./likeness_and_marks { count_as_look_alikes, subject_of }
 import ./names { Code }
 import ./picks { Answer, answer }
 import ./reach { configured_reach }
 import ./reply_limits { fit_in_one_reply, have_room_for_another, mentions_in }
 import ./shelves { Placement, is_beside, stock_near }
 import ./state { State, Stocked, database }
-import ./subjects { are_unlike, subject_of }
 
 pub fn add_routes(edit router: http.Router<Text>) { router.write("POST /moves", move_stock) }
 
@@ -66,10 +65,7 @@ spec fn is_look_alike_around(
 ) -> Bool {
   end is some(bin)
     and is_beside(state, Placement { bin, sku }, reach, other.bin, other.sku)
-    and state.products.row(sku) is some(moved)
-    and state.products.row(other.sku) is some(product)
-    and are_alike(product.features, moved.features)
-    and not are_unlike(state, sku, other.sku)
+    and count_as_look_alikes(state, sku, other.sku)
 }
 
 // The stock that arrived, and then its look-alikes around both bins. The product or a bin may have
@@ -105,9 +101,8 @@ fn look_alikes_around(state: State, end: Code?, sku: Str, reach: Centimeters) ->
   moved = subject_of(state, sku)
   position = state.bins.get(end else return []) else return []
   stock_near(state, position, reach).filter(other => {
-    if other.sku == sku { return false }
-    theirs = state.stocked_product(other.sku).features
-    look_alike(theirs, moved.features) and not moved.is_unlike(other.sku, theirs)
+    other.sku != sku
+      and moved.counts_as_look_alike(other.sku, state.stocked_product(other.sku).features)
   })
 }
 

@@ -1,7 +1,8 @@
 // What a new photo would settle, or could undo, across the bins that hold its product.
 //
-// Calling `neighbors_of` and `choose` for each of them would read a crowded cabinet once for every
-// bin in it. So bins share the reading of their stretch, and each product is only compared once.
+// Calling `unmarked_look_alikes` and `choose` for each of them would read a crowded cabinet once
+// for every bin in it. So bins share the reading of their stretch, and each product is only
+// compared once.
 part lemmas/other_bins
 
 import ./choice {
@@ -12,14 +13,14 @@ import ./feature_sets {
   FeatureSet, differing_set, is_differing_set, is_shown_set, overlap, sets_overlap_on_a_difference,
   shown_set,
 }
-import ./features { Features, are_alike, is_true_of, look_alike }
+import ./features { Features, is_true_of }
 import ./layout { Centimeters, Position, is_nearby, is_within_reach }
+import ./likeness_and_marks { Subject, count_as_look_alikes, subject_of }
 import ./shelves {
-  Placement, Stretch, is_beside, is_stocked_at, neighbors_of, other_positions, stock_along,
+  Placement, Stretch, is_beside, is_stocked_at, unmarked_look_alikes, other_positions, stock_along,
   stretch_around,
 }
 import ./state { State }
-import ./subjects { Subject, are_unlike, subject_of }
 
 // A bin's look-alikes, each as just the features that it differs on.
 type Crowd = List<FeatureSet>
@@ -214,7 +215,7 @@ fn compare(state: State, sku: Str, subject: Subject) -> FeatureSet? {
   claim is_comparison(result, state, sku, subject.sku, subject.features)
 
   theirs = state.stocked_product(sku).features
-  if not look_alike(subject.features, theirs) or subject.is_unlike(sku, theirs) { return none }
+  if not subject.counts_as_look_alike(sku, theirs) { return none }
   differing_set(theirs, subject.features)
 }
 

@@ -6,20 +6,20 @@ import json { Json }
 import server/http { Request, SignedIn }
 import server/verbs { Verbs }
 import ./choice {
-  Choice, Neighbor, Photo, choose, confusions_settled, has_each_once, has_look_alikes_of,
-  is_ruled_out, is_safe, order_never_changes_safety, order_never_changes_the_photo, rules_out,
+  Choice, Neighbor, Photo, choose, confusions_settled, has_each_once, has_all_of, is_ruled_out,
+  is_safe, order_never_changes_safety, order_never_changes_the_photo, rules_out,
   safe_photo_keeps_what_is_ruled_out, safe_photo_settles_exactly, shows_difference,
   some_photo_could_settle, still_rules_out, usefulness,
 }
-import ./features { Features, are_alike, differ_on, differences, is_true_of, look_alike }
+import ./features { Features, differ_on, differences, features_look_alike, is_true_of }
 import ./layout { Centimeters }
+import ./likeness_and_marks { count_as_look_alikes }
 import ./names { Code }
 import ./other_bins { BinChoice, other_bins_of, other_bins_tell_what_is_safe }
 import ./photos { PhotoView }
 import ./reach { configured_reach }
-import ./shelves { Placement, is_beside, neighbors_of }
+import ./shelves { Placement, is_beside, unmarked_look_alikes }
 import ./state { State, database }
-import ./subjects { are_unlike }
 import ./wanted { WantedPhoto, beats_present_photo, first_settles_all, wanted_photos }
 
 pub fn add_routes(edit router: http.Router<Text>) { router.read("GET /bins/:bin/stock/:sku", show) }
@@ -47,9 +47,12 @@ pub fn answer(state: State, placement: Placement, reach: Centimeters) -> Answer 
     and result.name == stored.name
     and identical(result.features, stored.features)
 
-  // It passes on the whole choice, which is made from all of the photos and all of the neighbors.
-  spec made =
-    choose(result.features, state.photos_of(placement.sku), neighbors_of(state, placement, reach))
+  // It passes on the whole choice, which is made from all of the photos and look-alikes.
+  spec made = choose(
+    result.features,
+    state.photos_of(placement.sku),
+    unmarked_look_alikes(state, placement, reach),
+  )
   claim identical(result.photo.map(view => view.photo()), made.photo)
   claim if result.photo is some(view) {
     view.url == "/products/{placement.sku}/photos/{view.id}"
@@ -69,8 +72,8 @@ pub fn answer(state: State, placement: Placement, reach: Centimeters) -> Answer 
   )
 
   product = state.stocked_product(placement.sku)
-  neighbors = neighbors_of(state, placement, reach)
-  choice = choose(product.features, state.photos_of(placement.sku), neighbors)
+  look_alikes = unmarked_look_alikes(state, placement, reach)
+  choice = choose(product.features, state.photos_of(placement.sku), look_alikes)
   others = bins_to_check(state, placement, reach, product.features, choice)
   Answer {
     bin: placement.bin,

@@ -1,7 +1,8 @@
 // Short ways for a test to write its values.
 import unicode
-import ./choice { Neighbor, Photo }
+import ./choice { Choice, Neighbor, Photo, choose }
 import ./features { Features }
+import ./likeness_and_marks { Subject }
 
 // Reads a text such as "cap=red body=tall".
 pub fn features_of(text: Str) -> Features {
@@ -20,6 +21,16 @@ pub fn photo(id: Str, bytes: Size, shows: Str) -> Photo {
 
 pub fn neighbor(sku: Str, features: Str) -> Neighbor {
   Neighbor { sku, name: sku, features: features_of(features), bins: ["A1"] }
+}
+
+// The choice for a product that has no marks, among neighbors that needn't all be look-alikes.
+pub fn choose_beside(product: Features, photos: [Photo], neighbors: [Neighbor]) -> Choice {
+  subject = Subject { sku: "ours", features: product, marked_with: Set() }
+  choose(
+    product,
+    photos,
+    neighbors.filter(each => subject.counts_as_look_alike(each.sku, each.features)),
+  )
 }
 
 pub fn ink() -> Features { features_of("cap=red tip=fine body=tall") }

@@ -1,8 +1,8 @@
 // Finds what's shelved around a place.
 import ./choice { Neighbor, has_each_once }
 import ./layout { Centimeters, Position, is_nearby, is_within_reach }
+import ./likeness_and_marks { count_as_look_alikes, subject_of }
 import ./state { State }
-import ./subjects { are_unlike, subject_of }
 
 // One product in one bin. Each has its own neighbors, and so its own photo.
 pub data Placement { bin: Text, sku: Text }
@@ -91,12 +91,16 @@ fn stock_in(state: State, bins: [Text]) -> List<Placement> {
   bins.flat_map(bin => state.skus_in(bin).map(sku => Placement { bin, sku }))
 }
 
-// The products that are shelved nearby, apart from those that count as unlike this one.
-pub fn neighbors_of(state: State, placement: Placement, reach: Centimeters) -> List<Neighbor> {
+// The look-alikes that are shelved nearby, apart from any whose mark with this one takes effect.
+pub fn unmarked_look_alikes(
+  state: State,
+  placement: Placement,
+  reach: Centimeters,
+) -> List<Neighbor> {
   claim identical(
     result,
     products_beside(state, placement, reach)
-      .filter(neighbor => not are_unlike(state, placement.sku, neighbor.sku)),
+      .filter(neighbor => count_as_look_alikes(state, placement.sku, neighbor.sku)),
   )
 
   claim every neighbor in result {
@@ -108,7 +112,7 @@ pub fn neighbors_of(state: State, placement: Placement, reach: Centimeters) -> L
 
   subject = subject_of(state, placement.sku)
   var neighbors = products_beside(state, placement, reach)
-  neighbors.retain(neighbor => not subject.is_unlike(neighbor.sku, neighbor.features))
+  neighbors.retain(neighbor => subject.counts_as_look_alike(neighbor.sku, neighbor.features))
   neighbors
 }
 

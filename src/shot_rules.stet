@@ -46,8 +46,11 @@ pub proof fn shot_settles_what_it_says(
   claim every bin, settled in shot.by_bin { before.holds(bin, placement.sku) and settled > 0 }
 
   choices = choices_by_bin(before, placement.sku, reach)
-  made =
-    choose(was.features, before.photos_of(placement.sku), neighbors_of(before, placement, reach))
+  made = choose(
+    was.features,
+    before.photos_of(placement.sku),
+    unmarked_look_alikes(before, placement, reach),
+  )
   choice_by_bin_is_the_pickers(before, placement, reach, was.features)
   listing_holds_in_bin(
     shot,
@@ -87,15 +90,19 @@ pub proof fn no_safe_shot_settles_more(
   require state.products.row(sku) is some(stored) and identical(stored.features, product)
   require state.bins_holding(sku) returns _, made.size == state.bins_holding(sku).size
   require every at, bin in state.bins_holding(sku) {
-    neighbors_of(state, Placement { bin, sku }, reach) returns _
+    unmarked_look_alikes(state, Placement { bin, sku }, reach) returns _
       and choose(
         product,
         state.photos_of(sku),
-        neighbors_of(state, Placement { bin, sku }, reach),
+        unmarked_look_alikes(state, Placement { bin, sku }, reach),
       ) returns _
       and identical(
         made[at],
-        choose(product, state.photos_of(sku), neighbors_of(state, Placement { bin, sku }, reach)),
+        choose(
+          product,
+          state.photos_of(sku),
+          unmarked_look_alikes(state, Placement { bin, sku }, reach),
+        ),
       )
   }
 

@@ -8,7 +8,7 @@ import ./features { Features, Views, is_true_of }
 import ./layout { Centimeters }
 import ./other_bins { BinChoice, choice_by_bin_is_the_pickers, choices_by_bin, judges_alike }
 import ./picks { answer, brings_nothing_back, safe_photo_is_added }
-import ./shelves { Placement, neighbors_of }
+import ./shelves { Placement, unmarked_look_alikes }
 import ./state { State }
 
 // `by_bin` has how many confusions it settles in each bin, apart from those where that's none.

@@ -1,6 +1,6 @@
-import ./choice { Photo, choose }
+import ./choice { Photo }
 import ./feature_sets { differing_set }
-import ./samples { features_of, ink, neighbor, photo, shelf }
+import ./samples { choose_beside, features_of, ink, neighbor, photo, shelf }
 
 // Each text has the features that a photo has to show, and then what it settles. `elsewhere` has
 // the neighbors of each other bin that holds the product.
@@ -10,13 +10,15 @@ fn asked_for(
   neighbors: [Neighbor],
   elsewhere: [List<Neighbor>] = [],
 ) -> List<Text> {
-  others = elsewhere.map(there => choose(product, photos, there)).filter_map(made => BinChoice {
-    present: try made.photo?.shows,
-    ruled_out: made.ruled_out.map(each => differing_set(each.features, product)),
-    unresolved: made.unresolved.map(each => differing_set(each.features, product)),
-  })
+  others = elsewhere
+    .map(there => choose_beside(product, photos, there))
+    .filter_map(made => BinChoice {
+      present: try made.photo?.shows,
+      ruled_out: made.ruled_out.map(each => differing_set(each.features, product)),
+      unresolved: made.unresolved.map(each => differing_set(each.features, product)),
+    })
 
-  wanted_photos(product, choose(product, photos, neighbors), others).map(wanted => {
+  wanted_photos(product, choose_beside(product, photos, neighbors), others).map(wanted => {
     "{wanted.shows.keys().join(" ")}: {wanted.settles.join(" ")}"
   })
 }

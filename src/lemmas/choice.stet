@@ -1,12 +1,10 @@
-// Lemmas that compare the choices made from two lists of neighbors.
+// Lemmas that compare the choices made from two lists of look-alikes.
 part of choice
 
-pub spec fn has_look_alikes_of(these: [Neighbor], those: [Neighbor], product: Features) -> Bool {
+pub spec fn has_all_of(these: [Neighbor], those: [Neighbor]) -> Bool {
   every neighbor in those {
-    if look_alike(product, neighbor.features) {
-      any kept in these {
-        kept.sku == neighbor.sku and identical(kept.features, neighbor.features)
-      }
+    any kept in these {
+      kept.sku == neighbor.sku and identical(kept.features, neighbor.features)
     }
   }
 }
@@ -28,7 +26,7 @@ pub proof fn order_never_changes_the_photo(
   }
 
   require has_each_once(before), has_each_once(after)
-  require has_look_alikes_of(after, before, product), has_look_alikes_of(before, after, product)
+  require has_all_of(after, before), has_all_of(before, after)
 
   spec first = choose(product, photos, before).photo
   spec second = choose(product, reordered, after).photo
@@ -46,21 +44,12 @@ proof fn usefulness_carries_over(
   before: [Neighbor],
   after: [Neighbor],
 ) {
-  require has_each_once(before), has_look_alikes_of(after, before, product)
+  require has_each_once(before), has_all_of(after, before)
   claim usefulness(photo, product, before) <= usefulness(photo, product, after)
 
-  alike_before = before.filter(neighbor => look_alike(product, neighbor.features))
-  alike_after = after.filter(neighbor => look_alike(product, neighbor.features))
-  earlier = alike_before.filter(neighbor => shows_difference(photo.shows, product, neighbor))
-  later = alike_after.filter(neighbor => shows_difference(photo.shows, product, neighbor))
-  prove has_each_once(alike_before)
+  earlier = before.filter(neighbor => shows_difference(photo.shows, product, neighbor))
+  later = after.filter(neighbor => shows_difference(photo.shows, product, neighbor))
   prove has_each_once(earlier)
-  prove every neighbor in alike_before {
-    any kept in alike_after {
-      kept.sku == neighbor.sku and identical(kept.features, neighbor.features)
-    }
-  }
-
   prove every neighbor in earlier {
     any kept in later { kept.sku == neighbor.sku }
   }
@@ -101,7 +90,7 @@ pub proof fn safe_photo_keeps_what_is_ruled_out(
   }
 
   require has_each_once(before), has_each_once(after)
-  require has_look_alikes_of(after, before, product), has_look_alikes_of(before, after, product)
+  require has_all_of(after, before), has_all_of(before, after)
   require is_safe(taken.shows, product, was)
 
   claim still_rules_out(now, was.ruled_out)
@@ -110,9 +99,8 @@ pub proof fn safe_photo_keeps_what_is_ruled_out(
     usefulness_carries_over(present, product, before, after)
     usefulness_carries_over(winner, product, after, before)
     if identical(winner, taken) {
-      alike = before.filter(neighbor => look_alike(product, neighbor.features))
       count_splits(
-        alike,
+        before,
         neighbor => is_ruled_out(was.photo, product, neighbor),
         neighbor => shows_difference(taken.shows, product, neighbor),
       )
@@ -149,13 +137,13 @@ pub proof fn safe_photo_settles_exactly(
   }
 
   require has_each_once(before), has_each_once(after)
-  require has_look_alikes_of(after, before, product), has_look_alikes_of(before, after, product)
+  require has_all_of(after, before), has_all_of(before, after)
   require is_safe(taken.shows, product, was), is_true_of(taken.shows, product)
 
   claim now.unresolved.size == was.unresolved.size - confusions_settled(taken.shows, product, was)
 
-  look_alikes_carry_over(product, before, after)
-  look_alikes_carry_over(product, after, before)
+  look_alikes_carry_over(before, after)
+  look_alikes_carry_over(after, before)
   usefulness_carries_over(taken, product, before, after)
   choice_adds_up(product, photos, before, taken)
   choice_adds_up(product, photos_after, after, taken)
@@ -168,8 +156,7 @@ pub proof fn safe_photo_settles_exactly(
 
 proof fn choice_adds_up(product: Features, photos: [Photo], neighbors: [Neighbor], rival: Photo) {
   spec made = choose(product, photos, neighbors)
-  spec alike = neighbors.filter(neighbor => look_alike(product, neighbor.features))
-  claim made.ruled_out.size + made.unresolved.size == alike.size
+  claim made.ruled_out.size + made.unresolved.size == neighbors.size
   claim made.ruled_out.size
     == if made.photo is some(chosen) { usefulness(chosen, product, neighbors) } else { 0 }
   claim if is_safe(rival.shows, product, made) {
@@ -187,18 +174,11 @@ proof fn choice_adds_up(product: Features, photos: [Photo], neighbors: [Neighbor
     == every neighbor in made.ruled_out { shows_difference(rival.shows, product, neighbor) }
 }
 
-proof fn look_alikes_carry_over(product: Features, before: [Neighbor], after: [Neighbor]) {
-  require has_each_once(before), has_look_alikes_of(after, before, product)
+proof fn look_alikes_carry_over(before: [Neighbor], after: [Neighbor]) {
+  require has_each_once(before), has_all_of(after, before)
+  claim before.size <= after.size
 
-  spec earlier = before.filter(neighbor => look_alike(product, neighbor.features))
-  spec later = after.filter(neighbor => look_alike(product, neighbor.features))
-  claim earlier.size <= later.size
-
-  prove every neighbor in earlier {
-    any kept in later { kept.sku == neighbor.sku }
-  }
-
-  pigeonhole(earlier, neighbor => neighbor.sku, later.map(neighbor => neighbor.sku))
+  pigeonhole(before, neighbor => neighbor.sku, after.map(neighbor => neighbor.sku))
 }
 
 proof fn ruled_out_stays_listed(
@@ -209,10 +189,8 @@ proof fn ruled_out_stays_listed(
 ) {
   spec now = choose(product, photos, neighbors)
 
-  require has_each_once(neighbors), has_look_alikes_of(neighbors, earlier, product)
-  require every neighbor in earlier {
-    look_alike(product, neighbor.features) and is_ruled_out(now.photo, product, neighbor)
-  }
+  require has_each_once(neighbors), has_all_of(neighbors, earlier)
+  require every neighbor in earlier { is_ruled_out(now.photo, product, neighbor) }
 
   claim every neighbor in earlier {
     (any kept in now.ruled_out { kept.sku == neighbor.sku })
@@ -221,7 +199,7 @@ proof fn ruled_out_stays_listed(
     if neighbors.first_where(
       kept => kept.sku == neighbor.sku and identical(kept.features, neighbor.features)
     ) is some(kept) {
-      prove is_ruled_out(now.photo, product, kept) and look_alike(product, kept.features)
+      prove is_ruled_out(now.photo, product, kept)
       prove every other in neighbors { other.sku != kept.sku or identical(other, kept) }
     }
   }

@@ -16,14 +16,14 @@ pub proof fn other_bins_tell_what_is_safe(
     state.holds(placement.bin, placement.sku)
   require other_bins_of(state, asking, reach) returns _
   require is_safe_in_all(other_bins_of(state, asking, reach), shows, product)
-  require neighbors_of(state, placement, reach) returns _
+  require unmarked_look_alikes(state, placement, reach) returns _
 
   spec photos = state.photos_of(asking.sku)
-  spec neighbors = neighbors_of(state, placement, reach)
+  spec alike = unmarked_look_alikes(state, placement, reach)
 
-  require choose(product, photos, neighbors) returns _
+  require choose(product, photos, alike) returns _
 
-  claim is_safe(shows, product, choose(product, photos, neighbors))
+  claim is_safe(shows, product, choose(product, photos, alike))
 
   candidates = candidates_among(photos, product)
   if candidates.is_empty() { return }
@@ -40,7 +40,6 @@ pub proof fn other_bins_tell_what_is_safe(
 
   prove state.bins.row(placement.bin) is some(here)
     and has_crowd_at(crowds, state, here, reach, asking.sku, product)
-  alike = neighbors.filter(neighbor => look_alike(product, neighbor.features))
   if state.bins.row(placement.bin) is some(here)
       and crowds.keys()
           .first_where(crowd => is_crowd_at(crowd, state, here, reach, asking.sku, product))
@@ -53,13 +52,13 @@ pub proof fn other_bins_tell_what_is_safe(
       unfold is_safe_in_all(others, shows, product)
       prove every shown: FeatureSet {
         if is_shown_set(shown, shows, product) and other.is_safe_from(shown) {
-          is_safe(shows, product, choose(product, photos, neighbors))
+          is_safe(shows, product, choose(product, photos, alike))
         }
       } by {
         if candidates.first_where(best => is_choice_of(other, best, crowd, candidates))
             is some(best) {
-          same_photo_is_chosen(other, best, crowd, candidates, product, photos, neighbors)
-          choice = choose(product, photos, neighbors)
+          same_photo_is_chosen(other, best, crowd, candidates, product, photos, alike)
+          choice = choose(product, photos, alike)
           judgment_carries_over(other, best, crowd, product, alike, choice, shown, shows)
         }
       }
@@ -89,15 +88,15 @@ pub proof fn choice_by_bin_is_the_pickers(
   require state.products.row(placement.sku) is some(stored) and identical(stored.features, product)
   require state.holds(placement.bin, placement.sku)
   require choices_by_bin(state, placement.sku, reach) returns _
-  require neighbors_of(state, placement, reach) returns _
+  require unmarked_look_alikes(state, placement, reach) returns _
 
   spec photos = state.photos_of(placement.sku)
-  spec neighbors = neighbors_of(state, placement, reach)
+  spec alike = unmarked_look_alikes(state, placement, reach)
 
-  require choose(product, photos, neighbors) returns _
+  require choose(product, photos, alike) returns _
 
   claim choices_by_bin(state, placement.sku, reach).get(placement.bin) is some(told)
-    and judges_alike(told, choose(product, photos, neighbors), product)
+    and judges_alike(told, choose(product, photos, alike), product)
 
   choices = choices_by_bin(state, placement.sku, reach)
   if choices.get(placement.bin) is some(told) {
@@ -107,12 +106,12 @@ pub proof fn choice_by_bin_is_the_pickers(
           if is_crowd_at(crowd, state, here, reach, placement.sku, product)
               and are_current_photos(candidates, photos, product)
               and is_split_of(told, crowd, candidates) {
-            judges_alike(told, choose(product, photos, neighbors), product)
+            judges_alike(told, choose(product, photos, alike), product)
           }
         }
       } by {
         crowd_has_the_neighbors(crowd, state, placement, here, reach, product)
-        split_judges_alike(told, crowd, candidates, product, photos, neighbors)
+        split_judges_alike(told, crowd, candidates, product, photos, alike)
       }
     }
   }
@@ -165,8 +164,7 @@ spec fn is_comparison(
   product: Features,
 ) -> Bool {
   state.products.row(sku) is some(other)
-    and (outcome is not none)
-      == (are_alike(product, other.features) and not are_unlike(state, own_sku, sku))
+    and (outcome is not none) == count_as_look_alikes(state, own_sku, sku)
     and if outcome is some(differing) {
       is_differing_set(differing, other.features, product)
     } else {
@@ -316,11 +314,10 @@ proof fn crowd_has_the_neighbors(
   product: Features,
 ) {
   require state.bins.row(placement.bin) == some(here),
-    neighbors_of(state, placement, reach) returns _
+    unmarked_look_alikes(state, placement, reach) returns _
   require is_crowd_at(crowd, state, here, reach, placement.sku, product)
 
-  spec alike =
-    neighbors_of(state, placement, reach).filter(neighbor => look_alike(product, neighbor.features))
+  spec alike = unmarked_look_alikes(state, placement, reach)
   claim stands_for(crowd, alike, product)
 
   prove every listed: List<Shelved> {
@@ -350,13 +347,12 @@ proof fn stretch_has_the_neighbors(
   product: Features,
 ) {
   require state.bins.row(placement.bin) == some(here),
-    neighbors_of(state, placement, reach) returns _
+    unmarked_look_alikes(state, placement, reach) returns _
   require stretch.surrounds(here, reach),
     are_look_alikes_along(listed, state, stretch, placement.sku, product)
 
   spec near = those_near(listed, here, reach)
-  spec neighbors = neighbors_of(state, placement, reach)
-  spec alike = neighbors.filter(neighbor => look_alike(product, neighbor.features))
+  spec alike = unmarked_look_alikes(state, placement, reach)
   claim are_same_products(near, alike, product)
 
   prove has_each_once(alike)
@@ -435,9 +431,9 @@ proof fn same_photo_is_chosen(
   candidates: [Candidate],
   product: Features,
   photos: [Photo],
-  neighbors: [Neighbor],
+  alike: [Neighbor],
 ) {
-  require choose(product, photos, neighbors) returns _
+  require choose(product, photos, alike) returns _
   require every one in photos {
     every two in photos { one.id != two.id or identical(one, two) }
   }
@@ -445,17 +441,14 @@ proof fn same_photo_is_chosen(
   require are_current_photos(candidates, photos, product),
     any each in candidates { identical(each, best) }
   require is_choice_of(other, best, crowd, candidates)
-
-  spec alike = neighbors.filter(neighbor => look_alike(product, neighbor.features))
-
   require stands_for(crowd, alike, product)
 
-  claim identical(choose(product, photos, neighbors).photo, some(best.photo))
+  claim identical(choose(product, photos, alike).photo, some(best.photo))
 
   // Each photo has the same count both ways, and ties are broken alike.
   prove every each in candidates {
     crowd.count(differing => overlap(each.shown, differing))
-      == usefulness(each.photo, product, neighbors)
+      == usefulness(each.photo, product, alike)
   }
 }
 
@@ -465,15 +458,14 @@ proof fn split_judges_alike(
   candidates: [Candidate],
   product: Features,
   photos: [Photo],
-  neighbors: [Neighbor],
+  alike: [Neighbor],
 ) {
-  require choose(product, photos, neighbors) returns _
+  require choose(product, photos, alike) returns _
   require every one in photos {
     every two in photos { one.id != two.id or identical(one, two) }
   }
 
-  spec alike = neighbors.filter(neighbor => look_alike(product, neighbor.features))
-  spec choice = choose(product, photos, neighbors)
+  spec choice = choose(product, photos, alike)
 
   require are_current_photos(candidates, photos, product), is_split_of(told, crowd, candidates)
   require stands_for(crowd, alike, product)
@@ -481,7 +473,7 @@ proof fn split_judges_alike(
   claim judges_alike(told, choice, product)
 
   if candidates.first_where(best => is_choice_of(told, best, crowd, candidates)) is some(best) {
-    same_photo_is_chosen(told, best, crowd, candidates, product, photos, neighbors)
+    same_photo_is_chosen(told, best, crowd, candidates, product, photos, alike)
     prove every shows: Features {
       every shown: FeatureSet {
         if is_shown_set(shown, shows, product) {

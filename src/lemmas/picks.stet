@@ -59,8 +59,11 @@ pub proof fn safe_photo_is_added(
 
   spec was = answer(before, placement, reach)
   spec now = answer(after, placement, reach)
-  spec first =
-    choose(was.features, before.photos_of(placement.sku), neighbors_of(before, placement, reach))
+  spec first = choose(
+    was.features,
+    before.photos_of(placement.sku),
+    unmarked_look_alikes(before, placement, reach),
+  )
 
   require is_safe(taken.shows, was.features, first)
 
@@ -71,7 +74,8 @@ pub proof fn safe_photo_is_added(
   }
 
   (photos, later_photos) = (before.photos_of(placement.sku), after.photos_of(placement.sku))
-  (earlier, later) = (neighbors_of(before, placement, reach), neighbors_of(after, placement, reach))
+  (earlier, later) =
+    (unmarked_look_alikes(before, placement, reach), unmarked_look_alikes(after, placement, reach))
   prove every one in photos {
     every two in photos { one.id != two.id or identical(one, two) }
   }
@@ -107,15 +111,13 @@ proof fn neighbors_carry_over(
 
   require keeps_look_alikes(before, after, was, reach)
 
-  spec earlier = neighbors_of(before, placement, reach)
-  spec later = neighbors_of(after, placement, reach)
-  claim has_look_alikes_of(later, earlier, was.features)
+  spec earlier = unmarked_look_alikes(before, placement, reach)
+  spec later = unmarked_look_alikes(after, placement, reach)
+  claim has_all_of(later, earlier)
 
   prove every neighbor in earlier {
-    if look_alike(was.features, neighbor.features) {
-      any kept in later {
-        kept.sku == neighbor.sku and identical(kept.features, neighbor.features)
-      }
+    any kept in later {
+      kept.sku == neighbor.sku and identical(kept.features, neighbor.features)
     }
   } by {
     other = Placement { bin: neighbor.bins[0], sku: neighbor.sku }

@@ -1,11 +1,21 @@
-// Says which products count as unlike one, because staff have marked them so.
-import ./features { Features, is_subset, is_true_of }
+// Says which products count as look-alikes: those whose features look alike, unless a mark parts
+// them. All code that finds look-alikes on the shelves asks `Subject.counts_as_look_alike`.
+import ./features { Features, are_alike, features_look_alike, is_subset, is_true_of }
 import ./state { State }
 
 // The product that others are compared with. Its marks are read once, and not for each neighbor.
 pub data Subject { sku: Text, features: Features, marked_with: Set<Text> }
 
-// The claims' own term for NOTES.md's rule 10, which reads the stored rows.
+// The claims' own terms, which read the stored rows.
+pub spec fn count_as_look_alikes(state: State, sku: Str, other: Str) -> Bool {
+  opaque
+  state.products.row(sku) is some(ours)
+    and state.products.row(other) is some(theirs)
+    and are_alike(ours.features, theirs.features)
+    and not are_unlike(state, sku, other)
+}
+
+// Whether they have a mark that takes effect, by NOTES.md's rule 10.
 pub spec fn are_unlike(state: State, sku: Str, other: Str) -> Bool {
   opaque
   state.has_mark(sku, other)
@@ -31,11 +41,15 @@ pub fn subject_of(state: State, sku: Str) -> Subject {
 
 // A product whose features are all among ours is always named, and looking alike is mutual. So a
 // mark has no effect on such a pair.
-pub fn Subject.is_unlike(self, other: Str, theirs: Features) -> Bool {
+pub fn Subject.counts_as_look_alike(self, other: Str, theirs: Features) -> Bool {
   claim result
-    == (@marked_with.has(other)
-      and not is_true_of(@features, theirs)
-      and not is_true_of(theirs, @features))
+    == (are_alike(@features, theirs)
+      and (not @marked_with.has(other)
+        or is_true_of(@features, theirs)
+        or is_true_of(theirs, @features)))
 
-  @marked_with.has(other) and not is_subset(@features, theirs) and not is_subset(theirs, @features)
+  features_look_alike(@features, theirs)
+    and (not @marked_with.has(other)
+      or is_subset(@features, theirs)
+      or is_subset(theirs, @features))
 }
