@@ -5,6 +5,7 @@ import error
 import json { Json }
 import server/http { Request, SignedIn }
 import server/verbs { Verbs }
+import ./bin_choices { BinChoice, other_bins_of, other_bins_tell_what_is_safe }
 import ./choice {
   Choice, Neighbor, Photo, choose, confusions_settled, has_each_once, has_all_of, is_ruled_out,
   is_safe, order_never_changes_safety, order_never_changes_the_photo, rules_out,
@@ -15,7 +16,6 @@ import ./features { Features, differ_on, differences, features_look_alike, is_tr
 import ./layout { Centimeters }
 import ./likeness_and_marks { count_as_look_alikes }
 import ./names { Code }
-import ./other_bins { BinChoice, other_bins_of, other_bins_tell_what_is_safe }
 import ./photos { PhotoView }
 import ./reach { configured_reach }
 import ./shelves { Placement, is_beside, unmarked_look_alikes }

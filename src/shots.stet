@@ -2,11 +2,11 @@
 part shot_rules, lemmas/shots
 
 import json { Json }
+import ./bin_choices { BinChoice, choice_by_bin_is_the_pickers, choices_by_bin, judges_alike }
 import ./choice { Choice, Photo, choose, confusions_settled, is_safe }
 import ./feature_sets { FeatureSet, is_named_set, is_shown_set, named_set }
 import ./features { Features, Views, is_true_of }
 import ./layout { Centimeters }
-import ./other_bins { BinChoice, choice_by_bin_is_the_pickers, choices_by_bin, judges_alike }
 import ./picks { answer, brings_nothing_back, safe_photo_is_added }
 import ./shelves { Placement, unmarked_look_alikes }
 import ./state { State }

@@ -5,12 +5,12 @@
 // Once it's taken, it competes in all of the product's bins, so it has to be safe in each.
 part lemmas/wanted
 
+import ./bin_choices { BinChoice, first_at_risk, is_safe_in_all }
 import ./choice {
   Choice, Neighbor, current_photo_shows_differences, has_each_once, is_ruled_out, rules_out,
   shows_difference, some_photo_could_settle,
 }
 import ./features { Features, contradicts, is_true_of }
-import ./other_bins { BinChoice, first_at_risk, is_safe_in_all }
 
 // `settles` has the SKUs of the unresolved look-alikes that it would rule out.
 pub data WantedPhoto { shows: Features, settles: List<Text> }

@@ -1,9 +1,9 @@
-// What a new photo would settle, or could undo, across the bins that hold its product.
+// The choice of photo in many of one product's bins at once, which says what a new photo would
+// settle there, or could undo. A wanted photo needs the other bins, and a shot needs them all.
 //
-// Calling `unmarked_look_alikes` and `choose` for each of them would read a crowded cabinet once
-// for every bin in it. So bins share the reading of their stretch, and each product is only
-// compared once.
-part lemmas/other_bins
+// Calling `unmarked_look_alikes` and `choose` for each would read a crowded cabinet once for every
+// bin in it. So bins share the reading of their stretch, and each product is only compared once.
+part lemmas/bin_choices
 
 import ./choice {
   Choice, Neighbor, Photo, choose, confusions_settled, count_splits, has_each_once, is_ruled_out,
@@ -65,7 +65,7 @@ pub fn other_bins_of(state: State, placement: Placement, reach: Centimeters) -> 
   subject = subject_of(state, placement.sku)
   candidates = candidates_among(state.photos_of(placement.sku), subject.features)
   if candidates.is_empty() { return [] }
-  other_crowds(state, placement, reach, subject).filter_map(crowd => choice_for(crowd, candidates))
+  other_crowds(state, placement, reach, subject).map(crowd => choice_for(crowd, candidates))
 }
 
 // The choice in each of the product's bins, in order of their names.
@@ -102,7 +102,7 @@ pub fn choices_by_bin(state: State, sku: Str, reach: Centimeters) -> Map<Text, B
 
     crowd = crowd_at(here, reach, shelved[stretch])
     prove is_crowd_at(crowd, state, here, reach, sku, product)
-    choice = split(crowd, candidates)
+    choice = choice_for(crowd, candidates)
     prove is_choice_in(choice, state, Placement { bin, sku }, reach, product, photos)
     choices[bin] = choice
   }
@@ -121,25 +121,17 @@ fn candidates_among(photos: [Photo], product: Features) -> List<Candidate> {
     .map(photo => Candidate { photo, shown: shown_set(photo.shows, product) })
 }
 
-fn choice_for(crowd: Crowd, candidates: [Candidate]) -> BinChoice? {
-  claim candidates.is_empty()
-    or (result is some(other)
-      and any best in candidates { is_choice_of(other, best, crowd, candidates) })
+// With no photo, the whole crowd is unresolved.
+fn choice_for(crowd: Crowd, candidates: [Candidate]) -> BinChoice {
+  claim is_split_of(result, crowd, candidates)
 
-  best = try candidates.min_by(each => rank(each.photo, count_ruled_out(each.shown, crowd)))
+  best = candidates.min_by(each => rank(each.photo, count_ruled_out(each.shown, crowd)))
+    else return BinChoice { present: Features(), ruled_out: [], unresolved: crowd }
   BinChoice {
     present: best.photo.shows,
     ruled_out: crowd.filter(differing => overlap(best.shown, differing)),
     unresolved: crowd.filter(differing => not overlap(best.shown, differing)),
   }
-}
-
-// With no photo, the whole crowd is unresolved.
-fn split(crowd: Crowd, candidates: [Candidate]) -> BinChoice {
-  claim is_split_of(result, crowd, candidates)
-
-  choice_for(crowd, candidates)
-    else BinChoice { present: Features(), ruled_out: [], unresolved: crowd }
 }
 
 // A look-alike, and where it is in one stretch.

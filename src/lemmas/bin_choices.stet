@@ -1,5 +1,5 @@
 // Terms and lemmas which show that a `BinChoice` stands for the choice that its picker gets.
-part of other_bins
+part of bin_choices
 
 // A photo that's safe by `other_bins_of` is safe by the choice that each of those bins gets.
 pub proof fn other_bins_tell_what_is_safe(
@@ -31,13 +31,7 @@ pub proof fn other_bins_tell_what_is_safe(
   subject = subject_of(state, asking.sku)
   prove identical(subject.features, product)
   crowds = other_crowds(state, asking, reach, subject)
-  prove identical(others, crowds.filter_map(crowd => choice_for(crowd, candidates)))
-  prove every crowd in crowds {
-    if choice_for(crowd, candidates) is some(other) {
-      any listed in others { identical(listed, other) }
-    }
-  }
-
+  prove identical(others, crowds.map(crowd => choice_for(crowd, candidates)))
   prove state.bins.row(placement.bin) is some(here)
     and has_crowd_at(crowds, state, here, reach, asking.sku, product)
   if state.bins.row(placement.bin) is some(here)
@@ -46,23 +40,11 @@ pub proof fn other_bins_tell_what_is_safe(
         is some(crowd) {
     crowd_has_the_neighbors(crowd, state, placement, here, reach, product)
     prove crowds.has(crowd)
-    prove choice_for(crowd, candidates) is not none
-    if choice_for(crowd, candidates) is some(other) {
-      prove any listed in others { identical(listed, other) }
-      unfold is_safe_in_all(others, shows, product)
-      prove every shown: FeatureSet {
-        if is_shown_set(shown, shows, product) and other.is_safe_from(shown) {
-          is_safe(shows, product, choose(product, photos, alike))
-        }
-      } by {
-        if candidates.first_where(best => is_choice_of(other, best, crowd, candidates))
-            is some(best) {
-          same_photo_is_chosen(other, best, crowd, candidates, product, photos, alike)
-          choice = choose(product, photos, alike)
-          judgment_carries_over(other, best, crowd, product, alike, choice, shown, shows)
-        }
-      }
-    }
+    other = choice_for(crowd, candidates)
+    prove any listed in others { identical(listed, other) }
+    split_judges_alike(other, crowd, candidates, product, photos, alike)
+    unfold is_safe_in_all(others, shows, product)
+    unfold judges_alike(other, choose(product, photos, alike), product)
   }
 }
 
@@ -542,8 +524,31 @@ proof fn judgment_carries_over(
 
   // It keeps all that's ruled out on both sides, or on neither.
   covering_carries_over(crowd, alike, product, best.shown, best.photo.shows, shown, shows)
-  prove other.ruled_out.all(differing => overlap(shown, differing))
+  same_counts_judge_alike(other, choice, product, shown, shows)
+}
+
+proof fn same_counts_judge_alike(
+  other: BinChoice,
+  choice: Choice,
+  product: Features,
+  shown: FeatureSet,
+  shows: Features,
+) {
+  spec kept = choice.ruled_out.count(neighbor => shows_difference(shows, product, neighbor))
+  spec gained = choice.unresolved.count(neighbor => shows_difference(shows, product, neighbor))
+
+  require other.ruled_out.size == choice.ruled_out.size
+  require count_ruled_out(shown, other.ruled_out) + count_ruled_out(shown, other.unresolved)
+    == kept + gained
+  require other.ruled_out.all(differing => overlap(shown, differing))
     == choice.ruled_out.all(neighbor => shows_difference(shows, product, neighbor))
+
+  claim other.is_safe_from(shown) == is_safe(shows, product, choice)
+  claim other.settled_by(shown) == confusions_settled(shows, product, choice)
+
+  prove (choice.ruled_out + choice.unresolved).count(
+    neighbor => shows_difference(shows, product, neighbor)
+  ) == kept + gained
 }
 
 proof fn covering_carries_over(
