@@ -68,7 +68,8 @@ pub fn other_bins_of(state: State, placement: Placement, reach: Centimeters) -> 
   other_crowds(state, placement, reach, subject).map(crowd => choice_for(crowd, candidates))
 }
 
-// The choice in each of the product's bins, in order of their names.
+// The choice in each of the product's bins, in order of their names. A shot says what it settles in
+// each, so none is left out. That order may come back to a stretch, so the survey keeps them all.
 pub fn choices_by_bin(state: State, sku: Str, reach: Centimeters) -> Map<Text, BinChoice> {
   claim result.keys() == state.bins_holding(sku)
   claim every bin: Text { result.has(bin) == state.holds(bin, sku) }
@@ -82,27 +83,14 @@ pub fn choices_by_bin(state: State, sku: Str, reach: Centimeters) -> Map<Text, B
   candidates = candidates_among(photos, product)
   bins = state.bins_holding(sku)
   var choices = Map<Text, BinChoice>()
-  var shelved = Map<Stretch, List<Shelved>>(), compared = Map<Text, FeatureSet?>()
+  var survey = Survey {}
   for at, bin in bins {
-    invariant choices.keys() == bins[..at]
-    invariant are_comparisons(compared, state, subject)
-    invariant every along, listed in shelved {
-      are_look_alikes_along(listed, state, along, sku, product)
-    }
-
+    invariant choices.keys() == bins[..at] and survey.is_true_to(state, subject)
     invariant every done, told in choices {
       is_choice_in(told, state, Placement { bin: done, sku }, reach, product, photos)
     }
 
-    here = state.position_of(bin)
-    stretch = stretch_around(here, reach)
-    if not shelved.has(stretch) {
-      shelved[stretch] = look_alikes_along(state, stretch, subject, edit compared)
-    }
-
-    crowd = crowd_at(here, reach, shelved[stretch])
-    prove is_crowd_at(crowd, state, here, reach, sku, product)
-    choice = choice_for(crowd, candidates)
+    choice = choice_for(survey.crowd_at(state, subject, state.position_of(bin), reach), candidates)
     prove is_choice_in(choice, state, Placement { bin, sku }, reach, product, photos)
     choices[bin] = choice
   }
@@ -134,9 +122,8 @@ fn choice_for(crowd: Crowd, candidates: [Candidate]) -> BinChoice {
   }
 }
 
-// A look-alike, and where it is in one stretch.
-data Shelved { sku: Text, differing: FeatureSet, positions: List<Position> }
-
+// A wanted photo only has to be safe, so this needs each different crowd just once, with no names.
+// That lets it finish one stretch before the next, and hold just one at a time.
 fn other_crowds(
   state: State,
   placement: Placement,
@@ -153,29 +140,58 @@ fn other_crowds(
     }
   }
 
-  var crowds = Set<Crowd>(), compared = Map<Text, FeatureSet?>()
+  var crowds = Set<Crowd>(), survey = Survey {}
   groups = other_positions(state, placement, reach)
-  for stretch, ours in groups {
-    invariant are_comparisons(compared, state, subject)
+  for _, ours in groups {
+    invariant survey.is_true_to(state, subject)
     invariant every done, positions in groups {
-      _rest.has(done)
-        or has_crowds_along(crowds, state, done, positions, reach, placement.sku, product)
+      _rest.has(done) or has_crowds_at(crowds, state, positions, reach, placement.sku, product)
     }
 
-    look_alikes = look_alikes_along(state, stretch, subject, edit compared)
     spec earlier = crowds
     for at, here in ours {
+      invariant survey.is_true_to(state, subject)
       invariant every crowd in earlier { crowds.has(crowd) }
-      invariant has_crowds_along(crowds, state, stretch, ours[..at], reach, placement.sku, product)
+      invariant has_crowds_at(crowds, state, ours[..at], reach, placement.sku, product)
 
-      crowds.add(crowd_at(here, reach, look_alikes))
+      crowds.add(survey.crowd_at(state, subject, here, reach))
     }
+
+    survey.stretches.clear()
   }
 
   crowds
 }
 
-// `compared` keeps what `compare` gave, for the stretches to come.
+// A look-alike, and where it is in one stretch.
+data Shelved { sku: Text, differing: FeatureSet, positions: List<Position> }
+
+// What's been found so far around one product's bins, so that it isn't worked out again.
+data Survey {
+  compared: Map<Text, FeatureSet?> = Map(),  // what `compare` gave for each SKU
+  stretches: Map<Stretch, List<Shelved>> = Map(),
+}
+
+fn Survey.crowd_at(
+  edit self,
+  state: State,
+  subject: Subject,
+  here: Position,
+  reach: Centimeters,
+) -> Crowd {
+  proved require subject.is_as_stored(state), @is_true_to(state, subject)
+
+  claim @is_true_to(state, subject)
+  claim is_crowd_at(result, state, here, reach, subject.sku, subject.features)
+
+  stretch = stretch_around(here, reach)
+  if not @stretches.has(stretch) {
+    @stretches[stretch] = look_alikes_along(state, stretch, subject, edit @compared)
+  }
+
+  crowd_among(@stretches[stretch], here, reach)
+}
+
 fn look_alikes_along(
   state: State,
   stretch: Stretch,
@@ -211,7 +227,7 @@ fn compare(state: State, sku: Str, subject: Subject) -> FeatureSet? {
   differing_set(theirs, subject.features)
 }
 
-fn crowd_at(here: Position, reach: Centimeters, look_alikes: [Shelved]) -> Crowd {
+fn crowd_among(look_alikes: [Shelved], here: Position, reach: Centimeters) -> Crowd {
   claim result == those_near(look_alikes, here, reach).map(shelved => shelved.differing)
 
   look_alikes.filter_map(shelved => {

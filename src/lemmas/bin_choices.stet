@@ -186,6 +186,12 @@ spec fn are_look_alikes_along(
     }
 }
 
+spec fn Survey.is_true_to(self, state: State, subject: Subject) -> Bool {
+  are_comparisons(@compared, state, subject) and every stretch, listed in @stretches {
+    are_look_alikes_along(listed, state, stretch, subject.sku, subject.features)
+  }
+}
+
 spec fn those_near(listed: [Shelved], here: Position, reach: Int) -> [Shelved] {
   listed.filter(shelved => shelved.positions.any(there => is_within_reach(here, there, reach)))
 }
@@ -220,18 +226,15 @@ spec fn has_crowd_at(
   any crowd in crowds { is_crowd_at(crowd, state, here, reach, own_sku, product) }
 }
 
-spec fn has_crowds_along(
+spec fn has_crowds_at(
   crowds: Set<Crowd>,
   state: State,
-  stretch: Stretch,
   positions: [Position],
   reach: Int,
   own_sku: Str,
   product: Features,
 ) -> Bool {
-  every here in positions {
-    if stretch.surrounds(here, reach) { has_crowd_at(crowds, state, here, reach, own_sku, product) }
-  }
+  every here in positions { has_crowd_at(crowds, state, here, reach, own_sku, product) }
 }
 
 // No candidate beats `best`, which splits the crowd as `other` has it.
