@@ -1,31 +1,124 @@
 # Photos for Look-Alike Products
 
-An HTTP photo store that serves a warehouse picker the one picture that best tells a product from
-the look-alikes shelved around it.
+A warehouse picker's scanner shows just one picture of a product. This HTTP service chooses the one
+that best tells the product from the look-alikes that are shelved nearby.
 
-A photo rules out a neighbor only if it shows a feature on which the two products differ. The
-picker gets the photo that rules out the most, with ties going to the smaller file and then to the
-earlier upload. The answer names every look-alike that's left, and the new photos that would settle
-them. NOTES.md says what counts as nearby.
+Staff record each product's features, such as the color of its cap, and which bins hold it. They
+upload photos, and note which features each one shows. A photo rules out a look-alike only if it
+shows a feature on which the two products differ. The picker gets the photo that rules out the most,
+and a tie goes to the fewest bytes and then to the earlier upload. The answer also names every
+look-alike that's left, which is a *confusion*, and the new photos that would settle them. Staff can
+also list the confusions, rank the *shots* that a photographer should take next, and *mark* a pair of
+products that nobody would mix up.
 
-Unless staff have marked them as unlike (below), two products look alike when both of these hold:
-1. The features recorded for both are more than half of the features of whichever product has
-   fewer. Exactly half isn't enough, even if they differ on nothing.
-2. They differ on just one of those shared features, or agree on at least half.
-
-The service judges only by what's recorded, so true look-alikes described under mostly different
-feature names are missed. Give products of one kind the same feature names, and enough of them: a
-product with only a color recorded looks like anything that has a color.
-
-**Values are free text, so spell one thing one way, and tell things apart by more than case.** "grey"
-differs from "gray", and "5mm" from "5 mm", so a photo would wrongly rule out a neighbor that has the
-other spelling. But "1 mΩ" equals "1 MΩ", since values are kept in lower case.
+Two bins are *nearby* if they're in the same aisle, and at most 150 cm apart in a straight line. That
+includes the same bin, and the operator can change the distance.
 
 ## Running it
+Build the server and start it:
 
-    stet build
-    STAFF_TOKENS=ann:[REDACTED] PICKER_TOKENS=bo:[REDACTED] tmp/main
+```sh
+stet build
+STAFF_TOKENS=ann:[REDACTED] PICKER_TOKENS=bo:[REDACTED] tmp/main
+```
 
+Then paste this into another terminal, which needs curl 7.82 or later. As staff, it shelves three
+inks in one bin, and uploads a one-pixel picture that stands in for a photo of the red one's cap.
+
+```sh
+call() { token=$1 route=$2; shift 2; curl -s -w '\n' "127.0.0.1:8080$route" -H "authorization: Bearer $token" "$@"; }
+staff() { call [REDACTED] "$@"; }
+staff /bins/A1 -X PUT --json '{"aisle": "A", "along_cm": 0, "height_cm": 120}'
+staff /products/red -X PUT --json '{"name": "Red ink", "features": {"cap": "red", "tip": "fine"}}'
+staff /products/blue -X PUT --json '{"name": "Blue ink", "features": {"cap": "blue", "tip": "fine"}}'
+staff /products/bold -X PUT --json '{"name": "Bold ink", "features": {"cap": "red", "tip": "broad"}}'
+for sku in red blue bold; do staff /moves --json '{"sku": "'$sku'", "to": "A1"}'; done
+echo iVBORw0KGgoAAAANSUhEUgAAAAEAAAABCAYAAAAfFcSJAAAACklEQVR4nGMAAQAABQABDQottAAAAABJRU5ErkJggg== | base64 -d > cap.png
+staff '/products/red/photos?shows=cap' --data-binary @cap.png
+
+call [REDACTED] /bins/A1/stock/red
+```
+
+That last request is the scanner's. It gets this *answer*, on one line, and shows the picture at
+`photo.url`. The photo tells red from blue but not from bold, so a photo with the tip is wanted.
+
+```json
+{
+  "bin": "A1", "sku": "red", "name": "Red ink", "features": {"cap": "red", "tip": "fine"},
+  "photo": {"id": "…", "url": "/products/red/photos/…", "bytes": 67, "shows": {"cap": "red"}, "is_outdated": false},
+  "ruled_out": [{"sku": "blue", "name": "Blue ink", "bins": ["A1"], "differs_on": ["cap"]}],
+  "unresolved": [{"sku": "bold", "name": "Bold ink", "bins": ["A1"], "differs_on": ["tip"]}],
+  "wanted_photos": [{"shows": {"cap": "red", "tip": "fine"}, "settles": ["bold"]}]
+}
+```
+
+## What's proved and what's tested
+A proof covers any stored data, and a test only covers the cases that it tries. To check them, run
+`stet prove --thorough` and `stet test --thorough --scripts`. A number in brackets is one of the
+rules in NOTES.md.
+
+**These are proved.**
+- **Who is named.** An answer names every nearby look-alike and no other product, each with just its
+  nearby bins and the features that it differs on [4]. It's ruled out just when the photo shows one
+  of those [1]. "Nearby", "look-alike" and marks mean what this page says [10], and looking alike is
+  mutual [9].
+- **Which photo is chosen.** There's a photo whenever one isn't outdated. Of those, it rules out the
+  most [2], and a tie goes to the fewest bytes and then to the lowest id [3].
+- **What leaves an answer alone.** The photo and who is named only change if the product, its photos
+  or its nearby look-alikes do. Views and other products' marks change nothing at all [8], and a
+  mark that's taken off leaves no trace in any answer [19].
+- **Wanted photos.** If one is added and nothing else changes, it's chosen, settles what it was
+  listed for, and brings back no confusion in that bin. If it shows just what was asked for, it
+  brings none back in any bin [6]. The first settles all that a photo can [14].
+- **One product's shot,** given the views that were found for it. If it's taken just as listed and
+  nothing else changes, it settles what it says in each bin and brings nothing back [15]. No safe
+  shot settles more, and each of the product's confusions is counted as settled or left [16].
+- **Moves.** A move changes just the stock that it names, and is only refused if it's impossible. Its
+  reply lists just the stock that arrived and its look-alikes around both bins, with as many of their
+  answers as fit. That reply and a page of confusions keep to their limits on size.
+- **Stored data.** No route leaves a photo, stock, a view or a mark without what it refers to [17,
+  20], replaces a photo's picture, or changes a product's hidden id.
+- **Access.** Only staff can write [7] or list confusions and shots, and only `/healthz` is open to
+  strangers.
+
+The proofs go by what staff recorded, and not by what a picture really shows. Apart from access, they
+cover the work on stored data, and not reading a request or sending its reply. They say that an answer
+is right if it's given, so a request may still fail or time out. They take the store and the HTTP
+library on trust, and the proof that a wanted photo is chosen assumes that the same look-alikes are
+found after its upload.
+
+**These are only tested.**
+- **Requests and replies.** The routes store what they were sent, and answer from the latest shelves,
+  even during a move [5]. They're compared with a plain model (src/model.tests) on random histories.
+  Tokens are told apart [7], bad names and parameters are refused, values that differ only in case,
+  spacing or invisible characters are the same, and a product can be sent back as it was read [13].
+- **Uploads.** A picture is saved just when it's whole [11], and only for the product that it began
+  for [21]. It shows what was noted when it began, and its id follows the order of upload [3].
+- **Failures.** Acknowledged photos and moves outlast crashes, power failures and full disks [7]. A
+  refused upload saves nothing, and a repeated write is made once [12]. Earlier releases' data opens.
+- **Lists.** Wanted photos are in order, with no repeats or needless features, and other kinds of
+  product don't change them [8]. The pages of confusions list each one once. A product's views are
+  found, and its shot or its reason reaches the right place in its list [16].
+- **Size.** Pickers are answered while shots are ranked, and a list that's too much work is refused
+  whole [18]. Scripts try the largest photo, 1,000 look-alikes, 20,000 marks and 120,000 keys.
+
+## Known limits
+- **Values that look the same can differ.** "usb-c" with a pasted non-breaking hyphen differs from
+  "usb-c", and full-width "ＲＥＤ" from "red", just as "grey" does from "gray" and "5mm" from "5 mm".
+  A photo then wrongly rules out the neighbor, so spell one thing one way. Yet "1 mΩ" equals "1 MΩ",
+  since values are kept in lower case.
+- **Products in hundreds of aisles slow a move's reply** to several seconds, and can make even one
+  aisle too much to rank.
+- **Many lists of shots at once crowd each other out,** so that they're refused. They also slow a
+  picker whose own answer is costly.
+- **The order of a product's features decides between equally good wanted photos,** so saving it with
+  them in another order can change which is asked for.
+- **With 40,000 of the largest products within reach of one bin,** its answers and the page of
+  confusions get 507 `over_memory`, and a move there gets 500 `unsure`. With 20,000, an answer fits.
+
+The rest of this page is for reference, and ends with the [timings](#timings).
+
+## Settings
 | Setting | Meaning | Default |
 |-|-|-|
 | `STAFF_TOKENS`, `PICKER_TOKENS` | Bearer tokens, as `name:token` pairs with commas between | required |
@@ -36,34 +129,19 @@ other spelling. But "1 mΩ" equals "1 MΩ", since values are kept in lower case.
 
 Back up `DATA` before you upgrade, since an earlier release may refuse data that a later one has used.
 
-## An example
-Staff shelve three inks, and upload a photo (any `cap.png`) of the red one's cap:
+## Look-alikes
+Unless staff have marked them as unlike (below), two products look alike just when both of these hold:
+1. The features recorded for both are more than half of the features of whichever product has
+   fewer. Exactly half isn't enough, even if they differ on nothing.
+2. They differ on just one of those shared features, or agree on at least half.
 
-```sh
-staff() { path=$1; shift; curl -s "127.0.0.1:8080$path" -H 'authorization: Bearer [REDACTED]' "$@"; }
-staff /bins/A1 -X PUT --json '{"aisle": "A", "along_cm": 0, "height_cm": 120}'
-staff /products/red -X PUT --json '{"name": "Red ink", "features": {"cap": "red", "tip": "fine"}}'
-staff /products/blue -X PUT --json '{"name": "Blue ink", "features": {"cap": "blue", "tip": "fine"}}'
-staff /products/bold -X PUT --json '{"name": "Bold ink", "features": {"cap": "red", "tip": "broad"}}'
-for sku in red blue bold; do staff /moves --json '{"sku": "'$sku'", "to": "A1"}'; done
-staff '/products/red/photos?shows=cap' --data-binary @cap.png
+The service judges only by what's recorded, so true look-alikes described under mostly different
+feature names are missed. Give products of one kind the same feature names, and enough of them: a
+product with only a color recorded looks like anything that has a color.
 
-curl -s 127.0.0.1:8080/bins/A1/stock/red -H 'authorization: Bearer [REDACTED]'
-```
-
-That last request is the scanner's. It gets this *answer*, and shows the picture at `photo.url`:
-
-```json
-{
-  "bin": "A1", "sku": "red", "name": "Red ink", "features": {"cap": "red", "tip": "fine"},
-  "photo": {"id": "…", "url": "/products/red/photos/…", "bytes": 5120, "shows": {"cap": "red"}, "is_outdated": false},
-  "ruled_out": [{"sku": "blue", "name": "Blue ink", "bins": ["A1"], "differs_on": ["cap"]}],
-  "unresolved": [{"sku": "bold", "name": "Bold ink", "bins": ["A1"], "differs_on": ["tip"]}],
-  "wanted_photos": [{"shows": {"cap": "red", "tip": "fine"}, "settles": ["bold"]}]
-}
-```
-
-- `photo` is null if the product has no photo, or only outdated ones.
+## A picker's answer
+- `photo` is null if the product has no photo, or only outdated ones. A photo is *outdated* while a
+  feature that it shows has another value than when it was noted, or has been removed.
 - `wanted_photos` are alternatives. Only one picture is shown, so each also rules out all that the
   present one does. The first settles all that a photo can, and the rest may be easier to take. They
   go by most settled, and then by fewest features. `settles` only names this bin's look-alikes.
@@ -99,6 +177,7 @@ staff '/shots?aisle=A'
 The photographer takes red's front and nib side by side in one picture, and uploads it by its views:
 
 ```sh
+cp cap.png front-and-nib.png
 staff '/products/red/photos?view=front&view=nib' --data-binary @front-and-nib.png
 ```
 
@@ -127,13 +206,7 @@ bins where it would be chosen.
 **A list that takes over 10 seconds, or over 200 MiB of memory, gets 422 `too_much_work`,** and never
 a part of the ranking. Ask for one aisle at a time then, since a smaller `limit` saves no work. The
 time is by the clock, so a busy server gets less far. Pickers are answered meanwhile. The work grows
-with the products, times the stock around each. Timed by hand:
-
-| Stock | The list |
-|-|-|
-| 20,000 products, ten to a bin, with no bin near another | 1 s, or 4 s with 32 of the longest features and 8 views |
-| 1,000 look-alikes in one cabinet | 2 s, or 5 to 8 s with 32 of the longest features |
-| 8,000 look-alikes in one cabinet | Refused |
+with the products, times the stock around each.
 
 ## Marking a pair as unlike
 A white bottle and a white cable of one brand look alike by their features, though nobody would mix
@@ -141,21 +214,20 @@ them up. Staff can mark such a pair, in either order. Going on from the example:
 
 ```sh
 staff /products/blue/unlike/bold -X PUT
-staff /products/bold/unlike    # {"unlike":["blue"]}
+staff /products/bold/unlike
 ```
 
-The two no longer count as look-alikes. They drop out of each other's answers, and don't sway each
-other's photo, wanted photos or shots. No third product's answer changes, and `DELETE` on the same
-path undoes it all. Products can be marked before they're in stock or look alike, and a mark lasts
-until it's taken off or either product is deleted.
+The second request replies `{"unlike":["blue"]}`. A marked pair no longer count as look-alikes. They
+drop out of each other's answers, and don't sway each other's photo, wanted photos or shots. No third
+product's answer changes, and `DELETE` on the same path undoes it all. Products can be marked before
+they're in stock or look alike, and a mark lasts until it's taken off or either product is deleted.
 
 **A mark has no effect while one product's features are all among the other's, with the same
 values,** since such a neighbor is always named (rule 10 in NOTES.md). It's still saved and listed.
 To make it count, record a feature on which they differ, or give each one that the other lacks.
 
-A product may have any number of marks. Timed by hand, 20,000 add about 5 ms to its answer. Deleting
-one with 200,000 takes about 2 s, while other writes wait. A deletion that needs over 5 s gets 422
-`over_cpu`, so take some marks off first.
+A product may have any number of marks. Deleting it removes them all while other writes wait, and a
+deletion that needs over 5 s gets 422 `over_cpu`, so take some marks off first.
 
 ## Routes
 Pickers can use every GET but `/confusions` and `/shots`, and the rest are for staff. `GET /healthz` needs no
@@ -172,7 +244,7 @@ like `{"error": "not_in_bin", "message": "…"}`.
 | `POST /products/:sku/photos?shows=a&view=b` | Uploads the body, a PNG, JPEG, GIF or WebP of up to 20 MiB. It shows the features of each `shows` and each `view`, and a view that the product lacks gets 400 `unknown_view`. Any other parameter gets 400 `unknown_name`, which names the first of them |
 | `GET /products/:sku/photos` | Lists its photos, and says which are outdated |
 | `GET`, `DELETE /products/:sku/photos/:id` | The picture itself |
-| `PATCH /products/:sku/photos/:id` | Notes again what it shows: `{"shows": ["cap"]}` |
+| `PATCH /products/:sku/photos/:id` | Notes again what it shows: `{"shows": ["cap"]}`. It keeps its place in the order of upload |
 | `PUT`, `GET`, `DELETE /bins/:bin` | A bin: `aisle`, `along_cm`, `height_cm` and optionally `across_cm`. The reply has its stock |
 | `POST /moves` | Moves `sku` out of the bin `from`, and into the bin `to`. Leave out `from` for new stock or if some stays behind, and `to` if it leaves the shelves |
 | `GET /confusions?after=NEXT&limit=50` | Lists the `answers` that have something unresolved. Go on until `next` is null, even if a page is empty. Any other parameter gets 400 `unknown_name`, which names the first of them |
@@ -201,7 +273,7 @@ Keys are held in memory, each with what its write replied. Measured by hand, and
 
 | A million keys for | Memory |
 |-|-|
-| Moves | 200 MB. They also take 230 MB of disk, and add 5 s to a start |
+| Moves | 200 MB. They also take about 220 MB of disk |
 | Uploads that show one short feature | 500 MB |
 | Saves of a product with 32 of the longest features, which is about the worst | 7 GB |
 
@@ -231,119 +303,27 @@ That check has two limits:
 If a product is deleted while its picture is arriving, the upload gets 404, saves nothing and leaves
 its key free. That's so even if an identical product has been saved under that SKU meanwhile.
 
-## What's checked
-A number in brackets is one of the rules in NOTES.md.
+## Timings
+These were measured on 2027-01-08 by slow/timings.py, with `stet build` on a virtual machine with four
+2.1 GHz Xeon cores and 24 GiB. The client was on the same machine, and its time is included. Each is
+the median of a few requests, from the slower of two runs. The same request can take twice as long on
+another run, and more on a busier machine. The *largest* products have 32 features of the longest
+names and values, and the others have four short ones.
 
-**Proved** of any two products, or any two bins:
-- Marks aside, products look alike just when the two conditions above hold, and a red cap is never
-  overlooked beside a blue one, if the products are otherwise the same.
-- Looking alike is mutual, and a mark takes effect for both of its products or for neither [9].
-- Bins are nearby just when they're in one aisle, and within reach in a straight line.
+| Stock | An answer | A move | A page of confusions | A list of shots |
+|-|-|-|-|-|
+| 20,000 products, ten to a bin, with no bin near another | 1 ms | 4 ms | 6 ms | 0.9 s |
+| The same with the largest products | 2 ms | 6 ms | 30 ms | 3.3 s |
+| 1,000 look-alikes in one cabinet | 7 ms | 70 ms | 70 ms | 1.9 s |
+| The same with the largest products | 40 ms | 0.6 s | 0.5 s | 6.2 s |
+| The same, for a product with 100 photos that's in all 1,000 drawers | 0.5 s | 0.6 s | 1.7 s | 6.8 s |
+| 50 look-alikes in each of 100 aisles, among 10,000 products | 14 ms | 0.5 s | | 0.8 s for one aisle |
+| The same in 300 aisles, among 90,000 | 0.1 s | 3.6 s | | 5.2 s for one aisle |
+| The same in 450 aisles, among 202,500 | 0.4 s | 10 s | | Refused, even for one aisle |
 
-**Proved** of a picker's answer, for any stored products, photos, bins, stock and marks, and any reach
-(src/answer_rules.stet, src/mark_rules.stet, src/picks.stet and src/wanted.stet):
-- Every nearby look-alike is named, and no other product is [4]. Each comes with just the nearby
-  bins that hold it, and just the features that it differs on.
-- A marked pair aren't look-alikes, unless one's features are all among the other's, with the same
-  values [10].
-- A look-alike is ruled out if the photo shows a feature on which the two differ, and is otherwise
-  unresolved [1].
-- A nearby product whose features (one or more) are all among the product's, with the same values,
-  is unresolved, even if the two are marked [10].
-- There's a photo whenever the product has one that isn't outdated. Of those, it rules out the most
-  look-alikes [2], and a tie goes to the fewest bytes and then to the lowest id [3].
-- The chosen photo, and who's ruled out or unresolved, only change if the product, its photos or its
-  nearby look-alikes do [8].
-- If a wanted photo is added and nothing else changes, it's the one that's chosen, however large it
-  is. It rules out the look-alikes that it was listed for, and all that were ruled out before [6].
-- Every wanted photo is safe. If it's added just as it was asked for, at any size, and nothing else
-  changes, every look-alike that was ruled out in any of the product's bins still is [6].
-- The first wanted photo lists every unresolved look-alike that has a recorded difference [14], and
-  none lists more.
-- Whatever views are recorded, the whole answer stays the same [8].
-- Marking a pair changes nothing in a third product's answer [8].
-- Once a mark is taken off, every answer is as if it had never been made [19].
-
-**Proved** of one product's shot, given the views that were found for it (src/shot_rules.stet).
-Finding its views, and building the two lists, are only tested.
-- A shot shows just the features of its one or two views.
-- If it's added just as listed, at any size, it settles as many confusions in each bin as `by_bin`
-  says, and brings none back. Other products may get photos meanwhile, but nothing else may change.
-  `settled` is the sum of `by_bin` [15].
-- A product with confusions either has a shot or is stuck, and one with none is neither. `settled`
-  and `left` add up to all of its confusions [16].
-- No other safe shot settles more, and a stuck product has none that settles any [16].
-
-**Proved** of changes:
-- A move takes the product out of one bin and puts it in the other, and changes nothing else. It's
-  only refused if `from` and `to` are the same, the product or the new bin doesn't exist, or the
-  product isn't in the old bin. Saving it can still fail, as on a full disk.
-- A move's reply lists the stock that arrived and its look-alikes around both bins, and nothing
-  else. Each answer in it is the one that a picker would get from the same shelves.
-- Neither that reply nor a page of confusions goes past 50 answers, or past the answer that brings it
-  to 10,000 named look-alikes. A move leaves no answer out before then.
-- Every route keeps these rules, which are also checked at every write:
-  - A product keeps its hidden id until it's deleted. That a successor gets another id, and that an
-    upload compares them, are only tested.
-  - A photo has its product, and its picture is never replaced.
-  - Stock has its product and its bin.
-  - A view has its product, one or more of that product's features, and no others [17].
-  - A mark is between two different products that exist [20].
-- Every route that writes is for staff [7], as are `/confusions` and `/shots`. Only `/healthz` is
-  open to strangers. Telling staff, pickers and strangers apart by their tokens is only tested.
-
-**Where the proofs stop:**
-- They go by what staff recorded. A photo "shows" whatever it was noted as showing, and two values
-  differ if their stored text does, even if staff meant the same thing.
-- They say that an answer is right if it's given. A request may still panic or time out.
-- For answers, moves, marks and shots, they cover the work on the stored data. Reading the request
-  and sending the reply are only tested.
-- The proof that a wanted photo is chosen [6] assumes that the same neighbors are found after the
-  upload.
-- They take the store, its indexes and the HTTP library on trust.
-
-**Only tested:**
-- That routes store what they were sent, answer from the latest shelves with the operator's reach
-  [5], and send that answer whole; and the list of confusions. These are compared with a plain model
-  (src/model.tests), on fixed and random histories that use every route that writes.
-- That moving another kind of product leaves the rest of an answer alone, including its order and
-  its wanted photos [8].
-- That a picker who asks during a move gets the old answer or the new, and afterward the new [5].
-- That every product's shot or reason reaches its list [16], in order and cut by `limit` and `aisle`;
-  which reason it gets; and how ties between shots are broken. These are compared with the model too.
-- That views are stored as they were sent, and lose no more than their product does. That an upload
-  shows what its views had when it began.
-- That the routes make and take off just the mark that they're given, list marks in order, and keep
-  them through saves, moves and restarts.
-- That a product with 20,000 marks can be answered for, have them listed, and be deleted.
-- That pickers are answered while a list of shots is made, and that one over either limit is refused
-  [18].
-- That ids follow the order of upload [3].
-- That wanted photos are in order, that none is listed twice or has a needless feature, and that
-  other bins only replace one if it's unsafe, by one that settles as much.
-- That values count as the same if they differ only in case (by Unicode's default rules), in extra
-  spaces or in invisible characters. That includes values saved by an earlier release.
-- That a product can be sent back as it was read, and stays the same [13]. That each value is kept
-  in 1 to 100 bytes is checked on every save.
-- That a photo is outdated if what it shows changed while it was being uploaded.
-- That an upload gets 404 if its product is deleted meanwhile, whatever is saved in its place [21].
-- That a picture is saved just when it's whole [11], on drawn files of each format, with and without
-  image data, cut at every byte. Only that reading its structure never panics is proved.
-- That a refused upload saves nothing, and a repeated one is saved once [12]. That includes uploads
-  that overlap, crashes, and a repeat of an upload that an earlier release saved.
-- That an upload, a move or a save that's repeated within seven days isn't made again, through
-  crashes and power failures [12]. That a staff name gets 120,000 keys. The whole 1,000,000, and the
-  429 after them, are in slow/million_keys.py, which is run by hand.
-- That saving under a bad SKU or bin gets the same refusal as a move does, and that a product's name
-  can't be blank.
-- That an upload or a list of confusions with an unknown parameter is refused.
-- That the pages of confusions list each one once, keep to `limit`, and do limited work in a crowd.
-- That acknowledged photos and moves outlast crashes, power failures and full disks [7].
-- That a caller needs a token, and that only a staff token makes them staff [7].
-- The largest photo, and cabinets of 1,000 look-alikes with the longest features and the most
-  differences. Timed by hand, an answer there takes under half a second, and a move or a page of
-  confusions a few seconds at most. That includes a product that's in all 1,000 bins.
-
-An answer that wants photos reads the stock around all of its product's bins, and a move's reply can
-have 50 such answers. One took about 4 seconds where each of the 50 was in 100 aisles, beside 10,000
-products in all.
+- Allow over a second for an answer in a crowded cabinet, since others have measured 0.6 s and 1.2 s.
+  The one in 1,000 drawers took 0.8 s beside four lists of shots. Beside 40 it took 7.4 s, and all 40
+  were refused.
+- A list of shots for 8,000 look-alikes in one cabinet is refused (test/too_many_shots.py).
+- 20,000 marks add 6 ms to a product's answer, and deleting a product with 200,000 takes 1.3 s.
+- With a million keys for moves, the server takes 3 s to start (slow/million_keys.py).

@@ -15,7 +15,7 @@ pub data Position {
 
 pub Position is Json
 
-// What NOTES.md calls nearby. Claims use this, so that they share no code with what they judge.
+// What README.md calls nearby. Claims use this, so that they share no code with what they judge.
 pub spec fn is_within_reach(here: Position, there: Position, reach: Int) -> Bool {
   here.aisle == there.aisle
     and squared(here.along_cm - there.along_cm)
