@@ -37,57 +37,51 @@ None.
 21. A photo only ever belongs to the product that its upload began for.
 
 ## Other rules
-- Nearby means in the same aisle, and within 150 cm in a straight line, which the operator can
-  change. That includes the same bin.
-- A feature that the neighbor has no value for doesn't rule it out, since nobody knows what the
-  neighbor looks like there.
-- A photo's size is its bytes, and not its pixels.
-- A product has 1 to 32 features, a name of up to 200 bytes, and up to 100 photos.
-- A product's name is kept as it's sent, but can't be only spaces or invisible characters. A blank
-  one that an earlier release saved still reads back, but has to be replaced when its product is
-  next saved.
-- A feature's name is up to 64 lower-case letters, digits or underscores. Its value is kept in lower
-  case with single spaces, so "Dark  Red" doesn't differ from "dark red". Invisible characters, such
-  as a zero-width space, are dropped, and a value can't be only those.
-- A value has to fit in 100 bytes both as it's sent and as it's kept, or the product gets a 400 that
-  names the feature. A longer one that an earlier release saved is still used, but has to be
-  shortened when its product is next saved.
+Products, bins and names:
+- A product has 1 to 32 features, and a name of up to 200 bytes. The name is kept as it's sent, but
+  can't be only spaces or invisible characters.
+- A feature's name is up to 64 lower-case letters, digits or underscores. Its value is kept with
+  single spaces and without invisible characters, and can't be only those. A value that's too long
+  gets a 400 that names its feature.
+- A blank name or an overlong value that an earlier release saved still reads back and is used, but
+  has to be replaced when its product is next saved.
 - An SKU, a bin or an aisle is named by up to 64 letters, digits, dots, hyphens or underscores, with
   no dot first. Case matters in an SKU and a bin, but an aisle is kept in upper case.
 - A save's bad SKU or bin is refused before its body is looked at. But some names never reach a
   route, and so don't get the naming rule. A path gets 400 `odd_path` if it has a control byte, or
   just `.` or `..` between slashes, backslashes or semicolons, and 414 if it's over 4,096 bytes.
 - A bin's coordinates are whole centimeters, from 0 to 1,000,000.
-- A photo can only show features that its product has, and may show none. It's outdated while any
-  of those has another value than when it was noted, or has been removed. An upload is noted as it
-  begins, however long its picture takes to arrive.
-- An outdated photo is never chosen, however many look-alikes it would rule out, until staff note
-  again what it shows. A photo of the old red cap could send a picker to a red-capped neighbor.
-- Noting a photo again keeps its place in the order of upload. Its picture is never replaced.
-- If no photo rules anything out, the picker still gets the smallest.
+- A bin may hold several products, and a product may be in several bins. Quantities aren't kept.
+- A product or a bin can't be deleted while it has stock. Deleting a product deletes its photos.
+- Marking an unknown SKU with itself gets 404, as does taking off a product's mark with itself.
+
+Answers and lists:
+- A feature that the neighbor has no value for doesn't rule it out, since nobody knows what the
+  neighbor looks like there.
+- Look-alikes and their bins are named in order along the aisle, and then by bin and by SKU.
 - An unsafe wanted photo takes on the features of each photo that it might displace, and then drops
   those that it doesn't need. So it may settle more, and needn't be the smallest safe photo.
-- A page of confusions ends sooner if its products have much stock around their other bins, or
-  many marks.
+- A move that's repeated under its idempotency key replies with the answers as they are now.
+- A page of confusions has a `limit` of 1 to 50. It ends sooner if its products have much stock
+  around their other bins, or many marks.
+- Views are read back in order of name, and a shot's `views` and `by_bin` are in that order too.
+- For a list of shots, an `aisle` or a `limit` that's empty gets 400, as does an `aisle` that
+  couldn't be an aisle's name.
+
+Uploads:
+- A photo can only show features that its product has, and may show none.
+- An upload is noted with the values and the views that its product had when it began, however long
+  its picture takes. It's refused if the product lacks one of those features once it has arrived.
 - A file begins like a picture once it has its format's whole signature: 8 bytes for a PNG, 3 for a
   JPEG, 6 for a GIF and 12 for a WebP. Anything shorter gets `bad_type`.
 - A GIF with anything but zeros between its blocks isn't whole, since its structure can't be
   followed.
 - A JPEG's scan lasts until the next segment, so stray bytes after that aren't image data.
 - Any byte in a WebP's VP8, VP8L or ANMF chunk counts as image data, even in a frame's own header.
-  The whole chunk has to be within the declared length, apart from its byte of padding.
+  The chunk's byte of padding needn't be within the declared length.
 - An upload's 201 has the picture's hash in the header `x-picture-sha256`.
 - An upload that's refused because its product changed, filled up or was deleted while the picture
   was arriving has the header `x-partly-done`, though nothing of it is kept.
 - Two replies come before the 404 for a product that's deleted during an upload. A file that isn't a
   whole picture gets its 415. And if another request has used the upload's key by then, the upload
   gets that one's reply, or 409 `key_reused`.
-- A bin may hold several products, and a product may be in several bins. Quantities aren't kept.
-- A product or a bin can't be deleted while it has stock. Deleting a product deletes its photos.
-- A move that's repeated under its idempotency key replies with the answers as they are now.
-- Views are read back in order of name, and a shot's `views` and `by_bin` are in that order too.
-- An upload keeps what its views had when it began, even if they're changed or cleared while its
-  picture is arriving. If the product loses one of those features meanwhile, it's refused, as it is
-  for a feature in `shows`.
-- An `aisle` or a `limit` that's empty gets 400, as does an `aisle` that couldn't be an aisle's name.
-- Marking an unknown SKU with itself gets 404, as does taking off a product's mark with itself.

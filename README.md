@@ -141,7 +141,8 @@ product with only a color recorded looks like anything that has a color.
 
 ## A picker's answer
 - `photo` is null if the product has no photo, or only outdated ones. A photo is *outdated* while a
-  feature that it shows has another value than when it was noted, or has been removed.
+  feature that it shows has another value than when it was noted, or has been removed. It isn't
+  chosen then, since a photo of the old red cap could send a picker to a red-capped neighbor.
 - `wanted_photos` are alternatives. Only one picture is shown, so each also rules out all that the
   present one does. The first settles all that a photo can, and the rest may be easier to take. They
   go by most settled, and then by fewest features. `settles` only names this bin's look-alikes.
