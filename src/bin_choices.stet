@@ -17,8 +17,8 @@ import ./features { Features, is_true_of }
 import ./layout { Centimeters, Position, is_nearby, is_within_reach }
 import ./likeness_and_marks { Subject, count_as_look_alikes, subject_of }
 import ./shelves {
-  Placement, Stretch, is_beside, is_stocked_at, unmarked_look_alikes, other_positions, stock_along,
-  stretch_around,
+  Placement, Stretch, is_beside, is_stocked_at, other_positions, stock_along, stretch_around,
+  unmarked_look_alikes,
 }
 import ./state { State }
 

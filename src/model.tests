@@ -1,5 +1,5 @@
-// Compares the server with a slow, plain model of SPEC.md and NOTES.md, which calls none of its
-// code.
+// Compares the server with a slow, plain model of SPEC.md, README.md and NOTES.md, which calls none
+// of its code.
 import json { Json }
 import server/scenarios { Reply, kill, start }
 import ./scenes {

@@ -7,7 +7,7 @@ import server/http { Request, SignedIn }
 import server/verbs { Verbs }
 import ./bin_choices { BinChoice, other_bins_of, other_bins_tell_what_is_safe }
 import ./choice {
-  Choice, Neighbor, Photo, choose, confusions_settled, has_each_once, has_all_of, is_ruled_out,
+  Choice, Neighbor, Photo, choose, confusions_settled, has_all_of, has_each_once, is_ruled_out,
   is_safe, order_never_changes_safety, order_never_changes_the_photo, rules_out,
   safe_photo_keeps_what_is_ruled_out, safe_photo_settles_exactly, shows_difference,
   some_photo_could_settle, still_rules_out, usefulness,

@@ -133,6 +133,7 @@ fn hash_body(request: Request, edit out: http.Stream) -> Text {
   codec.hex(hash.digest())
 }
 
+// A key's first reply only goes to a request with the same picture.
 fn for_same_picture(take response: Response, hash: Str) -> Response {
   if response.is_repeat and response.get_header(hash_header) != some(hash) {
     fail error.new_with_cause(
