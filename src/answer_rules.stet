@@ -40,11 +40,8 @@ pub proof fn every_look_alike_is_named(
 
   neighbors = unmarked_look_alikes(state, placement, reach)
   choice = choose(told.features, state.photos_of(placement.sku), neighbors)
-  prove any neighbor in neighbors { neighbor.sku == other.sku and neighbor.bins.has(other.bin) }
   if neighbors.first_where(neighbor => neighbor.sku == other.sku and neighbor.bins.has(other.bin))
       is some(found) {
-    prove state.products.row(other.sku) is some(stored)
-      and identical(found.features, stored.features)
     prove is_told_apart(state, told, other.sku) == is_ruled_out(choice.photo, told.features, found)
     if is_told_apart(state, told, other.sku) {
       prove any neighbor in choice.ruled_out { identical(neighbor, found) }
@@ -70,10 +67,8 @@ pub proof fn only_look_alikes_are_named(state: State, placement: Placement, reac
 
   neighbors = unmarked_look_alikes(state, placement, reach)
   choice = choose(told.features, state.photos_of(placement.sku), neighbors)
-  prove every neighbor in neighbors {
-    is_told_apart(state, told, neighbor.sku) == is_ruled_out(choice.photo, told.features, neighbor)
-  }
 
+  // Both of the answer's lists name just what the choice has.
   prove names_all(told.ruled_out, choice.ruled_out, told.features)
   prove names_all(told.unresolved, choice.unresolved, told.features)
   prove every neighbor in neighbors { is_stored_look_alike(state, told, reach, neighbor) }
@@ -295,7 +290,6 @@ pub proof fn first_wanted_photo_settles_all(
 
   if choice.unresolved.any(neighbor => some_photo_could_settle(told.features, neighbor)) {
     others = bins_to_check(state, placement, reach, told.features, choice)
-    prove wanted_photos(told.features, choice, others) returns _
     first_settles_all(told.features, choice, others)
   }
 }
@@ -331,6 +325,8 @@ pub proof fn only_look_alikes_change_an_answer(
   }
 
   prove identical(was.features, now.features)
+
+  // Each state has all of the other's look-alikes, though perhaps in another order.
   neighbors_carry_over(before, after, placement, reach)
   neighbors_carry_over(after, before, placement, reach)
   order_never_changes_the_photo(

@@ -53,6 +53,7 @@ fn set_of(product: Features, is_in: fn(Str, Str) -> Bool) -> FeatureSet {
 
   var bits: FeatureSet = 0, at = 0
   for name, value in product {
+    // `at` counts the features so far, so it's always one of the 32 bits.
     invariant at + _rest.size() == product.size
 
     if is_in(name, value) { bits |= u32(1) << at }

@@ -354,7 +354,6 @@ proof fn stretch_has_the_neighbors(
     prove is_beside(state, placement, reach, other.bin, other.sku)
     if state.bins.row(other.bin) is some(there) {
       prove is_nearby(here, there, reach) and stretch.takes_in(there)
-      prove any shelved in listed { shelved.sku == other.sku and shelved.positions.has(there) }
     }
   }
 }
@@ -548,10 +547,6 @@ proof fn same_counts_judge_alike(
 
   claim other.is_safe_from(shown) == is_safe(shows, product, choice)
   claim other.settled_by(shown) == confusions_settled(shows, product, choice)
-
-  prove (choice.ruled_out + choice.unresolved).count(
-    neighbor => shows_difference(shows, product, neighbor)
-  ) == kept + gained
 }
 
 proof fn covering_carries_over(

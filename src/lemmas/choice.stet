@@ -49,7 +49,6 @@ proof fn usefulness_carries_over(
 
   earlier = before.filter(neighbor => shows_difference(photo.shows, product, neighbor))
   later = after.filter(neighbor => shows_difference(photo.shows, product, neighbor))
-  prove has_each_once(earlier)
   prove every neighbor in earlier {
     any kept in later { kept.sku == neighbor.sku }
   }

@@ -88,8 +88,6 @@ pub proof fn safe_photo_is_added(
 
   prove every photo in later_photos {
     identical(photo, taken) or any same in photos { identical(same, photo) }
-  } by {
-    prove after.has_photo(placement.sku, photo)
   }
 
   safe_photo_keeps_what_is_ruled_out(was.features, photos, taken, later_photos, earlier, later)
